@@ -1,0 +1,1 @@
+# files: legacy/household_file.py

@@ -1,0 +1,62 @@
+// What a household file holds. legacy/household_file.py describes its columns.
+import time
+
+pub const max_members = 99
+pub const max_households = 9_999_999
+pub const identifier_width = 10
+pub const name_width = 26
+
+pub type PersonId = Text where is_identifier(it)
+pub type CaseNumber = Text where is_identifier(it)
+pub type Name = Text where is_name(it)
+pub type LineNumber = Int where 1 <= it <= max_members
+
+pub fn is_identifier(text: Str) -> Bool {
+  1 <= text.size <= identifier_width and text.bytes.all(b => b is 'A'..='Z' | '0'..='9' | '-')
+}
+
+// A space at the end couldn't be told from padding.
+pub fn is_name(text: Str) -> Bool {
+  text.char_count() <= name_width
+    and not text.ends_with(" ")
+    and text.chars.all(c => Int(c) is 0x20..=0x7e | 0xa0..=0xff)
+}
+
+pub table Sex | letter: Str {
+  female      | "F"
+  male        | "M"
+  other       | "X"
+}
+
+// What a person is to the main applicant.
+pub table Relationship | code: Str {
+  applicant            | "PA"
+  spouse               | "SP"
+  child                | "CH"
+  parent               | "PR"
+  sibling              | "SB"
+  grandchild           | "GC"
+  grandparent          | "GP"
+  stepchild            | "SC"
+  niece_or_nephew      | "NN"
+  aunt_or_uncle        | "AU"
+  child_in_law         | "CI"
+  parent_in_law        | "PI"
+  sibling_in_law       | "SI"
+  ward                 | "WD"
+  other_relative       | "OR"
+  unrelated            | "NR"
+}
+
+pub data Person { id: PersonId, surname: Name, given: Name, sex: Sex, born: time.Date }
+
+pub data Line {
+  person: Person,
+  relationship: Relationship,
+  mother: LineNumber? = none,
+  father: LineNumber? = none,
+}
+
+// The first line is the main applicant's, and its number is 1.
+pub data Household { case_number: CaseNumber, lines: List<Line> }
+  where 1 <= lines.size <= max_members
