@@ -9,6 +9,7 @@ pub const name_width = 26
 pub type PersonId = Text where is_identifier(it)
 pub type CaseNumber = Text where is_identifier(it)
 pub type Name = Text where is_name(it)
+pub type BirthDate = time.Date where it.year >= 1  // The old reader has no year 0.
 pub type LineNumber = Int where 1 <= it <= max_members
 
 pub fn is_identifier(text: Str) -> Bool {
@@ -48,7 +49,7 @@ pub table Relationship | code: Str {
   unrelated            | "NR"
 }
 
-pub data Person { id: PersonId, surname: Name, given: Name, sex: Sex, born: time.Date }
+pub data Person { id: PersonId, surname: Name, given: Name, sex: Sex, born: BirthDate }
 
 pub data Line {
   person: Person,
