@@ -1,0 +1,38 @@
+// The family ties that a caseworker has recorded, and the file that holds them.
+import ./rows
+
+pub type Kind = parent | guardian | spouse | sibling
+
+// `who` is the parent, guardian, spouse or sibling of `of`. Each is a person's identifier, or a
+// label that begins with ~ for someone who isn't on file, such as a parent who has died.
+pub data Tie { who: Text, kind: Kind, of: Text }
+
+pub fn Kind.is_mutual(self) -> Bool { self is :spouse | :sibling }
+
+pub fn Tie.words(self) -> Text { "{@who} is {@kind.name} of {@of}" }
+
+fn is_label(name: Str) -> Bool {
+  name.starts_with("~") and name.size > 1 and not name.chars.any(char => char.is_unsafe_to_print())
+}
+
+// Returns each tie once, in the file's order.
+pub fn parse(text: Str, is_on_file: fn(Str) -> Bool) -> List<Tie> {
+  var ties = Set<Tie>()
+  for row in rows.parse(text) {
+    [who, word, of] = row.cells else fail row.mistake("expected three cells, as in P1,parent,P2")
+    kind = Kind.from_name(word)
+      else fail row.mistake("\"{word}\" isn't parent, guardian, spouse or sibling")
+
+    for name in [who, of] {
+      if not is_on_file(name) and not is_label(name) {
+        fail row.mistake("\"{name}\" isn't on file. Put ~ before someone who isn't meant to be")
+      }
+    }
+
+    if who == of { fail row.mistake("{who} can't be their own {word}") }
+    is_repeat = kind.is_mutual() and ties.has(Tie { who: of, kind, of: who })
+    if not is_repeat { ties.add(Tie { who, kind, of }) }
+  }
+
+  ties.keys()
+}
