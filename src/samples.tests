@@ -1,6 +1,7 @@
 // What the other tests share.
 import time
 import ./records { Person, PersonId, Sex }
+import ./ties { Kind, Tie }
 
 pub const sample_file: [u8] = embed "../examples/households.dat"
 
@@ -9,4 +10,20 @@ pub fn date(text: Str) -> time.Date { time.Date.read(text) else panic("{text} is
 // Everyone made here has the same surname, which must never make them relatives.
 pub fn person(id: PersonId, sex: Sex = :female, born: Str = "1980-01-01") -> Person {
   Person { id, surname: "Same", given: "", sex, born: date(born) }
+}
+
+// Reads ties such as "A parent B; B spouse C".
+pub fn ties_from(text: Str) -> List<Tie> {
+  ties.parse(text.replace("; ", "\n").replace(" ", ","), _ => true) catch e { panic("{e.message}") }
+}
+
+// With so few people, generated ties often meet.
+pub type Someone = Int where 0 <= it <= 5
+pub data DrawnTie { who: Someone, kind: Kind, of: Someone }
+
+// Leaves out a tie from someone to themselves, which the ties file refuses.
+pub fn drawn_ties(drawn: [DrawnTie]) -> List<Tie> {
+  drawn
+    .filter(tie => tie.who != tie.of)
+    .map(tie => Tie { who: "P{tie.who}", kind: tie.kind, of: "P{tie.of}" })
 }
