@@ -61,3 +61,11 @@ pub data Line {
 // The first line is the main applicant's, and its number is 1.
 pub data Household { case_number: CaseNumber, lines: List<Line> }
   where 1 <= lines.size <= max_members
+
+// A household before its codes and links are worked out. The main applicant is first.
+pub data Group { case_number: CaseNumber, members: List<Person> }
+  where 1 <= members.size <= max_members
+
+pub fn Household.group(self) -> Group {
+  Group { case_number: @case_number, members: @lines.map(line => line.person) }
+}

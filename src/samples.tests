@@ -1,6 +1,6 @@
 // What the other tests share.
 import time
-import ./records { Person, PersonId, Sex }
+import ./records { Household, Person, PersonId, Sex }
 import ./ties { Kind, Tie }
 
 pub const sample_file: [u8] = embed "../examples/households.dat"
@@ -26,4 +26,13 @@ pub fn drawn_ties(drawn: [DrawnTie]) -> List<Tie> {
   drawn
     .filter(tie => tie.who != tie.of)
     .map(tie => Tie { who: "P{tie.who}", kind: tie.kind, of: "P{tie.of}" })
+}
+
+// Gives each line as its identifier, code, mother's line and father's line, as in "P3 CH 2 1".
+pub fn summary(household: Household) -> Text {
+  household.lines
+    .map(
+      line => "{line.person.id} {line.relationship.code} {line.mother else 0} {line.father else 0}"
+    )
+    .join(", ")
 }
