@@ -1,0 +1,74 @@
+// What a caseworker can do to households, and the file that lists it.
+import time
+import ./records { BirthDate, CaseNumber, Name, Person, PersonId, Sex }
+import ./rows { Row }
+
+pub type Change =
+  | split(CaseNumber, applicant: PersonId, others: List<PersonId>)
+  | move(to: CaseNumber, List<PersonId>)
+  | reunite(into: CaseNumber, from: CaseNumber)
+  | applicant(PersonId)
+  | open(CaseNumber, Person)
+  | add(CaseNumber, Person)
+  | recalculate(CaseNumber)
+
+table Verb    | operands: Str {
+  split       | "NEW-CASE,APPLICANT,PERSON..."
+  move        | "CASE,PERSON..."
+  reunite     | "CASE,CASE-THAT-JOINS-IT"
+  applicant   | "PERSON"
+  open        | "NEW-CASE,PERSON,SURNAME,GIVEN-NAMES,SEX,BORN"
+  add         | "CASE,PERSON,SURNAME,GIVEN-NAMES,SEX,BORN"
+  recalculate | "CASE"
+}
+
+pub fn parse(row: Row) -> Change {
+  verb = Verb.from_name(row.cells[0]) else fail row.mistake(
+    "\"{row.cells[0]}\" isn't one of {Verb.all.map(each => each.name).join(", ")}"
+  )
+
+  match (verb, row.cells.size - 1) {
+    (:split, count) if count >= 2 =>
+      :split(identifier(row, 1), identifier(row, 2), identifiers(row, 3))
+    (:move, count) if count >= 2 => :move(identifier(row, 1), identifiers(row, 2))
+    (:reunite, 2) => :reunite(identifier(row, 1), identifier(row, 2))
+    (:applicant, 1) => :applicant(identifier(row, 1))
+    (:open, 6) => :open(identifier(row, 1), newcomer(row))
+    (:add, 6) => :add(identifier(row, 1), newcomer(row))
+    (:recalculate, 1) => :recalculate(identifier(row, 1))
+    else => fail row.mistake("expected {verb.name},{verb.operands}")
+  }
+}
+
+fn identifier(row: Row, at: Int) -> PersonId {
+  cell = row.cells[at]
+  PersonId.of(cell) else fail row.mistake("\"{cell}\" isn't 1 to 10 capitals, digits or hyphens")
+}
+
+fn identifiers(row: Row, from: Int) -> List<PersonId> {
+  var found = List<PersonId>()
+  for at in from..row.cells.size { found.push(identifier(row, at)) }
+  found
+}
+
+// The old writer cut a long name short. This leaves it to the caseworker to say how.
+fn name(row: Row, at: Int) -> Name {
+  cell = row.cells[at]
+  Name.of(cell) else fail row.mistake("\"{cell}\" doesn't fit in 26 Latin-1 characters")
+}
+
+fn newcomer(row: Row) -> Person {
+  id = identifier(row, 2)
+  surname = name(row, 3)
+  if surname.is_empty() {
+    fail row.mistake("someone with one name has it as their surname")
+  }
+
+  sex = Sex.all.first_where(sex => sex.letter == row.cells[5])
+    else fail row.mistake("the sex isn't F, M or X")
+  born =
+    birth_date(row.cells[6]) else fail row.mistake("the birth date isn't a date like 2019-03-27")
+  Person { id, surname, given: name(row, 4), sex, born }
+}
+
+fn birth_date(cell: Str) -> BirthDate? { BirthDate.of(try time.Date.read(cell)) }

@@ -1,0 +1,35 @@
+import ./samples { date }
+
+fn parsed(line: Str) -> Change { parse(rows.parse(line)[0]) }
+
+test "each change" {
+  expect parsed("split,C2,P1") == :split("C2", "P1", [])
+  expect parsed("split,C2,P1,P2,P3") == :split("C2", "P1", ["P2", "P3"])
+  expect parsed("move,C2,P1,P2") == :move("C2", ["P1", "P2"])
+  expect parsed("reunite,C1,C2") == :reunite("C1", "C2")
+  expect parsed("applicant,P1") == :applicant("P1")
+  expect parsed("recalculate,C1") == :recalculate("C1")
+
+  baby = Person { id: "P9", surname: "Teyú", given: "", sex: :other, born: date("2026-12-31") }
+  expect parsed("open,C1,P9,Teyú,,X,2026-12-31") == :open("C1", baby)
+  expect parsed("add,C1,P9,Teyú,,X,2026-12-31") == :add("C1", baby)
+}
+
+test "what the format can't hold is refused, and never cut to fit" {
+  line = each(
+    "merge,C1,C2",
+    "split,C2",
+    "move,C2",
+    "move,C2,,P1",
+    "applicant,P1,P2",
+    "applicant,p1",
+    "applicant,P1234567890",
+    "add,C1,P9,,Ann,F,2020-01-01",
+    "add,C1,P9,Nguyễn,An,F,2020-01-01",
+    "add,C1,P9,Teyu,abcdefghijklmnopqrstuvwxyza,F,2020-01-01",
+    "add,C1,P9,Teyu,Ann,f,2020-01-01",
+    "add,C1,P9,Teyu,Ann,F,2021-02-29",
+    "add,C1,P9,Teyu,Ann,F,0000-01-01",
+  )
+  expect parsed(line) fails rows.Mistake { line: 1, .. }
+}
