@@ -1,0 +1,77 @@
+// Finds the children who have no guardian with them.
+import time { Date }
+import ./family { Family, says }
+import ./records { CaseNumber, Group, Person }
+import ./ties { Tie }
+
+const adult_age = 18
+
+pub type Concern = separated | guardian_is_a_child | no_guardian_recorded
+pub data Flag { child: Person, case_number: CaseNumber, concern: Concern, guardians: List<Text> }
+
+// Someone born on 29 February comes of age on 1 March.
+pub fn is_child(person: Person, today: Date) -> Bool {
+  claim result == (as_number(today) - as_number(person.born) < 18_00_00)
+
+  born = person.born
+  (today.year - adult_age, today.month, today.day) < (born.year, born.month, born.day)
+}
+
+spec fn as_number(date: Date) -> Int { date.year * 10_000 + date.month * 100 + date.day }
+
+// A guardian tie overrides the parents, since one of them may have lost custody.
+spec fn is_guardian(recorded: [Tie], who: Text, child: Text) -> Bool {
+  says(recorded, who, :guardian, child)
+    or (says(recorded, who, :parent, child)
+      and every other: Text { not says(recorded, other, :guardian, child) })
+}
+
+fn guardians_of(child: Text, family: Family) -> List<Text> {
+  claim every who: Text { result.has(who) == is_guardian(family.ties, who, child) }
+
+  appointed = family.all(:guardian, child)
+  if appointed.is_empty() { family.all(:parent, child) } else { appointed }
+}
+
+fn flag_for(person: Person, group: Group, family: Family, today: Date) -> Flag? {
+  // A person is flagged just when they're a child, and no adult in the household is their guardian.
+  claim (result is none)
+    == (not is_child(person, today) or any member in group.members {
+      is_guardian(family.ties, member.id, person.id) and not is_child(member, today)
+    })
+
+  claim if result is some(flag) {
+    flag.child == person and flag.case_number == group.case_number
+  }
+
+  if not is_child(person, today) { return none }
+  guardians = guardians_of(person.id, family)
+  present = group.members.filter(member => guardians.has(member.id))
+  if present.any(guardian => not is_child(guardian, today)) { return none }
+
+  concern: Concern = if guardians.is_empty() {
+    :no_guardian_recorded
+  } else if present.is_empty() {
+    :separated
+  } else {
+    :guardian_is_a_child
+  }
+
+  Flag { child: person, case_number: group.case_number, concern, guardians }
+}
+
+pub fn flags_in(group: Group, family: Family, today: Date) -> List<Flag> {
+  // A child is never left unflagged among people none of whom is a recorded parent or guardian.
+  claim every person in group.members {
+    is_alone = every member in group.members {
+      not says(family.ties, member.id, :parent, person.id)
+        and not says(family.ties, member.id, :guardian, person.id)
+    }
+
+    if is_child(person, today) and is_alone {
+      any flag in result { flag.child == person }
+    }
+  }
+
+  group.members.filter_map(person => flag_for(person, group, family, today))
+}
