@@ -1,0 +1,46 @@
+import ./records { Line }
+import ./samples { person, sample_file }
+import ./writer
+
+fn sample() -> List<Household> { OldFormat.read(sample_file) }
+
+fn check(meant: [Household], newcomers: [Person] = [], recalculated: Set<CaseNumber> = Set()) {
+  _ = read_back(writer.encode(meant), meant, Reading(sample_file), newcomers, recalculated)
+}
+
+test "a fair change passes" {
+  var households = sample()
+  households[1].lines.push(Line { person: person("P9"), relationship: :unrelated })
+  households.reverse()
+  check(households, newcomers: [person("P9")])
+}
+
+test "records that the old reader refuses are caught" {
+  var households = sample()
+  households[1].lines.push(households[3].lines[1])
+  expect check(households) fails Fault.refused(_)
+}
+
+test "records that read differently are caught" {
+  file = sample_file.replace("CH0201", "CH0501")
+  expect read_back(file, sample(), Reading(sample_file), [], Set()) fails Fault.misread
+}
+
+test "a person who is lost, invented or altered is caught" {
+  var households = sample()
+  match each(0..4) {
+    0 => households[1].lines.truncate(2)
+    1 => households[1].lines.push(Line { person: person("P9"), relationship: :unrelated })
+    2 => households[1].lines[2].person.id = "P9"
+    else => households[1].lines[2].person.given = "Pat"
+  }
+
+  expect check(households) fails Fault.people_differ
+}
+
+test "an unchanged household's bytes may differ only if it was to be recalculated" {
+  var households = sample()
+  households[3].lines[1].relationship = :unrelated
+  expect check(households) fails Fault.bytes_differ("C400")
+  check(households, recalculated: Set.of(["C400"]))
+}
