@@ -1,0 +1,94 @@
+// Finds the ties that a file doesn't state, and says why.
+import ./coding
+import ./family { Family, says }
+import ./records { CaseNumber, Household }
+import ./ties { Tie }
+
+pub type Reason =
+  | not_on_file(Text)
+  | apart(CaseNumber, CaseNumber)
+  | not_recalculated(CaseNumber)
+  | parent_of_other_sex
+  | link_taken
+  | neither_is_applicant
+  | applicants_guardian
+  | second_spouse
+  | closer_code
+
+pub fn Reason.words(self) -> Text {
+  match self {
+    :not_on_file(name) => "{name} isn't on file"
+    :apart(first, second) => "they're in different households, {first} and {second}"
+    :not_recalculated(number) => "{number} was kept as it was. To add it, use recalculate,{number}"
+    :parent_of_other_sex => "there's no link for a parent of sex X"
+    :link_taken => "a line links to only one mother and one father"
+    :neither_is_applicant => "neither is the main applicant"
+    :applicants_guardian => "there's no code for the main applicant's guardian"
+    :second_spouse => "a household has only one spouse"
+    :closer_code => "a line has only one code, and a closer relationship took it"
+  }
+}
+
+pub data Omission { tie: Tie, reason: Reason }
+
+// Goes by what the records say, and not by what the writer meant them to say.
+pub fn find(households: [Household], family: Family) -> List<Omission> {
+  var places = Map<Text, Place>()
+  for household_at, household in households {
+    for line_at, line in household.lines {
+      places[line.person.id] = Place { household_at, line_at }
+    }
+  }
+
+  if_recalculated = Family(households.flat_map(household => {
+    coding.stated_ties(coding.record_of(household.group(), family))
+  }))
+
+  unstated(family.ties, households.flat_map(coding.stated_ties))
+    .map(tie => Omission { tie, reason: reason_for(tie, households, places, if_recalculated) })
+}
+
+spec fn is_shown(stated: [Tie], tie: Tie) -> Bool {
+  says(stated, tie.who, tie.kind, tie.of)
+    or (tie.kind is :sibling and any parent: Text {
+      says(stated, parent, :parent, tie.who) and says(stated, parent, :parent, tie.of)
+    })
+}
+
+fn unstated(recorded: [Tie], stated: [Tie]) -> List<Tie> {
+  // No tie is lost in silence.
+  claim every tie in recorded { is_shown(stated, tie) or result.has(tie) }
+  claim every tie in result {
+    recorded.has(tie) and (tie.who == tie.of or not is_shown(stated, tie))
+  }
+
+  shown = Family(stated)
+  recorded.filter(tie => not shown.holds(tie))
+}
+
+type Place { household_at: Size, line_at: Size }
+
+fn reason_for(
+  tie: Tie,
+  households: [Household],
+  places: Map<Text, Place>,
+  if_recalculated: Family,
+) -> Reason {
+  who = places.get(tie.who) else return :not_on_file(tie.who)
+  of = places.get(tie.of) else return :not_on_file(tie.of)
+  household = households[who.household_at]
+  if who.household_at != of.household_at {
+    return :apart(household.case_number, households[of.household_at].case_number)
+  }
+
+  if if_recalculated.holds(tie) { return :not_recalculated(household.case_number) }
+
+  match tie.kind {
+    :parent if household.lines[who.line_at].person.sex is :other => :parent_of_other_sex
+    :parent => :link_taken
+    _ if who.line_at != 0 and of.line_at != 0 => :neither_is_applicant
+    :spouse => :second_spouse
+    :guardian if of.line_at == 0 => :applicants_guardian
+    :guardian | :sibling => :closer_code
+  }
+}
