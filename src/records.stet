@@ -69,3 +69,12 @@ pub data Group { case_number: CaseNumber, members: List<Person> }
 pub fn Household.group(self) -> Group {
   Group { case_number: @case_number, members: @lines.map(line => line.person) }
 }
+
+pub fn people_by_id(households: [Household]) -> Map<Text, read Person> {
+  var people = Map<Text, read Person>()
+  for household in households {
+    for line in household.lines { people[line.person.id] = line.person }
+  }
+
+  people
+}
