@@ -9,8 +9,6 @@ pub data Tie { who: Text, kind: Kind, of: Text }
 
 pub fn Kind.is_mutual(self) -> Bool { self is :spouse | :sibling }
 
-pub fn Tie.words(self) -> Text { "{@who} is {@kind.name} of {@of}" }
-
 fn is_label(name: Str) -> Bool {
   name.starts_with("~") and name.size > 1 and not name.chars.any(char => char.is_unsafe_to_print())
 }

@@ -1,5 +1,5 @@
 fn parsed(text: Str) -> List<Text> {
-  parse(text, name => name is "A" | "B").map(tie => tie.words())
+  parse(text, name => name is "A" | "B").map(tie => "{tie.who} is {tie.kind.name} of {tie.of}")
 }
 
 test "each tie is kept once" {
