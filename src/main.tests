@@ -1,0 +1,79 @@
+// These run the real main, and the real Python reader, on a simulated machine.
+import server/scenarios {
+  CommandResult, check_all_or_nothing, check_concurrent, read_file, read_file_bytes, run_command,
+  write_file,
+}
+import ./old_format { OldFormat }
+import ./samples { sample_changes, sample_file, sample_report, sample_ties, summary }
+
+const unchanged = "write old.dat --ties ties.csv --date 2027-01-07 --out new"
+const changed = "{unchanged} --changes changes.csv"
+
+fn in_office(scene: fn()) {
+  scenarios.run(
+    main,
+    autostart: false,
+    files: [("old.dat", sample_file), ("ties.csv", sample_ties), ("changes.csv", sample_changes)],
+    scene,
+  )
+}
+
+fn refusal(exit_code: Int, message: Str) -> CommandResult {
+  CommandResult { exit_code, stderr: "households: {message}\n" }
+}
+
+test "the caseworker gets new records and a report" with scenarios {
+  in_office(() => {
+    stdout = "Children flagged: 1\nTies that the records don't express: 6\n"
+      + "Disagreements to check: 0\nHouseholds changed: 4\n"
+    expect run_command(changed) == CommandResult { stdout }
+    expect read_file("new/report.txt") == sample_report
+    expect read_file_bytes("old.dat") == sample_file
+
+    saved = read_file_bytes("new/households.dat") else panic("it wasn't saved")
+    expect summary(OldFormat.read(saved)[0]) == "P102 PA 0 0, P101 SP 0 0, P104 CH 1 2"
+  })
+}
+
+test "an earlier run's folder is never replaced" with scenarios {
+  in_office(() => {
+    expect run_command(unchanged).exit_code == 0
+    expect run_command(changed) == refusal(3, "can't save new: it already exists")
+    expect read_file_bytes("new/households.dat") == sample_file
+  })
+}
+
+test "bad input is refused, and nothing is written" with scenarios {
+  in_office(() => {
+    write_file("changes.csv", "move,C200,P101")
+    expect run_command(changed) == refusal(
+      1,
+      "the changes file: the main applicant has left C100. Name another, with applicant,PERSON",
+    )
+    write_file("ties.csv", "\nP101,parent,P101")
+    expect run_command(unchanged)
+      == refusal(1, "the ties file, line 2: P101 can't be their own parent")
+    write_file("old.dat", "")
+    expect run_command(unchanged) == refusal(1, "the records file, line 1: the trailer is missing")
+    expect run_command("{unchanged} --changes x") == refusal(2, "\"x\": no such file or folder")
+    expect read_file_bytes("new/households.dat") is none
+  })
+}
+
+test "records that the old reader reads differently aren't written" with scenarios {
+  households = OldFormat.read(sample_file)
+  OldFormat.read.answer_next(households)
+  OldFormat.read.answer_next(households.reversed())
+  in_office(() => {
+    expect run_command(unchanged).exit_code == 4
+    expect read_file_bytes("new/households.dat") is none
+  })
+}
+
+test "whatever fails, there are both files or neither" with scenarios {
+  in_office(() => check_all_or_nothing(changed))
+}
+
+test "two runs into one folder never mix their files" with scenarios {
+  in_office(() => check_concurrent(changed, unchanged, busy: ["in progress"]))
+}
