@@ -6,11 +6,13 @@ import time { Date }
 import zone
 import ./report { Report }
 import ./rewrite
+import ./takeover
 import ./verify { Reading }
 
 // Writes resettlement household records from explicit family ties.
 type Command =
   | write(records: cli.File, Write)  // make new records and a report from the old records
+  | ties(records: cli.File)          // print the ties that the records state, to start a ties file
 
 data Write {
   ties: cli.File,      // the family ties, with rows such as P1,parent,P2
@@ -50,6 +52,7 @@ fn run(command: Command) {
 
   match command {
     :write(records, options) => write(records, options)
+    :ties(records) => print_ties(records)
   }
 }
 
@@ -74,6 +77,14 @@ fn write(records: cli.File, options: Write) {
   }
 
   Console.print(findings.summary())
+}
+
+fn print_ties(records: cli.File) {
+  file = read_bytes(records)
+  reading = rewrite.read_records(file) catch refused { fail bad_input(refused) }
+  io.write_stdout(takeover.draft_ties(reading.households)) catch e {
+    fail Failure { cause: :not_saved, message: "the output is incomplete: {e}" }
+  }
 }
 
 // The folder appears whole or not at all, so there are never records without their report. It

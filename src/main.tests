@@ -77,3 +77,15 @@ test "whatever fails, there are both files or neither" with scenarios {
 test "two runs into one folder never mix their files" with scenarios {
   in_office(() => check_concurrent(changed, unchanged, busy: ["in progress"]))
 }
+
+test "an office takes over with drafted ties, and is told what they lack" with scenarios {
+  in_office(() => {
+    write_file("ties.csv", run_command("ties old.dat").stdout)
+    expect run_command(unchanged).exit_code == 0
+    expect read_file_bytes("new/households.dat") == sample_file
+
+    text = read_file("new/report.txt") else panic("it wasn't saved")
+    expect text.contains("(P202), born 2014-09-09, has no recorded guardian")
+    expect text.contains("Disagreements to check: 1\n  C200: Désiré Mulenzi (P202) was GC")
+  })
+}
