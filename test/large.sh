@@ -1,0 +1,19 @@
+#!/bin/sh
+# Runs the built program on many households, and on the largest that the format allows.
+set -e
+top=$(dirname "$0")/..
+
+check() {
+  PYTHONPATH=$top/legacy python3 -B "$top/test/large_office.py" "$1" "$2"
+  "$PROGRAM" write old.dat --ties ties.csv --changes changes.csv --date 2027-01-07 --out "new$2" > summary
+  cmp "new$2/households.dat" expected.dat
+  grep -qx "Children flagged: $(($1 / 2))" summary
+  grep -qx "Ties that the records don't express: $1" summary
+  grep -qx "Disagreements to check: 0" summary
+
+  "$PROGRAM" ties old.dat > draft.csv
+  [ "$(grep -vc '^#' draft.csv)" = "$(grep -c . ties.csv)" ]
+}
+
+check 10000 5
+check 200 99
