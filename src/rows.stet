@@ -5,19 +5,30 @@ pub data Row { line: Int, cells: List<Text> }
 pub data Mistake { line: Int, message: Text }
 
 // Leaves out comments, blank rows, and the empty cells with which a spreadsheet pads short rows.
+// Each line is read by itself, so that a stray quote can't swallow the rows after it.
 pub fn parse(text: Str) -> List<Row> {
-  var rows = List<Row>(), reader = csv.reader(text, ',')
-  loop {
-    has_row = reader.next() catch e { fail Mistake { line: e.line, message: "{e.kind.message()}" } }
-    if not has_row { return rows }
+  var rows = List<Row>()
+  for at, content in text.trim_prefix("\u{feff}").lines() {
+    line = at + 1
+    if content.has('\r') {
+      fail Mistake { line, message: "a CR isn't followed by an LF" }
+    }
 
+    if is_comment(content) { continue }
+
+    var reader = csv.reader(content, ',')
+    _ = reader.next() catch e { fail Mistake { line, message: "{e.kind.message()}" } }
     var cells = reader.row.map(cell => copy cell.trim())
     while cells.last() == "" { _ = cells.pop() }
-    if cells.first() is some(first) and not first.starts_with("#") {
-      rows.push(Row { line: reader.line, cells })
-    }
+
+    // A spreadsheet may have put a comment in quotes.
+    if cells.first() is some(first) and not is_comment(first) { rows.push(Row { line, cells }) }
   }
+
+  rows
 }
+
+fn is_comment(text: Str) -> Bool { text.trim_start().starts_with("#") }
 
 pub fn Row.mistake(self, message: Str) -> Mistake { Mistake { line: @line, message } }
 
@@ -25,3 +36,9 @@ expect parse("# a, note\r\n\r\n,,\r\n a ,,\"b,c\",,\r\n")
   == [Row { line: 4, cells: ["a", "", "b,c"] }]
 
 expect parse("a\n\"b") fails Mistake { line: 2, .. }
+
+test "a comment never hides a row" {
+  expect parse("\u{feff}# known as,\"Sam\na,b\n# or Sami\"\n\"# a, note\",,")
+    == [Row { line: 2, cells: ["a", "b"] }]
+  expect parse("# a note\ra,b\r") fails Mistake { line: 1, .. }
+}
