@@ -61,6 +61,16 @@ fn flag_for(person: Person, group: Group, family: Family, today: Date) -> Flag? 
 }
 
 pub fn flags_in(group: Group, family: Family, today: Date) -> List<Flag> {
+  claim every person in group.members {
+    is_separated = every member in group.members {
+      not is_guardian(family.ties, member.id, person.id)
+    }
+
+    if is_child(person, today) and is_separated {
+      any flag in result { flag.child == person }
+    }
+  }
+
   // A child is never left unflagged among people none of whom is a recorded parent or guardian.
   claim every person in group.members {
     is_alone = every member in group.members {

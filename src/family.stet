@@ -7,7 +7,7 @@ import ./ties { Kind, Tie }
 // Whether one of these ties says that `who` is the `kind` of `of`.
 pub spec fn says(recorded: [Tie], who: Text, kind: Kind, of: Text) -> Bool {
   recorded.has(Tie { who, kind, of })
-    or (kind.is_mutual() and recorded.has(Tie { who: of, kind, of: who }))
+    or ((kind is :spouse | :sibling) and recorded.has(Tie { who: of, kind, of: who }))
 }
 
 spec fn is_named(recorded: [Tie], name: Text) -> Bool {

@@ -59,3 +59,34 @@ test "a damaged file is refused, or else passes through untouched" (at: u16, byt
   rewrite = run(file, "", "") catch Refused { input: :records, .. } { return }
   expect rewrite.after.file == file
 }
+
+type Who = Int where 0 <= it < 12
+
+test "after any regrouping, surnames make no difference and a second run changes nothing" (
+  leaving: List<Who>,
+  is_renamed: [Bool; 12],
+) {
+  var households = OldFormat.read(sample_file)
+  ids = records.people_by_id(households).keys()
+  movers = Set.of(leaving.map(who => copy ids[who])).keys()
+  var changes_text = if movers.is_empty() { "" } else { "split,C9,{movers.join(",")}\n" }
+  for household in households {
+    stayer = household.lines.first_where(line => not movers.has(line.person.id)) else continue
+    changes_text += "applicant,{stayer.person.id}\n"
+  }
+
+  var at = 0
+  for edit household in households {
+    for edit line in household.lines {
+      if is_renamed[at] { line.person.surname = "Same" }
+      at += 1
+    }
+  }
+
+  after = run(OldFormat.write(households), sample_ties, changes_text).after
+  expect after.households.map(household => "{household.case_number}: {summary(household)}")
+    == rewritten(sample_ties, changes_text)
+
+  again = after.households.map(household => "recalculate,{household.case_number}").join("\n")
+  expect run(after.file, sample_ties, again).after.file == after.file
+}
