@@ -21,3 +21,25 @@
 6. No tie is lost in silence: the new records state it, or the report lists it.
 7. I never get records that the old reader refuses or reads differently, nor records without their
    report.
+
+## Other rules
+- A household is unchanged if it ends up with the same people and applicant, even after changes that
+  cancel out.
+- An applicant is never guessed. If one leaves and others stay, the changes have to name another.
+- The applicant is on line 01, and the others keep their order, with arrivals last. New cases go at
+  the end of the file.
+- A case that everyone has left is dropped from the file. Its number can't be opened again in that
+  run, but later runs don't know of it.
+- A changed household is written from the ties alone. A code or link that only its old record had is
+  dropped, and reported.
+- A child is also flagged if no guardian is recorded, or if the only ones with them are children.
+  Every household is checked, changed or not.
+- People with a recorded parent in common are siblings. A sibling's sibling, or a parent's spouse, is
+  only OR. A guardian tie makes nobody kin.
+- Of two spouses, mothers or fathers in a household, the one on the earlier line gets the code or the
+  link. A second spouse is OR. A parent of sex X gets no link.
+- A parent who is no older than their child is reported and not refused, as a birth date may be an
+  estimate.
+- A new name that doesn't fit in 26 Latin-1 characters is refused, and never cut or respelled. A
+  hundredth person in a household is refused too.
+- One mistake in any input refuses the whole run. A folder that exists is never written into.
