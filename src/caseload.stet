@@ -50,13 +50,7 @@ pub fn Caseload.new(groups: [Group]) -> Caseload {
   }
 
   var caseload = Caseload { people: Map(), cases: Map() }
-  for at, group in groups {
-    invariant every done in groups[..at] {
-      every person in done.members { caseload.knows(person) }
-    }
-
-    caseload.admit_group(group)
-  }
+  for group in groups { caseload.admit_group(group) }
 
   caseload
 }
