@@ -1,5 +1,5 @@
 // Turns ties into a household's codes and links, and those back into ties.
-import ./family { Family, says }
+import ./family { Family, is_named, says }
 import ./records { Group, Household, Line, LineNumber, Person, Sex }
 import ./ties { Tie }
 
@@ -21,9 +21,23 @@ spec fn is_right_link(
   }
 }
 
+spec fn has_code_from_ties(line: Line, applicant: Text, recorded: [Tie]) -> Bool {
+  id = line.person.id
+  match line.relationship {
+    :applicant => id == applicant
+    :spouse => says(recorded, id, :spouse, applicant)
+    :child => says(recorded, applicant, :parent, id)
+    :parent => says(recorded, id, :parent, applicant)
+    :ward => says(recorded, applicant, :guardian, id)
+    :unrelated => true
+    else => is_named(recorded, id) and is_named(recorded, applicant)
+  }
+}
+
 pub fn record_of(group: Group, family: Family) -> Household {
   claim result.case_number == group.case_number and result.lines.size == group.members.size
   claim every at, line in result.lines { line.person == group.members[at] }
+  claim every line in result.lines { has_code_from_ties(line, group.members[0].id, family.ties) }
   claim every line in result.lines {
     is_right_link(line.mother, :female, line.person, group.members, family.ties)
       and is_right_link(line.father, :male, line.person, group.members, family.ties)

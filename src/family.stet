@@ -10,7 +10,7 @@ pub spec fn says(recorded: [Tie], who: Text, kind: Kind, of: Text) -> Bool {
     or ((kind is :spouse | :sibling) and recorded.has(Tie { who: of, kind, of: who }))
 }
 
-spec fn is_named(recorded: [Tie], name: Text) -> Bool {
+pub spec fn is_named(recorded: [Tie], name: Text) -> Bool {
   any tie in recorded { tie.who == name or tie.of == name }
 }
 
