@@ -1,6 +1,7 @@
 // Finds the children who have no guardian with them.
 import time { Date }
-import ./family { Family, says }
+import ./family { Family }
+import ./kinship { says }
 import ./records { CaseNumber, Group, Person }
 import ./ties { Tie }
 

@@ -1,5 +1,6 @@
 // Turns ties into a household's codes and links, and those back into ties.
-import ./family { Family, is_named, says }
+import ./family { Family }
+import ./kinship { is_named, says }
 import ./records { Group, Household, Line, LineNumber, Person, Sex }
 import ./ties { Tie }
 

@@ -1,18 +1,9 @@
 // Works out relationships from ties. Nothing here is given a name, an age or an address, so
 // nothing can be inferred from one.
-import graph { UnionFind }
+import ./circles { Circles, Numbering, share_a_number }
+import ./kinship { Chain, are_kin, are_next_of_kin, has_chain, is_named, says }
 import ./records { Relationship }
 import ./ties { Kind, Tie }
-
-// Whether one of these ties says that `who` is the `kind` of `of`.
-pub spec fn says(recorded: [Tie], who: Text, kind: Kind, of: Text) -> Bool {
-  recorded.has(Tie { who, kind, of })
-    or ((kind is :spouse | :sibling) and recorded.has(Tie { who: of, kind, of: who }))
-}
-
-pub spec fn is_named(recorded: [Tie], name: Text) -> Bool {
-  any tie in recorded { tie.who == name or tie.of == name }
-}
 
 type Index = Map<(Kind, Text), List<Text>>
 
@@ -20,15 +11,12 @@ spec fn is_listed(index: Index, who: Text, kind: Kind, of: Text) -> Bool {
   index.get((kind, of)) is some(listed) and listed.has(who)
 }
 
-pub type Family {
-  pub readonly ties: List<Tie>,
-  index: Index,
-  circles: Map<Text, Size>,  // People have the same number if a chain of kin joins them.
-}
+pub type Family { pub readonly ties: List<Tie>, index: Index, circles: Numbering }
   claim every who: Text, kind: Kind, of: Text {
     is_listed(@index, who, kind, of) == says(@ties, who, kind, of)
   }
   claim every name, _ in @circles { is_named(@ties, name) }
+  claim every a: Text, b: Text { share_a_number(@circles, a, b) == are_kin(@ties, a, b) }
 
 pub fn Family.new(recorded: [Tie]) -> Family {
   claim result.ties == recorded
@@ -47,21 +35,57 @@ pub fn Family.new(recorded: [Tie]) -> Family {
 }
 
 // A guardian isn't kin, so that tie doesn't join two families.
-fn circles_of(recorded: [Tie]) -> Map<Text, Size> {
+fn circles_of(recorded: [Tie]) -> Numbering {
   claim every name, _ in result { is_named(recorded, name) }
+  claim every a: Text, b: Text { share_a_number(result, a, b) == are_kin(recorded, a, b) }
 
-  var numbers = Map<Text, Size>(), sets = UnionFind.new()
-  for tie in recorded {
-    if tie.kind is :guardian { continue }
-    for name in [tie.who, tie.of] {
-      if not numbers.has(name) { numbers[name] = numbers.size }
+  proof kinship.kinship_spreads(recorded)
+  var found = Circles()
+  for at, tie in recorded {
+    invariant every name: Text {
+      if found.has(name) { is_named(recorded, name) }
     }
 
-    _ = sets.union(numbers[tie.who], numbers[tie.of])
+    invariant every a: Text, b: Text {
+      if found.are_joined(a, b) { are_kin(recorded, a, b) }
+    }
+
+    invariant every done in recorded[..at] {
+      done.kind is :guardian or found.are_joined(done.who, done.of)
+    }
+
+    if tie.kind is :guardian { continue }
+    prove are_next_of_kin(recorded, tie.who, tie.of) and are_next_of_kin(recorded, tie.of, tie.who)
+    prove are_kin(recorded, tie.who, tie.of) and are_kin(recorded, tie.of, tie.who)
+    found.join(tie.who, tie.of)
   }
 
-  for _, edit number in numbers { number = sets.find(number) }
+  numbers = found.into_numbering()
+  prove every a: Text, b: Text, chain: Chain {
+    if has_chain(recorded, a, b, chain.length) { share_a_number(numbers, a, b) }
+  } by {
+    chain_stays_in_circle(recorded, numbers, a, b, chain.length)
+  }
+
   numbers
+}
+
+proof fn chain_stays_in_circle(recorded: [Tie], numbers: Numbering, a: Text, b: Text, length: Int) {
+  require every tie in recorded {
+    tie.kind is :guardian or share_a_number(numbers, tie.who, tie.of)
+  }
+
+  require has_chain(recorded, a, b, length)
+  claim share_a_number(numbers, a, b)
+  decreases max(length, 0)
+
+  if length > 0 {
+    prove every via: Text {
+      if has_chain(recorded, a, via, length - 1) { share_a_number(numbers, a, via) }
+    } by {
+      chain_stays_in_circle(recorded, numbers, a, via, length - 1)
+    }
+  }
 }
 
 // Returns everyone whom a tie names as this person's parent, guardian, spouse or sibling.

@@ -25,6 +25,21 @@ test "nothing is assumed" {
   expect code("A parent B; X parent Y") == "NR"
 }
 
+test "a chain of any length makes kin, in whatever order its ties come" {
+  var recorded = List<Tie>()
+  stride = each(1, 7, 299)
+  for n in 0..300 {
+    at = n * stride % 300
+    kind: Kind = if at == 200 { :guardian } else { :parent }
+    recorded.push(Tie { who: "P{at}", kind, of: "P{at + 1}" })
+  }
+
+  family = Family(recorded)
+  for n in 3..=300 {
+    expect family.relationship("P{n}", "P0").code == if n <= 200 { "OR" } else { "NR" }
+  }
+}
+
 test "the closer relationship wins" {
   expect code("A guardian X; A sibling S; S parent X") == "NN"
   expect code("A spouse S; S parent X; A parent X") == "CH"

@@ -1,6 +1,7 @@
 // Finds the ties that a file doesn't state, and says why.
 import ./coding
-import ./family { Family, says }
+import ./family { Family }
+import ./kinship { says }
 import ./records { CaseNumber, Household }
 import ./ties { Tie }
 
