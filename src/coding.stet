@@ -1,7 +1,7 @@
 // Turns ties into a household's codes and links, and those back into ties.
 import ./family { Family }
-import ./kinship { is_named, says }
-import ./records { Group, Household, Line, LineNumber, Person, Sex }
+import ./kinship { are_strangers, is_closest, says }
+import ./records { Group, Household, Line, LineNumber, Person, Relationship, Sex }
 import ./ties { Tie }
 
 // A link is to a parent of that sex in the household, and is empty only if there's none.
@@ -22,31 +22,46 @@ spec fn is_right_link(
   }
 }
 
-spec fn has_code_from_ties(line: Line, applicant: Text, recorded: [Tie]) -> Bool {
-  id = line.person.id
-  match line.relationship {
-    :applicant => id == applicant
-    :spouse => says(recorded, id, :spouse, applicant)
-    :child => says(recorded, applicant, :parent, id)
-    :parent => says(recorded, id, :parent, applicant)
-    :ward => says(recorded, applicant, :guardian, id)
-    :unrelated => true
-    else => is_named(recorded, id) and is_named(recorded, applicant)
+// A code is the closest that the ties give, except that only the first of several spouses is SP.
+spec fn is_right_code(code: Relationship, at: Int, members: [Person], recorded: [Tie]) -> Bool {
+  require 0 <= at < members.size
+
+  (id, applicant) = (members[at].id, members[0].id)
+  is_later_spouse = is_closest(recorded, id, :spouse, applicant) and any earlier in 0..at {
+    is_closest(recorded, members[earlier].id, :spouse, applicant)
   }
+
+  if is_later_spouse { code is :other_relative } else { is_closest(recorded, id, code, applicant) }
 }
 
 pub fn record_of(group: Group, family: Family) -> Household {
   claim result.case_number == group.case_number and result.lines.size == group.members.size
   claim every at, line in result.lines { line.person == group.members[at] }
-  claim every line in result.lines { has_code_from_ties(line, group.members[0].id, family.ties) }
+  claim every at, line in result.lines {
+    is_right_code(line.relationship, at, group.members, family.ties)
+  }
+
   claim every line in result.lines {
     is_right_link(line.mother, :female, line.person, group.members, family.ties)
       and is_right_link(line.father, :male, line.person, group.members, family.ties)
   }
 
+  // Nobody from an unconnected family is made a relative, and no relative is made a stranger.
+  claim every line in result.lines {
+    (line.relationship is :unrelated)
+      == are_strangers(family.ties, line.person.id, group.members[0].id)
+  }
+
+  applicant = group.members[0].id
   var lines = List<Line>(), has_spouse = false
-  for person in group.members {
-    var relationship = family.relationship(person.id, group.members[0].id)
+  for at, person in group.members {
+    invariant lines.size == at
+    invariant has_spouse == any earlier in 0..at {
+      is_closest(family.ties, group.members[earlier].id, :spouse, applicant)
+    }
+
+    var relationship = family.relationship(person.id, applicant)
+    proof kinship.only_strangers_are_unrelated(family.ties, person.id, relationship, applicant)
     if relationship is :spouse {
       if has_spouse { relationship = :other_relative }  // The old reader allows only one.
       has_spouse = true

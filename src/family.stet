@@ -1,7 +1,9 @@
 // Works out relationships from ties. Nothing here is given a name, an age or an address, so
 // nothing can be inferred from one.
 import ./circles { Circles, Numbering, share_a_number }
-import ./kinship { Chain, are_kin, are_next_of_kin, has_chain, is_named, says }
+import ./kinship {
+  Chain, are_kin, are_next_of_kin, are_siblings, has_chain, is_closest, is_named, says,
+}
 import ./records { Relationship }
 import ./ties { Kind, Tie }
 
@@ -108,6 +110,8 @@ fn Family.are_spouses(self, a: Text, b: Text) -> Bool { @all(:spouse, b).has(a) 
 
 // Half siblings count, so a sibling's sibling needn't be one.
 fn Family.are_siblings(self, a: Text, b: Text) -> Bool {
+  claim result == are_siblings(@ties, a, b)
+
   if a == b { return false }
   @all(:sibling, b).has(a) or @all(:parent, a).any(parent => @is_parent(parent, b))
 }
@@ -118,6 +122,8 @@ fn Family.are_kin(self, a: Text, b: Text) -> Bool {
 
 // Returns what `person` is to `applicant`. If several relationships fit, the first here wins.
 pub fn Family.relationship(self, person: Text, applicant: Text) -> Relationship {
+  claim is_closest(@ties, person, result, applicant)
+
   // Someone whom no tie names is nobody's relative, and has none.
   claim if person != applicant and not (is_named(@ties, person) and is_named(@ties, applicant)) {
     result is :unrelated

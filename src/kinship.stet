@@ -1,5 +1,6 @@
 // What the ties mean, in the terms that claims use. None of this runs, and it calls no code that
 // does, so a slip in family.stet can't change it.
+import ./records { Relationship }
 import ./ties { Kind, Tie }
 
 // Whether one of these ties says that `who` is the `kind` of `of`.
@@ -32,6 +33,108 @@ pub spec data Chain { length: Int }
 pub spec fn are_kin(recorded: [Tie], a: Text, b: Text) -> Bool {
   opaque
   any chain: Chain { has_chain(recorded, a, b, chain.length) }
+}
+
+pub spec fn are_siblings(recorded: [Tie], a: Text, b: Text) -> Bool {
+  a != b
+    and (says(recorded, a, :sibling, b) or any parent: Text {
+      says(recorded, parent, :parent, a) and says(recorded, parent, :parent, b)
+    })
+}
+
+// Whether it's true to call `person` this relative of `applicant`, even if a closer word fits too.
+pub spec fn fits(
+  recorded: [Tie],
+  person: Text,
+  relationship: Relationship,
+  applicant: Text,
+) -> Bool {
+  match relationship {
+    :applicant => person == applicant
+    :spouse => says(recorded, person, :spouse, applicant)
+    :child => says(recorded, applicant, :parent, person)
+    :parent => says(recorded, person, :parent, applicant)
+    :sibling => are_siblings(recorded, person, applicant)
+    :grandchild => any child: Text {
+      says(recorded, applicant, :parent, child) and says(recorded, child, :parent, person)
+    }
+    :grandparent => any parent: Text {
+      says(recorded, parent, :parent, applicant) and says(recorded, person, :parent, parent)
+    }
+    :stepchild => any spouse: Text {
+      says(recorded, spouse, :spouse, applicant) and says(recorded, spouse, :parent, person)
+    }
+    :niece_or_nephew => any sibling: Text {
+      are_siblings(recorded, sibling, applicant) and says(recorded, sibling, :parent, person)
+    }
+    :aunt_or_uncle => any parent: Text {
+      says(recorded, parent, :parent, applicant) and are_siblings(recorded, person, parent)
+    }
+    :child_in_law => any child: Text {
+      says(recorded, applicant, :parent, child) and says(recorded, child, :spouse, person)
+    }
+    :parent_in_law => any spouse: Text {
+      says(recorded, spouse, :spouse, applicant) and says(recorded, person, :parent, spouse)
+    }
+    :sibling_in_law => any between: Text {
+      (are_siblings(recorded, between, applicant) and says(recorded, between, :spouse, person))
+        or (says(recorded, between, :spouse, applicant) and are_siblings(recorded, person, between))
+    }
+    :ward => says(recorded, applicant, :guardian, person)
+    :other_relative => are_kin(recorded, person, applicant)
+    :unrelated => true
+  }
+}
+
+// Whether this relationship fits, and none that comes before it in the table does.
+pub spec fn is_closest(
+  recorded: [Tie],
+  person: Text,
+  relationship: Relationship,
+  applicant: Text,
+) -> Bool {
+  opaque
+  fits(recorded, person, relationship, applicant) and every closer: Relationship {
+    if Int(closer) < Int(relationship) { not fits(recorded, person, closer, applicant) }
+  }
+}
+
+// Whether nothing that's recorded joins these two: no chain of kin, and no guardianship.
+pub spec fn are_strangers(recorded: [Tie], person: Text, applicant: Text) -> Bool {
+  not are_kin(recorded, person, applicant) and not says(recorded, applicant, :guardian, person)
+}
+
+pub proof fn only_strangers_are_unrelated(
+  recorded: [Tie],
+  person: Text,
+  relationship: Relationship,
+  applicant: Text,
+) {
+  require is_closest(recorded, person, relationship, applicant)
+  claim (relationship is :unrelated) == are_strangers(recorded, person, applicant)
+
+  kinship_spreads(recorded)
+  prove every a: Text, kind: Kind, b: Text {
+    if kind is not :guardian and says(recorded, a, kind, b) {
+      are_kin(recorded, a, b) and are_kin(recorded, b, a)
+    }
+  } by {
+    prove are_next_of_kin(recorded, a, b) and are_next_of_kin(recorded, b, a)
+  }
+
+  prove every a: Text, b: Text {
+    if are_siblings(recorded, a, b) { are_kin(recorded, a, b) and are_kin(recorded, b, a) }
+  }
+
+  prove fits(recorded, person, relationship, applicant)
+  prove if relationship is :unrelated {
+    not fits(recorded, person, :ward, applicant)
+      and not fits(recorded, person, :other_relative, applicant)
+  }
+
+  prove if relationship is not :unrelated { not are_strangers(recorded, person, applicant) } by {
+    cases relationship
+  }
 }
 
 proof fn chain_makes_kin(recorded: [Tie], a: Text, b: Text, chain: Chain) {
