@@ -4,7 +4,7 @@ import ./kinship { are_strangers, is_closest, says }
 import ./records { Group, Household, Line, LineNumber, Person, Relationship, Sex }
 import ./ties { Tie }
 
-// A link is to a parent of that sex in the household, and is empty only if there's none.
+// A link is to the first parent of that sex in the household, and is empty only if there's none.
 spec fn is_right_link(
   link: Int?,
   sex: Sex,
@@ -16,6 +16,9 @@ spec fn is_right_link(
     some(number) => 1 <= number <= members.size
       and members[number - 1].sex == sex
       and says(recorded, members[number - 1].id, :parent, child.id)
+      and every earlier in members[..number - 1] {
+        not (earlier.sex == sex and says(recorded, earlier.id, :parent, child.id))
+      }
     none => every member in members {
       not (member.sex == sex and says(recorded, member.id, :parent, child.id))
     }
@@ -73,6 +76,23 @@ pub fn record_of(group: Group, family: Family) -> Household {
   }
 
   Household { case_number: group.case_number, lines }
+}
+
+// Whatever people's names and birth dates are, they get the same codes and links.
+pub proof fn names_make_no_difference(group: Group, renamed: Group, family: Family) {
+  require renamed.members.size == group.members.size
+  require every at, person in group.members {
+    renamed.members[at].id == person.id and renamed.members[at].sex == person.sex
+  }
+
+  claim if record_of(group, family) returns first and record_of(renamed, family) returns second {
+    every at, line in first.lines {
+      other = second.lines[at]
+      other.relationship == line.relationship
+        and other.mother == line.mother
+        and other.father == line.father
+    }
+  }
 }
 
 fn parent_line(sex: Sex, child: Person, group: Group, family: Family) -> LineNumber? {
