@@ -1,6 +1,6 @@
 // Turns ties into a household's codes and links, and those back into ties.
 import ./family { Family }
-import ./kinship { are_strangers, is_closest, says }
+import ./kinship { are_siblings, are_strangers, is_closest, says }
 import ./records { Group, Household, Line, LineNumber, Person, Relationship, Sex }
 import ./ties { Tie }
 
@@ -103,12 +103,42 @@ fn parent_line(sex: Sex, child: Person, group: Group, family: Family) -> LineNum
   at + 1
 }
 
+// Whether a line's code or one of its links is this very tie.
+spec fn line_states(lines: [Line], line: Line, tie: Tie) -> Bool {
+  is_to_applicant = tie.who == line.person.id and lines.first()?.person.id == tie.of
+  is_from_applicant = lines.first()?.person.id == tie.who and tie.of == line.person.id
+  match tie.kind {
+    :spouse => line.relationship is :spouse and is_to_applicant
+    :sibling => line.relationship is :sibling and is_to_applicant
+    :guardian => line.relationship is :ward and is_from_applicant
+    :parent => (line.relationship is :parent and is_to_applicant)
+      or (line.relationship is :child and is_from_applicant)
+      or (tie.of == line.person.id
+        and (points_at(lines, line.mother, tie.who) or points_at(lines, line.father, tie.who)))
+  }
+}
+
+spec fn points_at(lines: [Line], link: Int?, id: Text) -> Bool {
+  link is some(number) and lines.get(number - 1)?.person.id == id
+}
+
+pub spec fn states(household: Household, tie: Tie) -> Bool {
+  any line in household.lines { line_states(household.lines, line, tie) }
+}
+
 // Returns the ties that someone who had only this record could be sure of. A code such as GC gives
 // none, since it doesn't say through whom.
 pub fn stated_ties(household: Household) -> List<Tie> {
+  claim every tie: Tie { result.has(tie) == states(household, tie) }
+
   applicant = household.lines[0].person.id
   var stated = List<Tie>()
-  for line in household.lines {
+  for at, line in household.lines {
+    invariant every tie: Tie {
+      stated.has(tie)
+        == any done in household.lines[..at] { line_states(household.lines, done, tie) }
+    }
+
     id = line.person.id
     match line.relationship {
       :spouse => stated.push_unique(Tie { who: id, kind: :spouse, of: applicant })
@@ -126,4 +156,14 @@ pub fn stated_ties(household: Household) -> List<Tie> {
   }
 
   stated
+}
+
+// Nobody can read a tie off a recalculated record unless the caseworker's ties bear it out.
+pub proof fn no_tie_is_invented(group: Group, family: Family) {
+  claim if record_of(group, family) returns record and stated_ties(record) returns stated {
+    every tie in stated {
+      says(family.ties, tie.who, tie.kind, tie.of)
+        or (tie.kind is :sibling and are_siblings(family.ties, tie.who, tie.of))
+    }
+  }
 }

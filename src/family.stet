@@ -99,6 +99,13 @@ pub fn Family.all(self, kind: Kind, of: Text) -> List<Text> {
 
 // Whether the ties say this. Two people with a parent in common are siblings without another tie.
 pub fn Family.holds(self, tie: Tie) -> Bool {
+  claim result
+    == if tie.kind is :sibling {
+      are_siblings(@ties, tie.who, tie.of)
+    } else {
+      says(@ties, tie.who, tie.kind, tie.of)
+    }
+
   match tie.kind {
     :sibling => @are_siblings(tie.who, tie.of)
     :parent | :guardian | :spouse => @all(tie.kind, tie.of).has(tie.who)

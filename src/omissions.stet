@@ -1,9 +1,8 @@
 // Finds the ties that a file doesn't state, and says why.
 import ./coding
 import ./family { Family }
-import ./kinship { says }
 import ./records { CaseNumber, Household }
-import ./ties { Tie }
+import ./ties { Kind, Tie }
 
 pub type Reason =
   | not_on_file(Text)
@@ -32,8 +31,31 @@ pub fn Reason.words(self) -> Text {
 
 pub data Omission { tie: Tie, reason: Reason }
 
+spec fn is_stated(households: [Household], who: Text, kind: Kind, of: Text) -> Bool {
+  any household in households { coding.states(household, Tie { who, kind, of }) }
+}
+
+// Whether someone who had only these records would know of this tie.
+pub spec fn is_expressed(households: [Household], tie: Tie) -> Bool {
+  is_stated_either_way = is_stated(households, tie.who, tie.kind, tie.of)
+    or is_stated(households, tie.of, tie.kind, tie.who)
+  match tie.kind {
+    :parent | :guardian => is_stated(households, tie.who, tie.kind, tie.of)
+    :spouse => is_stated_either_way
+    :sibling => tie.who != tie.of
+      and (is_stated_either_way or any parent: Text {
+        is_stated(households, parent, :parent, tie.who)
+          and is_stated(households, parent, :parent, tie.of)
+      })
+  }
+}
+
 // Goes by what the records say, and not by what the writer meant them to say.
 pub fn find(households: [Household], family: Family) -> List<Omission> {
+  // No tie is lost in silence, and none is listed that the records do express.
+  claim result.map(omission => omission.tie)
+    == family.ties.filter(tie => not is_expressed(households, tie))
+
   var places = Map<Text, Place>()
   for household_at, household in households {
     for line_at, line in household.lines {
@@ -45,25 +67,18 @@ pub fn find(households: [Household], family: Family) -> List<Omission> {
     coding.stated_ties(coding.record_of(household.group(), family))
   }))
 
-  unstated(family.ties, households.flat_map(coding.stated_ties))
+  unexpressed(family.ties, households)
     .map(tie => Omission { tie, reason: reason_for(tie, households, places, if_recalculated) })
 }
 
-spec fn is_shown(stated: [Tie], tie: Tie) -> Bool {
-  says(stated, tie.who, tie.kind, tie.of)
-    or (tie.kind is :sibling and any parent: Text {
-      says(stated, parent, :parent, tie.who) and says(stated, parent, :parent, tie.of)
-    })
-}
+fn unexpressed(recorded: [Tie], households: [Household]) -> List<Tie> {
+  claim result == recorded.filter(tie => not is_expressed(households, tie))
 
-fn unstated(recorded: [Tie], stated: [Tie]) -> List<Tie> {
-  // No tie is lost in silence.
-  claim every tie in recorded { is_shown(stated, tie) or result.has(tie) }
-  claim every tie in result {
-    recorded.has(tie) and (tie.who == tie.of or not is_shown(stated, tie))
+  shown = Family(households.flat_map(coding.stated_ties))
+  prove every tie: Tie {
+    shown.ties.has(tie) == is_stated(households, tie.who, tie.kind, tie.of)
   }
 
-  shown = Family(stated)
   recorded.filter(tie => not shown.holds(tie))
 }
 
