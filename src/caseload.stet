@@ -68,14 +68,39 @@ pub fn Caseload.has(self, id: Str) -> Bool { @people.has(id) }
 
 // A change that's refused may be partly made, so don't use the caseload after that.
 pub fn Caseload.apply(edit self, change: Change) {
+  claim succeeds == (old self).allows(change)
+
+  // It moves the people that it names to where it says, and nobody else.
+  claim if succeeds {
+    every id: Text { @home(id) == change.home_after(id, (old self).home(id)) }
+  }
+
+  // It gives a household the applicant that it names, and every other keeps its own.
+  claim if succeeds {
+    every number: CaseNumber {
+      @applicant(number)
+        == if change.new_applicant() is some(id) and @home(id) == number {
+          id
+        } else {
+          (old self).applicant(number)
+        }
+    }
+  }
+
+  claim if succeeds {
+    every person: Person {
+      @knows(person) == ((old self).knows(person) or change.admits(person))
+    }
+  }
+
   match change {
     :split(number, applicant, others) => {
       @open(number, applicant)
       @move(applicant, number)
-      for id in others { @move(id, number) }
+      @move_all(others, number)
     }
-    :move(number, ids) => for id in ids { @move(id, number) }
-    :reunite(into, from) => for person in @occupants(from) { @move(person.id, into) }
+    :move(number, ids) => @move_all(ids, number)
+    :reunite(into, from) => @move_all(@occupants(from).map(person => person.id), into)
     :applicant(id) => {
       number = copy @placed(id).case_number
       @cases[number].applicant = id
@@ -87,6 +112,33 @@ pub fn Caseload.apply(edit self, change: Change) {
     :add(number, person) => @admit(person, number)
     :recalculate(number) => _ = @occupants(number)  // This moves nobody, but must name a household.
   }
+}
+
+// Whether a change makes sense. Sizes and applicants are judged only after the last, by `groups`.
+pub spec fn Caseload.allows(self, change: Change) -> Bool {
+  match change {
+    :split(number, applicant, others) => not @cases.has(number)
+      and @people.has(applicant)
+      and not others.has(applicant)
+      and @can_move(others, number)
+    :move(number, ids) => ids.size == 0 or (@cases.has(number) and @can_move(ids, number))
+    :reunite(into, from) => into != from and @cases.has(into) and @is_occupied(from)
+    :applicant(id) => @people.has(id)
+    :open(number, person) => not @cases.has(number) and not @people.has(person.id)
+    :add(number, person) => @cases.has(number) and not @people.has(person.id)
+    :recalculate(number) => @is_occupied(number)
+  }
+}
+
+// Each is on file, isn't there yet, and is named only once.
+spec fn Caseload.can_move(self, ids: [PersonId], number: CaseNumber) -> Bool {
+  every at, id in ids {
+    @people.has(id) and @home(id) != number and not ids[..at].has(id)
+  }
+}
+
+spec fn Caseload.is_occupied(self, number: CaseNumber) -> Bool {
+  any id: Text { @home(id) == number }
 }
 
 fn Caseload.open(edit self, number: CaseNumber, applicant: PersonId) {
@@ -101,7 +153,45 @@ fn Caseload.admit(edit self, person: Person, number: CaseNumber) {
   @people[person.id] = Placed { person, case_number: number }
 }
 
+fn Caseload.move_all(edit self, ids: [PersonId], number: CaseNumber) {
+  claim succeeds
+    == (ids.size == 0 or ((old @cases).has(number) and (old self).can_move(ids, number)))
+  claim if succeeds {
+    every id: Text {
+      @home(id) == if any mover in ids { mover == id } { number } else { (old self).home(id) }
+    }
+  }
+
+  claim every case: CaseNumber { @applicant(case) == (old self).applicant(case) }
+  claim every person: Person { @knows(person) == (old self).knows(person) }
+
+  for at, next in ids {
+    invariant at == 0 or ((old @cases).has(number) and (old self).can_move(ids[..at], number))
+    invariant every id: Text {
+      @home(id) == if any mover in ids[..at] { mover == id } { number } else { (old self).home(id) }
+    }
+
+    invariant every case: CaseNumber { @applicant(case) == (old self).applicant(case) }
+    invariant every person: Person { @knows(person) == (old self).knows(person) }
+
+    @move(next, number)
+  }
+}
+
 fn Caseload.move(edit self, id: PersonId, number: CaseNumber) {
+  claim succeeds
+    == ((old self).home(id) is some(home)
+      and home != number
+      and (old self).applicant(number) is not none)
+  claim if succeeds {
+    every other: Text {
+      @home(other) == if other == id { number } else { (old self).home(other) }
+    }
+  }
+
+  claim every case: CaseNumber { @applicant(case) == (old self).applicant(case) }
+  claim every person: Person { @knows(person) == (old self).knows(person) }
+
   if @placed(id).case_number == number { fail Refusal.already_there(id, number) }
   edit case = @cases.get(number) else fail Refusal.unknown_case(number)
   case.roll.add(id)
@@ -113,13 +203,31 @@ fn Caseload.placed(self, id: Str) -> read Placed {
 }
 
 fn Caseload.occupants(self, number: CaseNumber) -> List<Person> {
+  claim succeeds == @is_occupied(number)
+  claim if succeeds {
+    every id: Text {
+      (any member in result { member.id == id }) == (@home(id) == number)
+    }
+  }
+
+  claim if succeeds { result.all_distinct(member => member.id) }
+
   if not @cases.has(number) { fail Refusal.unknown_case(number) }
   members = @members(number)
   if members.is_empty() { fail Refusal.nobody_left(number) }
   members
 }
 
-spec fn Caseload.knows(self, person: Person) -> Bool { @people.get(person.id)?.person == person }
+pub spec fn Caseload.home(self, id: Text) -> CaseNumber? { @people.get(id)?.case_number }
+
+// This is the last one named, who may have left since.
+pub spec fn Caseload.applicant(self, number: CaseNumber) -> PersonId? {
+  @cases.get(number)?.applicant
+}
+
+pub spec fn Caseload.knows(self, person: Person) -> Bool {
+  @people.get(person.id)?.person == person
+}
 
 spec fn Caseload.is_in(self, person: Person, number: CaseNumber) -> Bool {
   @knows(person) and @people[person.id].case_number == number
@@ -133,6 +241,15 @@ fn Caseload.members(self, number: CaseNumber) -> List<Person> {
   claim every person: Person {
     result.count(member => member == person) == if @is_in(person, number) { 1 } else { 0 }
   }
+
+  claim every id: Text {
+    (any member in result { member.id == id }) == (@home(id) == number)
+  }
+
+  claim every member in result { @is_in(member, number) }
+  claim result.all_distinct(member => member.id)
+  claim @cases.get(number) is some(case)
+    and result.map(member => member.id) == case.roll.keys().filter(id => @home(id) == number)
 
   var members = List<Person>()
   roll = @cases[number].roll
@@ -149,15 +266,34 @@ fn Caseload.members(self, number: CaseNumber) -> List<Person> {
   members
 }
 
+// A household has to have its applicant and fit the format, unless everyone has left it.
+spec fn Caseload.can_be_written(self, number: CaseNumber) -> Bool {
+  case = @cases.get(number) else return false
+  size = case.roll.keys().count(id => @home(id) == number)
+  size == 0 or (size <= 99 and @home(case.applicant) == number)
+}
+
 // Returns the households that have anyone in them, with new ones last. An applicant is never
 // guessed, so this fails if one has left and nobody was named in their place.
 pub fn Caseload.groups(self) -> List<Group> {
+  claim succeeds == every number, _ in @cases { @can_be_written(number) }
+
   // Everyone in the caseload is listed exactly once, and nobody else is listed.
   claim if succeeds {
     every person: Person {
       times_listed(result, person) == if @knows(person) { 1 } else { 0 }
     }
   }
+
+  // Each is listed in the household that they're in, after its applicant.
+  claim if succeeds {
+    every group in result {
+      @applicant(group.case_number) == group.members[0].id
+        and every member in group.members { @is_in(member, group.case_number) }
+    }
+  }
+
+  claim if succeeds { result.all_distinct(group => group.case_number) }
 
   var groups = List<Group>()
   for number, case in @cases {
@@ -166,7 +302,10 @@ pub fn Caseload.groups(self) -> List<Group> {
       times_listed(groups, person) == if is_done { 1 } else { 0 }
     }
 
+    invariant every done, _ in @cases { _rest.has(done) or @can_be_written(done) }
+
     var members = @members(number)
+    prove members.size == case.roll.keys().count(id => @home(id) == number)
     if members.is_empty() { continue }
     if members.size > max_members { fail Refusal.too_large(number) }
 

@@ -12,6 +12,32 @@ pub type Change =
   | add(CaseNumber, Person)
   | recalculate(CaseNumber)
 
+// Where someone is after this change, if they were at `home`, which is none if they weren't on
+// file.
+pub spec fn Change.home_after(self, id: Text, home: CaseNumber?) -> CaseNumber? {
+  match self {
+    :split(number, applicant, others) if id == applicant or any other in others { other == id } =>
+      number
+    :move(number, ids) if any mover in ids { mover == id } => number
+    :reunite(into, from) if home == from => into
+    :open(number, person) | :add(number, person) if id == person.id => number
+    else => home
+  }
+}
+
+// The person whom this change makes the applicant of the household that they end up in.
+pub spec fn Change.new_applicant(self) -> PersonId? {
+  match self {
+    :split(_, id, _) | :applicant(id) => id
+    :open(_, person) => person.id
+    :move(_, _) | :reunite(_, _) | :add(_, _) | :recalculate(_) => none
+  }
+}
+
+pub spec fn Change.admits(self, person: Person) -> Bool {
+  self is :open(_, newcomer) | :add(_, newcomer) and newcomer == person
+}
+
 table Verb    | operands: Str {
   split       | "NEW-CASE,APPLICANT,PERSON..."
   move        | "CASE,PERSON..."
