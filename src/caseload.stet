@@ -1,5 +1,5 @@
 // Who is in which household, as the changes are made one by one.
-import ./changes { Change }
+import ./changes { Change, applicant_after, home_after }
 import ./records { CaseNumber, Group, Person, PersonId, max_members }
 
 pub type Refusal =
@@ -44,24 +44,71 @@ pub type Caseload { people: Map<Text, Placed>, cases: Map<CaseNumber, Case> }
 
 pub fn Caseload.new(groups: [Group]) -> Caseload {
   claim if succeeds {
-    every group in groups {
-      every person in group.members { result.knows(person) }
+    every person: Person {
+      result.knows(person) == any group in groups { group.members.has(person) }
+    }
+  }
+
+  claim if succeeds {
+    every id: Text { result.home(id) == home_after(groups, [], id) }
+  }
+
+  claim if succeeds {
+    every number: CaseNumber {
+      result.applicant(number) == applicant_after(groups, [], number)
     }
   }
 
   var caseload = Caseload { people: Map(), cases: Map() }
-  for group in groups { caseload.admit_group(group) }
+  for at, group in groups {
+    invariant every person: Person {
+      caseload.knows(person) == any done in groups[..at] { done.members.has(person) }
+    }
+
+    invariant every id: Text { caseload.home(id) == home_after(groups[..at], [], id) }
+    invariant every number: CaseNumber {
+      caseload.applicant(number) == applicant_after(groups[..at], [], number)
+    }
+
+    caseload.admit_group(group)
+  }
 
   caseload
 }
 
 fn Caseload.admit_group(edit self, group: Group) {
   claim if succeeds {
-    every person in group.members { @knows(person) }
+    every person: Person {
+      @knows(person) == ((old self).knows(person) or group.members.has(person))
+    }
+  }
+
+  claim if succeeds {
+    every id: Text {
+      @home(id) == if group.lists(id) { group.case_number } else { (old self).home(id) }
+    }
+  }
+
+  claim if succeeds {
+    every number: CaseNumber {
+      @applicant(number)
+        == if number == group.case_number {
+          group.members[0].id
+        } else {
+          (old self).applicant(number)
+        }
+    }
   }
 
   @open(group.case_number, group.members[0].id)
-  for person in group.members { @admit(person, group.case_number) }
+  for at, person in group.members {
+    invariant every id: Text {
+      is_admitted = any done in group.members[..at] { done.id == id }
+      @home(id) == if is_admitted { group.case_number } else { (old self).home(id) }
+    }
+
+    @admit(person, group.case_number)
+  }
 }
 
 pub fn Caseload.has(self, id: Str) -> Bool { @people.has(id) }
@@ -233,7 +280,7 @@ spec fn Caseload.is_in(self, person: Person, number: CaseNumber) -> Bool {
   @knows(person) and @people[person.id].case_number == number
 }
 
-spec fn times_listed(groups: [Group], person: Person) -> Int {
+pub spec fn times_listed(groups: [Group], person: Person) -> Int {
   groups.sum(group => group.members.count(member => member == person))
 }
 

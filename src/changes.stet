@@ -1,6 +1,6 @@
 // What a caseworker can do to households, and the file that lists it.
 import time
-import ./records { BirthDate, CaseNumber, Name, Person, PersonId, Sex }
+import ./records { BirthDate, CaseNumber, Group, Name, Person, PersonId, Sex }
 import ./rows { Row }
 
 pub type Change =
@@ -36,6 +36,26 @@ pub spec fn Change.new_applicant(self) -> PersonId? {
 
 pub spec fn Change.admits(self, person: Person) -> Bool {
   self is :open(_, newcomer) | :add(_, newcomer) and newcomer == person
+}
+
+// Where someone is once these changes have been made to these households, in order.
+pub spec fn home_after(groups: [Group], made: [Change], id: Text) -> CaseNumber? {
+  last = made.last() else return groups.last_where(group => group.lists(id))?.case_number
+  last.home_after(id, home_after(groups, made[..made.size - 1], id))
+}
+
+// Who a case's applicant is by then.
+pub spec fn applicant_after(groups: [Group], made: [Change], number: CaseNumber) -> PersonId? {
+  last =
+    made.last() else return groups.last_where(group => group.case_number == number)?.members[0].id
+  if last.new_applicant() is some(id) and home_after(groups, made, id) == number { return id }
+  applicant_after(groups, made[..made.size - 1], number)
+}
+
+// Whether this very person, with these details, was on file or was brought in by a change.
+pub spec fn is_on_file_after(groups: [Group], made: [Change], person: Person) -> Bool {
+  (any group in groups { group.members.has(person) })
+    or any change in made { change.admits(person) }
 }
 
 table Verb    | operands: Str {

@@ -37,6 +37,16 @@ spec fn is_right_code(code: Relationship, at: Int, members: [Person], recorded: 
   if is_later_spouse { code is :other_relative } else { is_closest(recorded, id, code, applicant) }
 }
 
+pub spec fn follows_ties(household: Household, recorded: [Tie]) -> Bool {
+  opaque
+  members = household.as_group().members
+  every at, line in household.lines {
+    is_right_code(line.relationship, at, members, recorded)
+      and is_right_link(line.mother, :female, line.person, members, recorded)
+      and is_right_link(line.father, :male, line.person, members, recorded)
+  }
+}
+
 pub fn record_of(group: Group, family: Family) -> Household {
   claim result.case_number == group.case_number and result.lines.size == group.members.size
   claim every at, line in result.lines { line.person == group.members[at] }
@@ -48,6 +58,9 @@ pub fn record_of(group: Group, family: Family) -> Household {
     is_right_link(line.mother, :female, line.person, group.members, family.ties)
       and is_right_link(line.father, :male, line.person, group.members, family.ties)
   }
+
+  claim result.as_group() == group
+  claim follows_ties(result, family.ties)
 
   // Nobody from an unconnected family is made a relative, and no relative is made a stranger.
   claim every line in result.lines {

@@ -66,7 +66,21 @@ pub data Household { case_number: CaseNumber, lines: List<Line> }
 pub data Group { case_number: CaseNumber, members: List<Person> }
   where 1 <= members.size <= max_members
 
+pub spec fn Group.lists(self, id: Text) -> Bool {
+  any member in @members { member.id == id }
+}
+
+pub spec fn Household.as_group(self) -> Group {
+  Group { case_number: @case_number, members: @lines.map(line => line.person) }
+}
+
+pub spec fn as_groups(households: [Household]) -> [Group] {
+  households.map(household => household.as_group())
+}
+
 pub fn Household.group(self) -> Group {
+  claim result == @as_group()
+
   Group { case_number: @case_number, members: @lines.map(line => line.person) }
 }
 

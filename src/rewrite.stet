@@ -1,9 +1,9 @@
 // Makes the new records from the old ones, the ties and the changes.
-import ./caseload { Caseload }
-import ./changes
+import ./caseload { Caseload, times_listed }
+import ./changes { Change, applicant_after, home_after, is_on_file_after }
 import ./coding
 import ./family { Family }
-import ./records { CaseNumber, Group, Household, Person, max_households }
+import ./records { CaseNumber, Group, Household, Person, as_groups, max_households }
 import ./rows
 import ./ties
 import ./verify { Reading }
@@ -12,11 +12,37 @@ import ./writer
 pub type Input = records | ties | changes
 pub data Refused { input: Input, line: Int?, message: Text }
 
-pub data Rewrite {
-  before: Reading,
-  after: Reading,
-  family: Family,
-  kept: Set<CaseNumber>,  // The households whose records were left as they were.
+// Only `run` makes one, and the report is made from it.
+pub type Rewrite {
+  pub readonly before: Reading,
+  pub readonly made: ProofOnly<List<Change>>,
+  pub readonly after: Reading,
+  pub readonly family: Family,
+  pub readonly kept: Set<CaseNumber>,  // The households whose records were left as they were.
+}
+  claim has_everyone_once(as_groups(@before.households), @made, as_groups(@after.households))
+  claim follows_changes(as_groups(@before.households), @made, as_groups(@after.households))
+
+// Everyone who was on file or was brought in is there once, unaltered, and nobody else is there.
+spec fn has_everyone_once(start: [Group], made: [Change], end: [Group]) -> Bool {
+  every person: Person {
+    times_listed(end, person) == if is_on_file_after(start, made, person) { 1 } else { 0 }
+  }
+}
+
+// Each case is there once, with the applicant and the people that the changes gave it.
+spec fn follows_changes(start: [Group], made: [Change], end: [Group]) -> Bool {
+  end.all_distinct(group => group.case_number) and every group in end {
+    applicant_after(start, made, group.case_number) == group.members[0].id
+      and every member in group.members { home_after(start, made, member.id) == group.case_number }
+  }
+}
+
+// Whether these are the changes in this file: one for each of its rows, in order.
+spec fn are_changes_in(text: Str, made: [Change]) -> Bool {
+  rows.parse(text) returns listed
+    and listed.size == made.size
+    and every at, row in listed { changes.parse(row) returns change and change == made[at] }
 }
 
 pub fn read_records(take file: List<u8>) -> Reading {
@@ -26,8 +52,14 @@ pub fn read_records(take file: List<u8>) -> Reading {
 }
 
 pub fn run(take old_file: List<u8>, ties_text: Str, changes_text: Str) -> Rewrite {
+  claim if succeeds {
+    result.before.file == old old_file and are_changes_in(changes_text, result.made)
+  }
+
   before = read_records(old_file)
-  changed = apply_changes(before.households, changes_text)
+  start = before.households.map(household => household.group())
+  prove start == as_groups(before.households)
+  changed = apply_changes(start, changes_text)
   recorded = ties.parse(ties_text, id => changed.caseload.has(id)) catch e {
     fail Refused { input: :ties, line: e.line, message: e.message }
   }
@@ -39,29 +71,51 @@ pub fn run(take old_file: List<u8>, ties_text: Str, changes_text: Str) -> Rewrit
     none => coding.record_of(group, family)
   })
 
+  prove as_groups(meant) == changed.groups
   file = writer.encode(meant)
   after = verify.read_back(file, meant, before, changed.newcomers, changed.recalculated)
   kept = Set.of(unchanged.keys())
-  Rewrite { before, after, family, kept }
+  Rewrite { before, made: changed.made, after, family, kept }
 }
 
 type Changed {
   caseload: Caseload,
+  made: ProofOnly<List<Change>>,
   groups: List<Group>,
   newcomers: List<Person>,
   recalculated: Set<CaseNumber>,
 }
 
-fn apply_changes(households: [Household], text: Str) -> Changed {
-  var caseload = Caseload(households.map(household => household.group())) catch _ {
+fn apply_changes(start: [Group], text: Str) -> Changed {
+  claim if succeeds { are_changes_in(text, result.made) }
+  claim if succeeds { has_everyone_once(start, result.made, result.groups) }
+  claim if succeeds { follows_changes(start, result.made, result.groups) }
+
+  var caseload = Caseload(start) catch _ {
     panic("the old reader refuses a repeated person or case")
   }
 
   var newcomers = List<Person>(), recalculated = Set<CaseNumber>()
+  spec var made = List<Change>()
   {
-    for row in rows.parse(text) {
+    listed = rows.parse(text)
+    for at, row in listed {
+      invariant made.size == at and every done, change in made {
+        changes.parse(listed[done]) returns parsed and parsed == change
+      }
+
+      invariant every person: Person {
+        caseload.knows(person) == is_on_file_after(start, made, person)
+      }
+
+      invariant every id: Text { caseload.home(id) == home_after(start, made, id) }
+      invariant every number: CaseNumber {
+        caseload.applicant(number) == applicant_after(start, made, number)
+      }
+
       change = changes.parse(row)
       caseload.apply(change) catch refusal { fail row.mistake(refusal.message()) }
+      spec made += [change]
       if change is :open(_, person) | :add(_, person) { newcomers.push(person) }
       if change is :recalculate(number) { recalculated.add(number) }
     }
@@ -81,11 +135,18 @@ fn apply_changes(households: [Household], text: Str) -> Changed {
     }
   }
 
-  Changed { caseload, groups, newcomers, recalculated }
+  Changed { caseload, made: proof_only(made), groups, newcomers, recalculated }
 }
 
 // Only the outcome counts, so a household is unchanged if the changes to it cancel out.
 fn unchanged_households(households: [Household], changed: Changed) -> Map<CaseNumber, Household> {
+  proved require changed.groups.all_distinct(group => group.case_number)
+  claim every group in changed.groups {
+    if result.get(group.case_number) is some(record) {
+      households.has(record) and record.as_group() == group
+    }
+  }
+
   places =
     Map.of_pairs(List.filled_by(households.size, at => (copy households[at].case_number, at)))
   var unchanged = Map<CaseNumber, Household>()
