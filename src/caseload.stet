@@ -1,6 +1,6 @@
 // Who is in which household, as the changes are made one by one.
 import ./changes { Change, applicant_after, home_after }
-import ./records { CaseNumber, Group, Person, PersonId, max_members }
+import ./records { CaseNumber, Group, Person, PersonId, have_same_people, max_members }
 
 pub type Refusal =
   | unknown_person(Text)
@@ -41,8 +41,19 @@ pub type Caseload { people: Map<Text, Placed>, cases: Map<CaseNumber, Case> }
   claim every method {
     every id, placed in old @people { @people.get(id) is some(now) and now.person == placed.person }
   }
+  // Nor does anything reorder a roll.
+  claim every method {
+    every number, case in old @cases {
+      @cases.get(number) is some(now) and case.roll.keys().is_prefix_of(now.roll.keys())
+    }
+  }
 
 pub fn Caseload.new(groups: [Group]) -> Caseload {
+  claim if succeeds { groups.all_distinct(group => group.case_number) }
+  claim if succeeds {
+    every group in groups { result.began_with(group) }
+  }
+
   claim if succeeds {
     every person: Person {
       result.knows(person) == any group in groups { group.members.has(person) }
@@ -61,6 +72,8 @@ pub fn Caseload.new(groups: [Group]) -> Caseload {
 
   var caseload = Caseload { people: Map(), cases: Map() }
   for at, group in groups {
+    invariant groups[..at].all_distinct(done => done.case_number)
+    invariant every done in groups[..at] { caseload.began_with(done) }
     invariant every person: Person {
       caseload.knows(person) == any done in groups[..at] { done.members.has(person) }
     }
@@ -77,6 +90,10 @@ pub fn Caseload.new(groups: [Group]) -> Caseload {
 }
 
 fn Caseload.admit_group(edit self, group: Group) {
+  claim if succeeds {
+    not (old @cases).has(group.case_number) and @began_with(group)
+  }
+
   claim if succeeds {
     every person: Person {
       @knows(person) == ((old self).knows(person) or group.members.has(person))
@@ -102,6 +119,12 @@ fn Caseload.admit_group(edit self, group: Group) {
 
   @open(group.case_number, group.members[0].id)
   for at, person in group.members {
+    invariant @cases.get(group.case_number) is some(case)
+      and case.roll.keys() == group.members[..at].map(done => done.id)
+    invariant every other: Person {
+      @knows(other) == ((old self).knows(other) or group.members[..at].has(other))
+    }
+
     invariant every id: Text {
       is_admitted = any done in group.members[..at] { done.id == id }
       @home(id) == if is_admitted { group.case_number } else { (old self).home(id) }
@@ -276,6 +299,12 @@ pub spec fn Caseload.knows(self, person: Person) -> Bool {
   @people.get(person.id)?.person == person
 }
 
+// Whether these people, in this order, were the first in their household.
+pub spec fn Caseload.began_with(self, group: Group) -> Bool {
+  @cases.get(group.case_number) is some(case)
+    and group.members.map(member => member.id).is_prefix_of(case.roll.keys())
+}
+
 spec fn Caseload.is_in(self, person: Person, number: CaseNumber) -> Bool {
   @knows(person) and @people[person.id].case_number == number
 }
@@ -298,6 +327,16 @@ fn Caseload.members(self, number: CaseNumber) -> List<Person> {
   claim @cases.get(number) is some(case)
     and result.map(member => member.id) == case.roll.keys().filter(id => @home(id) == number)
 
+  claim every first: Group {
+    if @began_with(first)
+        and first.case_number == number
+        and have_same_people(result, first.members) {
+      result == first.members
+    }
+  } by {
+    order_is_kept(self, first, result)
+  }
+
   var members = List<Person>()
   roll = @cases[number].roll
   for id in roll {
@@ -313,11 +352,46 @@ fn Caseload.members(self, number: CaseNumber) -> List<Person> {
   members
 }
 
+proof fn order_is_kept(caseload: Caseload, first: Group, members: [Person]) {
+  require caseload.began_with(first), have_same_people(members, first.members)
+  require every member in members { caseload.is_in(member, first.case_number) }
+  require caseload.cases.get(first.case_number) is some(case)
+    and members.map(member => member.id)
+      == case.roll.keys().filter(id => caseload.home(id) == first.case_number)
+  claim members == first.members
+
+  roll = caseload.cases[first.case_number].roll.keys()
+  size = first.members.size
+  prove every at in 0..size { roll[at] == first.members[at].id }
+  prove every id in roll[..size] { caseload.home(id) == first.case_number }
+  prove every id in roll {
+    if caseload.home(id) == first.case_number {
+      any member in first.members { member.id == id }
+    }
+  }
+
+  prove every id in roll[size..] { caseload.home(id) != first.case_number }
+  prove roll[..size].filter(id => caseload.home(id) == first.case_number) == roll[..size]
+  prove roll[size..].filter(id => caseload.home(id) == first.case_number).size == 0
+  prove roll == roll[..size] + roll[size..]
+  filter_join(roll[..size], roll[size..], id => caseload.home(id) == first.case_number)
+  prove roll.filter(id => caseload.home(id) == first.case_number) == roll[..size]
+  prove members.size == size
+  prove every at in 0..size { members[at].id == first.members[at].id }
+  prove every at in 0..size { members[at] == first.members[at] }
+}
+
 // A household has to have its applicant and fit the format, unless everyone has left it.
 spec fn Caseload.can_be_written(self, number: CaseNumber) -> Bool {
   case = @cases.get(number) else return false
   size = case.roll.keys().count(id => @home(id) == number)
   size == 0 or (size <= 99 and @home(case.applicant) == number)
+}
+
+pub spec fn Caseload.keeps_order(self, group: Group) -> Bool {
+  every first: Group {
+    if @began_with(first) and group.is_same_household(first) { group == first }
+  }
 }
 
 // Returns the households that have anyone in them, with new ones last. An applicant is never
@@ -342,6 +416,11 @@ pub fn Caseload.groups(self) -> List<Group> {
 
   claim if succeeds { result.all_distinct(group => group.case_number) }
 
+  // A household that has the people and the applicant that it began with has their order too.
+  claim if succeeds {
+    every group in result { @keeps_order(group) }
+  }
+
   var groups = List<Group>()
   for number, case in @cases {
     invariant every person: Person {
@@ -349,6 +428,7 @@ pub fn Caseload.groups(self) -> List<Group> {
       times_listed(groups, person) == if is_done { 1 } else { 0 }
     }
 
+    invariant every group in groups { @keeps_order(group) }
     invariant every done, _ in @cases { _rest.has(done) or @can_be_written(done) }
 
     var members = @members(number)

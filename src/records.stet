@@ -70,6 +70,17 @@ pub spec fn Group.lists(self, id: Text) -> Bool {
   any member in @members { member.id == id }
 }
 
+pub spec fn have_same_people(a: [Person], b: [Person]) -> Bool {
+  (every person in a { b.has(person) }) and every person in b { a.has(person) }
+}
+
+// Whether they have the same case number, applicant and people, in any order.
+pub spec fn Group.is_same_household(self, other: Group) -> Bool {
+  @case_number == other.case_number
+    and @members[0] == other.members[0]
+    and have_same_people(@members, other.members)
+}
+
 pub spec fn Household.as_group(self) -> Group {
   Group { case_number: @case_number, members: @lines.map(line => line.person) }
 }

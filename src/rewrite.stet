@@ -22,6 +22,20 @@ pub type Rewrite {
 }
   claim has_everyone_once(as_groups(@before.households), @made, as_groups(@after.households))
   claim follows_changes(as_groups(@before.households), @made, as_groups(@after.households))
+  // An unchanged household has its old lines, and any other is written from the ties alone.
+  claim every household in @after.households {
+    if is_unchanged(household.as_group(), @before.households, @made) {
+      @kept.has(household.case_number) and @before.households.has(household)
+    } else {
+      not @kept.has(household.case_number) and coding.follows_ties(household, @family.ties)
+    }
+  }
+
+// It has the people and the applicant that it had, and no change asked for it to be recalculated.
+spec fn is_unchanged(group: Group, before: [Household], made: [Change]) -> Bool {
+  not made.has(:recalculate(group.case_number))
+    and any record in before { group.is_same_household(record.as_group()) }
+}
 
 // Everyone who was on file or was brought in is there once, unaltered, and nobody else is there.
 spec fn has_everyone_once(start: [Group], made: [Change], end: [Group]) -> Bool {
@@ -85,11 +99,24 @@ type Changed {
   newcomers: List<Person>,
   recalculated: Set<CaseNumber>,
 }
+  claim every number: CaseNumber { @recalculated.has(number) == @made.has(:recalculate(number)) }
+
+// What `unchanged_households` relies on, when it finds an old record by its number and uses `==`.
+spec fn Changed.can_be_compared_with(self, start: [Group]) -> Bool {
+  start.all_distinct(group => group.case_number)
+    and @groups.all_distinct(group => group.case_number)
+    and every group in @groups {
+      every first in start {
+        if group.is_same_household(first) { group == first }
+      }
+    }
+}
 
 fn apply_changes(start: [Group], text: Str) -> Changed {
   claim if succeeds { are_changes_in(text, result.made) }
   claim if succeeds { has_everyone_once(start, result.made, result.groups) }
   claim if succeeds { follows_changes(start, result.made, result.groups) }
+  claim if succeeds { result.can_be_compared_with(start) }
 
   var caseload = Caseload(start) catch _ {
     panic("the old reader refuses a repeated person or case")
@@ -106,6 +133,11 @@ fn apply_changes(start: [Group], text: Str) -> Changed {
 
       invariant every person: Person {
         caseload.knows(person) == is_on_file_after(start, made, person)
+      }
+
+      invariant every group in start { caseload.began_with(group) }
+      invariant every number: CaseNumber {
+        recalculated.has(number) == made.has(:recalculate(number))
       }
 
       invariant every id: Text { caseload.home(id) == home_after(start, made, id) }
@@ -140,7 +172,11 @@ fn apply_changes(start: [Group], text: Str) -> Changed {
 
 // Only the outcome counts, so a household is unchanged if the changes to it cancel out.
 fn unchanged_households(households: [Household], changed: Changed) -> Map<CaseNumber, Household> {
-  proved require changed.groups.all_distinct(group => group.case_number)
+  proved require changed.can_be_compared_with(as_groups(households))
+  claim every group in changed.groups {
+    result.has(group.case_number) == is_unchanged(group, households, changed.made)
+  }
+
   claim every group in changed.groups {
     if result.get(group.case_number) is some(record) {
       households.has(record) and record.as_group() == group
@@ -150,7 +186,21 @@ fn unchanged_households(households: [Household], changed: Changed) -> Map<CaseNu
   places =
     Map.of_pairs(List.filled_by(households.size, at => (copy households[at].case_number, at)))
   var unchanged = Map<CaseNumber, Household>()
-  for group in changed.groups {
+  prove every at, record in households { as_groups(households)[at] == record.as_group() }
+  prove households.all_distinct(record => record.case_number)
+  prove every number, at in places { households.get(at)?.case_number == number }
+  prove every record in households { places.has(record.case_number) }
+  prove every at, record in households { places.get(record.case_number) == at }
+  for next, group in changed.groups {
+    invariant every at, other in changed.groups {
+      unchanged.has(other.case_number)
+        == (at < next and is_unchanged(other, households, changed.made))
+    }
+
+    prove is_unchanged(group, households, changed.made)
+      == (places.get(group.case_number) is some(place)
+        and households[place].as_group() == group
+        and not changed.recalculated.has(group.case_number))
     at = places.get(group.case_number) else continue
     if households[at].group() == group and not changed.recalculated.has(group.case_number) {
       unchanged[group.case_number] = households[at]
