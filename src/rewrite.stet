@@ -30,6 +30,10 @@ pub type Rewrite {
       not @kept.has(household.case_number) and coding.follows_ties(household, @family.ties)
     }
   }
+  // This one holds because `run` compares the bytes, and fails if they differ.
+  claim every household in @after.households {
+    if @kept.has(household.case_number) { verify.has_same_bytes(@before, @after, household) }
+  }
 
 // It has the people and the applicant that it had, and no change asked for it to be recalculated.
 spec fn is_unchanged(group: Group, before: [Household], made: [Change]) -> Bool {
@@ -86,6 +90,7 @@ pub fn run(take old_file: List<u8>, ties_text: Str, changes_text: Str) -> Rewrit
   })
 
   prove as_groups(meant) == changed.groups
+  prove verify.has_each_case_once(before.households) and verify.has_each_case_once(meant)
   file = writer.encode(meant)
   after = verify.read_back(file, meant, before, changed.newcomers, changed.recalculated)
   kept = Set.of(unchanged.keys())

@@ -22,6 +22,30 @@ pub fn Fault.message(self) -> Text {
   }
 }
 
+pub spec fn has_each_case_once(households: [Household]) -> Bool {
+  households.all_distinct(household => household.case_number)
+}
+
+// Each household has a heading and a line for each person, and each of those has 82 bytes.
+spec fn Reading.bytes_of(self, at: Int) -> [u8]? {
+  require 0 <= at < @households.size
+
+  start = 82 * @households[..at].sum(household => 1 + household.lines.size)
+  end = start + 82 * (1 + @households[at].lines.size)
+  if 0 <= start and end <= @file.size { @file[start..end] } else { none }
+}
+
+// Wherever both files have this household, they have the same bytes for it.
+pub spec fn has_same_bytes(before: Reading, after: Reading, household: Household) -> Bool {
+  every was_at, was in before.households {
+    every at, now in after.households {
+      if was == household and now == household {
+        before.bytes_of(was_at) is some(bytes) and after.bytes_of(at) == bytes
+      }
+    }
+  }
+}
+
 pub fn read_back(
   take file: List<u8>,
   meant: [Household],
@@ -30,6 +54,11 @@ pub fn read_back(
   recalculated: Set<CaseNumber>,
 ) -> Reading {
   claim if succeeds { result.file == old file and result.households == meant }
+  claim if succeeds and has_each_case_once(before.households) and has_each_case_once(meant) {
+    every household in meant {
+      recalculated.has(household.case_number) or has_same_bytes(before, result, household)
+    }
+  }
 
   after = Reading(file) catch e { fail Fault.refused(e) }
   if after.households != meant { fail Fault.misread }
@@ -62,8 +91,25 @@ const line_bytes = 82
 
 // The old reader accepts only lines of one length, so a household's place can be counted out.
 fn Reading.blocks(self) -> Map<CaseNumber, Block> {
+  claim if has_each_case_once(@households) {
+    every at, household in @households {
+      result.get(household.case_number) is some(block)
+        and block.household == household
+        and @bytes_of(at) == block.bytes
+    }
+  }
+
   var blocks = Map<CaseNumber, Block>(), start = 0
-  for household in @households {
+  for next, household in @households {
+    invariant start == 82 * @households[..next].sum(done => 1 + done.lines.size)
+    invariant if has_each_case_once(@households) {
+      every at, done in @households[..next] {
+        blocks.get(done.case_number) is some(block)
+          and block.household == done
+          and @bytes_of(at) == block.bytes
+      }
+    }
+
     end = start + (1 + household.lines.size) * line_bytes
     blocks[household.case_number] = Block { household, bytes: @file[start..end] }
     start = end
