@@ -12,10 +12,14 @@ pub data Flag { child: Person, case_number: CaseNumber, concern: Concern, guardi
 
 // Someone born on 29 February comes of age on 1 March.
 pub fn is_child(person: Person, today: Date) -> Bool {
-  claim result == (as_number(today) - as_number(person.born) < 18_00_00)
+  claim result == is_under_18(person, today)
 
   born = person.born
   (today.year - adult_age, today.month, today.day) < (born.year, born.month, born.day)
+}
+
+spec fn is_under_18(person: Person, today: Date) -> Bool {
+  as_number(today) - as_number(person.born) < 18_00_00
 }
 
 spec fn as_number(date: Date) -> Int { date.year * 10_000 + date.month * 100 + date.day }
@@ -34,13 +38,15 @@ fn guardians_of(child: Text, family: Family) -> List<Text> {
   if appointed.is_empty() { family.all(:parent, child) } else { appointed }
 }
 
-fn flag_for(person: Person, group: Group, family: Family, today: Date) -> Flag? {
-  // A person is flagged just when they're a child, and no adult in the household is their guardian.
-  claim (result is none)
-    == (not is_child(person, today) or any member in group.members {
-      is_guardian(family.ties, member.id, person.id) and not is_child(member, today)
-    })
+// Whether this is a child with no adult guardian in their household.
+pub spec fn needs_flag(person: Person, group: Group, recorded: [Tie], today: Date) -> Bool {
+  is_under_18(person, today) and every member in group.members {
+    is_under_18(member, today) or not is_guardian(recorded, member.id, person.id)
+  }
+}
 
+fn flag_for(person: Person, group: Group, family: Family, today: Date) -> Flag? {
+  claim (result is not none) == needs_flag(person, group, family.ties, today)
   claim if result is some(flag) {
     flag.child == person and flag.case_number == group.case_number
   }
@@ -62,6 +68,18 @@ fn flag_for(person: Person, group: Group, family: Family, today: Date) -> Flag? 
 }
 
 pub fn flags_in(group: Group, family: Family, today: Date) -> List<Flag> {
+  claim every person in group.members {
+    if needs_flag(person, group, family.ties, today) {
+      any flag in result { flag.child == person }
+    }
+  }
+
+  claim every flag in result {
+    flag.case_number == group.case_number
+      and group.members.has(flag.child)
+      and needs_flag(flag.child, group, family.ties, today)
+  }
+
   claim every person in group.members {
     is_separated = every member in group.members {
       not is_guardian(family.ties, member.id, person.id)

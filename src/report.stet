@@ -1,30 +1,88 @@
 // What the caseworker is told about the new records.
 import time { Date }
-import ./children { Flag }
+import ./children { Flag, needs_flag }
 import ./doubts { Difference }
-import ./omissions
-import ./records { Person }
+import ./family { Family }
+import ./omissions { Omission }
+import ./records { Household, Person }
 import ./rewrite { Rewrite }
 import ./ties { Tie }
 
 // Each list has a line for each finding.
 pub type Report {
-  today: Date,
+  pub readonly today: Date,
   flags: List<Text>,
   omissions: List<Text>,
   doubts: List<Text>,
   households: List<Text>,
 }
 
+// Whether its flags and its list of ties are complete for these records, with nothing extra.
+pub spec fn Report.covers(self, households: [Household], recorded: [Tie]) -> Bool {
+  flags_every_child(@flags, households, recorded, @today)
+    and lists_every_tie(@omissions, households, recorded)
+}
+
+// There's a line for each child who needs a flag, in whatever household, and for nobody else.
+spec fn flags_every_child(
+  lines: [Text],
+  households: [Household],
+  recorded: [Tie],
+  today: Date,
+) -> Bool {
+  has_all = every household in households {
+    group = household.as_group()
+    every person in group.members {
+      if needs_flag(person, group, recorded, today) {
+        any line in lines { is_about_child(line, group.case_number, person.id) }
+      }
+    }
+  }
+
+  has_all and every line in lines {
+    any household in households {
+      group = household.as_group()
+      any person in group.members {
+        needs_flag(person, group, recorded, today)
+          and is_about_child(line, group.case_number, person.id)
+      }
+    }
+  }
+}
+
+// There's one line for each tie that the records don't express, in the order of the ties.
+spec fn lists_every_tie(lines: [Text], households: [Household], recorded: [Tie]) -> Bool {
+  missing = recorded.filter(tie => not omissions.is_expressed(households, tie))
+  lines.size == missing.size and every at, tie in missing { is_about_tie(lines[at], tie) }
+}
+
+spec fn is_about_child(line: Text, case_number: Text, id: Text) -> Bool {
+  opaque
+  any name: Text {
+    refers_to(name, id) and line.starts_with("{case_number}: {name}, ")
+  }
+}
+
+spec fn is_about_tie(line: Text, tie: Tie) -> Bool {
+  opaque
+  any who: Text, of: Text {
+    refers_to(who, tie.who)
+      and refers_to(of, tie.of)
+      and line.starts_with("{who} is {tie.kind.name} of {of}: ")
+  }
+}
+
+spec fn refers_to(name: Str, id: Str) -> Bool { name == id or name.ends_with(" ({id})") }
+
 pub fn Report.new(done: Rewrite, today: Date) -> Report {
+  claim result.today == today and result.covers(done.after.households, done.family.ties)
+
   households = done.after.households
   names = Names { people: records.people_by_id(households) }
-  flags = households.flat_map(household => children.flags_in(household.group(), done.family, today))
   Report {
     today,
-    flags: flags.map(flag => flag_line(flag, names)),
-    omissions: omissions.find(households, done.family)
-      .map(omission => "{names.tie(omission.tie)}: {omission.reason.words()}"),
+    flags: flag_lines(households, done.family, today, names),
+    omissions: omission_lines(households, done.family, names),
     doubts: doubt_lines(done, names),
     households: household_lines(done),
   }
@@ -57,6 +115,8 @@ type Names { people: Map<Text, read Person> }
 
 // Someone who isn't on file has only their label.
 fn Names.of(self, id: Str) -> Text {
+  claim refers_to(result, id)
+
   person = @people.get(id) else return id
   if person.given.is_empty() { return "{person.surname} ({id})" }
   "{person.given} {person.surname} ({id})"
@@ -64,7 +124,16 @@ fn Names.of(self, id: Str) -> Text {
 
 fn Names.tie(self, tie: Tie) -> Text { "{@of(tie.who)} is {tie.kind.name} of {@of(tie.of)}" }
 
+fn flag_lines(households: [Household], family: Family, today: Date, names: Names) -> List<Text> {
+  claim flags_every_child(result, households, family.ties, today)
+
+  flags = households.flat_map(household => children.flags_in(household.group(), family, today))
+  flags.map(flag => flag_line(flag, names))
+}
+
 fn flag_line(flag: Flag, names: Names) -> Text {
+  claim is_about_child(result, flag.case_number, flag.child.id)
+
   guardians = flag.guardians.map(guardian => names.of(guardian)).join(", ")
   concern = match flag.concern {
     :separated => "is separated from every recorded guardian: {guardians}"
@@ -74,6 +143,18 @@ fn flag_line(flag: Flag, names: Names) -> Text {
   }
 
   "{flag.case_number}: {names.of(flag.child.id)}, born {flag.child.born}, {concern}"
+}
+
+fn omission_lines(households: [Household], family: Family, names: Names) -> List<Text> {
+  claim lists_every_tie(result, households, family.ties)
+
+  omissions.find(households, family).map(omission => omission_line(omission, names))
+}
+
+fn omission_line(omission: Omission, names: Names) -> Text {
+  claim is_about_tie(result, omission.tie)
+
+  "{names.tie(omission.tie)}: {omission.reason.words()}"
 }
 
 fn doubt_lines(done: Rewrite, names: Names) -> List<Text> {
