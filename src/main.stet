@@ -48,6 +48,14 @@ fn main() -> u8 {
 fn run(command: Command) {
   // Nothing is saved until the old reader has verified it.
   claim before save(_, _, _) { verify.read_back returned _ }
+
+  // What's saved is that rewrite's records, with a report that covers them.
+  claim before save(_, records, findings) {
+    last rewrite.run returned done
+      and records.file == done.after.file
+      and findings.covers(done.after.households, done.family.ties)
+  }
+
   claim never uses files except [files.read, save]
 
   match command {
@@ -57,6 +65,8 @@ fn run(command: Command) {
 }
 
 fn write(records: cli.File, options: Write) {
+  claim before save(_, _, findings) { options.date is none or options.date == findings.today }
+
   today = options.date else local_date()
   old_file = read_bytes(records)
   ties_text = read_text(options.ties)
@@ -90,11 +100,19 @@ fn print_ties(records: cli.File) {
 // The folder appears whole or not at all, so there are never records without their report. It
 // replaces nothing, and only its owner can read it.
 fn save(folder: Path, records: Reading, findings: Report) {
+  claim before add_file(_, name, contents) {
+    if name == "report.txt" { findings.is_shown_by(contents) } else { contents == records.file }
+  }
+
   options = system.TreeOptions { max_total_bytes: Size.largest() }
   file_trees.save_tree_with(folder, options, (edit tree) => {
-    tree.add_file("households.dat", add => add(records.file))
-    tree.add_file("report.txt", add => add(findings.text()))
+    add_file(edit tree, "households.dat", records.file)
+    add_file(edit tree, "report.txt", findings.text())
   })
+}
+
+fn add_file(edit tree: file_trees.TreeWriter, name: Str, contents: [u8]) {
+  tree.add_file(name, add => add(contents))
 }
 
 fn bad_input(refused: rewrite.Refused) -> Failure {

@@ -88,13 +88,33 @@ pub fn Report.new(done: Rewrite, today: Date) -> Report {
   }
 }
 
-pub fn Report.text(self) -> Text {
-  var text = "Household records of {@today}, verified through the old reader\n"
-  for (title, lines) in @sections() {
-    text += "\n{title}: {lines.size}\n"
-    for line in lines { text += "  {line}\n" }
-  }
+spec fn section(title: Str, lines: [Text]) -> [u8] {
+  "\n{title}: {lines.size}\n".bytes + lines.flat_map(line => "  {line}\n".bytes)
+}
 
+// Whether this text ends with every finding, each on its own line and under its own title.
+pub spec fn Report.is_shown_by(self, text: [u8]) -> Bool {
+  text.ends_with(
+    section("Children flagged", @flags)
+      + section("Ties that the records don't express", @omissions)
+      + section("Disagreements to check", @doubts)
+      + section("Households changed", @households)
+  )
+}
+
+pub fn Report.text(self) -> Text {
+  claim @is_shown_by(result.bytes)
+
+  var text = "Household records of {@today}, verified through the old reader\n"
+  for (title, lines) in @sections() { text += section_text(title, lines) }
+  text
+}
+
+fn section_text(title: Str, lines: [Text]) -> Text {
+  claim result.bytes == section(title, lines)
+
+  var text = "\n{title}: {lines.size}\n"
+  for line in lines { text += "  {line}\n" }
   text
 }
 
