@@ -74,6 +74,8 @@ pub fn run(take old_file: List<u8>, ties_text: Str, changes_text: Str) -> Rewrit
     result.before.file == old old_file and are_changes_in(changes_text, result.made)
   }
 
+  claim if succeeds { ties.are_ties_in(ties_text, result.family.ties) }
+
   before = read_records(old_file)
   start = before.households.map(household => household.group())
   prove start == as_groups(before.households)

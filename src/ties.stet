@@ -1,5 +1,6 @@
 // The family ties that a caseworker has recorded, and the file that holds them.
-import ./rows
+import ./kinship { says }
+import ./rows { Row }
 
 pub type Kind = parent | guardian | spouse | sibling
 
@@ -13,10 +14,40 @@ fn is_label(name: Str) -> Bool {
   name.starts_with("~") and name.size > 1 and not name.chars.any(char => char.is_unsafe_to_print())
 }
 
+spec fn spells(row: Row, tie: Tie) -> Bool {
+  row.cells is [who, word, of] and who == tie.who and word == tie.kind.name and of == tie.of
+}
+
+// Whether these ties have all that this file's rows say, and nothing else.
+pub spec fn are_ties_in(text: Str, recorded: [Tie]) -> Bool {
+  rows.parse(text) returns listed
+    and (every row in listed {
+      any tie: Tie {
+        spells(row, tie) and says(recorded, tie.who, tie.kind, tie.of)
+      }
+    })
+    and every tie in recorded {
+      any row in listed { spells(row, tie) }
+    }
+}
+
 // Returns each tie once, in the file's order.
 pub fn parse(text: Str, is_on_file: fn(Str) -> Bool) -> List<Tie> {
+  claim if succeeds { are_ties_in(text, result) }
+
   var ties = Set<Tie>()
-  for row in rows.parse(text) {
+  listed = rows.parse(text)
+  for at, row in listed {
+    invariant every done in listed[..at] {
+      any tie: Tie {
+        spells(done, tie) and says(ties.keys(), tie.who, tie.kind, tie.of)
+      }
+    }
+
+    invariant every tie in ties {
+      any done in listed { spells(done, tie) }
+    }
+
     [who, word, of] = row.cells else fail row.mistake("expected three cells, as in P1,parent,P2")
     kind = Kind.from_name(word)
       else fail row.mistake("\"{word}\" isn't parent, guardian, spouse or sibling")
@@ -30,6 +61,7 @@ pub fn parse(text: Str, is_on_file: fn(Str) -> Bool) -> List<Tie> {
     if who == of { fail row.mistake("{who} can't be their own {word}") }
     is_repeat = kind.is_mutual() and ties.has(Tie { who: of, kind, of: who })
     if not is_repeat { ties.add(Tie { who, kind, of }) }
+    prove spells(row, Tie { who, kind, of }) and says(ties.keys(), who, kind, of)
   }
 
   ties.keys()
