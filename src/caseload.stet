@@ -415,6 +415,9 @@ pub fn Caseload.groups(self) -> List<Group> {
   }
 
   claim if succeeds { result.all_distinct(group => group.case_number) }
+  claim if succeeds {
+    every group in result { group.members.all_distinct(member => member.id) }
+  }
 
   // A household that has the people and the applicant that it began with has their order too.
   claim if succeeds {

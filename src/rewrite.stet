@@ -22,6 +22,7 @@ pub type Rewrite {
 }
   claim has_everyone_once(as_groups(@before.households), @made, as_groups(@after.households))
   claim follows_changes(as_groups(@before.households), @made, as_groups(@after.households))
+  claim repeats_no_identifier(as_groups(@after.households))
   // An unchanged household has its old lines, and any other is written from the ties alone.
   claim every household in @after.households {
     if is_unchanged(household.as_group(), @before.households, @made) {
@@ -45,6 +46,15 @@ spec fn is_unchanged(group: Group, before: [Household], made: [Change]) -> Bool 
 spec fn has_everyone_once(start: [Group], made: [Change], end: [Group]) -> Bool {
   every person: Person {
     times_listed(end, person) == if is_on_file_after(start, made, person) { 1 } else { 0 }
+  }
+}
+
+spec fn repeats_no_identifier(groups: [Group]) -> Bool {
+  opaque
+  every at, group in groups {
+    group.members.all_distinct(member => member.id) and every earlier in groups[..at] {
+      every member in group.members { not earlier.lists(member.id) }
+    }
   }
 }
 
@@ -93,6 +103,20 @@ pub fn run(take old_file: List<u8>, ties_text: Str, changes_text: Str) -> Rewrit
 
   prove as_groups(meant) == changed.groups
   prove verify.has_each_case_once(before.households) and verify.has_each_case_once(meant)
+  prove every at, household in meant { household.as_group() == changed.groups[at] }
+  prove every household in meant {
+    unchanged.has(household.case_number)
+      == is_unchanged(household.as_group(), before.households, changed.made)
+  }
+
+  prove every household in meant {
+    if unchanged.has(household.case_number) {
+      before.households.has(household)
+    } else {
+      coding.follows_ties(household, family.ties)
+    }
+  }
+
   file = writer.encode(meant)
   after = verify.read_back(file, meant, before, changed.newcomers, changed.recalculated)
   kept = Set.of(unchanged.keys())
@@ -123,6 +147,7 @@ fn apply_changes(start: [Group], text: Str) -> Changed {
   claim if succeeds { are_changes_in(text, result.made) }
   claim if succeeds { has_everyone_once(start, result.made, result.groups) }
   claim if succeeds { follows_changes(start, result.made, result.groups) }
+  claim if succeeds { repeats_no_identifier(result.groups) }
   claim if succeeds { result.can_be_compared_with(start) }
 
   var caseload = Caseload(start) catch _ {
