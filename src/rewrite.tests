@@ -1,5 +1,6 @@
 import ./old_format { OldFormat }
-import ./samples { sample_changes, sample_file, sample_ties, summary }
+import ./records { Line }
+import ./samples { person, sample_changes, sample_file, sample_ties, summary }
 
 fn rewritten(ties_text: Str, changes_text: Str) -> List<Text> {
   run(sample_file, ties_text, changes_text).after.households
@@ -89,4 +90,159 @@ test "after any regrouping, surnames make no difference and a second run changes
 
   again = after.households.map(household => "recalculate,{household.case_number}").join("\n")
   expect run(after.file, sample_ties, again).after.file == after.file
+}
+
+type Which = Int where 0 <= it < 6
+
+type Step =
+  | split(Who, List<Who>)
+  | move(Which, List<Who>)
+  | go_back(Who)
+  | reunite(Which, Which)
+  | applicant(Who)
+  | open
+  | add(Which)
+  | recalculate(Which)
+
+// This keeps a household under the format's 99 people. caseload.tests tries that limit.
+type Steps = List<Step> where it.size <= 40
+
+// People and cases are known by their positions. `rows` is the changes file so far.
+data Model { people: List<Person>, homes: List<Int>, cases: List<ModelCase>, rows: Text }
+
+data ModelCase {
+  number: CaseNumber,
+  applicant: Int,
+  roll: List<Int> = [],
+  is_recalculated: Bool = false,
+}
+
+fn Model.new(households: [Household]) -> Model {
+  var model = Model { people: [], homes: [], cases: [], rows: "" }
+  for case, household in households {
+    model.cases.push(ModelCase { number: household.case_number, applicant: model.people.size })
+    for line in household.lines { model.admit(line.person, case) }
+  }
+
+  model
+}
+
+fn Model.admit(edit self, newcomer: Person, case: Int) {
+  @cases[case].roll.push(@people.size)
+  @people.push(newcomer)
+  @homes.push(case)
+}
+
+fn Model.move(edit self, movers: [Int], case: Int) {
+  for who in movers {
+    @homes[who] = case
+    @cases[case].roll.push_unique(who)
+  }
+}
+
+fn Model.occupants(self, case: Int) -> List<Int> {
+  @cases[case].roll.filter(who => @homes[who] == case)
+}
+
+fn Model.ids(self, people: [Int]) -> Text { people.map(who => @people[who].id).join(",") }
+
+// Makes the change and writes its row, unless it makes no sense just now.
+fn Model.try_step(edit self, step: Step) {
+  count = @cases.size
+  match step {
+    :split(applicant, others) => {
+      movers = Set.of([Int(applicant)] + others.map(who => Int(who))).keys()
+      @cases.push(ModelCase { number: "N{count}", applicant })
+      @move(movers, count)
+      @rows += "split,N{count},{@ids(movers)}\n"
+    }
+    :move(case, people) if case < count => {
+      movers = Set.of(people.map(who => Int(who))).keys().filter(who => @homes[who] != case)
+      if movers.is_empty() { return }
+      @move(movers, case)
+      @rows += "move,{@cases[case].number},{@ids(movers)}\n"
+    }
+    :go_back(who) => {
+      first = @cases.find_where(case => case.roll.has(who)) else panic("everyone is on a roll")
+      @try_step(:move(first, [who]))
+    }
+    :reunite(into, from) if into < count and into != from and @homes.has(from) => {
+      @move(@occupants(from), into)
+      @rows += "reunite,{@cases[into].number},{@cases[from].number}\n"
+    }
+    :applicant(who) => @appoint(who)
+    :open => {
+      @rows += "open,N{count},Q{@people.size},Same,,F,1980-01-01\n"
+      @cases.push(ModelCase { number: "N{count}", applicant: @people.size })
+      @admit(person("Q{@people.size}"), count)
+    }
+    :add(case) if case < count => {
+      @rows += "add,{@cases[case].number},Q{@people.size},Same,,F,1980-01-01\n"
+      @admit(person("Q{@people.size}"), case)
+    }
+    :recalculate(case) if @homes.has(case) => {
+      @cases[case].is_recalculated = true
+      @rows += "recalculate,{@cases[case].number}\n"
+    }
+    else => {}
+  }
+}
+
+fn Model.appoint(edit self, who: Int) {
+  @cases[@homes[who]].applicant = who
+  @rows += "applicant,{@people[who].id}\n"
+}
+
+// With no ties, a rewritten household has only NR, so it can't be mistaken for one that was kept.
+fn Model.record(self, at: Int, old_records: [Household]) -> Household {
+  case = @cases[at]
+  order = [case.applicant] + @occupants(at).filter(who => who != case.applicant)
+  members = order.map(who => copy @people[who])
+  if old_records.get(at) is some(record)
+      and not case.is_recalculated
+      and record.lines[0].person == members[0]
+      and record.lines.size == members.size
+      and record.lines.all(line => members.has(line.person)) {
+    return record
+  }
+
+  var lines = members.map(member => Line { person: member, relationship: :unrelated })
+  lines[0].relationship = :applicant
+  Household { case_number: case.number, lines }
+}
+
+test "any fair changes file is accepted, and gives the bytes that a plain model does" (
+  steps: Steps,
+) {
+  old_records = OldFormat.read(sample_file)
+  var model = Model(old_records)
+  for step in steps { model.try_step(step) }
+
+  var expected = List<Household>()
+  for case in 0..model.cases.size {
+    occupants = model.occupants(case)
+    last = occupants.last() else continue
+    if not occupants.has(model.cases[case].applicant) { model.appoint(last) }
+    expected.push(model.record(case, old_records))
+  }
+
+  after = run(sample_file, "", model.rows).after
+  expect after.households == expected
+  expect after.file == OldFormat.write(expected)
+}
+
+test "a change that makes no sense is refused in the caseworker's words" {
+  (row, why) = each(
+    ("applicant,P9", "P9 isn't on file"),
+    ("add,C9,P9,Teyu,,F,2020-01-01", "there's no case C9"),
+    ("open,C9,P101,Teyu,,F,2020-01-01", "P101 is already someone's identifier"),
+    ("split,C300,P103", "case number C300 is taken"),
+    ("move,C200,P302", "P302 is already in C200"),
+    ("recalculate,C300", "nobody is left in C300"),
+  )
+  expect run(sample_file, "", "reunite,C200,C300\n{row}") fails Refused {
+    input: :changes,
+    line: some(2),
+    message,
+  } and message == why
 }
