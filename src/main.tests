@@ -9,10 +9,13 @@ import ./samples { sample_changes, sample_file, sample_report, sample_ties, summ
 const unchanged = "write old.dat --ties ties.csv --date 2027-01-07 --out new"
 const changed = "{unchanged} --changes changes.csv"
 
-fn in_office(scene: fn()) {
+fn in_office(scene: fn()) { in_office_with([], scene) }
+
+fn in_office_with(settings: [Str], scene: fn()) {
   scenarios.run(
     main,
     autostart: false,
+    settings: settings,
     files: [("old.dat", sample_file), ("ties.csv", sample_ties), ("changes.csv", sample_changes)],
     scene,
   )
@@ -32,6 +35,20 @@ test "the caseworker gets new records and a report" with scenarios {
 
     saved = read_file_bytes("new/households.dat") else panic("it wasn't saved")
     expect summary(OldFormat.read(saved)[0]) == "P102 PA 0 0, P101 SP 0 0, P104 CH 1 2"
+  })
+}
+
+// The simulated clock says 09:00 UTC on 1 March 2027, when it's still February ten hours west.
+test "with no date, ages are counted on the office's own day" with scenarios {
+  (time_zone, today, flagged) = each(("UTC", "2027-03-01", 0), ("HST10", "2027-02-28", 1))
+  in_office_with(["TZ={time_zone}"], () => {
+    write_file("changes.csv", "open,C9,P9,Teyu,Bo,M,2009-03-01")
+    expect run_command("write old.dat --ties ties.csv --changes changes.csv --out new").exit_code
+      == 0
+
+    text = read_file("new/report.txt") else panic("it wasn't saved")
+    expect text.starts_with("Household records of {today},")
+    expect text.contains("\nChildren flagged: {flagged}\n")
   })
 }
 
@@ -55,6 +72,9 @@ test "bad input is refused, and nothing is written" with scenarios {
       == refusal(1, "the ties file, line 2: P101 can't be their own parent")
     write_file("old.dat", "")
     expect run_command(unchanged) == refusal(1, "the records file, line 1: the trailer is missing")
+    expect run_command("ties old.dat")
+      == refusal(1, "the records file, line 1: the trailer is missing")
+    expect run_command("write old.dat --out new").exit_code == 2
     expect run_command("{unchanged} --changes x") == refusal(2, "\"x\": no such file or folder")
     expect read_file_bytes("new/households.dat") is none
   })

@@ -37,3 +37,35 @@ test "a tie that is the wrong way round is pointed out" {
   expect report_on(sample_ties + "P402,parent,P203", "").doubts
     == ["Teyu (P402) is parent of Patrice Mulenzi (P203), but isn't the older of the two"]
 }
+
+test "each child is flagged once, under their new case and by their own name" {
+  report = report_on(sample_ties, "move,C400,P104,P103\nsplit,C9,P302")
+  apart = "is separated from every recorded guardian"
+  parents = "Yusuf Darwan (P101), Leila Keshmi (P102)"
+  expect report.flags == [
+    "C400: Nour Darwan (P104), born 2016-02-29, {apart}: {parents}",
+    "C400: Samir Darwan (P103), born 2012-11-30, {apart}: {parents}",
+    "C9: Inès Bakoyo (P302), born 2021-06-05, {apart}: Agnès Mulenzi (P301)",
+  ]
+}
+
+test "a tie that isn't expressed is given its reason" {
+  (row, reason) = each(
+    ("P203,spouse,P201", "C200 was kept as it was. To add it, use recalculate,C200"),
+    ("P9,parent,P103", "there's no link for a parent of sex X"),
+    ("P105,parent,P103", "a line links to only one mother and one father"),
+    ("P105,guardian,P103", "neither is the main applicant"),
+    ("P9,guardian,P101", "there's no code for the main applicant's guardian"),
+    ("P9,spouse,P101", "a household has only one spouse"),
+  )
+  listed = report_on("{row}\n{sample_ties}", "add,C100,P9,Teyu,,X,1980-01-01").omissions
+  expect listed[0].ends_with("): {reason}")
+}
+
+test "a link that only the ties have is pointed out" {
+  expect report_on(sample_ties + "P401,parent,P402", "").doubts == [
+    "C400: Teyu (P402) was WD to P401 in the old record, but the ties give CH. The record was kept",
+    "C400: Teyu (P402) had nobody as father in the old record, but the ties give P401. "
+      + "The record was kept",
+  ]
+}
