@@ -99,7 +99,7 @@ pub spec fn is_closest(
   }
 }
 
-// Whether nothing that's recorded joins these two: no chain of kin, and no guardianship.
+// Whether no chain of kin joins these two, and the applicant isn't the person's guardian.
 pub spec fn are_strangers(recorded: [Tie], person: Text, applicant: Text) -> Bool {
   not are_kin(recorded, person, applicant) and not says(recorded, applicant, :guardian, person)
 }

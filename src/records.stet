@@ -29,7 +29,7 @@ pub table Sex | letter: Str {
   other       | "X"
 }
 
-// What a person is to the main applicant.
+// What a person is to the main applicant. The closest come first, which kinship.stet relies on.
 pub table Relationship | code: Str {
   applicant            | "PA"
   spouse               | "SP"
