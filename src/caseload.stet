@@ -241,9 +241,6 @@ fn Caseload.move_all(edit self, ids: [PersonId], number: CaseNumber) {
       @home(id) == if any mover in ids[..at] { mover == id } { number } else { (old self).home(id) }
     }
 
-    invariant every case: CaseNumber { @applicant(case) == (old self).applicant(case) }
-    invariant every person: Person { @knows(person) == (old self).knows(person) }
-
     @move(next, number)
   }
 }
@@ -352,6 +349,7 @@ fn Caseload.members(self, number: CaseNumber) -> List<Person> {
   members
 }
 
+// The first members begin the roll, and a roll has nobody twice, so nobody after them is at home.
 proof fn order_is_kept(caseload: Caseload, first: Group, members: [Person]) {
   require caseload.began_with(first), have_same_people(members, first.members)
   require every member in members { caseload.is_in(member, first.case_number) }
@@ -362,7 +360,6 @@ proof fn order_is_kept(caseload: Caseload, first: Group, members: [Person]) {
 
   roll = caseload.cases[first.case_number].roll.keys()
   size = first.members.size
-  prove every at in 0..size { roll[at] == first.members[at].id }
   prove every id in roll[..size] { caseload.home(id) == first.case_number }
   prove every id in roll {
     if caseload.home(id) == first.case_number {
@@ -370,15 +367,7 @@ proof fn order_is_kept(caseload: Caseload, first: Group, members: [Person]) {
     }
   }
 
-  prove every id in roll[size..] { caseload.home(id) != first.case_number }
-  prove roll[..size].filter(id => caseload.home(id) == first.case_number) == roll[..size]
   prove roll[size..].filter(id => caseload.home(id) == first.case_number).size == 0
-  prove roll == roll[..size] + roll[size..]
-  filter_join(roll[..size], roll[size..], id => caseload.home(id) == first.case_number)
-  prove roll.filter(id => caseload.home(id) == first.case_number) == roll[..size]
-  prove members.size == size
-  prove every at in 0..size { members[at].id == first.members[at].id }
-  prove every at in 0..size { members[at] == first.members[at] }
 }
 
 // A household has to have its applicant and fit the format, unless everyone has left it.

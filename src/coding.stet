@@ -37,6 +37,7 @@ spec fn is_right_code(code: Relationship, at: Int, members: [Person], recorded: 
   if is_later_spouse { code is :other_relative } else { is_closest(recorded, id, code, applicant) }
 }
 
+// Whether every code and link in this record is the one that the ties give.
 pub spec fn follows_ties(household: Household, recorded: [Tie]) -> Bool {
   opaque
   members = household.as_group().members

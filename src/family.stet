@@ -58,7 +58,6 @@ fn circles_of(recorded: [Tie]) -> Numbering {
 
     if tie.kind is :guardian { continue }
     prove are_next_of_kin(recorded, tie.who, tie.of) and are_next_of_kin(recorded, tie.of, tie.who)
-    prove are_kin(recorded, tie.who, tie.of) and are_kin(recorded, tie.of, tie.who)
     found.join(tie.who, tie.of)
   }
 

@@ -104,6 +104,7 @@ pub spec fn are_strangers(recorded: [Tie], person: Text, applicant: Text) -> Boo
   not are_kin(recorded, person, applicant) and not says(recorded, applicant, :guardian, person)
 }
 
+// No code makes relatives of two unconnected families, and NR hides no relative.
 pub proof fn only_strangers_are_unrelated(
   recorded: [Tie],
   person: Text,
@@ -118,23 +119,13 @@ pub proof fn only_strangers_are_unrelated(
     if kind is not :guardian and says(recorded, a, kind, b) {
       are_kin(recorded, a, b) and are_kin(recorded, b, a)
     }
-  } by {
-    prove are_next_of_kin(recorded, a, b) and are_next_of_kin(recorded, b, a)
   }
 
   prove every a: Text, b: Text {
     if are_siblings(recorded, a, b) { are_kin(recorded, a, b) and are_kin(recorded, b, a) }
   }
 
-  prove fits(recorded, person, relationship, applicant)
-  prove if relationship is :unrelated {
-    not fits(recorded, person, :ward, applicant)
-      and not fits(recorded, person, :other_relative, applicant)
-  }
-
-  prove if relationship is not :unrelated { not are_strangers(recorded, person, applicant) } by {
-    cases relationship
-  }
+  prove if relationship is not :unrelated { not are_strangers(recorded, person, applicant) }
 }
 
 proof fn chain_makes_kin(recorded: [Tie], a: Text, b: Text, chain: Chain) {
@@ -158,6 +149,7 @@ proof fn chains_join(recorded: [Tie], a: Text, b: Text, c: Text, first: Int, sec
   }
 }
 
+// Everyone is their own kin, one tie makes kin, and kin of kin are kin.
 pub proof fn kinship_spreads(recorded: [Tie]) {
   claim every a: Text { are_kin(recorded, a, a) } by {
     chain_makes_kin(recorded, a, a, Chain { length: 0 })

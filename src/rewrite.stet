@@ -219,20 +219,12 @@ fn unchanged_households(households: [Household], changed: Changed) -> Map<CaseNu
     Map.of_pairs(List.filled_by(households.size, at => (copy households[at].case_number, at)))
   var unchanged = Map<CaseNumber, Household>()
   prove every at, record in households { as_groups(households)[at] == record.as_group() }
-  prove households.all_distinct(record => record.case_number)
-  prove every number, at in places { households.get(at)?.case_number == number }
-  prove every record in households { places.has(record.case_number) }
-  prove every at, record in households { places.get(record.case_number) == at }
   for next, group in changed.groups {
     invariant every at, other in changed.groups {
       unchanged.has(other.case_number)
         == (at < next and is_unchanged(other, households, changed.made))
     }
 
-    prove is_unchanged(group, households, changed.made)
-      == (places.get(group.case_number) is some(place)
-        and households[place].as_group() == group
-        and not changed.recalculated.has(group.case_number))
     at = places.get(group.case_number) else continue
     if households[at].group() == group and not changed.recalculated.has(group.case_number) {
       unchanged[group.case_number] = households[at]
