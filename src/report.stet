@@ -56,10 +56,11 @@ spec fn lists_every_tie(lines: [Text], households: [Household], recorded: [Tie])
   lines.size == missing.size and every at, tie in missing { is_about_tie(lines[at], tie) }
 }
 
+// Only the child's own name is followed by "born", so being named as a guardian doesn't count.
 spec fn is_about_child(line: Text, case_number: Text, id: Text) -> Bool {
   opaque
   any name: Text {
-    refers_to(name, id) and line.starts_with("{case_number}: {name}, ")
+    refers_to(name, id) and line.starts_with("{case_number}: {name}, born ")
   }
 }
 
