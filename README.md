@@ -58,27 +58,46 @@ GC grandchild, GP grandparent, SC stepchild, NN niece or nephew, AU aunt or uncl
 PI parent-in-law, SI sibling-in-law, WD ward, OR other relative, NR no recorded relationship.
 
 ## How sure it is
-**Proved,** of the ties and households once they've been read:
-- If the changes are accepted, everyone is in exactly one household, with their identifier and
-  details as they were. That it's the right household, and that fair changes are accepted, is only
-  tested.
-- Someone whom no tie names is never worked out to be a relative, whatever their surname. Nobody is
-  worked out to be a spouse, child, parent or ward without that very tie.
-- In a recalculated household, a mother or father link points at a recorded parent of that sex, and
-  is empty only if the household has none.
-- The check of a household flags every child who has none of their recorded guardians in it.
-- Each tie is either among those that the records state, or is listed as not expressed. Reading the
-  stated ties off the records is only tested.
+**Proved,** from the households that the old reader gives and the rows of the CSV files, to the
+households and the report that are passed on to be saved:
+- **Everyone is there once.** Each person who was on file or was added is on exactly one line, with
+  their identifier and details as they were. Nobody else is, and no identifier is repeated.
+- **Changes do what they say.** Each moves the people that it names and nobody else, and each
+  household ends with the applicant that it had or was last given. A change is refused just when it
+  makes no sense, as when it names someone who isn't on file, and a household just when it has lost
+  its applicant or has over 99 people.
+- **An unchanged household keeps its old lines.** It counts as unchanged just when it has the people
+  and the applicant that it had, and no row recalculates it. Every other is written from the ties.
+- **Codes and links come from ties alone,** in those other households. Each code is the first in the
+  list above that the ties bear out, except that a second spouse is OR. So someone is NR just when no
+  chain of parents, spouses and siblings joins them to the applicant, and they aren't the applicant's
+  ward. A link points at the first recorded parent of that sex, and is empty only if the household
+  has none. Other names or birth dates would give the same codes and links.
+- **No child is missed.** The report flags each child, in any household, who has no adult guardian in
+  it, and flags nobody else.
+- **No tie is lost in silence.** Each tie in the file is either stated by the records' codes and
+  links, or listed in the report, and never both. Two people whom the records give a parent in common
+  count as stated siblings. A household that's written from the ties states none that they don't bear
+  out.
+
+Of a line in the report, what's proved is its identifiers, and its case number or kind of tie.
+src/kinship.stet defines the codes. The main claims are on `Rewrite`, `Report.covers` and main's `run`.
 
 **Checked on every run,** before anything is saved: the old reader accepts the new file and reads
 just what was meant, nobody is lost, repeated or altered, and each unchanged household has its old
-bytes.
+bytes. The writer isn't proved, so it's this check that carries the proofs over to the file.
 
 **Only tested:**
-- the choice of code, against a plain model, and that changing surnames changes no code or link
+- that a whole run on fair input succeeds, and the order of the cases and of a changed household's
+  lines after the first, against a plain model
 - that the new writer's bytes are the old writer's, on generated households
-- reading the CSV files, finding disagreements, and putting the findings in the report
-- that a kill, a power cut or a second run never leaves records without their report
+- reading the options and files, cutting CSV into rows, turning a row into a change, and finding
+  today's date
+- the report's names and reasons, that no child is flagged twice, and finding the disagreements and
+  the list of changed households
+- printing the draft of a ties file
+- that both files reach the disk, and that a kill, a power cut or a second run never leaves records
+  without their report
 - all of the Python code
 
 A million people take about 35 seconds, most of it in the old reader, and the largest process takes
