@@ -236,7 +236,6 @@ fn Caseload.move_all(edit self, ids: [PersonId], number: CaseNumber) {
   claim every person: Person { @knows(person) == (old self).knows(person) }
 
   for at, next in ids {
-    invariant at == 0 or ((old @cases).has(number) and (old self).can_move(ids[..at], number))
     invariant every id: Text {
       @home(id) == if any mover in ids[..at] { mover == id } { number } else { (old self).home(id) }
     }

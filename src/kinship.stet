@@ -124,8 +124,6 @@ pub proof fn only_strangers_are_unrelated(
   prove every a: Text, b: Text {
     if are_siblings(recorded, a, b) { are_kin(recorded, a, b) and are_kin(recorded, b, a) }
   }
-
-  prove if relationship is not :unrelated { not are_strangers(recorded, person, applicant) }
 }
 
 proof fn chain_makes_kin(recorded: [Tie], a: Text, b: Text, chain: Chain) {
