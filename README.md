@@ -81,7 +81,8 @@ households and the report that are passed on to be saved:
   out.
 
 Of a line in the report, what's proved is its identifiers, and its case number or kind of tie.
-src/kinship.stet defines the codes. The main claims are on `Rewrite`, `Report.covers` and main's `run`.
+src/kinship.stet defines the codes. The main claims are on `Rewrite`, `Report.covers` and
+main's `run`.
 
 **Checked on every run,** before anything is saved: the old reader accepts the new file and reads
 just what was meant, nobody is lost, repeated or altered, and each unchanged household has its old
