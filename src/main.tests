@@ -80,6 +80,17 @@ test "bad input is refused, and nothing is written" with scenarios {
   })
 }
 
+test "an option that's given twice is refused, so that no file is passed over" with scenarios {
+  (option, value) =
+    each(("--ties", "more.csv"), ("--changes", "more.csv"), ("--date", "2040-01-01"))
+  in_office(() => {
+    write_file("more.csv", "")
+    expect run_command("{changed} {option} {value}")
+      == refusal(2, "{option} was given twice (see --help)")
+    expect read_file_bytes("new/households.dat") is none
+  })
+}
+
 test "records that the old reader reads differently aren't written" with scenarios {
   households = OldFormat.read(sample_file)
   OldFormat.read.answer_next(households)
