@@ -37,7 +37,7 @@ table Cause    | exit_code: u8 {
 type Failure { cause: Cause, message: Text }
 
 fn main() -> u8 {
-  command = cli.read<Command>("households") catch e { return cli.report(e) }
+  command = cli.read<Command>("households", reject_repeats: true) catch e { return cli.report(e) }
   run(command) catch failure {
     return io.report(failure.cause.exit_code, "households: {system.unquoted_line(failure.message)}")
   }
