@@ -105,6 +105,16 @@ test "whatever fails, there are both files or neither" with scenarios {
   in_office(() => check_all_or_nothing(changed))
 }
 
+test "a run that saved its records succeeds, even if nobody reads its summary" with scenarios {
+  in_office(() => {
+    process = scenarios.start_command(changed)
+    process.close_output()
+    expect process.wait_for_exit(1m) == 0
+    expect process.stderr().starts_with("households: saved new, but couldn't print the summary: ")
+    expect read_file("new/report.txt") == sample_report
+  })
+}
+
 test "two runs into one folder never mix their files" with scenarios {
   in_office(() => check_concurrent(changed, unchanged, busy: ["in progress"]))
 }
