@@ -56,6 +56,10 @@ fn run(command: Command) {
       and findings.covers(done.after.households, done.family.ties)
   }
 
+  // Once they're saved, the run succeeds. A print to Console that fails would end the program.
+  claim if save returned _ { succeeds }
+  claim never uses Console except [io.write_stdout]
+
   claim never uses files except [files.read, save]
 
   match command {
