@@ -90,7 +90,9 @@ fn write(records: cli.File, options: Write) {
     fail Failure { cause: :not_saved, message: "can't save {options.out}: {e}" }
   }
 
-  Console.print(findings.summary())
+  io.write_stdout("{findings.summary()}\n") catch e {
+    io.print_error("households: saved {options.out}, but couldn't print the summary: {e}")
+  }
 }
 
 fn print_ties(records: cli.File) {
