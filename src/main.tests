@@ -3,6 +3,7 @@ import server/scenarios {
   CommandResult, check_all_or_nothing, check_concurrent, read_file, read_file_bytes, run_command,
   write_file,
 }
+import unix
 import ./old_format { OldFormat }
 import ./samples { sample_changes, sample_file, sample_report, sample_ties, summary }
 
@@ -103,6 +104,20 @@ test "records that the old reader reads differently aren't written" with scenari
 
 test "whatever fails, there are both files or neither" with scenarios {
   in_office(() => check_all_or_nothing(changed))
+}
+
+test "a kill leaves no records without a report, even in the unfinished folder"
+    with Fs, Disk, FileInfo, FileControl = system.FakeDisk.new(), Process = unix.FakeProcess.new() {
+  done = rewrite.run(sample_file, sample_ties, sample_changes)
+  Disk.snapshot_at = each(0..30)
+  save("new", done.after, Report(done, samples.date("2027-01-07")))
+  expect Disk.changes_tried < 30
+
+  files = Disk.at_snapshot().files
+  for path, _ in files {
+    folder = path.strip_suffix("households.dat") else continue
+    expect files.get("{folder}report.txt") == sample_report.bytes
+  }
 }
 
 test "a run that saved its records succeeds, even if nobody reads its summary" with scenarios {
