@@ -110,6 +110,13 @@ fn save(folder: Path, records: Reading, findings: Report) {
     if name == "report.txt" { findings.is_shown_by(contents) } else { contents == records.file }
   }
 
+  // A kill leaves an unfinished folder beside it. Even there, records never come before the report.
+  claim before add_file(_, name, _) {
+    name == "report.txt" or add_file(name: "report.txt") returned _
+  }
+
+  claim if succeeds { add_file(name: "households.dat") returned _ }
+
   options = system.TreeOptions { max_total_bytes: Size.largest() }
   file_trees.save_tree_with(folder, options, (edit tree) => {
     add_file(edit tree, "households.dat", records.file)
@@ -118,6 +125,8 @@ fn save(folder: Path, records: Reading, findings: Report) {
 }
 
 fn add_file(edit tree: file_trees.TreeWriter, name: Str, contents: [u8]) {
+  claim if succeeds { file_trees.TreeWriter.add_file returned _ }
+
   tree.add_file(name, add => add(contents))
 }
 
