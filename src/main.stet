@@ -119,8 +119,8 @@ fn save(folder: Path, records: Reading, findings: Report) {
 
   options = system.TreeOptions { max_total_bytes: Size.largest() }
   file_trees.save_tree_with(folder, options, (edit tree) => {
-    add_file(edit tree, "households.dat", records.file)
     add_file(edit tree, "report.txt", findings.text())
+    add_file(edit tree, "households.dat", records.file)
   })
 }
 
