@@ -15,6 +15,11 @@ test "each change" {
   expect parsed("add,C1,P9,Teyú,,X,2026-12-31") == :add("C1", baby)
 }
 
+test "a name is the same, however its accents are encoded and whatever space follows it" {
+  given = each("Zoe\u{301}", "Zoé\u{a0}")
+  expect parsed("add,C1,P9,Teyu,{given},F,2020-01-01") == parsed("add,C1,P9,Teyu,Zoé,F,2020-01-01")
+}
+
 test "what the format can't hold is refused, and never cut to fit" {
   line = each(
     "merge,C1,C2",
@@ -25,6 +30,7 @@ test "what the format can't hold is refused, and never cut to fit" {
     "applicant,p1",
     "applicant,P1234567890",
     "add,C1,P9,,Ann,F,2020-01-01",
+    "add,C1,P9,\u{a0},Ann,F,2020-01-01",
     "add,C1,P9,Nguyễn,An,F,2020-01-01",
     "add,C1,P9,Teyu,abcdefghijklmnopqrstuvwxyza,F,2020-01-01",
     "add,C1,P9,Teyu,Ann,f,2020-01-01",

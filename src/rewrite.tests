@@ -47,6 +47,12 @@ test "a newcomer can have ties, even in a file that was empty" {
   expect households.map(summary) == ["A PA 0 0, B CH 1 0"]
 }
 
+test "a label is one person, however its accents are encoded and whatever space follows it" {
+  again = each("~Zoe\u{301}", "~Zoé\u{a0}")
+  expect rewritten("~Zoé,parent,P301\n{again},parent,P203", "move,C300,P203")[2]
+    == "C300: P301 PA 0 0, P302 NR 0 0, P203 SB 0 0"
+}
+
 test "a refusal says which input is at fault" {
   expect run([], "", "") fails Refused { input: :records, line: some(1), .. }
   expect run(sample_file, "\nP9,parent,P101", "") fails Refused { input: :ties, line: some(2), .. }
