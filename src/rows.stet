@@ -1,5 +1,6 @@
 // Reads the caseworker's CSV files, whose rows differ in length.
 import csv
+import unicode
 
 pub data Row { line: Int, cells: List<Text> }
 pub data Mistake { line: Int, message: Text }
@@ -18,7 +19,9 @@ pub fn parse(text: Str) -> List<Row> {
 
     var reader = csv.reader(content, ',')
     _ = reader.next() catch e { fail Mistake { line, message: "{e.kind.message()}" } }
-    var cells = reader.row.map(cell => copy cell.trim())
+
+    // Pasted text may have a no-break space, or an accent that's a character of its own.
+    var cells = reader.row.map(cell => unicode.nfc(unicode.trim(cell)))
     while cells.last() == "" { _ = cells.pop() }
 
     // A spreadsheet may have put a comment in quotes.
@@ -28,7 +31,7 @@ pub fn parse(text: Str) -> List<Row> {
   rows
 }
 
-fn is_comment(text: Str) -> Bool { text.trim_start().starts_with("#") }
+fn is_comment(text: Str) -> Bool { unicode.trim(text).starts_with("#") }
 
 pub fn Row.mistake(self, message: Str) -> Mistake { Mistake { line: @line, message } }
 
