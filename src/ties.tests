@@ -22,3 +22,9 @@ test "a mistake is refused with its line" {
   )
   expect parsed("A,spouse,B\n{row}") fails rows.Mistake { line: 2, .. }
 }
+
+test "a label that's spelled two ways is refused, and not taken for two people" {
+  again = each("~Jean\u{a0}Mulenzi", "~Jean Mulenzi\u{200b}", "~ Jean Mulenzi", "~Jean MULENZI")
+  expect parsed("~Jean Mulenzi,parent,A\n{again},parent,B") fails rows.Mistake { line: 2, message }
+    and message.contains("line 1")
+}
