@@ -1,3 +1,5 @@
+import unicode
+
 fn parsed(text: Str) -> List<Text> {
   parse(text, name => name is "A" | "B").map(tie => "{tie.who} is {tie.kind.name} of {tie.of}")
 }
@@ -27,4 +29,41 @@ test "a label that's spelled two ways is refused, and not taken for two people" 
   again = each("~Jean\u{a0}Mulenzi", "~Jean Mulenzi\u{200b}", "~ Jean Mulenzi", "~Jean MULENZI")
   expect parsed("~Jean Mulenzi,parent,A\n{again},parent,B") fails rows.Mistake { line: 2, message }
     and message.contains("line 1")
+}
+
+table Gap     | text: Str {
+  nothing     | ""
+  space       | " "
+  no_break    | "\u{a0}"
+  zero_width  | "\u{200b}"
+  soft_hyphen | "\u{ad}"
+}
+
+data Spelling { is_accented: Bool, is_parent: Bool, letters: [(Gap, Bool); 3] }
+
+fn Spelling.label(self) -> Text {
+  var label = "~"
+  for at, letter in ["z", "o", if @is_accented { "é" } else { "e" }] {
+    (gap, is_capital) = @letters[at]
+    label += gap.text + if is_capital { unicode.upper(letter) } else { letter }
+  }
+
+  label
+}
+
+fn Spelling.row(self, other: Str) -> Text {
+  if @is_parent { "{@label()},parent,{other}" } else { "{other},guardian,{@label()}" }
+}
+
+test "two labels pass just if they're the same or have different letters" (
+  a: Spelling,
+  b: Spelling,
+) {
+  second = each(a, b)
+  text = "{a.row("A")}\n{second.row("B")}"
+  if a.label() == second.label() or a.is_accented != second.is_accented {
+    expect parsed(text).size == 2
+  } else {
+    expect parsed(text) fails rows.Mistake { line: 2, .. }
+  }
 }
