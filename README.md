@@ -37,7 +37,9 @@ records that failed verification.
 This is CSV in UTF-8, with no header. A line that begins with # is a comment. `P1,parent,P2` says
 that P1 is a parent of P2, and the other ties are `guardian`, `spouse` and `sibling`. For someone who
 isn't on file, such as a parent who has died, write a label such as `~Jean Mulenzi`. A label means
-one person throughout the file, so give two people of the same name different labels.
+one person throughout the file, so give two people of the same name different labels, and never use
+one such as `~unknown` for several. Two that differ only in capitals, spaces or hidden characters are
+refused.
 
 ### The changes file
 It has the same form, and its rows are applied in order.
