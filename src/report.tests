@@ -38,6 +38,14 @@ test "a tie that is the wrong way round is pointed out" {
     == ["Teyu (P402) is parent of Patrice Mulenzi (P203), but isn't the older of the two"]
 }
 
+test "so is one that leads through someone who isn't on file" {
+  report = report_on(sample_ties + "P402,parent,~Ana\n~Ana,parent,P203", "split,C9,P203,P402")
+  expect report.households.has("C9 is new: P203 PA, P402 GP")
+  expect report.doubts == [
+    "Teyu (P402) is parent of ~Ana, but is no older than their descendant Patrice Mulenzi (P203)",
+  ]
+}
+
 test "each child is flagged once, under their new case and by their own name" {
   report = report_on(sample_ties, "move,C400,P104,P103\nsplit,C9,P302")
   apart = "is separated from every recorded guardian"
