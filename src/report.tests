@@ -1,4 +1,4 @@
-import ./samples { date, sample_changes, sample_file, sample_report, sample_ties }
+import ./samples { DrawnTie, date, sample_changes, sample_file, sample_report, sample_ties }
 
 fn report_on(ties_text: Str, changes_text: Str) -> Report {
   Report(rewrite.run(sample_file, ties_text, changes_text), date("2027-01-07"))
@@ -76,4 +76,46 @@ test "a link that only the ties have is pointed out" {
     "C400: Teyu (P402) had nobody as father in the old record, but the ties give P401. "
       + "The record was kept",
   ]
+}
+
+// Follows parent ties down, as far as the first people who are on file.
+fn descendants(name: Text, recorded: [Tie]) -> Set<Text> {
+  var reached = Set.of([name])
+  for _ in recorded {
+    for tie in recorded {
+      if tie.kind is :parent and tie.who.starts_with("~") and reached.has(tie.who) {
+        reached.add(tie.of)
+      }
+    }
+  }
+
+  reached
+}
+
+type Year = Int where 2000 <= it <= 2002
+
+test "a parent tie is doubted just if it leads to someone who is no younger" (
+  parents: List<(samples.Someone, samples.Someone)>,
+  others: List<DrawnTie>,
+  years: [Year; 3],
+) {
+  names = ["Q0", "Q1", "Q2", "~A", "~B", "~C"]
+  born = Map.of_pairs(List.filled_by(3, at => ("Q{at}", years[at])))
+  drawn = parents.map(((who, of)) => DrawnTie { who, kind: :parent, of }) + others
+  recorded = drawn
+    .filter(tie => tie.who != tie.of)
+    .map(tie => Tie { who: names[tie.who], kind: tie.kind, of: names[tie.of] })
+
+  backward = Set.of(recorded).keys().filter(tie => {
+    tie.kind is :parent
+      and born.get(tie.who) is some(year)
+      and descendants(tie.of, recorded).any(name => born.get(name) is some(other) and other <= year)
+  })
+
+  report = report_on(
+    sample_ties + recorded.map(tie => "{tie.who},{tie.kind.name},{tie.of}").join("\n"),
+    born.map((id, year) => "add,C400,{id},Same,,F,{year}-01-01").join("\n"),
+  )
+  expect report.doubts.map(line => line.cut(',').0.replace("Same (", "").replace(")", ""))
+    == backward.map(tie => "{tie.who} is parent of {tie.of}")
 }
