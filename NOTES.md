@@ -39,7 +39,7 @@
 - Of two spouses, mothers or fathers in a household, the one on the earlier line gets the code or the
   link. A second spouse is OR. A parent of sex X gets no link.
 - A parent who is no older than their child is reported and not refused, as a birth date may be an
-  estimate.
+  estimate. If the child isn't on file, the nearest descendants who are take their place.
 - A new name that doesn't fit in 26 Latin-1 characters is refused, and never cut or respelled. A
   hundredth person in a household is refused too.
 - One mistake in any input refuses the whole run. A folder that exists is never written into.

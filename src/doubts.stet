@@ -1,7 +1,7 @@
 // Finds what suggests that a tie is missing or wrong. Only a caseworker can settle these.
 import ./coding
 import ./family { Family }
-import ./records { CaseNumber, Household, LineNumber, PersonId, Relationship }
+import ./records { CaseNumber, Household, LineNumber, Person, PersonId, Relationship }
 import ./ties { Tie }
 
 pub type Difference =
@@ -48,14 +48,40 @@ fn linked(record: Household, link: LineNumber?) -> PersonId? {
   record.lines[number - 1].person.id
 }
 
-// Returns the ties whose parent is no older than the child, as when a row is the wrong way round.
-// They aren't refused, since a birth date may be only an estimate.
-pub fn backward_ties(households: [Household], recorded: [Tie]) -> List<Tie> {
+// The descendant is the tie's child, or someone further down if that child isn't on file.
+pub data BackwardTie { tie: Tie, descendant: PersonId }
+
+// Returns the ties whose parent is no older than a descendant, as when a row is the wrong way
+// round. They aren't refused, since a birth date may be only an estimate.
+pub fn backward_ties(households: [Household], family: Family) -> List<BackwardTie> {
   people = records.people_by_id(households)
-  recorded.filter(tie => {
-    tie.kind is :parent
-      and people.get(tie.who) is some(parent)
-      and people.get(tie.of) is some(child)
-      and parent.born >= child.born
+  eldest = eldest_descendants(people, family)
+  family.ties.filter_map(tie => {
+    if tie.kind is not :parent { return none }
+    parent = try people.get(tie.who)
+    descendant = try people.get(eldest.get(tie.of) else tie.of)
+    if parent.born < descendant.born { return none }
+    BackwardTie { tie, descendant: descendant.id }
   })
+}
+
+// A label has no birth date, so it's judged by the eldest of its nearest descendants on file.
+fn eldest_descendants(people: Map<Text, read Person>, family: Family) -> Map<Text, Text> {
+  var last_steps = family.ties.filter(
+    tie => tie.kind is :parent and not people.has(tie.who) and people.has(tie.of)
+  )
+  last_steps.sort_by(tie => people[tie.of].born)
+
+  // The eldest climb first, so each label is visited only once.
+  var eldest = Map<Text, Text>()
+  for tie in last_steps {
+    var ancestors: List<Text> = [tie.who]
+    while ancestors.pop() is some(name) {
+      if people.has(name) or eldest.has(name) { continue }
+      eldest[name] = tie.of
+      ancestors.append(family.all(:parent, name))
+    }
+  }
+
+  eldest
 }

@@ -26,5 +26,6 @@ test "so is one that the record lacks" {
 
 test "a parent who is no older than their child is found" {
   recorded = ties_from("P101 parent P103; P104 parent P102; ~A parent P105; P103 sibling P101")
-  expect backward_ties(OldFormat.read(sample_file), recorded) == [recorded[1]]
+  expect backward_ties(OldFormat.read(sample_file), Family(recorded))
+    == [BackwardTie { tie: recorded[1], descendant: "P102" }]
 }

@@ -193,8 +193,14 @@ fn doubt_lines(done: Rewrite, names: Names) -> List<Text> {
     }
   }
 
-  for tie in doubts.backward_ties(done.after.households, done.family.ties) {
-    lines.push("{names.tie(tie)}, but isn't the older of the two")
+  for found in doubts.backward_ties(done.after.households, done.family) {
+    conflict = if found.descendant == found.tie.of {
+      "isn't the older of the two"
+    } else {
+      "is no older than their descendant {names.of(found.descendant)}"
+    }
+
+    lines.push("{names.tie(found.tie)}, but {conflict}")
   }
 
   lines
