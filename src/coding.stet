@@ -37,15 +37,19 @@ spec fn is_right_code(code: Relationship, at: Int, members: [Person], recorded: 
   if is_later_spouse { code is :other_relative } else { is_closest(recorded, id, code, applicant) }
 }
 
-// Whether every code and link in this record is the one that the ties give.
+// Whether this line's code and links are the ones that the ties give.
+pub spec fn line_follows_ties(household: Household, at: Int, recorded: [Tie]) -> Bool {
+  require 0 <= at < household.lines.size
+
+  (line, members) = (household.lines[at], household.as_group().members)
+  is_right_code(line.relationship, at, members, recorded)
+    and is_right_link(line.mother, :female, line.person, members, recorded)
+    and is_right_link(line.father, :male, line.person, members, recorded)
+}
+
 pub spec fn follows_ties(household: Household, recorded: [Tie]) -> Bool {
   opaque
-  members = household.as_group().members
-  every at, line in household.lines {
-    is_right_code(line.relationship, at, members, recorded)
-      and is_right_link(line.mother, :female, line.person, members, recorded)
-      and is_right_link(line.father, :male, line.person, members, recorded)
-  }
+  every at in 0..household.lines.size { line_follows_ties(household, at, recorded) }
 }
 
 pub fn record_of(group: Group, family: Family) -> Household {

@@ -9,11 +9,23 @@ pub type Difference =
   | mother(in_record: PersonId?, by_ties: PersonId?)
   | father(in_record: PersonId?, by_ties: PersonId?)
 
-pub data Disagreement { case_number: CaseNumber, person: PersonId, difference: Difference }
+pub data Disagreement {
+  case_number: CaseNumber,
+  applicant: PersonId,
+  person: PersonId,
+  difference: Difference,
+}
 
 // A changed household is written from the ties alone. Without this, whatever only its old record
 // knew would be lost in silence.
 pub fn disagreements(record: Household, family: Family) -> List<Disagreement> {
+  claim every at, line in record.lines {
+    coding.line_follows_ties(record, at, family.ties)
+      or any found in result { found.person == line.person.id }
+  }
+
+  claim every found in result { found.case_number == record.case_number }
+
   recalculated = coding.record_of(record.group(), family)
   var found = List<Disagreement>()
   for at, line in record.lines {
@@ -34,6 +46,7 @@ pub fn disagreements(record: Household, family: Family) -> List<Disagreement> {
     for difference in differences {
       found.push(Disagreement {
         case_number: record.case_number,
+        applicant: record.lines[0].person.id,
         person: line.person.id,
         difference,
       })

@@ -54,6 +54,7 @@ fn run(command: Command) {
     last rewrite.run returned done
       and records.file == done.after.file
       and findings.covers(done.after.households, done.family.ties)
+      and findings.questions(done.before.households, done.family.ties)
   }
 
   // Once they're saved, the run succeeds. A print to Console that fails would end the program.

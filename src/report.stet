@@ -1,7 +1,8 @@
 // What the caseworker is told about the new records.
 import time { Date }
 import ./children { Flag, needs_flag }
-import ./doubts { Difference }
+import ./coding
+import ./doubts { Difference, Disagreement }
 import ./family { Family }
 import ./omissions { Omission }
 import ./records { Household, Person }
@@ -21,6 +22,11 @@ pub type Report {
 pub spec fn Report.covers(self, households: [Household], recorded: [Tie]) -> Bool {
   flags_every_child(@flags, households, recorded, @today)
     and lists_every_tie(@omissions, households, recorded)
+}
+
+// Whether it names everyone whose code or links in these old records aren't what the ties give.
+pub spec fn Report.questions(self, before: [Household], recorded: [Tie]) -> Bool {
+  names_every_difference(@doubts, before, recorded)
 }
 
 // There's a line for each child who needs a flag, in whatever household, and for nobody else.
@@ -56,6 +62,22 @@ spec fn lists_every_tie(lines: [Text], households: [Household], recorded: [Tie])
   lines.size == missing.size and every at, tie in missing { is_about_tie(lines[at], tie) }
 }
 
+spec fn names_every_difference(lines: [Text], before: [Household], recorded: [Tie]) -> Bool {
+  every record in before {
+    every at, entry in record.lines {
+      coding.line_follows_ties(record, at, recorded)
+        or any line in lines { is_about_person(line, record.case_number, entry.person.id) }
+    }
+  }
+}
+
+spec fn is_about_person(line: Text, case_number: Text, id: Text) -> Bool {
+  opaque
+  any name: Text {
+    refers_to(name, id) and line.starts_with("{case_number}: {name} ")
+  }
+}
+
 // Only the child's own name is followed by "born", so being named as a guardian doesn't count.
 spec fn is_about_child(line: Text, case_number: Text, id: Text) -> Bool {
   opaque
@@ -77,6 +99,7 @@ spec fn refers_to(name: Str, id: Str) -> Bool { name == id or name.ends_with(" (
 
 pub fn Report.new(done: Rewrite, today: Date) -> Report {
   claim result.today == today and result.covers(done.after.households, done.family.ties)
+  claim result.questions(done.before.households, done.family.ties)
 
   households = done.after.households
   names = Names { people: records.people_by_id(households) }
@@ -84,7 +107,7 @@ pub fn Report.new(done: Rewrite, today: Date) -> Report {
     today,
     flags: flag_lines(households, done.family, today, names),
     omissions: omission_lines(households, done.family, names),
-    doubts: doubt_lines(done, names),
+    doubts: disagreement_lines(done, names) + backward_lines(households, done.family, names),
     households: household_lines(done),
   }
 }
@@ -178,32 +201,31 @@ fn omission_line(omission: Omission, names: Names) -> Text {
   "{names.tie(omission.tie)}: {omission.reason.words()}"
 }
 
-fn doubt_lines(done: Rewrite, names: Names) -> List<Text> {
-  var lines = List<Text>()
-  for record in done.before.households {
-    outcome = if done.kept.has(record.case_number) {
-      "The record was kept"
-    } else {
-      "The ties were used"
-    }
-
-    for found in doubts.disagreements(record, done.family) {
-      difference = difference_words(found.difference, record.lines[0].person.id)
-      lines.push("{found.case_number}: {names.of(found.person)} {difference}. {outcome}")
-    }
-  }
-
-  for found in doubts.backward_ties(done.after.households, done.family) {
+fn backward_lines(households: [Household], family: Family, names: Names) -> List<Text> {
+  doubts.backward_ties(households, family).map(found => {
     conflict = if found.descendant == found.tie.of {
       "isn't the older of the two"
     } else {
       "is no older than their descendant {names.of(found.descendant)}"
     }
 
-    lines.push("{names.tie(found.tie)}, but {conflict}")
-  }
+    "{names.tie(found.tie)}, but {conflict}"
+  })
+}
 
-  lines
+fn disagreement_lines(done: Rewrite, names: Names) -> List<Text> {
+  claim names_every_difference(result, done.before.households, done.family.ties)
+
+  all_found = done.before.households.flat_map(record => doubts.disagreements(record, done.family))
+  all_found.map(found => disagreement_line(found, done.kept.has(found.case_number), names))
+}
+
+fn disagreement_line(found: Disagreement, is_kept: Bool, names: Names) -> Text {
+  claim is_about_person(result, found.case_number, found.person)
+
+  difference = difference_words(found.difference, found.applicant)
+  outcome = if is_kept { "The record was kept" } else { "The ties were used" }
+  "{found.case_number}: {names.of(found.person)} {difference}. {outcome}"
 }
 
 fn difference_words(difference: Difference, applicant: Str) -> Text {

@@ -33,6 +33,17 @@ test "a link that only the old record had isn't dropped in silence" {
   ]
 }
 
+test "nor is the applicant's own link, or one in a case that's closed" {
+  ties_text = sample_ties.replace("P105,parent,P101", "P102,parent,P101")
+  expect report_on(ties_text, "reunite,C200,C100").doubts == [
+    "C100: Yusuf Darwan (P101) had P105 as mother in the old record, but the ties give P102. "
+      + "The ties were used",
+    "C100: Maryam Oresh (P105) was PR to P101 in the old record, but the ties give NR. "
+      + "The ties were used",
+    "Leila Keshmi (P102) is parent of Yusuf Darwan (P101), but isn't the older of the two",
+  ]
+}
+
 test "a tie that is the wrong way round is pointed out" {
   expect report_on(sample_ties + "P402,parent,P203", "").doubts
     == ["Teyu (P402) is parent of Patrice Mulenzi (P203), but isn't the older of the two"]
