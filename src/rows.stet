@@ -45,3 +45,26 @@ test "a comment never hides a row" {
     == [Row { line: 2, cells: ["a", "b"] }]
   expect parse("# a note\ra,b\r") fails Mistake { line: 1, .. }
 }
+
+type Piece = Int where 0 <= it < 7
+
+fn cell_from(pieces: [Piece]) -> Text {
+  pieces.map(at => ["P1", "~", "é", " ", "#", ",", "\""][at]).join("").trim()
+}
+
+test "every row that isn't a comment is read whole, with its line" (
+  drawn: List<List<List<Piece>>>,
+) {
+  line_end = each("\n", ",,\r\n")
+  var text = "", expected = List<Row>()
+  for at, row in drawn {
+    cells = row.map(pieces => cell_from(pieces))
+    text += cells.map(cell => "\"{cell.replace("\"", "\"\"")}\"").join(",") + line_end
+    last = cells.find_last_where(cell => cell != "") else continue
+    if not cells[0].starts_with("#") {
+      expected.push(Row { line: at + 1, cells: cells[..last + 1] })
+    }
+  }
+
+  expect parse(text) == expected
+}

@@ -1,5 +1,5 @@
 import ./old_format { OldFormat }
-import ./records { Group, Sex }
+import ./records { Group, Line, Relationship, Sex }
 import ./samples { DrawnTie, drawn_ties, person, sample_file }
 import ./ties
 
@@ -21,4 +21,21 @@ test "the draft reads back as ties that were true" (drawn: List<DrawnTie>, sexes
   drafted = ties.parse(draft_ties([record]), id => members.any(member => member.id == id))
   expect drafted == coding.stated_ties(record)
   expect drafted.all(tie => family.holds(tie))
+}
+
+test "every code that the drafted ties don't give is marked" (codes: [Relationship; 4]) {
+  var lines: List<Line> = [Line { person: person("A"), relationship: :applicant }]
+  for at, relationship in codes {
+    // The old reader allows only one PA and one SP.
+    is_taken = lines.any(line => line.relationship == relationship)
+    if is_taken and relationship is :applicant | :spouse { continue }
+    lines.push(Line { person: person("P{at}"), relationship })
+  }
+
+  draft = draft_ties([Household { case_number: "C", lines }])
+  for line in lines {
+    code = line.relationship.code
+    expect draft.contains("# CHECK: {line.person.id} is {code} to A ")
+      == (code is not "PA" | "SP" | "CH" | "PR" | "SB" | "WD" | "NR")
+  }
 }
