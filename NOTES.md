@@ -11,6 +11,14 @@
 4. **Can a person leave the file, or have a name or a birth date corrected?** Not with this command.
    The spec speaks of neither, and says that everyone appears in a household.
 5. **Is this the office's layout?** The spec gives none, so the one in legacy/ is invented.
+6. **Should an unlikely date be questioned?** Any real date is believed. A baby added as born in 1926
+   or 0026 counts as an adult and isn't flagged, and so does every child if `--date` is far ahead. The
+   alternative is to refuse or report dates past limits that the office gives.
+7. **Is a newcomer with the name and birth date of someone on file the same person?** Only the
+   identifier counts, so someone who's added again under a new one is in two households. The
+   alternative is to report such a pair.
+8. **May a closed case's number be used again?** Not in the run that closes it, but later runs don't
+   know of it. Stopping them would take a list of closed cases.
 
 ## Rules that must always hold
 1. Everyone appears in exactly one household, and keeps their identifier and details.
@@ -28,8 +36,7 @@
 - An applicant is never guessed. If one leaves and others stay, the changes have to name another.
 - The applicant is on line 01, and the others keep their order, with arrivals last. New cases go at
   the end of the file.
-- A case that everyone has left is dropped from the file. Its number can't be opened again in that
-  run, but later runs don't know of it.
+- A case that everyone has left is dropped from the file.
 - A changed household is written from the ties alone. A code or link that only its old record had is
   dropped, and reported.
 - A child is also flagged if no guardian is recorded, or if the only ones with them are children.
@@ -42,4 +49,10 @@
   estimate. If the child isn't on file, the nearest descendants who are take their place.
 - A new name that doesn't fit in 26 Latin-1 characters is refused, and never cut or respelled. A
   hundredth person in a household is refused too.
-- One mistake in any input refuses the whole run. A folder that exists is never written into.
+- Spaces around a CSV cell are dropped, even no-break ones, and it makes no difference whether an
+  accent is encoded with its letter or after it.
+- A row whose first cell begins with # is a comment, even if that's a spreadsheet's #N/A.
+- One mistake in any input refuses the whole run, and so does an option that's given twice. A folder
+  that exists is never written into.
+- A run that's killed while it saves may leave a private folder, .partial-tree-of-NAME, beside the one
+  that it was making. The next run with that `--out` removes it.

@@ -29,9 +29,9 @@ line that's marked CHECK:
 
     tmp/main ties examples/households.dat > tmp/ties.csv
 
-It exits with 0 when it has written the records, **even if children are flagged**. 1 is a mistake in
-an input, 2 a wrong option or a file that can't be read, 3 output that couldn't be saved, and 4 new
-records that failed verification.
+It exits with 0 when it has written the records, **even if children are flagged** or its summary can't
+be printed. 1 is a mistake in an input, 2 a wrong option or a file that can't be read (or a CSV file
+that isn't UTF-8), 3 output that couldn't be saved, and 4 new records that failed verification.
 
 ### The ties file
 This is CSV in UTF-8, with no header. A line that begins with # is a comment. `P1,parent,P2` says
@@ -81,6 +81,8 @@ households and the report that are passed on to be saved:
   links, or listed in the report, and never both. Two people whom the records give a parent in common
   count as stated siblings. A household that's written from the ties states none that they don't bear
   out.
+- **Nor is an old code or link.** Under its disagreements, the report names everyone whose code or
+  links in the old records aren't the ones that the ties give.
 
 Of a line in the report, what's proved is its identifiers, and its case number or kind of tie.
 src/kinship.stet defines the codes. The main claims are on `Rewrite`, `Report.covers` and
@@ -94,13 +96,15 @@ bytes. The writer isn't proved, so it's this check that carries the proofs over 
 - that a whole run on fair input succeeds, and the order of the cases and of a changed household's
   lines after the first, against a plain model
 - that the new writer's bytes are the old writer's, on generated households
-- reading the options and files, cutting CSV into rows, turning a row into a change, and finding
-  today's date
-- the report's names and reasons, that no child is flagged twice, and finding the disagreements and
-  the list of changed households
+- reading the options and files and passing each to the right place, cutting CSV into rows, turning a
+  row into a change, and finding today's date
+- that every refused change stops the run, and that a tie is refused if it names someone unknown, ties
+  someone to themselves or respells a label
+- the report's names and reasons, that no child is flagged twice, that each disagreement is real and
+  has its own line, comparing birth dates with ties, and the list of changed households
 - printing the draft of a ties file
 - that both files reach the disk, and that a kill, a power cut or a second run never leaves records
-  without their report
+  in the `--out` folder without their report
 - all of the Python code
 
 A million people take about 35 seconds, most of it in the old reader, and the largest process takes
