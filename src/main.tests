@@ -145,3 +145,37 @@ test "an office takes over with drafted ties, and is told what they lack" with s
     expect text.contains("Disagreements to check: 1\n  C200: Désiré Mulenzi (P202) was GC")
   })
 }
+
+const two_households: List<Text> = [
+  "HC100      03",
+  "P01P101      Darwan                    Yusuf                     M19810314PA0000",
+  "P02P102      Keshmi                    Leila                     F19840702SP0000",
+  "P03P103      Darwan                    Samir                     M20121130CH0201",
+  "HC200      02",
+  "P01P201      Mulenzi                   Rose                      F19690520PA0000",
+  "P02P203      Mulenzi                   Patrice                   M19901201NR0000",
+]
+
+fn as_file(lines: [Text]) -> Text { lines.map(line => "{line.pad_end(80)}\r\n").join("") }
+
+// The ties that are given begin on line 4 of their file.
+fn in_small_office(more_ties: Str, changes: Str, scene: fn()) {
+  in_office(() => {
+    write_file("old.dat", as_file(two_households + ["T0000002000000005"]))
+    write_file("ties.csv", "P101,spouse,P102\nP101,parent,P103\nP102,parent,P103\n{more_ties}")
+    write_file("changes.csv", changes)
+    scene()
+  })
+}
+
+test "a spreadsheet's error is refused, and not taken for a comment" with scenarios {
+  (more_ties, changes, mistake) = each(
+    ("#N/A,guardian,P103\n", "", "the ties file, line 4: \"#N/A\""),
+    ("", "\"#REF!\",C200,P103\n", "the changes file, line 1: \"#REF!\""),
+  )
+  in_small_office(more_ties, changes, () => {
+    expect run_command(changed)
+      == refusal(1, "{mistake} is a spreadsheet's error. Put in what the cell should hold")
+    expect read_file_bytes("new/households.dat") is none
+  })
+}
