@@ -68,3 +68,26 @@ test "every row that isn't a comment is read whole, with its line" (
 
   expect parse(text) == expected
 }
+
+test "a row that begins with # is refused just if its whole first cell is a spreadsheet's error" (
+  more: List<Piece>,
+  rest: List<Piece>,
+  is_padded: Bool,
+  has_mark: Bool,
+) {
+  errors = ["#N/A", "#REF!", "#VALUE!", "#NAME?", "#DIV/0!", "#NUM!", "#NULL!"]
+  word = errors[each(0..7)]
+  cell = each(word, word.lower_ascii(), word[..word.size - 1], word + cell_from(more))
+  padded = if is_padded { " {cell}\u{a0}" } else { cell }
+  quoted = "\"{padded.replace("\"", "\"\"")}\""
+  first = if cell.has(',') or cell.has('"') { quoted } else { each(padded, quoted) }
+
+  // Files that were joined have a byte-order mark partway down.
+  row = "{if has_mark { "\u{feff}" } else { "" }}{first}"
+  if errors.has(cell) {
+    expect parse("a\n{row}{each("", ",{cell_from(rest)}")}") fails Mistake { line: 2, message }
+      and message.contains(cell)
+  } else {
+    expect parse("a\n{row},b") == [Row { line: 1, cells: ["a"] }]
+  }
+}
