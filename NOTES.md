@@ -51,7 +51,6 @@
   hundredth person in a household is refused too.
 - Spaces around a CSV cell are dropped, even no-break ones, and it makes no difference whether an
   accent is encoded with its letter or after it.
-- A row whose first cell begins with # is a comment, even if that's a spreadsheet's #N/A.
 - One mistake in any input refuses the whole run, and so does an option that's given twice. A folder
   that exists is never written into.
 - A run that's killed while it saves may leave a private folder, .partial-tree-of-NAME, beside the one

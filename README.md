@@ -34,12 +34,14 @@ be printed. 1 is a mistake in an input, 2 a wrong option or a file that can't be
 that isn't UTF-8), 3 output that couldn't be saved, and 4 new records that failed verification.
 
 ### The ties file
-This is CSV in UTF-8, with no header. A line that begins with # is a comment. `P1,parent,P2` says
-that P1 is a parent of P2, and the other ties are `guardian`, `spouse` and `sibling`. For someone who
-isn't on file, such as a parent who has died, write a label such as `~Jean Mulenzi`. A label means
-one person throughout the file, so give two people of the same name different labels, and never use
-one such as `~unknown` for several. Two that differ only in capitals, spaces or hidden characters are
-refused.
+This is CSV in UTF-8, with no header. A line that begins with # is a comment, but it's refused if its
+whole first cell is a spreadsheet's `#N/A`, `#REF!`, `#VALUE!`, `#NAME?`, `#DIV/0!`, `#NUM!` or `#NULL!`.
+
+`P1,parent,P2` says that P1 is a parent of P2, and the other ties are `guardian`, `spouse` and
+`sibling`. For someone who isn't on file, such as a parent who has died, write a label such as
+`~Jean Mulenzi`. A label means one person throughout the file, so give two people of the same name
+different labels, and never use one such as `~unknown` for several. Two that differ only in capitals,
+spaces or hidden characters are refused.
 
 ### The changes file
 It has the same form, and its rows are applied in order.
