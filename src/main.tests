@@ -179,3 +179,13 @@ test "a spreadsheet's error is refused, and not taken for a comment" with scenar
     expect read_file_bytes("new/households.dat") is none
   })
 }
+
+test "a newcomer who isn't born yet is refused" with scenarios {
+  in_small_office("", "add,C100,P106,Darwan,Amal,F,2027-01-08\n", () => {
+    expect run_command(changed) == refusal(
+      1,
+      "the changes file, line 1: the birth date 2027-01-08 is after this run's date, 2027-01-07",
+    )
+    expect read_file_bytes("new/households.dat") is none
+  })
+}
