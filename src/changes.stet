@@ -38,6 +38,12 @@ pub spec fn Change.admits(self, person: Person) -> Bool {
   self is :open(_, newcomer) | :add(_, newcomer) and newcomer == person
 }
 
+pub spec fn admits_nobody_unborn(made: [Change], today: time.Date) -> Bool {
+  every change in made {
+    if change is :open(_, newcomer) | :add(_, newcomer) { newcomer.born <= today }
+  }
+}
+
 // Where someone is once these changes have been made to these households, in order.
 pub spec fn home_after(groups: [Group], made: [Change], id: Text) -> CaseNumber? {
   last = made.last() else return groups.last_where(group => group.lists(id))?.case_number

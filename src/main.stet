@@ -4,6 +4,7 @@ import io
 import system
 import time { Date }
 import zone
+import ./changes { admits_nobody_unborn }
 import ./report { Report }
 import ./rewrite
 import ./takeover
@@ -53,6 +54,7 @@ fn run(command: Command) {
   claim before save(_, records, findings) {
     last rewrite.run returned done
       and records.file == done.after.file
+      and admits_nobody_unborn(done.made, findings.today)
       and findings.covers(done.after.households, done.family.ties)
       and findings.questions(done.before.households, done.family.ties)
   }
