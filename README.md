@@ -56,6 +56,8 @@ It has the same form, and its rows are applied in order.
 | `open,C600,P601,Ruan,Bo,M,1990-01-31` | Someone new is the applicant of a new case. |
 | `recalculate,C400` | A household that hasn't changed is written again from the ties. |
 
+An `add` or an `open` is refused if its birth date is after the run's date.
+
 ### The codes
 The first that fits is used: PA main applicant, SP spouse, CH child, PR parent, SB sibling,
 GC grandchild, GP grandparent, SC stepchild, NN niece or nephew, AU aunt or uncle, CI child-in-law,

@@ -78,7 +78,7 @@ fn write(records: cli.File, options: Write) {
   old_file = read_bytes(records)
   ties_text = read_text(options.ties)
   changes_text = if options.changes is some(file) { read_text(file) } else { "" }
-  done = rewrite.run(old_file, ties_text, changes_text) catch e {
+  done = rewrite.run(old_file, ties_text, changes_text, today) catch e {
     fail match e {
       rewrite.Refused(refused) => bad_input(refused)
       verify.Fault(fault) => Failure {

@@ -5,7 +5,7 @@ import server/scenarios {
 }
 import unix
 import ./old_format { OldFormat }
-import ./samples { sample_changes, sample_file, sample_report, sample_ties, summary }
+import ./samples { sample_changes, sample_day, sample_file, sample_report, sample_ties, summary }
 
 const unchanged = "write old.dat --ties ties.csv --date 2027-01-07 --out new"
 const changed = "{unchanged} --changes changes.csv"
@@ -108,9 +108,9 @@ test "whatever fails, there are both files or neither" with scenarios {
 
 test "a kill leaves no records without a report, even in the unfinished folder"
     with Fs, Disk, FileInfo, FileControl = system.FakeDisk.new(), Process = unix.FakeProcess.new() {
-  done = rewrite.run(sample_file, sample_ties, sample_changes)
+  done = rewrite.run(sample_file, sample_ties, sample_changes, sample_day)
   Disk.snapshot_at = each(0..30)
-  save("new", done.after, Report(done, samples.date("2027-01-07")))
+  save("new", done.after, Report(done, sample_day))
   expect Disk.changes_tried < 30
 
   files = Disk.at_snapshot().files

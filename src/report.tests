@@ -1,7 +1,7 @@
-import ./samples { DrawnTie, date, sample_changes, sample_file, sample_report, sample_ties }
+import ./samples { DrawnTie, sample_changes, sample_day, sample_file, sample_report, sample_ties }
 
 fn report_on(ties_text: Str, changes_text: Str) -> Report {
-  Report(rewrite.run(sample_file, ties_text, changes_text), date("2027-01-07"))
+  Report(rewrite.run(sample_file, ties_text, changes_text, sample_day), sample_day)
 }
 
 test "the example's report" {

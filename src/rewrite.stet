@@ -1,6 +1,7 @@
 // Makes the new records from the old ones, the ties and the changes.
+import time { Date }
 import ./caseload { Caseload, times_listed }
-import ./changes { Change, applicant_after, home_after, is_on_file_after }
+import ./changes { Change, admits_nobody_unborn, applicant_after, home_after, is_on_file_after }
 import ./coding
 import ./family { Family }
 import ./records { CaseNumber, Group, Household, Person, as_groups, max_households }
@@ -79,17 +80,18 @@ pub fn read_records(take file: List<u8>) -> Reading {
   }
 }
 
-pub fn run(take old_file: List<u8>, ties_text: Str, changes_text: Str) -> Rewrite {
+pub fn run(take old_file: List<u8>, ties_text: Str, changes_text: Str, today: Date) -> Rewrite {
   claim if succeeds {
     result.before.file == old old_file and are_changes_in(changes_text, result.made)
   }
 
   claim if succeeds { ties.are_ties_in(ties_text, result.family.ties) }
+  claim if succeeds { admits_nobody_unborn(result.made, today) }
 
   before = read_records(old_file)
   start = before.households.map(household => household.group())
   prove start == as_groups(before.households)
-  changed = apply_changes(start, changes_text)
+  changed = apply_changes(start, changes_text, today)
   recorded = ties.parse(ties_text, id => changed.caseload.has(id)) catch e {
     fail Refused { input: :ties, line: e.line, message: e.message }
   }
@@ -143,8 +145,9 @@ spec fn Changed.can_be_compared_with(self, start: [Group]) -> Bool {
     }
 }
 
-fn apply_changes(start: [Group], text: Str) -> Changed {
+fn apply_changes(start: [Group], text: Str, today: Date) -> Changed {
   claim if succeeds { are_changes_in(text, result.made) }
+  claim if succeeds { admits_nobody_unborn(result.made, today) }
   claim if succeeds { has_everyone_once(start, result.made, result.groups) }
   claim if succeeds { follows_changes(start, result.made, result.groups) }
   claim if succeeds { repeats_no_identifier(result.groups) }
@@ -180,7 +183,14 @@ fn apply_changes(start: [Group], text: Str) -> Changed {
       change = changes.parse(row)
       caseload.apply(change) catch refusal { fail row.mistake(refusal.message()) }
       spec made += [change]
-      if change is :open(_, person) | :add(_, person) { newcomers.push(person) }
+      if change is :open(_, person) | :add(_, person) {
+        if person.born > today {
+          fail row.mistake("the birth date {person.born} is after this run's date, {today}")
+        }
+
+        newcomers.push(person)
+      }
+
       if change is :recalculate(number) { recalculated.add(number) }
     }
   } catch e {

@@ -1,9 +1,9 @@
 import ./old_format { OldFormat }
 import ./records { Line }
-import ./samples { person, sample_changes, sample_file, sample_ties, summary }
+import ./samples { person, sample_changes, sample_day, sample_file, sample_ties, summary }
 
 fn rewritten(ties_text: Str, changes_text: Str) -> List<Text> {
-  run(sample_file, ties_text, changes_text).after.households
+  run(sample_file, ties_text, changes_text, sample_day).after.households
     .map(household => "{household.case_number}: {summary(household)}")
 }
 
@@ -15,7 +15,7 @@ test "a split, a new applicant and a reunion" {
     "C500: P105 PA 0 0, P103 GC 0 0",
   ]
 
-  expect run(sample_file, sample_ties, sample_changes).kept.keys() == ["C400"]
+  expect run(sample_file, sample_ties, sample_changes, sample_day).kept.keys() == ["C400"]
 }
 
 test "everyone is recoded around a new applicant" {
@@ -28,12 +28,12 @@ test "everyone is recoded around a new applicant" {
 test "unchanged households keep the old writer's bytes, whatever the ties say" {
   ties_text = each(sample_ties, "", "P203,spouse,P201")
   changes_text = each("", "move,C200,P103\nmove,C100,P103", "applicant,P102\napplicant,P101")
-  expect run(sample_file, ties_text, changes_text).after.file == sample_file
+  expect run(sample_file, ties_text, changes_text, sample_day).after.file == sample_file
 }
 
 test "recalculating from the ties gives what the old writer was given by hand" {
   changes_text = "recalculate,C100\nrecalculate,C200\nrecalculate,C300\nrecalculate,C400"
-  expect run(sample_file, sample_ties, changes_text).after.file == sample_file
+  expect run(sample_file, sample_ties, changes_text, sample_day).after.file == sample_file
 }
 
 test "recalculate takes up a new tie" {
@@ -43,7 +43,7 @@ test "recalculate takes up a new tie" {
 
 test "a newcomer can have ties, even in a file that was empty" {
   changes_text = "open,C1,A,Teyu,Ana,F,1990-01-01\nadd,C1,B,Ruan,Bo,M,2020-01-01"
-  households = run(OldFormat.write([]), "A,parent,B", changes_text).after.households
+  households = run(OldFormat.write([]), "A,parent,B", changes_text, sample_day).after.households
   expect households.map(summary) == ["A PA 0 0, B CH 1 0"]
 }
 
@@ -54,16 +54,30 @@ test "a label is one person, however its accents are encoded and whatever space 
 }
 
 test "a refusal says which input is at fault" {
-  expect run([], "", "") fails Refused { input: :records, line: some(1), .. }
-  expect run(sample_file, "\nP9,parent,P101", "") fails Refused { input: :ties, line: some(2), .. }
-  expect run(sample_file, "", "\nmove,C9,P101") fails Refused { input: :changes, line: some(2), .. }
-  expect run(sample_file, "", "move,C200,P101") fails Refused { input: :changes, line: none, .. }
+  expect run([], "", "", sample_day) fails Refused { input: :records, line: some(1), .. }
+  expect run(sample_file, "\nP9,parent,P101", "", sample_day) fails Refused {
+    input: :ties,
+    line: some(2),
+    ..,
+  }
+
+  expect run(sample_file, "", "\nmove,C9,P101", sample_day) fails Refused {
+    input: :changes,
+    line: some(2),
+    ..,
+  }
+
+  expect run(sample_file, "", "move,C200,P101", sample_day) fails Refused {
+    input: :changes,
+    line: none,
+    ..,
+  }
 }
 
 test "a damaged file is refused, or else passes through untouched" (at: u16, byte: u8) {
   var file = copy sample_file
   file[Int(at) % file.size] = byte
-  rewrite = run(file, "", "") catch Refused { input: :records, .. } { return }
+  rewrite = run(file, "", "", sample_day) catch Refused { input: :records, .. } { return }
   expect rewrite.after.file == file
 }
 
@@ -90,12 +104,12 @@ test "after any regrouping, surnames make no difference and a second run changes
     }
   }
 
-  after = run(OldFormat.write(households), sample_ties, changes_text).after
+  after = run(OldFormat.write(households), sample_ties, changes_text, sample_day).after
   expect after.households.map(household => "{household.case_number}: {summary(household)}")
     == rewritten(sample_ties, changes_text)
 
   again = after.households.map(household => "recalculate,{household.case_number}").join("\n")
-  expect run(after.file, sample_ties, again).after.file == after.file
+  expect run(after.file, sample_ties, again, sample_day).after.file == after.file
 }
 
 type Which = Int where 0 <= it < 6
@@ -232,7 +246,7 @@ test "any fair changes file is accepted, and gives the bytes that a plain model 
     expected.push(model.record(case, old_records))
   }
 
-  after = run(sample_file, "", model.rows).after
+  after = run(sample_file, "", model.rows, sample_day).after
   expect after.households == expected
   expect after.file == OldFormat.write(expected)
 }
@@ -246,9 +260,29 @@ test "a change that makes no sense is refused in the caseworker's words" {
     ("move,C200,P302", "P302 is already in C200"),
     ("recalculate,C300", "nobody is left in C300"),
   )
-  expect run(sample_file, "", "reunite,C200,C300\n{row}") fails Refused {
+  expect run(sample_file, "", "reunite,C200,C300\n{row}", sample_day) fails Refused {
     input: :changes,
     line: some(2),
     message,
   } and message == why
+}
+
+test "a newcomer is refused just if they're born after the run's date" {
+  verb = each("add,C100", "open,C9")
+  (born, is_refused) = each(
+    ("0026-12-01", false),
+    ("2026-12-31", false),
+    ("2027-01-07", false),
+    ("2027-01-08", true),
+    ("2027-02-01", true),
+    ("2062-01-01", true),
+  )
+
+  rows_text = "applicant,P102\n{verb},P9,Teyu,,F,{born}"
+  if is_refused {
+    expect rewritten("", rows_text) fails Refused { input: :changes, line: some(2), message }
+      and message.contains(born)
+  } else {
+    expect rewritten("", rows_text).any(household => household.contains("P9 "))
+  }
 }

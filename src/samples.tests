@@ -7,6 +7,7 @@ pub const sample_file: [u8] = embed "../examples/households.dat"
 pub const sample_ties: Str = embed "../examples/ties.csv"
 pub const sample_changes: Str = embed "../examples/changes.csv"
 pub const sample_report: Str = embed "../examples/report.txt"
+pub const sample_day: time.Date = date("2027-01-07")
 
 pub fn date(text: Str) -> time.Date { time.Date.read(text) else panic("{text} isn't a date") }
 
