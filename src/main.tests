@@ -189,3 +189,51 @@ test "a newcomer who isn't born yet is refused" with scenarios {
     expect read_file_bytes("new/households.dat") is none
   })
 }
+
+fn counts(flagged: Int, unexpressed: Int, disagreements: Int, households: Int) -> CommandResult {
+  stdout = "Children flagged: {flagged}\nTies that the records don't express: {unexpressed}\n"
+    + "Disagreements to check: {disagreements}\nHouseholds changed: {households}\n"
+  CommandResult { stdout }
+}
+
+fn saved_disagreements() -> List<Text> {
+  text = read_file("new/report.txt") else panic("it wasn't saved")
+  section = text.split_text("\n\n").first_where(part => part.starts_with("Disagreements"))
+    else panic("it has no such section")
+  section.lines()[1..].map(line => copy line.trim())
+}
+
+test "a newcomer who would be 100 or older is pointed out" with scenarios {
+  rows = "add,C200,P106,Darwan,Amal,F,0026-12-01\nopen,C300,P301,Oresh,Maryam,F,1927-01-07\n"
+  in_small_office("", rows, () => {
+    expect run_command(changed)
+      == counts(flagged: 0, unexpressed: 0, disagreements: 2, households: 2)
+    expect saved_disagreements() == [
+      "C200: Amal Darwan (P106), born 0026-12-01, would be 100 or older. Check the birth date",
+      "C300: Maryam Oresh (P301), born 1927-01-07, would be 100 or older. Check the birth date",
+    ]
+  })
+}
+
+test "an unlikely birth date on file is pointed out and kept, and namesakes on file aren't listed"
+    with scenarios {
+  file = as_file(
+    two_households + [
+      "HC300      03",
+      "P01P301      Ruan                      Bo                        M19000101PA0000",
+      "P02P302      Ruan                      Ana                       F20621201NR0000",
+      "P03P303      Mulenzi                   Patrice                   M19901201NR0000",
+      "T0000003000000008",
+    ]
+  )
+  in_small_office("", "", () => {
+    write_file("old.dat", file)
+    expect run_command(changed)
+      == counts(flagged: 1, unexpressed: 0, disagreements: 2, households: 0)
+    expect saved_disagreements() == [
+      "C300: Bo Ruan (P301), born 1900-01-01, would be 100 or older. Check the birth date",
+      "C300: Ana Ruan (P302), born 2062-12-01, wouldn't be born yet. Check the birth date",
+    ]
+    expect read_file("new/households.dat") == file
+  })
+}
