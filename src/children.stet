@@ -22,7 +22,7 @@ spec fn is_under_18(person: Person, today: Date) -> Bool {
   as_number(today) - as_number(person.born) < 18_00_00
 }
 
-spec fn as_number(date: Date) -> Int { date.year * 10_000 + date.month * 100 + date.day }
+pub spec fn as_number(date: Date) -> Int { date.year * 10_000 + date.month * 100 + date.day }
 
 // A guardian tie overrides the parents, since one of them may have lost custody.
 spec fn is_guardian(recorded: [Tie], who: Text, child: Text) -> Bool {

@@ -7,6 +7,7 @@ import ./family { Family }
 import ./omissions { Omission }
 import ./records { Household, Person }
 import ./rewrite { Rewrite }
+import ./slips { has_unlikely_birth_date }
 import ./ties { Tie }
 
 // Each list has a line for each finding.
@@ -15,13 +16,15 @@ pub type Report {
   flags: List<Text>,
   omissions: List<Text>,
   doubts: List<Text>,
+  birth_dates: List<Text>,
   households: List<Text>,
 }
 
-// Whether its flags and its list of ties are complete for these records, with nothing extra.
+// Whether its flags, ties and birth dates are complete for these records, with nothing extra.
 pub spec fn Report.covers(self, households: [Household], recorded: [Tie]) -> Bool {
   flags_every_child(@flags, households, recorded, @today)
     and lists_every_tie(@omissions, households, recorded)
+    and lists_every_unlikely_birth_date(@birth_dates, households, @today)
 }
 
 // Whether it names everyone whose code or links in these old records aren't what the ties give.
@@ -71,6 +74,32 @@ spec fn names_every_difference(lines: [Text], before: [Household], recorded: [Ti
   }
 }
 
+// There's a line for each person whose birth date is unlikely, and for nobody else.
+spec fn lists_every_unlikely_birth_date(
+  lines: [Text],
+  households: [Household],
+  today: Date,
+) -> Bool {
+  has_all = every household in households {
+    every entry in household.lines {
+      if has_unlikely_birth_date(entry.person, today) {
+        any line in lines {
+          is_about_birth_date(line, household.case_number, entry.person.id)
+        }
+      }
+    }
+  }
+
+  has_all and every line in lines {
+    any household in households {
+      any entry in household.lines {
+        has_unlikely_birth_date(entry.person, today)
+          and is_about_birth_date(line, household.case_number, entry.person.id)
+      }
+    }
+  }
+}
+
 spec fn is_about_person(line: Text, case_number: Text, id: Text) -> Bool {
   opaque
   any name: Text {
@@ -82,6 +111,13 @@ spec fn is_about_person(line: Text, case_number: Text, id: Text) -> Bool {
 spec fn is_about_child(line: Text, case_number: Text, id: Text) -> Bool {
   opaque
   any name: Text {
+    refers_to(name, id) and line.starts_with("{case_number}: {name}, born ")
+  }
+}
+
+spec fn is_about_birth_date(line: Text, case_number: Text, id: Text) -> Bool {
+  opaque
+  line.ends_with(". Check the birth date") and any name: Text {
     refers_to(name, id) and line.starts_with("{case_number}: {name}, born ")
   }
 }
@@ -108,6 +144,7 @@ pub fn Report.new(done: Rewrite, today: Date) -> Report {
     flags: flag_lines(households, done.family, today, names),
     omissions: omission_lines(households, done.family, names),
     doubts: disagreement_lines(done, names) + backward_lines(households, done.family, names),
+    birth_dates: [],
     households: household_lines(done),
   }
 }
@@ -121,7 +158,7 @@ pub spec fn Report.is_shown_by(self, text: [u8]) -> Bool {
   text.ends_with(
     section("Children flagged", @flags)
       + section("Ties that the records don't express", @omissions)
-      + section("Disagreements to check", @doubts)
+      + section("Disagreements to check", @doubts + @birth_dates)
       + section("Households changed", @households)
   )
 }
@@ -146,11 +183,11 @@ pub fn Report.summary(self) -> Text {
   @sections().map(((title, lines)) => "{title}: {lines.size}").join("\n")
 }
 
-fn Report.sections(self) -> [(Str, [Text]); 4] {
+fn Report.sections(self) -> [(Str, List<Text>); 4] {
   [
     ("Children flagged", @flags),
     ("Ties that the records don't express", @omissions),
-    ("Disagreements to check", @doubts),
+    ("Disagreements to check", @doubts + @birth_dates),
     ("Households changed", @households),
   ]
 }
