@@ -11,13 +11,10 @@
 4. **Can a person leave the file, or have a name or a birth date corrected?** Not with this command.
    The spec speaks of neither, and says that everyone appears in a household.
 5. **Is this the office's layout?** The spec gives none, so the one in legacy/ is invented.
-6. **Should an unlikely date be questioned?** Any real date is believed. A baby added as born in 1926
-   or 0026 counts as an adult and isn't flagged, and so does every child if `--date` is far ahead. The
-   alternative is to refuse or report dates past limits that the office gives.
-7. **Is a newcomer with the name and birth date of someone on file the same person?** Only the
+6. **Is a newcomer with the name and birth date of someone on file the same person?** Only the
    identifier counts, so someone who's added again under a new one is in two households. The
    alternative is to report such a pair.
-8. **May a closed case's number be used again?** Not in the run that closes it, but later runs don't
+7. **May a closed case's number be used again?** Not in the run that closes it, but later runs don't
    know of it. Stopping them would take a list of closed cases.
 
 ## Rules that must always hold
@@ -29,6 +26,7 @@
 6. No tie is lost in silence: the new records state it, or the report lists it.
 7. I never get records that the old reader refuses or reads differently, nor records without their
    report.
+8. The report names everyone whose birth date is unlikely, and says that of nobody else.
 
 ## Other rules
 - A household is unchanged if it ends up with the same people and applicant, even after changes that

@@ -21,6 +21,7 @@ That makes a new folder, which only you can read, with households.dat and report
 - the children who have no adult guardian in their household
 - the ties that the records don't express, and why
 - where the old records or the birth dates disagree with the ties
+- everyone who would be 100 or older, or wouldn't be born yet
 - the households that changed
 
 Ages are counted on `--date`, or else today. Next time, give it the new households.dat and the same

@@ -10,12 +10,16 @@ const adult_age = 18
 pub type Concern = separated | guardian_is_a_child | no_guardian_recorded
 pub data Flag { child: Person, case_number: CaseNumber, concern: Concern, guardians: List<Text> }
 
-// Someone born on 29 February comes of age on 1 March.
 pub fn is_child(person: Person, today: Date) -> Bool {
   claim result == is_under_18(person, today)
 
+  is_under(adult_age, person, today)
+}
+
+// Someone born on 29 February has their birthday on 1 March, unless it's a leap year.
+pub fn is_under(age: u8, person: Person, today: Date) -> Bool {
   born = person.born
-  (today.year - adult_age, today.month, today.day) < (born.year, born.month, born.day)
+  (today.year - Int(age), today.month, today.day) < (born.year, born.month, born.day)
 }
 
 spec fn is_under_18(person: Person, today: Date) -> Bool {

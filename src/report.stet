@@ -7,7 +7,7 @@ import ./family { Family }
 import ./omissions { Omission }
 import ./records { Household, Person }
 import ./rewrite { Rewrite }
-import ./slips { has_unlikely_birth_date }
+import ./slips { Unlikely, has_unlikely_birth_date }
 import ./ties { Tie }
 
 // Each list has a line for each finding.
@@ -144,7 +144,7 @@ pub fn Report.new(done: Rewrite, today: Date) -> Report {
     flags: flag_lines(households, done.family, today, names),
     omissions: omission_lines(households, done.family, names),
     doubts: disagreement_lines(done, names) + backward_lines(households, done.family, names),
-    birth_dates: [],
+    birth_dates: birth_date_lines(households, today, names),
     households: household_lines(done),
   }
 }
@@ -277,6 +277,21 @@ fn difference_words(difference: Difference, applicant: Str) -> Text {
 fn link_words(role: Str, in_record: Text?, by_ties: Text?) -> Text {
   (was, is_now) = (in_record else "nobody", by_ties else "nobody")
   "had {was} as {role} in the old record, but the ties give {is_now}"
+}
+
+fn birth_date_lines(households: [Household], today: Date, names: Names) -> List<Text> {
+  claim lists_every_unlikely_birth_date(result, households, today)
+
+  households.flat_map(household => household.lines.filter_map(entry => {
+    why = try slips.unlikely_birth_date(entry.person, today)
+    birth_date_line(household.case_number, entry.person, why, names)
+  }))
+}
+
+fn birth_date_line(case_number: Text, person: Person, why: Unlikely, names: Names) -> Text {
+  claim is_about_birth_date(result, case_number, person.id)
+
+  "{case_number}: {names.of(person.id)}, born {person.born}, {why.words}. Check the birth date"
 }
 
 fn household_lines(done: Rewrite) -> List<Text> {
