@@ -1,7 +1,7 @@
 // The family ties that a caseworker has recorded, and the file that holds them.
-import unicode
 import ./kinship { says }
 import ./rows { Row }
+import ./spelling
 
 pub type Kind = parent | guardian | spouse | sibling
 
@@ -15,18 +15,12 @@ fn is_label(name: Str) -> Bool {
   name.starts_with("~") and name.size > 1 and not name.chars.any(char => char.is_unsafe_to_print())
 }
 
-// What's left of a label without its capitals, its spaces and what can't be seen.
-fn label_key(label: Str) -> Text {
-  parts = unicode.split_where(label, char => char.is_space() or unicode.is_default_ignorable(char))
-  unicode.name_key(parts.join(""))
-}
-
 // Labels that are so alike may be one person or two. Either guess could give someone a wrong code.
 fn refuse_alike_labels(listed: [Row]) {
   var first_uses = Map<Text, (Text, Int)>()
   for row in listed {
     for label in row.cells.filter(cell => is_label(cell)) {
-      (first, line) = first_uses.get_or_insert(label_key(label), (label, row.line))
+      (first, line) = first_uses.get_or_insert(spelling.key(label), (label, row.line))
       if label == first { continue }
       fail row.mistake(
         "\"{label}\" differs from \"{first}\" on line {line} only in capitals, spaces or hidden "
