@@ -237,3 +237,24 @@ test "an unlikely birth date on file is pointed out and kept, and namesakes on f
     expect read_file("new/households.dat") == file
   })
 }
+
+test "a newcomer who may have been entered twice is pointed out, and not merged" with scenarios {
+  rows = "add,C200,P999,DAR WAN,samir,X,2012-11-30\nopen,C300,P301,Ruan,Bo,M,1990-01-31\n"
+    + "add,C300,P302,Ruan,Bo,M,1990-01-31\nadd,C300,P303,Ruan,Bo,M,1990-01-31\n"
+  in_small_office("", rows, () => {
+    expect run_command(changed)
+      == counts(flagged: 1, unexpressed: 0, disagreements: 3, households: 2)
+    expect saved_disagreements() == [
+      "C200: samir DAR WAN (P999) has the same name and birth date as Samir Darwan (P103) in C100",
+      "C300: Bo Ruan (P302) has the same name and birth date as Bo Ruan (P301) in C300",
+      "C300: Bo Ruan (P303) has the same name and birth date as Bo Ruan (P301) in C300",
+    ]
+
+    saved = read_file_bytes("new/households.dat") else panic("it wasn't saved")
+    expect OldFormat.read(saved).map(summary) == [
+      "P101 PA 0 0, P102 SP 0 0, P103 CH 2 1",
+      "P201 PA 0 0, P203 NR 0 0, P999 NR 0 0",
+      "P301 PA 0 0, P302 NR 0 0, P303 NR 0 0",
+    ]
+  })
+}
