@@ -38,6 +38,14 @@ pub spec fn Change.admits(self, person: Person) -> Bool {
   self is :open(_, newcomer) | :add(_, newcomer) and newcomer == person
 }
 
+pub spec fn newcomers_in(made: [Change]) -> [Person] {
+  made.filter_map(change => if change is :open(_, person) | :add(_, person) {
+    person
+  } else {
+    none
+  })
+}
+
 pub spec fn admits_nobody_unborn(made: [Change], today: time.Date) -> Bool {
   every change in made {
     if change is :open(_, newcomer) | :add(_, newcomer) { newcomer.born <= today }

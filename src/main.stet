@@ -57,6 +57,7 @@ fn run(command: Command) {
       and admits_nobody_unborn(done.made, findings.today)
       and findings.covers(done.after.households, done.family.ties)
       and findings.questions(done.before.households, done.family.ties)
+      and findings.matches_newcomers(done)
   }
 
   // Once they're saved, the run succeeds. A print to Console that fails would end the program.

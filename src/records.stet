@@ -89,6 +89,10 @@ pub spec fn as_groups(households: [Household]) -> [Group] {
   households.map(household => household.as_group())
 }
 
+pub spec fn people_in(households: [Household]) -> [Person] {
+  households.flat_map(household => household.as_group().members)
+}
+
 pub fn Household.group(self) -> Group {
   claim result == @as_group()
 

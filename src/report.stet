@@ -1,13 +1,14 @@
 // What the caseworker is told about the new records.
 import time { Date }
+import ./changes { newcomers_in }
 import ./children { Flag, needs_flag }
 import ./coding
 import ./doubts { Difference, Disagreement }
 import ./family { Family }
 import ./omissions { Omission }
-import ./records { Household, Person }
+import ./records { Household, Person, people_in }
 import ./rewrite { Rewrite }
-import ./slips { Unlikely, has_unlikely_birth_date }
+import ./slips { Unlikely, first_namesake, has_unlikely_birth_date }
 import ./ties { Tie }
 
 // Each list has a line for each finding.
@@ -17,6 +18,7 @@ pub type Report {
   omissions: List<Text>,
   doubts: List<Text>,
   birth_dates: List<Text>,
+  namesakes: List<Text>,
   households: List<Text>,
 }
 
@@ -30,6 +32,11 @@ pub spec fn Report.covers(self, households: [Household], recorded: [Tie]) -> Boo
 // Whether it names everyone whose code or links in these old records aren't what the ties give.
 pub spec fn Report.questions(self, before: [Household], recorded: [Tie]) -> Bool {
   names_every_difference(@doubts, before, recorded)
+}
+
+// Whether it names just the newcomers who have the name and birth date of someone before them.
+pub spec fn Report.matches_newcomers(self, done: Rewrite) -> Bool {
+  lists_every_namesake(@namesakes, people_in(done.before.households), newcomers_in(done.made))
 }
 
 // There's a line for each child who needs a flag, in whatever household, and for nobody else.
@@ -100,6 +107,23 @@ spec fn lists_every_unlikely_birth_date(
   }
 }
 
+// There's a line for each newcomer who has a namesake, with the first of those, and for nobody
+// else.
+spec fn lists_every_namesake(lines: [Text], on_file: [Person], newcomers: [Person]) -> Bool {
+  has_all = every at, newcomer in newcomers {
+    if first_namesake(newcomer, on_file + newcomers[..at]) is some(first) {
+      any line in lines { is_about_namesakes(line, newcomer.id, first.id) }
+    }
+  }
+
+  has_all and every line in lines {
+    any at, newcomer in newcomers {
+      first_namesake(newcomer, on_file + newcomers[..at]) is some(first)
+        and is_about_namesakes(line, newcomer.id, first.id)
+    }
+  }
+}
+
 spec fn is_about_person(line: Text, case_number: Text, id: Text) -> Bool {
   opaque
   any name: Text {
@@ -122,6 +146,17 @@ spec fn is_about_birth_date(line: Text, case_number: Text, id: Text) -> Bool {
   }
 }
 
+spec fn is_about_namesakes(line: Text, newcomer_id: Text, first_id: Text) -> Bool {
+  opaque
+  any case_number: Text, newcomer: Text, first: Text {
+    refers_to(newcomer, newcomer_id)
+      and refers_to(first, first_id)
+      and line.starts_with(
+        "{case_number}: {newcomer} has the same name and birth date as {first} in "
+      )
+  }
+}
+
 spec fn is_about_tie(line: Text, tie: Tie) -> Bool {
   opaque
   any who: Text, of: Text {
@@ -136,6 +171,7 @@ spec fn refers_to(name: Str, id: Str) -> Bool { name == id or name.ends_with(" (
 pub fn Report.new(done: Rewrite, today: Date) -> Report {
   claim result.today == today and result.covers(done.after.households, done.family.ties)
   claim result.questions(done.before.households, done.family.ties)
+  claim result.matches_newcomers(done)
 
   households = done.after.households
   names = Names { people: records.people_by_id(households) }
@@ -145,6 +181,7 @@ pub fn Report.new(done: Rewrite, today: Date) -> Report {
     omissions: omission_lines(households, done.family, names),
     doubts: disagreement_lines(done, names) + backward_lines(households, done.family, names),
     birth_dates: birth_date_lines(households, today, names),
+    namesakes: [],
     households: household_lines(done),
   }
 }
@@ -158,7 +195,7 @@ pub spec fn Report.is_shown_by(self, text: [u8]) -> Bool {
   text.ends_with(
     section("Children flagged", @flags)
       + section("Ties that the records don't express", @omissions)
-      + section("Disagreements to check", @doubts + @birth_dates)
+      + section("Disagreements to check", @doubts + @birth_dates + @namesakes)
       + section("Households changed", @households)
   )
 }
@@ -187,7 +224,7 @@ fn Report.sections(self) -> [(Str, List<Text>); 4] {
   [
     ("Children flagged", @flags),
     ("Ties that the records don't express", @omissions),
-    ("Disagreements to check", @doubts + @birth_dates),
+    ("Disagreements to check", @doubts + @birth_dates + @namesakes),
     ("Households changed", @households),
   ]
 }

@@ -1,3 +1,5 @@
+import unicode
+import ./old_format { OldFormat }
 import ./samples { DrawnTie, sample_changes, sample_day, sample_file, sample_report, sample_ties }
 
 fn report_on(ties_text: Str, changes_text: Str) -> Report {
@@ -129,4 +131,85 @@ test "a parent tie is doubted just if it leads to someone who is no younger" (
   )
   expect report.doubts.map(line => line.cut(',').0.replace("Same (", "").replace(")", ""))
     == backward.map(tie => "{tie.who} is parent of {tie.of}")
+}
+
+// No two of these match, though some have the same letters.
+table Named | surname: Str | given: Str {
+  li_an     | "Lé"         | "An"
+  lian      | "Léan"       | ""
+  an_li     | "An"         | "Lé"
+  plain     | "Le"         | "An"
+  li_bo     | "Lé"         | "Bo"
+}
+
+table Born | day: Str     | doubt: Str? {
+  likely   | "1990-01-31" | none
+  long_ago | "1926-12-01" | "would be 100 or older"
+}
+
+table Gap     | text: Str {
+  nothing     | ""
+  space       | " "
+  no_break    | "\u{a0}"
+  soft_hyphen | "\u{ad}"
+}
+
+data Typed { named: Named, born: Born, sex: records.Sex, gap: Gap, is_upper: Bool }
+
+fn Typed.spell(self, name: Str) -> Text {
+  spaced = name.char_list().map(char => "{char}").join(@gap.text)
+  if @is_upper { unicode.upper(spaced) } else { spaced }
+}
+
+// This keeps a household under the format's 99 people.
+type Arrivals = List<(Typed, Bool)> where it.size <= 40
+
+test "birth dates and then matches follow the other disagreements, as in a plain model" (
+  on_file: [Typed; 12],
+  arrivals: Arrivals,
+) {
+  var households = OldFormat.read(sample_file), typed = Map<Text, Typed>(), rows = ""
+  for edit household in households {
+    for edit line in household.lines {
+      drawn = on_file[typed.size]
+      line.person.surname = drawn.spell(drawn.named.surname)
+      line.person.given = drawn.spell(drawn.named.given)
+      line.person.born = samples.date(drawn.born.day)
+      typed[line.person.id] = drawn
+    }
+  }
+
+  for at, (drawn, opens_case) in arrivals {
+    rows += if opens_case { "open,N{at}" } else { "add,C100" }
+    rows += ",Q{at},{drawn.spell(drawn.named.surname)},{drawn.spell(drawn.named.given)}"
+    rows += ",{drawn.sex.letter},{drawn.born.day}\n"
+    typed["Q{at}"] = drawn
+  }
+
+  // The first household ends up behind others, and under another number.
+  done = rewrite.run(OldFormat.write(households), "", "{rows}reunite,C300,C100", sample_day)
+  report = Report(done, sample_day)
+  var expected = copy report.doubts, shown = Map<Text, (Text, Text)>()
+  for household in done.after.households {
+    for line in household.lines {
+      (person, number) = (line.person, household.case_number)
+      name = "{person.given} {person.surname} ({person.id})".trim()
+      shown[person.id] = (number, name)
+      doubt = typed[person.id].born.doubt else continue
+      expected.push("{number}: {name}, born {person.born}, {doubt}. Check the birth date")
+    }
+  }
+
+  for id, drawn in typed {
+    first = typed.keys()
+        .first_where(other => typed[other].named == drawn.named and typed[other].born == drawn.born)
+      else panic("everyone matches themselves")
+    if first == id or not id.starts_with("Q") { continue }
+    ((number, name), (first_number, first_name)) = (shown[id], shown[first])
+    expected.push(
+      "{number}: {name} has the same name and birth date as {first_name} in {first_number}"
+    )
+  }
+
+  expect report.text().contains(section_text("Disagreements to check", expected))
 }

@@ -2,6 +2,7 @@
 import time { Date }
 import ./children { as_number }
 import ./records { Person }
+import ./spelling
 
 const unlikely_age = 100
 
@@ -20,4 +21,14 @@ pub fn unlikely_birth_date(person: Person, today: Date) -> Unlikely? {
 
   if person.born > today { return :unborn }
   if children.is_under(unlikely_age, person, today) { none } else { :too_old }
+}
+
+spec fn are_namesakes(a: Person, b: Person) -> Bool {
+  a.born == b.born
+    and spelling.key(a.surname) == spelling.key(b.surname)
+    and spelling.key(a.given) == spelling.key(b.given)
+}
+
+pub spec fn first_namesake(person: Person, earlier: [Person]) -> Person? {
+  earlier.first_where(other => are_namesakes(person, other))
 }
