@@ -11,10 +11,7 @@
 4. **Can a person leave the file, or have a name or a birth date corrected?** Not with this command.
    The spec speaks of neither, and says that everyone appears in a household.
 5. **Is this the office's layout?** The spec gives none, so the one in legacy/ is invented.
-6. **Is a newcomer with the name and birth date of someone on file the same person?** Only the
-   identifier counts, so someone who's added again under a new one is in two households. The
-   alternative is to report such a pair.
-7. **May a closed case's number be used again?** Not in the run that closes it, but later runs don't
+6. **May a closed case's number be used again?** Not in the run that closes it, but later runs don't
    know of it. Stopping them would take a list of closed cases.
 
 ## Rules that must always hold
@@ -26,7 +23,9 @@
 6. No tie is lost in silence: the new records state it, or the report lists it.
 7. I never get records that the old reader refuses or reads differently, nor records without their
    report.
-8. The report names everyone whose birth date is unlikely, and says that of nobody else.
+8. The report names everyone whose birth date is unlikely and every newcomer who matches someone, and
+   those lines name nobody without that cause.
+9. A match of names never changes a record, a code, a link or a flag.
 
 ## Other rules
 - A household is unchanged if it ends up with the same people and applicant, even after changes that
@@ -45,6 +44,10 @@
   link. A second spouse is OR. A parent of sex X gets no link.
 - A parent who is no older than their child is reported and not refused, as a birth date may be an
   estimate. If the child isn't on file, the nearest descendants who are take their place.
+- Of the disagreements, the unlikely birth dates and then the matches come last. Birth dates are in the
+  new records' order, and matches in the rows'. Case numbers there are those of the new records.
+- A newcomer gets one line, for their first match in the old records or else in the rows. The surname
+  and the given names each have to match, and accents count. Two people on file aren't compared.
 - A new name that doesn't fit in 26 Latin-1 characters is refused, and never cut or respelled. A
   hundredth person in a household is refused too.
 - Spaces around a CSV cell are dropped, even no-break ones, and it makes no difference whether an

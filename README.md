@@ -22,6 +22,8 @@ That makes a new folder, which only you can read, with households.dat and report
 - the ties that the records don't express, and why
 - where the old records or the birth dates disagree with the ties
 - everyone who would be 100 or older, or wouldn't be born yet
+- each newcomer with the name and birth date of someone on file or of an earlier newcomer, whatever
+  the capitals, spaces, hidden characters or sex. Namesakes exist, so nobody is refused or merged
 - the households that changed
 
 Ages are counted on `--date`, or else today. Next time, give it the new households.dat and the same

@@ -8,7 +8,7 @@ import ./family { Family }
 import ./omissions { Omission }
 import ./records { Household, Person, people_in }
 import ./rewrite { Rewrite }
-import ./slips { Unlikely, first_namesake, has_unlikely_birth_date }
+import ./slips { Match, Unlikely, has_unlikely_birth_date, matches_among }
 import ./ties { Tie }
 
 // Each list has a line for each finding.
@@ -18,7 +18,7 @@ pub type Report {
   omissions: List<Text>,
   doubts: List<Text>,
   birth_dates: List<Text>,
-  namesakes: List<Text>,
+  matches: List<Text>,
   households: List<Text>,
 }
 
@@ -36,7 +36,8 @@ pub spec fn Report.questions(self, before: [Household], recorded: [Tie]) -> Bool
 
 // Whether it names just the newcomers who have the name and birth date of someone before them.
 pub spec fn Report.matches_newcomers(self, done: Rewrite) -> Bool {
-  lists_every_namesake(@namesakes, people_in(done.before.households), newcomers_in(done.made))
+  matches = matches_among(people_in(done.before.households), newcomers_in(done.made))
+  lists_every_match(@matches, matches, done.after.households)
 }
 
 // There's a line for each child who needs a flag, in whatever household, and for nobody else.
@@ -107,21 +108,10 @@ spec fn lists_every_unlikely_birth_date(
   }
 }
 
-// There's a line for each newcomer who has a namesake, with the first of those, and for nobody
-// else.
-spec fn lists_every_namesake(lines: [Text], on_file: [Person], newcomers: [Person]) -> Bool {
-  has_all = every at, newcomer in newcomers {
-    if first_namesake(newcomer, on_file + newcomers[..at]) is some(first) {
-      any line in lines { is_about_namesakes(line, newcomer.id, first.id) }
-    }
-  }
-
-  has_all and every line in lines {
-    any at, newcomer in newcomers {
-      first_namesake(newcomer, on_file + newcomers[..at]) is some(first)
-        and is_about_namesakes(line, newcomer.id, first.id)
-    }
-  }
+// There's one line for each of these matches, in their order.
+spec fn lists_every_match(lines: [Text], matches: [Match], after: [Household]) -> Bool {
+  lines.size == matches.size
+    and every at, found in matches { is_about_match(lines[at], found, after) }
 }
 
 spec fn is_about_person(line: Text, case_number: Text, id: Text) -> Bool {
@@ -146,14 +136,23 @@ spec fn is_about_birth_date(line: Text, case_number: Text, id: Text) -> Bool {
   }
 }
 
-spec fn is_about_namesakes(line: Text, newcomer_id: Text, first_id: Text) -> Bool {
+spec fn is_about_match(line: Text, found: Match, after: [Household]) -> Bool {
   opaque
-  any case_number: Text, newcomer: Text, first: Text {
-    refers_to(newcomer, newcomer_id)
-      and refers_to(first, first_id)
-      and line.starts_with(
-        "{case_number}: {newcomer} has the same name and birth date as {first} in "
-      )
+  any home in after {
+    any first_home in after {
+      home.as_group().lists(found.newcomer)
+        and first_home.as_group().lists(found.first)
+        and spells_match(line, found, home.case_number, first_home.case_number)
+    }
+  }
+}
+
+spec fn spells_match(line: Text, found: Match, home: Text, first_home: Text) -> Bool {
+  opaque
+  any name: Text, first: Text {
+    refers_to(name, found.newcomer)
+      and refers_to(first, found.first)
+      and line == "{home}: {name} has the same name and birth date as {first} in {first_home}"
   }
 }
 
@@ -181,7 +180,7 @@ pub fn Report.new(done: Rewrite, today: Date) -> Report {
     omissions: omission_lines(households, done.family, names),
     doubts: disagreement_lines(done, names) + backward_lines(households, done.family, names),
     birth_dates: birth_date_lines(households, today, names),
-    namesakes: [],
+    matches: match_lines(done, names),
     households: household_lines(done),
   }
 }
@@ -195,7 +194,7 @@ pub spec fn Report.is_shown_by(self, text: [u8]) -> Bool {
   text.ends_with(
     section("Children flagged", @flags)
       + section("Ties that the records don't express", @omissions)
-      + section("Disagreements to check", @doubts + @birth_dates + @namesakes)
+      + section("Disagreements to check", @doubts + @birth_dates + @matches)
       + section("Households changed", @households)
   )
 }
@@ -224,7 +223,7 @@ fn Report.sections(self) -> [(Str, List<Text>); 4] {
   [
     ("Children flagged", @flags),
     ("Ties that the records don't express", @omissions),
-    ("Disagreements to check", @doubts + @birth_dates + @namesakes),
+    ("Disagreements to check", @doubts + @birth_dates + @matches),
     ("Households changed", @households),
   ]
 }
@@ -329,6 +328,36 @@ fn birth_date_line(case_number: Text, person: Person, why: Unlikely, names: Name
   claim is_about_birth_date(result, case_number, person.id)
 
   "{case_number}: {names.of(person.id)}, born {person.born}, {why.words}. Check the birth date"
+}
+
+fn match_lines(done: Rewrite, names: Names) -> List<Text> {
+  spec matches = matches_among(people_in(done.before.households), done.newcomers)
+  claim lists_every_match(result, matches, done.after.households)
+
+  on_file = done.before.households.flat_map(record => record.group().members)
+  homes = homes_by_id(done.after.households)
+  slips.find_matches(on_file, done.newcomers)
+    .map(found => match_line(found, homes[found.newcomer], homes[found.first], names))
+}
+
+fn homes_by_id(households: [Household]) -> Map<Text, Text> {
+  claim every id, number in result {
+    any home in households { home.case_number == number and home.as_group().lists(id) }
+  }
+
+  var homes = Map<Text, Text>()
+  for household in households {
+    for entry in household.lines { homes[entry.person.id] = household.case_number }
+  }
+
+  homes
+}
+
+fn match_line(found: Match, home: Text, first_home: Text, names: Names) -> Text {
+  claim spells_match(result, found, home, first_home)
+
+  (name, first) = (names.of(found.newcomer), names.of(found.first))
+  "{home}: {name} has the same name and birth date as {first} in {first_home}"
 }
 
 fn household_lines(done: Rewrite) -> List<Text> {

@@ -1,7 +1,9 @@
 // Makes the new records from the old ones, the ties and the changes.
 import time { Date }
 import ./caseload { Caseload, times_listed }
-import ./changes { Change, admits_nobody_unborn, applicant_after, home_after, is_on_file_after }
+import ./changes {
+  Change, admits_nobody_unborn, applicant_after, home_after, is_on_file_after, newcomers_in,
+}
 import ./coding
 import ./family { Family }
 import ./records { CaseNumber, Group, Household, Person, as_groups, max_households }
@@ -17,10 +19,12 @@ pub data Refused { input: Input, line: Int?, message: Text }
 pub type Rewrite {
   pub readonly before: Reading,
   pub readonly made: ProofOnly<List<Change>>,
+  pub readonly newcomers: List<Person>,
   pub readonly after: Reading,
   pub readonly family: Family,
   pub readonly kept: Set<CaseNumber>,  // The households whose records were left as they were.
 }
+  claim @newcomers == newcomers_in(@made)
   claim has_everyone_once(as_groups(@before.households), @made, as_groups(@after.households))
   claim follows_changes(as_groups(@before.households), @made, as_groups(@after.households))
   claim repeats_no_identifier(as_groups(@after.households))
@@ -122,7 +126,7 @@ pub fn run(take old_file: List<u8>, ties_text: Str, changes_text: Str, today: Da
   file = writer.encode(meant)
   after = verify.read_back(file, meant, before, changed.newcomers, changed.recalculated)
   kept = Set.of(unchanged.keys())
-  Rewrite { before, made: changed.made, after, family, kept }
+  Rewrite { before, made: changed.made, newcomers: changed.newcomers, after, family, kept }
 }
 
 type Changed {
@@ -132,6 +136,7 @@ type Changed {
   newcomers: List<Person>,
   recalculated: Set<CaseNumber>,
 }
+  claim @newcomers == newcomers_in(@made)
   claim every number: CaseNumber { @recalculated.has(number) == @made.has(:recalculate(number)) }
 
 // What `unchanged_households` relies on, when it finds an old record by its number and uses `==`.
