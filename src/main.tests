@@ -258,3 +258,18 @@ test "a newcomer who may have been entered twice is pointed out, and not merged"
     ]
   })
 }
+
+test "the label ~unknown is refused, so that strangers aren't made siblings" with scenarios {
+  (more_ties, changes, label) = each(
+    ("~unknown,parent,P201\n~unknown,parent,P203\n", "recalculate,C200\n", "~unknown"),
+    ("~Unknown,parent,P203\n", "", "~Unknown"),
+  )
+  in_small_office(more_ties, changes, () => {
+    expect run_command(changed) == refusal(
+      1,
+      "the ties file, line 4: \"{label}\" could be anyone. Use a label that fits only one person, "
+        + "such as ~father of P203",
+    )
+    expect read_file_bytes("new/households.dat") is none
+  })
+}
