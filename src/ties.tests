@@ -41,14 +41,18 @@ table Gap     | text: Str {
 
 data Spelling { is_accented: Bool, is_parent: Bool, letters: [(Gap, Bool); 3] }
 
-fn Spelling.label(self) -> Text {
+fn typed_label(word: Str, letters: [(Gap, Bool)]) -> Text {
   var label = "~"
-  for at, letter in ["z", "o", if @is_accented { "é" } else { "e" }] {
-    (gap, is_capital) = @letters[at]
-    label += gap.text + if is_capital { unicode.upper(letter) } else { letter }
+  for at, letter in word.char_list() {
+    (gap, is_capital) = letters[at]
+    label += gap.text + if is_capital { unicode.upper("{letter}") } else { "{letter}" }
   }
 
   label
+}
+
+fn Spelling.label(self) -> Text {
+  typed_label(if @is_accented { "zoé" } else { "zoe" }, @letters)
 }
 
 fn Spelling.row(self, other: Str) -> Text {
@@ -65,5 +69,21 @@ test "two labels pass just if they're the same or have different letters" (
     expect parsed(text).size == 2
   } else {
     expect parsed(text) fails rows.Mistake { line: 2, .. }
+  }
+}
+
+test "~unknown is refused in any spelling and any tie, but a longer label isn't" (
+  letters: [(Gap, Bool); 7],
+  kind: Kind,
+  is_first: Bool,
+) {
+  more = each("", " father of B", "2")
+  label = typed_label("unknown", letters) + more
+  row = if is_first { "{label},{kind.name},B" } else { "B,{kind.name},{label}" }
+  if more.is_empty() {
+    expect parsed("A,spouse,B\n{row}\n~UNKNOWN,parent,A") fails rows.Mistake { line: 2, message }
+      and message.contains(label)
+  } else {
+    expect parsed("A,spouse,B\n{row}").size == 2
   }
 }
