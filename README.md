@@ -43,8 +43,8 @@ whole first cell is a spreadsheet's `#N/A`, `#REF!`, `#VALUE!`, `#NAME?`, `#DIV/
 `P1,parent,P2` says that P1 is a parent of P2, and the other ties are `guardian`, `spouse` and
 `sibling`. For someone who isn't on file, such as a parent who has died, write a label such as
 `~Jean Mulenzi`. A label means one person throughout the file, so give two people of the same name
-different labels, and never use one such as `~unknown` for several. Two that differ only in capitals,
-spaces or hidden characters are refused.
+different labels. Two that differ only in capitals, spaces or hidden characters are refused. So is
+`~unknown`, however it's typed, so write one such as `~father of P203` or `~unknown father of P203`.
 
 ### The changes file
 It has the same form, and its rows are applied in order.

@@ -15,12 +15,19 @@ fn is_label(name: Str) -> Bool {
   name.starts_with("~") and name.size > 1 and not name.chars.any(char => char.is_unsafe_to_print())
 }
 
-// Labels that are so alike may be one person or two. Either guess could give someone a wrong code.
-fn refuse_alike_labels(listed: [Row]) {
+// Refuses labels that may be one person or several. Either guess could give someone a wrong code.
+fn refuse_unclear_labels(listed: [Row]) {
   var first_uses = Map<Text, (Text, Int)>()
   for row in listed {
     for label in row.cells.filter(cell => is_label(cell)) {
-      (first, line) = first_uses.get_or_insert(spelling.key(label), (label, row.line))
+      key = spelling.key(label)
+      if key == "~unknown" {
+        fail row.mistake(
+          "\"{label}\" could be anyone. Use a label that fits only one person, such as ~father of P203"
+        )
+      }
+
+      (first, line) = first_uses.get_or_insert(key, (label, row.line))
       if label == first { continue }
       fail row.mistake(
         "\"{label}\" differs from \"{first}\" on line {line} only in capitals, spaces or hidden "
@@ -80,6 +87,6 @@ pub fn parse(text: Str, is_on_file: fn(Str) -> Bool) -> List<Tie> {
     prove spells(row, Tie { who, kind, of }) and says(ties.keys(), who, kind, of)
   }
 
-  refuse_alike_labels(listed)
+  refuse_unclear_labels(listed)
   ties.keys()
 }
