@@ -273,3 +273,14 @@ test "the label ~unknown is refused, so that strangers aren't made siblings" wit
     expect read_file_bytes("new/households.dat") is none
   })
 }
+
+test "what only comes close to a slip is neither refused nor listed" with scenarios {
+  more_ties = "P102,parent,P106\n~unknown father of P203,parent,P203\n"
+    + "#N/A means that a lookup failed\n#P201,guardian,P103\n"
+  rows = "add,C100,P106,Darwan,Amal,F,2027-01-07\nopen,C300,P301,Oresh,Maryam,F,1927-01-08\n"
+    + "open,C400,P401,Darwan,Samir,M,2012-11-29\n"
+  in_small_office(more_ties, rows, () => {
+    expect run_command(changed)
+      == counts(flagged: 1, unexpressed: 1, disagreements: 0, households: 3)
+  })
+}

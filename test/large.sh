@@ -17,3 +17,9 @@ check() {
 
 check 10000 5
 check 200 99
+
+# Each newcomer has the name and birth date of every child on file, and of all the other newcomers.
+seq 50000 | sed 's/.*/open,X&,Y&,MÊME,child,M,2020-01-01/' > twins.csv
+"$PROGRAM" write old.dat --ties ties.csv --changes twins.csv --date 2027-01-07 --out twins > summary
+grep -qx "Disagreements to check: 50000" summary
+[ "$(grep -c 'same name and birth date as Child Même (K0-0) in C0$' twins/report.txt)" = 50000 ]
