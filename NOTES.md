@@ -1,18 +1,9 @@
 # Notes
 
 ## Open questions about the spec
-1. **Who is a child's "recorded guardian"?** If any `guardian` tie names the child, it's those
-   people alone, since a parent may have lost custody. Otherwise it's the child's parents. This
-   flags more children than counting both would. To count a parent beside another guardian, give
-   the parent a `guardian` tie too.
-2. **What if an unchanged household's record disagrees with the ties?** Its bytes win, and the
-   report lists the disagreement. The caseworker has it rewritten with `recalculate`.
-3. **Who is a child?** Anyone under 18 on the day of the run, married or not.
-4. **Can a person leave the file, or have a name or a birth date corrected?** Not with this command.
-   The spec speaks of neither, and says that everyone appears in a household.
-5. **Is this the office's layout?** The spec gives none, so the one in legacy/ is invented.
-6. **May a closed case's number be used again?** Not in the run that closes it, but later runs don't
-   know of it. Stopping them would take a list of closed cases.
+1. **Should a spreadsheet's error be refused as a name too?** Only a row's first cell is checked for
+   one, so `add,C100,P106,#N/A,Amal,F,2026-12-01` gives her the surname #N/A, which this command can't
+   correct. The alternative is to refuse those seven words in any cell.
 
 ## Rules that must always hold
 1. Everyone appears in exactly one household, and keeps their identifier and details.
@@ -28,12 +19,22 @@
 9. A match of names never changes a record, a code, a link or a flag.
 
 ## Other rules
+- A child is anyone under 18 on the run's date, married or not. Someone born on 29 February turns 18,
+  or 100, on 1 March unless it's a leap year.
+- A child's recorded guardians are those whom a `guardian` tie names, or if there are none, the
+  parents. To count a parent beside another guardian, give the parent a `guardian` tie too.
+- If an unchanged household's record disagrees with the ties, its bytes win, and the report lists the
+  disagreement. `recalculate` has it rewritten.
+- For now, nobody can leave the file or have a name or a birth date corrected. So an unlikely birth
+  date is listed on every run.
+- The layout is the one in legacy/.
 - A household is unchanged if it ends up with the same people and applicant, even after changes that
   cancel out.
 - An applicant is never guessed. If one leaves and others stay, the changes have to name another.
 - The applicant is on line 01, and the others keep their order, with arrivals last. New cases go at
   the end of the file.
-- A case that everyone has left is dropped from the file.
+- A case that everyone has left is dropped from the file. Its number can't be used again in that run,
+  but a later run may use it.
 - A changed household is written from the ties alone. A code or link that only its old record had is
   dropped, and reported.
 - A child is also flagged if no guardian is recorded, or if the only ones with them are children.
@@ -47,7 +48,8 @@
 - Of the disagreements, the unlikely birth dates and then the matches come last. Birth dates are in the
   new records' order, and matches in the rows'. Case numbers there are those of the new records.
 - A newcomer gets one line, for their first match in the old records or else in the rows. The surname
-  and the given names each have to match, and accents count. Two people on file aren't compared.
+  and the given names each have to match, and accents count. Two people on file aren't compared,
+  so a match is listed only by the run that adds the newcomer.
 - A new name that doesn't fit in 26 Latin-1 characters is refused, and never cut or respelled. A
   hundredth person in a household is refused too.
 - Spaces around a CSV cell are dropped, even no-break ones, and it makes no difference whether an

@@ -66,15 +66,22 @@ The first that fits is used: PA main applicant, SP spouse, CH child, PR parent, 
 GC grandchild, GP grandparent, SC stepchild, NN niece or nephew, AU aunt or uncle, CI child-in-law,
 PI parent-in-law, SI sibling-in-law, WD ward, OR other relative, NR no recorded relationship.
 
+### Slips that aren't noticed
+- other error words, such as `#SPILL!`, which make a row a comment, and any error that's in a name's cell
+- other placeholder labels, such as `~father` or `~?`, which are one person like any label
+- other wrong birth dates, such as 1962 for 2026, unless they make a parent no older than their child
+- a circle of parents that's made only of labels
+- a wrong `--date`, which is believed
+
 ## How sure it is
 **Proved,** from the households that the old reader gives and the rows of the CSV files, to the
 households and the report that are passed on to be saved:
 - **Everyone is there once.** Each person who was on file or was added is on exactly one line, with
   their identifier and details as they were. Nobody else is, and no identifier is repeated.
 - **Changes do what they say.** Each moves the people that it names and nobody else, and each
-  household ends with the applicant that it had or was last given. A change is refused just when it
-  makes no sense, as when it names someone who isn't on file, and a household just when it has lost
-  its applicant or has over 99 people.
+  household ends with the applicant that it had or was last given. Birth dates aside, a change is
+  refused just when it makes no sense, as when it names someone who isn't on file, and a household
+  just when it has lost its applicant or has over 99 people.
 - **An unchanged household keeps its old lines.** It counts as unchanged just when it has the people
   and the applicant that it had, and no row recalculates it. Every other is written from the ties.
 - **Codes and links come from ties alone,** in those other households. Each code is the first in the
@@ -90,10 +97,16 @@ households and the report that are passed on to be saved:
   out.
 - **Nor is an old code or link.** Under its disagreements, the report names everyone whose code or
   links in the old records aren't the ones that the ties give.
+- **No unlikely birth date passes in silence.** Nothing is saved if a newcomer is born after the run's
+  date. The report says to check the birth date of everyone in the new records who would be 100 or
+  older or not born yet, and of nobody else.
+- **Nor does a newcomer who matches someone.** Each has one line, in the rows' order, which names their
+  first match, and no other newcomer has one. That names are compared without their capitals, spaces
+  and hidden characters is only tested.
 
 Of a line in the report, what's proved is its identifiers, and its case number or kind of tie.
-src/kinship.stet defines the codes. The main claims are on `Rewrite`, `Report.covers` and
-main's `run`.
+src/kinship.stet defines the codes. The main claims are on `Rewrite`, `Report.covers`,
+`Report.matches_newcomers` and main's `run`.
 
 **Checked on every run,** before anything is saved: the old reader accepts the new file and reads
 just what was meant, nobody is lost, repeated or altered, and each unchanged household has its old
@@ -106,9 +119,11 @@ bytes. The writer isn't proved, so it's this check that carries the proofs over 
 - reading the options and files and passing each to the right place, cutting CSV into rows, turning a
   row into a change, and finding today's date
 - that every refused change stops the run, and that a tie is refused if it names someone unknown, ties
-  someone to themselves or respells a label
-- the report's names and reasons, that no child is flagged twice, that each disagreement is real and
-  has its own line, comparing birth dates with ties, and the list of changed households
+  someone to themselves, respells a label or has `~unknown`
+- that a spreadsheet's error is refused, and that a birth date on or before the run's date isn't
+- the report's names and reasons, that no child is flagged twice, that each disagreement with an old
+  record is real and has its own line, comparing birth dates with ties, the order of the unlikely birth
+  dates, and the list of changed households
 - printing the draft of a ties file
 - that both files reach the disk, and that a kill, a power cut or a second run never leaves records
   in the `--out` folder without their report
