@@ -1,22 +1,32 @@
 # Notes
 
 ## Open questions about the spec
-1. **Should a spreadsheet's error be refused as a name too?** Only a row's first cell is checked for
-   one, so `add,C100,P106,#N/A,Amal,F,2026-12-01` gives her the surname #N/A, which this command can't
-   correct. The alternative is to refuse those seven words in any cell.
+1. **Should a `leave` that's dated before the person's birth be refused?** Only a date after the run's
+   is, as a birth date may be wrong too. So `leave,died,1926-12-20,P401` is believed. To correct it,
+   have them `return` and `leave` again.
+2. **Should a tie that's first recorded after both its people have gone be listed once?** A run can't
+   tell a new tie from an old one. So one between two people who left in earlier runs, or between one
+   of them and a label, is in no report until one of them returns, though it counts for codes.
 
 ## Rules that must always hold
-1. Everyone appears in exactly one household, and keeps their identifier and details.
+1. Everyone who was on file, in the register or added ends in exactly one household or once in the
+   register, never both, and keeps their identifier and details. Only a `leave` that names them takes
+   anyone off the file.
 2. Nobody is made a relative because of a shared surname. Codes and links come from ties alone.
-3. A child who is separated from every recorded guardian is flagged.
+3. A child who is separated from every recorded guardian is flagged. Someone who has left never keeps
+   a child from being flagged.
 4. A household that didn't change has the very bytes that the old writer gave it.
 5. A mother or father link points at that person's own parent, however the lines were renumbered.
-6. No tie is lost in silence: the new records state it, or the report lists it.
+6. No tie is lost in silence: the new records state it, or the report lists it. The one exception is a
+   tie between someone in the new register and a label or someone else in it, which is listed only
+   when a `leave` of this run names one of the two.
 7. I never get records that the old reader refuses or reads differently, nor records without their
-   report.
-8. The report names everyone whose birth date is unlikely and every newcomer who matches someone, and
-   those lines name nobody without that cause.
+   report and their register.
+8. The report names everyone in the new records whose birth date is unlikely and every newcomer who
+   matches someone, and those lines name nobody without that cause.
 9. A match of names never changes a record, a code, a link or a flag.
+10. The next run accepts the records and the register that this one saved, with the same ties, and with
+    no changes saves both byte for byte.
 
 ## Other rules
 - A child is anyone under 18 on the run's date, married or not. Someone born on 29 February turns 18,
@@ -25,16 +35,17 @@
   parents. To count a parent beside another guardian, give the parent a `guardian` tie too.
 - If an unchanged household's record disagrees with the ties, its bytes win, and the report lists the
   disagreement. `recalculate` has it rewritten.
-- For now, nobody can leave the file or have a name or a birth date corrected. So an unlikely birth
-  date is listed on every run.
+- For now, nobody can have a name or a birth date corrected. So an unlikely birth date is listed on
+  every run, until that person leaves.
 - The layout is the one in legacy/.
 - A household is unchanged if it ends up with the same people and applicant, even after changes that
   cancel out.
 - An applicant is never guessed. If one leaves and others stay, the changes have to name another.
 - The applicant is on line 01, and the others keep their order, with arrivals last. New cases go at
   the end of the file.
-- A case that everyone has left is dropped from the file. Its number can't be used again in that run,
-  but a later run may use it.
+- A case that everyone has left is dropped from the file. Its number can't open a new case in that
+  run, but a later run may use it. A `move` or a `return` to it in that run joins the old case, which
+  still has its applicant and its order.
 - A changed household is written from the ties alone. A code or link that only its old record had is
   dropped, and reported.
 - A child is also flagged if no guardian is recorded, or if the only ones with them are children.
@@ -47,13 +58,19 @@
   estimate. If the child isn't on file, the nearest descendants who are take their place.
 - Of the disagreements, the unlikely birth dates and then the matches come last. Birth dates are in the
   new records' order, and matches in the rows'. Case numbers there are those of the new records.
-- A newcomer gets one line, for their first match in the old records or else in the rows. The surname
-  and the given names each have to match, and accents count. Two people on file aren't compared,
-  so a match is listed only by the run that adds the newcomer.
+- A newcomer gets one line, for their first match in the old records, or else in the given register,
+  or else in the rows. The surname and the given names each have to match, and accents count. Two
+  people on file aren't compared, so a match is listed only by the run that adds the newcomer. Someone
+  who returns isn't a newcomer.
+- A newcomer's surname or given names can't be one of a spreadsheet's seven errors. Someone who already
+  has such a name keeps it, and can leave and return.
 - A new name that doesn't fit in 26 Latin-1 characters is refused, and never cut or respelled. A
   hundredth person in a household is refused too.
 - Spaces around a CSV cell are dropped, even no-break ones, and it makes no difference whether an
-  accent is encoded with its letter or after it.
+  accent is encoded with its letter or after it. But a name in the register loses only the plain spaces
+  at its end, since the records can hold any other.
+- The register is saved with LF line ends, and without any comments or blank rows that it was given.
+  Its dates aren't compared with the run's, so a run with an earlier `--date` accepts it.
 - One mistake in any input refuses the whole run, and so does an option that's given twice. A folder
   that exists is never written into.
 - A run that's killed while it saves may leave a private folder, .partial-tree-of-NAME, beside the one
