@@ -114,6 +114,7 @@ fn identifiers(row: Row, from: Int) -> List<PersonId> {
 // The old writer cut a long name short. This leaves it to the caseworker to say how.
 fn name(row: Row, at: Int) -> Name {
   cell = row.cells[at]
+  rows.refuse_spreadsheet_error(cell, row.line)
   Name.of(cell) else fail row.mistake("\"{cell}\" doesn't fit in 26 Latin-1 characters")
 }
 

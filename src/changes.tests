@@ -39,3 +39,12 @@ test "what the format can't hold is refused, and never cut to fit" {
   )
   expect parsed(line) fails rows.Mistake { line: 1, .. }
 }
+
+test "a newcomer's name is refused if the whole of it is a spreadsheet's error" {
+  verb = each("add", "open")
+  word = each("#N/A", "#REF!", "#VALUE!", "#NAME?", "#DIV/0!", "#NUM!", "#NULL!")
+  names = each("{word},Amal", "Darwan,{word}", "Darwan,\" {word}\u{a0}\"")
+  expect parsed("{verb},C1,P9,{names},F,2020-01-01") fails rows.Mistake { line: 1, message }
+    and message.starts_with("\"{word}\" is a spreadsheet's error")
+  expect parsed("{verb},C1,P9,{word} Darwan,{word.lower_ascii()},F,2020-01-01") succeeds
+}

@@ -15,13 +15,7 @@ pub fn parse(text: Str) -> List<Row> {
       fail Mistake { line, message: "a CR isn't followed by an LF" }
     }
 
-    if spreadsheet_error(content) is some(cell) {
-      fail Mistake {
-        line,
-        message: "\"{cell}\" is a spreadsheet's error. Put in what the cell should hold",
-      }
-    }
-
+    refuse_spreadsheet_error(first_cell(content), line)
     if is_comment(content) { continue }
 
     var reader = csv.reader(content, ',')
@@ -41,14 +35,18 @@ pub fn parse(text: Str) -> List<Row> {
 fn is_comment(text: Str) -> Bool { unicode.trim(text).starts_with("#") }
 
 // This cuts out the first cell by itself, since what follows a # needn't be valid CSV.
-fn spreadsheet_error(content: Str) -> Str? {
+fn first_cell(content: Str) -> Str {
   first = unicode.trim(content.trim_prefix("\u{feff}").cut(',').0)
-  cell = unicode.trim(first.strip_prefix("\"")?.strip_suffix("\"") else first)
-  if cell is not "#N/A" | "#REF!" | "#VALUE!" | "#NAME?" | "#DIV/0!" | "#NUM!" | "#NULL!" {
-    return none
-  }
+  unicode.trim(first.strip_prefix("\"")?.strip_suffix("\"") else first)
+}
 
-  cell
+pub fn refuse_spreadsheet_error(cell: Str, line: Int) {
+  if cell is "#N/A" | "#REF!" | "#VALUE!" | "#NAME?" | "#DIV/0!" | "#NUM!" | "#NULL!" {
+    fail Mistake {
+      line,
+      message: "\"{cell}\" is a spreadsheet's error. Put in what the cell should hold",
+    }
+  }
 }
 
 pub fn Row.mistake(self, message: Str) -> Mistake { Mistake { line: @line, message } }
