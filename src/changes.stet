@@ -1,6 +1,7 @@
 // What a caseworker can do to households, and the file that lists it.
 import time
-import ./records { BirthDate, CaseNumber, Group, Name, Person, PersonId, Sex }
+import ./cells { identifier }
+import ./records { CaseNumber, Group, Name, Person, PersonId }
 import ./rows { Row }
 
 pub type Change =
@@ -100,22 +101,15 @@ pub fn parse(row: Row) -> Change {
   }
 }
 
-fn identifier(row: Row, at: Int) -> PersonId {
-  cell = row.cells[at]
-  PersonId.of(cell) else fail row.mistake("\"{cell}\" isn't 1 to 10 capitals, digits or hyphens")
-}
-
 fn identifiers(row: Row, from: Int) -> List<PersonId> {
   var found = List<PersonId>()
   for at in from..row.cells.size { found.push(identifier(row, at)) }
   found
 }
 
-// The old writer cut a long name short. This leaves it to the caseworker to say how.
 fn name(row: Row, at: Int) -> Name {
-  cell = row.cells[at]
-  rows.refuse_spreadsheet_error(cell, row.line)
-  Name.of(cell) else fail row.mistake("\"{cell}\" doesn't fit in 26 Latin-1 characters")
+  rows.refuse_spreadsheet_error(row.cells[at], row.line)
+  cells.name(row, at)
 }
 
 fn newcomer(row: Row) -> Person {
@@ -125,11 +119,8 @@ fn newcomer(row: Row) -> Person {
     fail row.mistake("someone with one name has it as their surname")
   }
 
-  sex = Sex.all.first_where(sex => sex.letter == row.cells[5])
-    else fail row.mistake("the sex isn't F, M or X")
-  born =
-    birth_date(row.cells[6]) else fail row.mistake("the birth date isn't a date like 2019-03-27")
+  sex = cells.as_sex(row.cells[5]) else fail row.mistake("the sex isn't F, M or X")
+  born = cells.as_birth_date(row.cells[6])
+    else fail row.mistake("the birth date isn't a date like 2019-03-27")
   Person { id, surname, given: name(row, 4), sex, born }
 }
-
-fn birth_date(cell: Str) -> BirthDate? { BirthDate.of(try time.Date.read(cell)) }

@@ -7,7 +7,9 @@ pub data Mistake { line: Int, message: Text }
 
 // Leaves out comments, blank rows, and the empty cells with which a spreadsheet pads short rows.
 // Each line is read by itself, so that a stray quote can't swallow the rows after it.
-pub fn parse(text: Str) -> List<Row> {
+// `name_columns` hold names from the records, which may begin with a space or end in a no-break
+// one.
+pub fn parse(text: Str, name_columns: [Int] = []) -> List<Row> {
   var rows = List<Row>()
   for at, content in text.trim_prefix("\u{feff}").lines() {
     line = at + 1
@@ -19,10 +21,17 @@ pub fn parse(text: Str) -> List<Row> {
     if is_comment(content) { continue }
 
     var reader = csv.reader(content, ',')
-    _ = reader.next() catch e { fail Mistake { line, message: "{e.kind.message()}" } }
+    _ = reader.next() catch e {
+      fail Mistake { line, message: "{e.kind.message()}, in cell {reader.row.size}" }
+    }
 
-    // Pasted text may have a no-break space, or an accent that's a character of its own.
-    var cells = reader.row.map(cell => unicode.nfc(unicode.trim(cell)))
+    var cells = List.filled_by(reader.row.size, column => {
+      cell = reader.row[column]
+
+      // Pasted text may have a no-break space, or an accent that's a character of its own.
+      unicode.nfc(if name_columns.has(column) { cell.trim_end() } else { unicode.trim(cell) })
+    })
+
     while cells.last() == "" { _ = cells.pop() }
 
     // A spreadsheet may have put a comment in quotes.

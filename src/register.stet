@@ -1,0 +1,93 @@
+// The people who have left the file, and left.csv, which remembers them from one run to the next.
+import csv
+import time { Date }
+import ./cells
+import ./records { CaseNumber, Household, Person }
+import ./rows { Mistake, Row }
+
+pub type Reason = died | departed | withdrew
+
+// The case that someone left, why and when.
+pub data Departure { case_number: CaseNumber, reason: Reason, date: Date }
+pub data Leaver { person: Person, departure: Departure }
+
+// A file, and the people who were read from it. Only this module can make one.
+pub type Register { pub readonly file: Text, pub readonly leavers: List<Leaver> }
+
+const columns: List<Text> = [
+  "PERSON", "SURNAME", "GIVEN-NAMES", "SEX", "BORN", "CASE", "REASON", "DATE",
+]
+
+// Reads the register that goes with these records.
+pub fn Register.new(take file: Text, households: [Household]) -> Register {
+  claim if succeeds { result.file == old file }
+
+  var leavers = List<Leaver>(), lines = Map<Text, Int>()
+  for row in rows.parse(file, name_columns: [1, 2]) {
+    leaver = parse(row)
+    if lines.put(leaver.person.id, row.line) is some(first) {
+      fail row.mistake("{leaver.person.id} is already on line {first}")
+    }
+
+    leavers.push(leaver)
+  }
+
+  for household in households {
+    for entry in household.lines {
+      line = lines.get(entry.person.id) else continue
+      message = "{entry.person.id} is on file, in {household.case_number}. "
+        + "Use the left.csv that was saved with these records"
+      fail Mistake { line, message }
+    }
+  }
+
+  Register { file, leavers }
+}
+
+fn parse(row: Row) -> Leaver {
+  if columns.get(row.cells.size) is some(missing) {
+    fail cells.mistake(row, 0, "has no {missing} cell. Expected {columns.join(",")}")
+  }
+
+  if row.cells.size > columns.size {
+    fail cells.mistake(row, row.cells.size - 1, "is an extra cell. Expected {columns.join(",")}")
+  }
+
+  id = cells.identifier(row, 0)
+  surname = cells.name(row, 1)
+  if surname.is_empty() { fail cells.mistake(row, 0, "has no surname") }
+  given = cells.name(row, 2)
+  sex = cells.as_sex(row.cells[3]) else fail cells.mistake(row, 3, "isn't F, M or X")
+  born = cells.as_birth_date(row.cells[4])
+    else fail cells.mistake(row, 4, "isn't a birth date like 2019-03-27")
+  departure = Departure {
+    case_number: cells.identifier(row, 5),
+    reason: reason(row, 6),
+    date: cells.date(row, 7),
+  }
+
+  Leaver { person: Person { id, surname, given, sex, born }, departure }
+}
+
+pub fn reason(row: Row, at: Int) -> Reason {
+  Reason.from_name(row.cells[at])
+    else fail cells.mistake(row, at, "isn't died, departed or withdrew")
+}
+
+pub fn encode(leavers: [Leaver]) -> Text {
+  var file = csv.Writer.for_programs(',', line_ending: :lf)
+  for Leaver { person, departure } in leavers {
+    file.write_row([
+      person.id,
+      person.surname,
+      person.given,
+      person.sex.letter,
+      "{person.born}",
+      departure.case_number,
+      departure.reason.name,
+      "{departure.date}",
+    ])
+  }
+
+  file.take_text()
+}
