@@ -1,11 +1,13 @@
-// Who is in which household, as the changes are made one by one.
-import ./changes { Change, applicant_after, home_after }
+// Who is in which household and who has left, as the changes are made one by one.
+import ./changes { Change, applicant_after, departure_after, home_after, is_known_after }
 import ./records { CaseNumber, Group, Person, PersonId, have_same_people, max_members }
+import ./register { Departure, Leaver, times_registered }
 
 pub type Refusal =
   | unknown_person(Text)
   | unknown_case(Text)
   | person_exists(Text)
+  | has_left(Text)
   | case_exists(Text)
   | already_there(person: Text, case_number: Text)
   | nobody_left(Text)
@@ -17,6 +19,7 @@ pub fn Refusal.message(self) -> Text {
     :unknown_person(id) => "{id} isn't on file"
     :unknown_case(number) => "there's no case {number}"
     :person_exists(id) => "{id} is already someone's identifier"
+    :has_left(id) => "{id} has left. To bring them back, use return,CASE,{id}"
     :case_exists(number) => "case number {number} is taken"
     :already_there(id, number) => "{id} is already in {number}"
     :nobody_left(number) => "nobody is left in {number}"
@@ -26,16 +29,20 @@ pub fn Refusal.message(self) -> Text {
   }
 }
 
-type Placed { person: Person, case_number: CaseNumber }
+// The register is in the order of its turns, so taking someone out of it moves nobody else.
+type Place = household(CaseNumber) | register(Departure, turn: Int)
+type Placed { person: Person, place: Place }
 
 // The roll has everyone who has been in the household, in order of arrival. So someone who leaves
 // and comes back has their old place.
 type Case { applicant: PersonId, roll: Set<PersonId> }
 
-// A person's one entry in `people` says where they are, so nobody can be in two households.
-pub type Caseload { people: Map<Text, Placed>, cases: Map<CaseNumber, Case> }
+// A person's one entry in `people` says where they are, so nobody can be in two households, or in
+// a household and the register.
+pub type Caseload { people: Map<Text, Placed>, cases: Map<CaseNumber, Case>, next_turn: Int = 0 }
+  claim every id, placed in @people { placed.person.id == id }
   claim every id, placed in @people {
-    placed.person.id == id and @cases.get(placed.case_number) is some(case) and case.roll.has(id)
+    if placed.place is :household(number) { @cases.get(number) is some(case) and case.roll.has(id) }
   }
   // Nothing removes a person, or alters their identifier or details.
   claim every method {
@@ -48,7 +55,52 @@ pub type Caseload { people: Map<Text, Placed>, cases: Map<CaseNumber, Case> }
     }
   }
 
-pub fn Caseload.new(groups: [Group]) -> Caseload {
+pub fn Caseload.new(groups: [Group], leavers: [Leaver]) -> Caseload {
+  claim if succeeds { groups.all_distinct(group => group.case_number) }
+  claim if succeeds {
+    every group in groups { result.began_with(group) }
+  }
+
+  claim if succeeds { result.is_outcome_of(groups, leavers, []) }
+
+  var caseload = Caseload.of_households(groups)
+  for at, leaver in leavers {
+    invariant every group in groups { caseload.began_with(group) }
+    invariant caseload.is_outcome_of(groups, leavers[..at], [])
+
+    caseload.remember(leaver)
+  }
+
+  caseload
+}
+
+// Whether it has just the people, places and applicants that these changes give.
+pub spec fn Caseload.is_outcome_of(
+  self,
+  groups: [Group],
+  leavers: [Leaver],
+  made: [Change],
+) -> Bool {
+  (every person: Person {
+    @knows(person) == is_known_after(groups, leavers, made, person)
+  })
+    and (every id: Text { @home(id) == home_after(groups, made, id) })
+    and (every id: Text { @departure(id) == departure_after(groups, leavers, made, id) })
+    and every number: CaseNumber { @applicant(number) == applicant_after(groups, made, number) }
+}
+
+fn Caseload.remember(edit self, leaver: Leaver) {
+  person = leaver.person
+  if @people.has(person.id) { fail Refusal.person_exists(person.id) }
+  @people[person.id] = Placed { person, place: :register(leaver.departure, @next_turn) }
+  @next_turn += 1
+}
+
+fn Caseload.of_households(groups: [Group]) -> Caseload {
+  claim if succeeds {
+    every id: Text { result.departure(id) is none }
+  }
+
   claim if succeeds { groups.all_distinct(group => group.case_number) }
   claim if succeeds {
     every group in groups { result.began_with(group) }
@@ -172,10 +224,11 @@ pub fn Caseload.apply(edit self, change: Change) {
     :move(number, ids) => @move_all(ids, number)
     :reunite(into, from) => @move_all(@occupants(from).map(person => person.id), into)
     :applicant(id) => {
-      number = copy @placed(id).case_number
+      number = @case_of(id)
       @cases[number].applicant = id
     }
     :open(number, person) => {
+      @refuse_if_left(person.id)  // Their old case's number may be taken too, but this says more.
       @open(number, person.id)
       @admit(person, number)
     }
@@ -188,12 +241,12 @@ pub fn Caseload.apply(edit self, change: Change) {
 pub spec fn Caseload.allows(self, change: Change) -> Bool {
   match change {
     :split(number, applicant, others) => not @cases.has(number)
-      and @people.has(applicant)
+      and @home(applicant) is not none
       and not others.has(applicant)
       and @can_move(others, number)
     :move(number, ids) => ids.size == 0 or (@cases.has(number) and @can_move(ids, number))
     :reunite(into, from) => into != from and @cases.has(into) and @is_occupied(from)
-    :applicant(id) => @people.has(id)
+    :applicant(id) => @home(id) is not none
     :open(number, person) => not @cases.has(number) and not @people.has(person.id)
     :add(number, person) => @cases.has(number) and not @people.has(person.id)
     :recalculate(number) => @is_occupied(number)
@@ -203,7 +256,7 @@ pub spec fn Caseload.allows(self, change: Change) -> Bool {
 // Each is on file, isn't there yet, and is named only once.
 spec fn Caseload.can_move(self, ids: [PersonId], number: CaseNumber) -> Bool {
   every at, id in ids {
-    @people.has(id) and @home(id) != number and not ids[..at].has(id)
+    @home(id) is not none and @home(id) != number and not ids[..at].has(id)
   }
 }
 
@@ -217,10 +270,11 @@ fn Caseload.open(edit self, number: CaseNumber, applicant: PersonId) {
 }
 
 fn Caseload.admit(edit self, person: Person, number: CaseNumber) {
+  @refuse_if_left(person.id)
   if @people.has(person.id) { fail Refusal.person_exists(person.id) }
   edit case = @cases.get(number) else fail Refusal.unknown_case(number)
   case.roll.add(person.id)
-  @people[person.id] = Placed { person, case_number: number }
+  @people[person.id] = Placed { person, place: :household(number) }
 }
 
 fn Caseload.move_all(edit self, ids: [PersonId], number: CaseNumber) {
@@ -258,14 +312,24 @@ fn Caseload.move(edit self, id: PersonId, number: CaseNumber) {
   claim every case: CaseNumber { @applicant(case) == (old self).applicant(case) }
   claim every person: Person { @knows(person) == (old self).knows(person) }
 
-  if @placed(id).case_number == number { fail Refusal.already_there(id, number) }
+  if @case_of(id) == number { fail Refusal.already_there(id, number) }
   edit case = @cases.get(number) else fail Refusal.unknown_case(number)
   case.roll.add(id)
-  @people[id].case_number = number
+  @people[id].place = :household(number)
 }
 
-fn Caseload.placed(self, id: Str) -> read Placed {
-  @people.get(id) else fail Refusal.unknown_person(id)
+fn Caseload.case_of(self, id: Str) -> CaseNumber {
+  placed = @people.get(id) else fail Refusal.unknown_person(id)
+  :household(number) = placed.place else fail Refusal.has_left(id)
+  number
+}
+
+fn Caseload.refuse_if_left(self, id: Str) {
+  if @has_left(id) { fail Refusal.has_left(id) }
+}
+
+fn Caseload.has_left(self, id: Str) -> Bool {
+  @people.get(id) is some(placed) and placed.place is :register(_, _)
 }
 
 fn Caseload.occupants(self, number: CaseNumber) -> List<Person> {
@@ -284,7 +348,13 @@ fn Caseload.occupants(self, number: CaseNumber) -> List<Person> {
   members
 }
 
-pub spec fn Caseload.home(self, id: Text) -> CaseNumber? { @people.get(id)?.case_number }
+pub spec fn Caseload.home(self, id: Text) -> CaseNumber? {
+  if @people.get(id) is some(placed) and placed.place is :household(number) { number } else { none }
+}
+
+pub spec fn Caseload.departure(self, id: Text) -> Departure? {
+  if @people.get(id) is some(placed) and placed.place is :register(how, _) { how } else { none }
+}
 
 // This is the last one named, who may have left since.
 pub spec fn Caseload.applicant(self, number: CaseNumber) -> PersonId? {
@@ -302,7 +372,7 @@ pub spec fn Caseload.began_with(self, group: Group) -> Bool {
 }
 
 spec fn Caseload.is_in(self, person: Person, number: CaseNumber) -> Bool {
-  @knows(person) and @people[person.id].case_number == number
+  @knows(person) and @home(person.id) == number
 }
 
 pub spec fn times_listed(groups: [Group], person: Person) -> Int {
@@ -342,7 +412,7 @@ fn Caseload.members(self, number: CaseNumber) -> List<Person> {
     }
 
     placed = @people[id]
-    if placed.case_number == number { members.push(placed.person) }
+    if placed.place is :household(home) and home == number { members.push(placed.person) }
   }
 
   members
@@ -387,10 +457,11 @@ pub spec fn Caseload.keeps_order(self, group: Group) -> Bool {
 pub fn Caseload.groups(self) -> List<Group> {
   claim succeeds == every number, _ in @cases { @can_be_written(number) }
 
-  // Everyone in the caseload is listed exactly once, and nobody else is listed.
+  // Everyone who hasn't left is listed exactly once, and nobody else is listed.
   claim if succeeds {
     every person: Person {
-      times_listed(result, person) == if @knows(person) { 1 } else { 0 }
+      times_listed(result, person)
+        == if @knows(person) and @home(person.id) is not none { 1 } else { 0 }
     }
   }
 
@@ -415,7 +486,7 @@ pub fn Caseload.groups(self) -> List<Group> {
   var groups = List<Group>()
   for number, case in @cases {
     invariant every person: Person {
-      is_done = @knows(person) and not _rest.has(@people[person.id].case_number)
+      is_done = @knows(person) and @home(person.id) is some(home) and not _rest.has(home)
       times_listed(groups, person) == if is_done { 1 } else { 0 }
     }
 
@@ -435,4 +506,25 @@ pub fn Caseload.groups(self) -> List<Group> {
   }
 
   groups
+}
+
+// Returns those who have left, in the order that they last did.
+pub fn Caseload.leavers(self) -> List<Leaver> {
+  claim every person: Person {
+    times_registered(result, person)
+      == if @knows(person) and @home(person.id) is none { 1 } else { 0 }
+  }
+
+  claim every leaver in result {
+    @knows(leaver.person) and @departure(leaver.person.id) == leaver.departure
+  }
+
+  var turns = List<(Int, Leaver)>()
+  for _, placed in @people {
+    :register(departure, turn) = placed.place else continue
+    turns.push((turn, Leaver { person: placed.person, departure }))
+  }
+
+  turns.sort_by_int(((turn, _)) => turn)
+  turns.map(((_, leaver)) => leaver)
 }

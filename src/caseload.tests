@@ -2,10 +2,13 @@ import ./rows
 import ./samples { person }
 
 fn office() -> Caseload {
-  Caseload([
-    Group { case_number: "C0", members: [person("P0"), person("P1"), person("P2")] },
-    Group { case_number: "C1", members: [person("P3"), person("P4")] },
-  ])
+  Caseload(
+    [
+      Group { case_number: "C0", members: [person("P0"), person("P1"), person("P2")] },
+      Group { case_number: "C1", members: [person("P3"), person("P4")] },
+    ],
+    [],
+  )
 }
 
 fn listed(groups: [Group]) -> List<Text> {

@@ -2,6 +2,7 @@
 import time
 import ./cells { identifier }
 import ./records { CaseNumber, Group, Name, Person, PersonId }
+import ./register { Departure, Leaver }
 import ./rows { Row }
 
 pub type Change =
@@ -67,9 +68,25 @@ pub spec fn applicant_after(groups: [Group], made: [Change], number: CaseNumber)
   applicant_after(groups, made[..made.size - 1], number)
 }
 
-// Whether this very person, with these details, was on file or was brought in by a change.
-pub spec fn is_on_file_after(groups: [Group], made: [Change], person: Person) -> Bool {
+// How someone last left, if they're in the register by then.
+pub spec fn departure_after(
+  _groups: [Group],
+  leavers: [Leaver],
+  _made: [Change],
+  id: Text,
+) -> Departure? {
+  leavers.last_where(leaver => leaver.person.id == id)?.departure
+}
+
+// Whether this very person, with these details, was on file, in the register or added by a change.
+pub spec fn is_known_after(
+  groups: [Group],
+  leavers: [Leaver],
+  made: [Change],
+  person: Person,
+) -> Bool {
   (any group in groups { group.members.has(person) })
+    or (any leaver in leavers { leaver.person == person })
     or any change in made { change.admits(person) }
 }
 

@@ -5,6 +5,7 @@ import system
 import time { Date }
 import zone
 import ./changes { admits_nobody_unborn }
+import ./register { Register }
 import ./report { Report }
 import ./rewrite
 import ./takeover
@@ -16,16 +17,21 @@ type Command =
   | ties(records: cli.File)          // print the ties that the records state, to start a ties file
 
 data Write {
-  ties: cli.File,      // the family ties, with rows such as P1,parent,P2
+  ties: cli.File,  // the family ties, with rows such as P1,parent,P2
   changes: cli.File?,  // the changes to make, with rows such as split,C2,P1
-  out: cli.File,       // a new folder, for households.dat and report.txt
-  date: Date?,         // the day on which ages are counted, if not today
+  left: cli.File?,  // the left.csv that was saved with these records. Without it, nobody has left
+  out: cli.File,  // a new folder, for households.dat, left.csv and report.txt
+  date: Date?,  // the day on which ages are counted, if not today
 }
 
 Command is cli.Cli
 
 Write is cli.Cli {
-  ties as "--ties FILE", changes as "--changes FILE", out as "--out FOLDER", date as "--date DATE"
+  ties as "--ties FILE",
+  changes as "--changes FILE",
+  left as "--left FILE",
+  out as "--out FOLDER",
+  date as "--date DATE"
 }
 
 table Cause    | exit_code: u8 {
@@ -48,12 +54,14 @@ fn main() -> u8 {
 
 fn run(command: Command) {
   // Nothing is saved until the old reader has verified it.
-  claim before save(_, _, _) { verify.read_back returned _ }
+  claim before save(_, _, _, _) { verify.read_back returned _ }
+  claim before save(_, _, _, _) { verify.read_back_register returned _ }
 
-  // What's saved is that rewrite's records, with a report that covers them.
-  claim before save(_, records, findings) {
+  // What's saved is that rewrite's records and register, with a report that covers them.
+  claim before save(_, records, left, findings) {
     last rewrite.run returned done
       and records.file == done.after.file
+      and left.file == done.new_register.file
       and admits_nobody_unborn(done.made, findings.today)
       and findings.covers(done.after.households, done.family.ties)
       and findings.questions(done.before.households, done.family.ties)
@@ -73,13 +81,14 @@ fn run(command: Command) {
 }
 
 fn write(records: cli.File, options: Write) {
-  claim before save(_, _, findings) { options.date is none or options.date == findings.today }
+  claim before save(_, _, _, findings) { options.date is none or options.date == findings.today }
 
   today = options.date else local_date()
   old_file = read_bytes(records)
   ties_text = read_text(options.ties)
   changes_text = if options.changes is some(file) { read_text(file) } else { "" }
-  done = rewrite.run(old_file, ties_text, changes_text, today) catch e {
+  register_text = if options.left is some(file) { read_text(file) } else { "" }
+  done = rewrite.run(old_file, ties_text, changes_text, today, register_text) catch e {
     fail match e {
       rewrite.Refused(refused) => bad_input(refused)
       verify.Fault(fault) => Failure {
@@ -90,7 +99,7 @@ fn write(records: cli.File, options: Write) {
   }
 
   findings = Report(done, today)
-  save(options.out.path(), done.after, findings) catch e {
+  save(options.out.path(), done.after, done.new_register, findings) catch e {
     fail Failure { cause: :not_saved, message: "can't save {options.out}: {e}" }
   }
 
@@ -107,16 +116,24 @@ fn print_ties(records: cli.File) {
   }
 }
 
-// The folder appears whole or not at all, so there are never records without their report. It
-// replaces nothing, and only its owner can read it.
-fn save(folder: Path, records: Reading, findings: Report) {
+// The folder appears whole or not at all, so there are never records without their report and
+// their register. It replaces nothing, and only its owner can read it.
+fn save(folder: Path, records: Reading, left: Register, findings: Report) {
   claim before add_file(_, name, contents) {
-    if name == "report.txt" { findings.is_shown_by(contents) } else { contents == records.file }
+    match name {
+      "report.txt" => findings.is_shown_by(contents)
+      "left.csv" => contents == left.file.bytes
+      else => contents == records.file
+    }
   }
 
-  // A kill leaves an unfinished folder beside it. Even there, records never come before the report.
+  // A kill leaves an unfinished folder beside it. Even there, the records come last.
   claim before add_file(_, name, _) {
     name == "report.txt" or add_file(name: "report.txt") returned _
+  }
+
+  claim before add_file(_, name, _) {
+    name != "households.dat" or add_file(name: "left.csv") returned _
   }
 
   claim if succeeds { add_file(name: "households.dat") returned _ }
@@ -124,6 +141,7 @@ fn save(folder: Path, records: Reading, findings: Report) {
   options = system.TreeOptions { max_total_bytes: Size.largest() }
   file_trees.save_tree_with(folder, options, (edit tree) => {
     add_file(edit tree, "report.txt", findings.text())
+    add_file(edit tree, "left.csv", left.file)
     add_file(edit tree, "households.dat", records.file)
   })
 }

@@ -9,6 +9,7 @@ import ./samples { sample_changes, sample_day, sample_file, sample_report, sampl
 
 const unchanged = "write old.dat --ties ties.csv --date 2027-01-07 --out new"
 const changed = "{unchanged} --changes changes.csv"
+const bo_withdrew = "P9,Ruan,Bo,M,1975-08-23,C900,withdrew,2026-12-20\n"
 
 fn in_office(scene: fn()) { in_office_with([], scene) }
 
@@ -32,6 +33,7 @@ test "the caseworker gets new records and a report" with scenarios {
       + "Disagreements to check: 0\nHouseholds changed: 4\n"
     expect run_command(changed) == CommandResult { stdout }
     expect read_file("new/report.txt") == sample_report
+    expect read_file("new/left.csv") == ""
     expect read_file_bytes("old.dat") == sample_file
 
     saved = read_file_bytes("new/households.dat") else panic("it wasn't saved")
@@ -102,21 +104,22 @@ test "records that the old reader reads differently aren't written" with scenari
   })
 }
 
-test "whatever fails, there are both files or neither" with scenarios {
+test "whatever fails, there are all three files or none" with scenarios {
   in_office(() => check_all_or_nothing(changed))
 }
 
-test "a kill leaves no records without a report, even in the unfinished folder"
+test "a kill leaves no records without a report and a register, even in the unfinished folder"
     with Fs, Disk, FileInfo, FileControl = system.FakeDisk.new(), Process = unix.FakeProcess.new() {
-  done = rewrite.run(sample_file, sample_ties, sample_changes, sample_day)
+  done = rewrite.run(sample_file, sample_ties, sample_changes, sample_day, bo_withdrew)
   Disk.snapshot_at = each(0..30)
-  save("new", done.after, Report(done, sample_day))
+  save("new", done.after, done.new_register, Report(done, sample_day))
   expect Disk.changes_tried < 30
 
   files = Disk.at_snapshot().files
   for path, _ in files {
     folder = path.strip_suffix("households.dat") else continue
     expect files.get("{folder}report.txt") == sample_report.bytes
+    expect files.get("{folder}left.csv") == bo_withdrew.bytes
   }
 }
 
@@ -282,5 +285,69 @@ test "what only comes close to a slip is neither refused nor listed" with scenar
   in_small_office(more_ties, rows, () => {
     expect run_command(changed)
       == counts(flagged: 1, unexpressed: 1, disagreements: 0, households: 3)
+  })
+}
+
+test "the register is carried over, and ties may name those in it" with scenarios {
+  in_office(() => {
+    write_file("left.csv", bo_withdrew)
+    write_file("ties.csv", "{sample_ties}P9,spouse,P301\n")
+    expect run_command(unchanged).exit_code == 1
+    expect run_command("{unchanged} --left x") == refusal(2, "\"x\": no such file or folder")
+    expect run_command("{unchanged} --left left.csv").exit_code == 0
+    expect read_file("new/left.csv") == bo_withdrew
+    expect read_file_bytes("new/households.dat") == sample_file
+  })
+}
+
+fn in_office_of_eight(more_ties: Str, changes: Str, scene: fn()) {
+  ties = "P105,parent,P101\nP301,parent,P302\n~father of P302,parent,P302\n{more_ties}"
+  in_small_office(ties, changes, () => {
+    write_file("old.dat", as_file([
+      "HC100      04",
+      "P01P101      Darwan                    Yusuf                     M19810314PA0400",
+      "P02P102      Keshmi                    Leila                     F19840702SP0000",
+      "P03P103      Darwan                    Samir                     M20121130CH0201",
+      "P04P105      Oresh                     Maryam                    F19570101PR0000",
+      "HC200      02",
+      "P01P201      Mulenzi                   Rose                      F19690520PA0000",
+      "P02P203      Mulenzi                   Patrice                   M19901201NR0000",
+      "HC300      02",
+      `P01P301      Mulenzi                   Agnes, "Nana"             F19960417PA0000`,
+      "P02P302      Bakoyo                                              F20210605CH0100",
+      "T0000003000000008",
+    ]))
+    scene()
+  })
+}
+
+test "a wrong register, or a newcomer that doesn't go with it, is refused" with scenarios {
+  (left, changes, why) = each(
+    (
+      "P401,Ruan,Bo,M,1975-08-23,C400,withdrew,2026-12-20\n",
+      "add,C200,P401,Teyu,Ana,F,1999-02-03\n",
+      "the changes file, line 1: P401 has left. To bring them back, use return,CASE,P401",
+    ),
+    (
+      "P203,Mulenzi,Patrice,M,1990-12-01,C200,departed,2026-12-20\n",
+      "",
+      "the register file, line 1: P203 is on file, in C200. "
+        + "Use the left.csv that was saved with these records",
+    ),
+  )
+  in_office_of_eight("", changes, () => {
+    write_file("left.csv", left)
+    expect run_command("{changed} --left left.csv") == refusal(1, why)
+    expect read_file_bytes("new/households.dat") is none and read_file("new/left.csv") is none
+  })
+}
+
+test "a spreadsheet's error isn't taken for a newcomer's name" with scenarios {
+  in_office_of_eight("", "add,C100,P106,Darwan,#N/A,F,2026-12-01\n", () => {
+    expect run_command(changed) == refusal(
+      1,
+      "the changes file, line 1: \"#N/A\" is a spreadsheet's error. Put in what the cell should hold",
+    )
+    expect read_file_bytes("new/households.dat") is none
   })
 }

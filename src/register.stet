@@ -11,6 +11,14 @@ pub type Reason = died | departed | withdrew
 pub data Departure { case_number: CaseNumber, reason: Reason, date: Date }
 pub data Leaver { person: Person, departure: Departure }
 
+pub spec fn times_registered(leavers: [Leaver], person: Person) -> Int {
+  leavers.count(leaver => leaver.person == person)
+}
+
+pub spec fn is_registered(leavers: [Leaver], id: Text) -> Bool {
+  any leaver in leavers { leaver.person.id == id }
+}
+
 // A file, and the people who were read from it. Only this module can make one.
 pub type Register { pub readonly file: Text, pub readonly leavers: List<Leaver> }
 
@@ -43,6 +51,8 @@ pub fn Register.new(take file: Text, households: [Household]) -> Register {
 
   Register { file, leavers }
 }
+
+pub fn Register.people(self) -> List<Person> { @leavers.map(leaver => leaver.person) }
 
 fn parse(row: Row) -> Leaver {
   if columns.get(row.cells.size) is some(missing) {

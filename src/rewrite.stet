@@ -1,31 +1,48 @@
-// Makes the new records from the old ones, the ties and the changes.
+// Makes the new records and register from the old ones, the ties and the changes.
 import time { Date }
 import ./caseload { Caseload, times_listed }
 import ./changes {
-  Change, admits_nobody_unborn, applicant_after, home_after, is_on_file_after, newcomers_in,
+  Change, admits_nobody_unborn, applicant_after, departure_after, home_after, is_known_after,
+  newcomers_in,
 }
 import ./coding
 import ./family { Family }
 import ./records { CaseNumber, Group, Household, Person, as_groups, max_households }
+import ./register { Leaver, Register, is_registered, times_registered }
 import ./rows
 import ./ties
 import ./verify { Reading }
 import ./writer
 
-pub type Input = records | ties | changes
+pub type Input = records | register | ties | changes
 pub data Refused { input: Input, line: Int?, message: Text }
 
 // Only `run` makes one, and the report is made from it.
 pub type Rewrite {
   pub readonly before: Reading,
+  pub readonly old_register: Register,
   pub readonly made: ProofOnly<List<Change>>,
   pub readonly newcomers: List<Person>,
   pub readonly after: Reading,
+  pub readonly new_register: Register,
   pub readonly family: Family,
   pub readonly kept: Set<CaseNumber>,  // The households whose records were left as they were.
 }
   claim @newcomers == newcomers_in(@made)
-  claim has_everyone_once(as_groups(@before.households), @made, as_groups(@after.households))
+  claim has_everyone_once(
+    as_groups(@before.households),
+    @old_register.leavers,
+    @made,
+    as_groups(@after.households),
+    @new_register.leavers,
+  )
+  claim has_each_departure(
+    as_groups(@before.households),
+    @old_register.leavers,
+    @made,
+    @new_register.leavers,
+  )
+  claim are_apart(as_groups(@after.households), @new_register.leavers)
   claim follows_changes(as_groups(@before.households), @made, as_groups(@after.households))
   claim repeats_no_identifier(as_groups(@after.households))
   // An unchanged household has its old lines, and any other is written from the ties alone.
@@ -47,10 +64,36 @@ spec fn is_unchanged(group: Group, before: [Household], made: [Change]) -> Bool 
     and any record in before { group.is_same_household(record.as_group()) }
 }
 
-// Everyone who was on file or was brought in is there once, unaltered, and nobody else is there.
-spec fn has_everyone_once(start: [Group], made: [Change], end: [Group]) -> Bool {
+// Everyone who was on file, in the register or added is there once, unaltered, and nobody else is.
+spec fn has_everyone_once(
+  start: [Group],
+  earlier: [Leaver],
+  made: [Change],
+  end: [Group],
+  leavers: [Leaver],
+) -> Bool {
   every person: Person {
-    times_listed(end, person) == if is_on_file_after(start, made, person) { 1 } else { 0 }
+    times_listed(end, person) + times_registered(leavers, person)
+      == if is_known_after(start, earlier, made, person) { 1 } else { 0 }
+  }
+}
+
+// Each row of the register has the case that its person last left, why and when.
+spec fn has_each_departure(
+  start: [Group],
+  earlier: [Leaver],
+  made: [Change],
+  leavers: [Leaver],
+) -> Bool {
+  every leaver in leavers {
+    departure_after(start, earlier, made, leaver.person.id) == leaver.departure
+  }
+}
+
+// No identifier is in both a household and the register.
+spec fn are_apart(groups: [Group], leavers: [Leaver]) -> Bool {
+  every group in groups {
+    every member in group.members { not is_registered(leavers, member.id) }
   }
 }
 
@@ -84,18 +127,29 @@ pub fn read_records(take file: List<u8>) -> Reading {
   }
 }
 
-pub fn run(take old_file: List<u8>, ties_text: Str, changes_text: Str, today: Date) -> Rewrite {
+pub fn run(
+  take old_file: List<u8>,
+  ties_text: Str,
+  changes_text: Str,
+  today: Date,
+  register_text: Str = "",
+) -> Rewrite {
   claim if succeeds {
     result.before.file == old old_file and are_changes_in(changes_text, result.made)
   }
 
+  claim if succeeds { result.old_register.file == register_text }
   claim if succeeds { ties.are_ties_in(ties_text, result.family.ties) }
   claim if succeeds { admits_nobody_unborn(result.made, today) }
 
   before = read_records(old_file)
+  old_register = Register(register_text, before.households) catch e {
+    fail Refused { input: :register, line: e.line, message: e.message }
+  }
+
   start = before.households.map(household => household.group())
   prove start == as_groups(before.households)
-  changed = apply_changes(start, changes_text, today)
+  changed = apply_changes(start, old_register.leavers, changes_text, today)
   recorded = ties.parse(ties_text, id => changed.caseload.has(id)) catch e {
     fail Refused { input: :ties, line: e.line, message: e.message }
   }
@@ -124,15 +178,27 @@ pub fn run(take old_file: List<u8>, ties_text: Str, changes_text: Str, today: Da
   }
 
   file = writer.encode(meant)
-  after = verify.read_back(file, meant, before, changed.newcomers, changed.recalculated)
+  others = old_register.people() + changed.newcomers
+  new_register = verify.read_back_register(register.encode(changed.leavers), changed.leavers, meant)
+  after = verify.read_back(file, meant, before, others, new_register.people(), changed.recalculated)
   kept = Set.of(unchanged.keys())
-  Rewrite { before, made: changed.made, newcomers: changed.newcomers, after, family, kept }
+  Rewrite {
+    before,
+    old_register,
+    made: changed.made,
+    newcomers: changed.newcomers,
+    after,
+    new_register,
+    family,
+    kept,
+  }
 }
 
 type Changed {
   caseload: Caseload,
   made: ProofOnly<List<Change>>,
   groups: List<Group>,
+  leavers: List<Leaver>,
   newcomers: List<Person>,
   recalculated: Set<CaseNumber>,
 }
@@ -150,16 +216,24 @@ spec fn Changed.can_be_compared_with(self, start: [Group]) -> Bool {
     }
 }
 
-fn apply_changes(start: [Group], text: Str, today: Date) -> Changed {
+fn apply_changes(start: [Group], earlier: [Leaver], text: Str, today: Date) -> Changed {
   claim if succeeds { are_changes_in(text, result.made) }
   claim if succeeds { admits_nobody_unborn(result.made, today) }
-  claim if succeeds { has_everyone_once(start, result.made, result.groups) }
+  claim if succeeds {
+    has_everyone_once(start, earlier, result.made, result.groups, result.leavers)
+  }
+
+  claim if succeeds {
+    has_each_departure(start, earlier, result.made, result.leavers)
+  }
+
+  claim if succeeds { are_apart(result.groups, result.leavers) }
   claim if succeeds { follows_changes(start, result.made, result.groups) }
   claim if succeeds { repeats_no_identifier(result.groups) }
   claim if succeeds { result.can_be_compared_with(start) }
 
-  var caseload = Caseload(start) catch _ {
-    panic("the old reader refuses a repeated person or case")
+  var caseload = Caseload(start, earlier) catch _ {
+    panic("reading the records and the register refuses a repeated person or case")
   }
 
   var newcomers = List<Person>(), recalculated = Set<CaseNumber>()
@@ -171,18 +245,10 @@ fn apply_changes(start: [Group], text: Str, today: Date) -> Changed {
         changes.parse(listed[done]) returns parsed and parsed == change
       }
 
-      invariant every person: Person {
-        caseload.knows(person) == is_on_file_after(start, made, person)
-      }
-
+      invariant caseload.is_outcome_of(start, earlier, made)
       invariant every group in start { caseload.began_with(group) }
       invariant every number: CaseNumber {
         recalculated.has(number) == made.has(:recalculate(number))
-      }
-
-      invariant every id: Text { caseload.home(id) == home_after(start, made, id) }
-      invariant every number: CaseNumber {
-        caseload.applicant(number) == applicant_after(start, made, number)
       }
 
       change = changes.parse(row)
@@ -214,7 +280,8 @@ fn apply_changes(start: [Group], text: Str, today: Date) -> Changed {
     }
   }
 
-  Changed { caseload, made: proof_only(made), groups, newcomers, recalculated }
+  leavers = caseload.leavers()
+  Changed { caseload, made: proof_only(made), groups, leavers, newcomers, recalculated }
 }
 
 // Only the outcome counts, so a household is unchanged if the changes to it cancel out.

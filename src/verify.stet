@@ -1,6 +1,7 @@
-// Checks new records through the old reader, before anyone is given them.
+// Checks new records through the old reader, and their register, before anyone is given them.
 import ./old_format { OldFormat }
 import ./records { CaseNumber, Household, Person }
+import ./register { Leaver, Register }
 
 // A file, and what the old reader found in it. Only this module can make one.
 pub type Reading { pub readonly file: List<u8>, pub readonly households: List<Household> }
@@ -11,12 +12,18 @@ pub fn Reading.new(take file: List<u8>) -> Reading {
 }
 
 // Each of these is a bug in this program, and not a mistake in its input.
-pub type Fault = refused(old_format.Unreadable) | misread | people_differ | bytes_differ(Text)
+pub type Fault =
+  | refused(old_format.Unreadable)
+  | misread
+  | register_misread
+  | people_differ
+  | bytes_differ(Text)
 
 pub fn Fault.message(self) -> Text {
   match self {
     :refused(e) => "the old reader refuses line {e.line}: {e.message}"
     :misread => "the old reader doesn't read what was meant"
+    :register_misread => "the register isn't read back as it was meant"
     :people_differ => "someone was lost, repeated or altered"
     :bytes_differ(number) => "{number} didn't change, but its bytes did"
   }
@@ -46,11 +53,22 @@ pub spec fn has_same_bytes(before: Reading, after: Reading, household: Household
   }
 }
 
+// Reads the register as the next run will, beside these records.
+pub fn read_back_register(take file: Text, meant: [Leaver], households: [Household]) -> Register {
+  claim if succeeds { result.file == old file and result.leavers == meant }
+
+  saved = Register(file, households) catch _ { fail Fault.register_misread }
+  if saved.leavers != meant { fail Fault.register_misread }
+  saved
+}
+
+// `others` are the newcomers and those in the old register, and `gone` are those in the new one.
 pub fn read_back(
   take file: List<u8>,
   meant: [Household],
   before: Reading,
-  newcomers: [Person],
+  others: [Person],
+  gone: [Person],
   recalculated: Set<CaseNumber>,
 ) -> Reading {
   claim if succeeds { result.file == old file and result.households == meant }
@@ -62,7 +80,7 @@ pub fn read_back(
 
   after = Reading(file) catch e { fail Fault.refused(e) }
   if after.households != meant { fail Fault.misread }
-  if everyone(after.households, []) != everyone(before.households, newcomers) {
+  if everyone(after.households, gone) != everyone(before.households, others) {
     fail Fault.people_differ
   }
 

@@ -4,8 +4,13 @@ import ./writer
 
 fn sample() -> List<Household> { OldFormat.read(sample_file) }
 
-fn check(meant: [Household], newcomers: [Person] = [], recalculated: Set<CaseNumber> = Set()) {
-  _ = read_back(writer.encode(meant), meant, Reading(sample_file), newcomers, recalculated)
+fn check(
+  meant: [Household],
+  newcomers: [Person] = [],
+  gone: [Person] = [],
+  recalculated: Set<CaseNumber> = Set(),
+) {
+  _ = read_back(writer.encode(meant), meant, Reading(sample_file), newcomers, gone, recalculated)
 }
 
 test "a fair change passes" {
@@ -23,7 +28,7 @@ test "records that the old reader refuses are caught" {
 
 test "records that read differently are caught" {
   file = sample_file.replace("CH0201", "CH0501")
-  expect read_back(file, sample(), Reading(sample_file), [], Set()) fails Fault.misread
+  expect read_back(file, sample(), Reading(sample_file), [], [], Set()) fails Fault.misread
 }
 
 test "a person who is lost, invented or altered is caught" {
@@ -43,4 +48,24 @@ test "an unchanged household's bytes may differ only if it was to be recalculate
   households[3].lines[1].relationship = :unrelated
   expect check(households) fails Fault.bytes_differ("C400")
   check(households, recalculated: Set.of(["C400"]))
+}
+
+test "someone may be in the records or the register, but not in both" {
+  var households = sample()
+  gone = [copy households[1].lines[2].person]
+  expect check(households, gone: gone) fails Fault.people_differ
+  households[1].lines.truncate(2)
+  check(households, gone: gone)
+}
+
+test "a register that the next run would refuse or read differently is caught" {
+  file = "P401,Ruan,Bo,M,1975-08-23,C400,died,2026-12-20\n"
+  meant = Register(file, []).leavers
+  expect read_back_register(file, meant, []) succeeds
+  expect read_back_register(file, meant, sample()) fails Fault.register_misread
+  expect read_back_register(
+    file.replace("died", "departed"),
+    meant,
+    [],
+  ) fails Fault.register_misread
 }
