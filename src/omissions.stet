@@ -2,10 +2,12 @@
 import ./coding
 import ./family { Family }
 import ./records { CaseNumber, Household }
+import ./register { Departure, Departures }
 import ./ties { Kind, Tie }
 
 pub type Reason =
   | not_on_file(Text)
+  | left(Text, Departure)
   | apart(CaseNumber, CaseNumber)
   | not_recalculated(CaseNumber)
   | parent_of_other_sex
@@ -18,6 +20,7 @@ pub type Reason =
 pub fn Reason.words(self) -> Text {
   match self {
     :not_on_file(name) => "{name} isn't on file"
+    :left(id, departure) => "{id} {departure.words()}"
     :apart(first, second) => "they're in different households, {first} and {second}"
     :not_recalculated(number) => "{number} was kept as it was. To add it, use recalculate,{number}"
     :parent_of_other_sex => "there's no link for a parent of sex X"
@@ -51,7 +54,7 @@ pub spec fn is_expressed(households: [Household], tie: Tie) -> Bool {
 }
 
 // Goes by what the records say, and not by what the writer meant them to say.
-pub fn find(households: [Household], family: Family) -> List<Omission> {
+pub fn find(households: [Household], family: Family, departures: Departures) -> List<Omission> {
   // No tie is lost in silence, and none is listed that the records do express.
   claim result.map(omission => omission.tie)
     == family.ties.filter(tie => not is_expressed(households, tie))
@@ -67,8 +70,10 @@ pub fn find(households: [Household], family: Family) -> List<Omission> {
     coding.stated_ties(coding.record_of(household.group(), family))
   }))
 
-  unexpressed(family.ties, households)
-    .map(tie => Omission { tie, reason: reason_for(tie, households, places, if_recalculated) })
+  unexpressed(family.ties, households).map(tie => Omission {
+    tie,
+    reason: reason_for(tie, households, places, departures, if_recalculated),
+  })
 }
 
 fn unexpressed(recorded: [Tie], households: [Household]) -> List<Tie> {
@@ -88,10 +93,11 @@ fn reason_for(
   tie: Tie,
   households: [Household],
   places: Map<Text, Place>,
+  departures: Departures,
   if_recalculated: Family,
 ) -> Reason {
-  who = places.get(tie.who) else return :not_on_file(tie.who)
-  of = places.get(tie.of) else return :not_on_file(tie.of)
+  who = places.get(tie.who) else return why_absent(tie.who, departures)
+  of = places.get(tie.of) else return why_absent(tie.of, departures)
   household = households[who.household_at]
   if who.household_at != of.household_at {
     return :apart(household.case_number, households[of.household_at].case_number)
@@ -107,4 +113,8 @@ fn reason_for(
     :guardian if of.line_at == 0 => :applicants_guardian
     :guardian | :sibling => :closer_code
   }
+}
+
+fn why_absent(name: Text, departures: Departures) -> Reason {
+  if departures.get(name) is some(departure) { :left(name, departure) } else { :not_on_file(name) }
 }

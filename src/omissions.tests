@@ -10,7 +10,7 @@ fn records_from(text: Str) -> List<Household> {
 }
 
 fn reasons(text: Str) -> List<Reason> {
-  find(records_from(text), Family(ties_from(text))).map(omission => omission.reason)
+  find(records_from(text), Family(ties_from(text)), Map()).map(omission => omission.reason)
 }
 
 test "what a code or a link states isn't listed" {
@@ -32,7 +32,7 @@ test "each tie that the format can't express" {
 
 test "a tie that is newer than the record is listed too" {
   recorded = ties_from("A spouse B")
-  expect find(records_from(""), Family(recorded))
+  expect find(records_from(""), Family(recorded), Map())
     == [Omission { tie: recorded[0], reason: :not_recalculated("C1") }]
 }
 
@@ -68,7 +68,7 @@ test "the list has just the ties that a clerk can't see in the records" (
     Group { case_number: "C2", members: people[4..] },
   ].map(group => coding.record_of(group, family))
 
-  found = find(households, family)
+  found = find(households, family, Map())
   expect found.map(omission => omission.tie)
     == family.ties.filter(tie => not households.any(household => clerk_sees(household, tie)))
   expect found.all(omission => omission.reason is not :not_recalculated(_))

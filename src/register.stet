@@ -10,6 +10,9 @@ pub type Reason = died | departed | withdrew
 // The case that someone left, why and when.
 pub data Departure { case_number: CaseNumber, reason: Reason, date: Date }
 pub data Leaver { person: Person, departure: Departure }
+pub type Departures = Map<Text, Departure>  // The keys are identifiers.
+
+pub fn Departure.words(self) -> Text { "{@reason.name} on {@date}" }
 
 pub spec fn times_registered(leavers: [Leaver], person: Person) -> Int {
   leavers.count(leaver => leaver.person == person)
@@ -53,6 +56,17 @@ pub fn Register.new(take file: Text, households: [Household]) -> Register {
 }
 
 pub fn Register.people(self) -> List<Person> { @leavers.map(leaver => leaver.person) }
+
+pub fn Register.departures(self) -> Departures {
+  claim every id: Text { result.has(id) == is_registered(@leavers, id) }
+  claim every id, departure in result {
+    any leaver in @leavers { leaver.person.id == id and leaver.departure == departure }
+  }
+
+  var departures: Departures = Map()
+  for leaver in @leavers { departures[leaver.person.id] = leaver.departure }
+  departures
+}
 
 fn parse(row: Row) -> Leaver {
   if columns.get(row.cells.size) is some(missing) {

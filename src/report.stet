@@ -7,6 +7,7 @@ import ./doubts { Difference, Disagreement }
 import ./family { Family }
 import ./omissions { Omission }
 import ./records { Household, Person, people_in }
+import ./register { Departures, Leaver }
 import ./rewrite { Rewrite }
 import ./slips { Match, Unlikely, has_unlikely_birth_date, matches_among }
 import ./ties { Tie }
@@ -36,8 +37,9 @@ pub spec fn Report.questions(self, before: [Household], recorded: [Tie]) -> Bool
 
 // Whether it names just the newcomers who have the name and birth date of someone before them.
 pub spec fn Report.matches_newcomers(self, done: Rewrite) -> Bool {
-  matches = matches_among(people_in(done.before.households), newcomers_in(done.made))
-  lists_every_match(@matches, matches, done.after.households)
+  earlier = people_in(done.before.households) + done.old_register.leavers.map(gone => gone.person)
+  matches = matches_among(earlier, newcomers_in(done.made))
+  lists_every_match(@matches, matches, done.after.households, done.new_register.leavers)
 }
 
 // There's a line for each child who needs a flag, in whatever household, and for nobody else.
@@ -109,9 +111,14 @@ spec fn lists_every_unlikely_birth_date(
 }
 
 // There's one line for each of these matches, in their order.
-spec fn lists_every_match(lines: [Text], matches: [Match], after: [Household]) -> Bool {
+spec fn lists_every_match(
+  lines: [Text],
+  matches: [Match],
+  after: [Household],
+  leavers: [Leaver],
+) -> Bool {
   lines.size == matches.size
-    and every at, found in matches { is_about_match(lines[at], found, after) }
+    and every at, found in matches { is_about_match(lines[at], found, after, leavers) }
 }
 
 spec fn is_about_person(line: Text, case_number: Text, id: Text) -> Bool {
@@ -136,23 +143,21 @@ spec fn is_about_birth_date(line: Text, case_number: Text, id: Text) -> Bool {
   }
 }
 
-spec fn is_about_match(line: Text, found: Match, after: [Household]) -> Bool {
+spec fn is_about_match(line: Text, found: Match, after: [Household], leavers: [Leaver]) -> Bool {
   opaque
-  any home in after {
-    any first_home in after {
-      home.as_group().lists(found.newcomer)
-        and first_home.as_group().lists(found.first)
-        and spells_match(line, found, home.case_number, first_home.case_number)
-    }
+  any own: Whereabouts, firsts: Whereabouts {
+    own.are_of(found.newcomer, after, leavers)
+      and firsts.are_of(found.first, after, leavers)
+      and spells_match(line, found, own.case_number, firsts.words)
   }
 }
 
-spec fn spells_match(line: Text, found: Match, home: Text, first_home: Text) -> Bool {
+spec fn spells_match(line: Text, found: Match, home: Text, ending: Text) -> Bool {
   opaque
   any name: Text, first: Text {
     refers_to(name, found.newcomer)
       and refers_to(first, found.first)
-      and line == "{home}: {name} has the same name and birth date as {first} in {first_home}"
+      and line == "{home}: {name} has the same name and birth date as {first} {ending}"
   }
 }
 
@@ -173,7 +178,7 @@ pub fn Report.new(done: Rewrite, today: Date) -> Report {
   claim result.matches_newcomers(done)
 
   households = done.after.households
-  names = Names { people: records.people_by_id(households) }
+  names = Names(done)
   Report {
     today,
     flags: flag_lines(households, done.family, today, names),
@@ -228,15 +233,26 @@ fn Report.sections(self) -> [(Str, List<Text>); 4] {
   ]
 }
 
-type Names { people: Map<Text, read Person> }
+type Names { people: Map<Text, read Person>, departures: Departures }
 
-// Someone who isn't on file has only their label.
+fn Names.new(done: Rewrite) -> Names {
+  var people = records.people_by_id(done.after.households)
+  for leaver in done.new_register.leavers { people[leaver.person.id] = leaver.person }
+  Names { people, departures: done.new_register.departures() }
+}
+
+// Someone who was never on file has only their label.
 fn Names.of(self, id: Str) -> Text {
   claim refers_to(result, id)
 
   person = @people.get(id) else return id
   if person.given.is_empty() { return "{person.surname} ({id})" }
   "{person.given} {person.surname} ({id})"
+}
+
+fn Names.guardian(self, id: Str) -> Text {
+  departure = @departures.get(id) else return @of(id)
+  "{@of(id)} who {departure.words()}"
 }
 
 fn Names.tie(self, tie: Tie) -> Text { "{@of(tie.who)} is {tie.kind.name} of {@of(tie.of)}" }
@@ -251,7 +267,7 @@ fn flag_lines(households: [Household], family: Family, today: Date, names: Names
 fn flag_line(flag: Flag, names: Names) -> Text {
   claim is_about_child(result, flag.case_number, flag.child.id)
 
-  guardians = flag.guardians.map(guardian => names.of(guardian)).join(", ")
+  guardians = flag.guardians.map(guardian => names.guardian(guardian)).join(", ")
   concern = match flag.concern {
     :separated => "is separated from every recorded guardian: {guardians}"
     :guardian_is_a_child =>
@@ -265,7 +281,8 @@ fn flag_line(flag: Flag, names: Names) -> Text {
 fn omission_lines(households: [Household], family: Family, names: Names) -> List<Text> {
   claim lists_every_tie(result, households, family.ties)
 
-  omissions.find(households, family).map(omission => omission_line(omission, names))
+  omissions.find(households, family, names.departures)
+    .map(omission => omission_line(omission, names))
 }
 
 fn omission_line(omission: Omission, names: Names) -> Text {
@@ -331,13 +348,39 @@ fn birth_date_line(case_number: Text, person: Person, why: Unlikely, names: Name
 }
 
 fn match_lines(done: Rewrite, names: Names) -> List<Text> {
-  spec matches = matches_among(people_in(done.before.households), done.newcomers)
-  claim lists_every_match(result, matches, done.after.households)
+  spec earlier =
+    people_in(done.before.households) + done.old_register.leavers.map(gone => gone.person)
+  spec matches = matches_among(earlier, done.newcomers)
+  claim lists_every_match(result, matches, done.after.households, done.new_register.leavers)
 
   on_file = done.before.households.flat_map(record => record.group().members)
-  homes = homes_by_id(done.after.households)
-  slips.find_matches(on_file, done.newcomers)
-    .map(found => match_line(found, homes[found.newcomer], homes[found.first], names))
+  (homes, departures) = (homes_by_id(done.after.households), done.new_register.departures())
+  slips.find_matches(on_file + done.old_register.people(), done.newcomers).map(found => {
+    own = whereabouts(found.newcomer, homes, departures)
+    firsts = whereabouts(found.first, homes, departures)
+    match_line(found, own.case_number, firsts.words, names)
+  })
+}
+
+// The case that someone is in or has left, and the words that follow their name to say so.
+data Whereabouts { case_number: Text, words: Text }
+
+spec fn Whereabouts.are_of(self, id: Text, after: [Household], leavers: [Leaver]) -> Bool {
+  is_on_file = @words == "in {@case_number}" and any home in after {
+    home.case_number == @case_number and home.as_group().lists(id)
+  }
+
+  is_on_file
+    or (@words.starts_with("who ") and any leaver in leavers {
+      leaver.person.id == id and leaver.departure.case_number == @case_number
+    })
+}
+
+fn whereabouts(id: Text, homes: Map<Text, Text>, departures: Departures) -> Whereabouts {
+  match departures.get(id) {
+    some(left) => Whereabouts { case_number: left.case_number, words: "who {left.words()}" }
+    none => Whereabouts { case_number: homes[id], words: "in {homes[id]}" }
+  }
 }
 
 fn homes_by_id(households: [Household]) -> Map<Text, Text> {
@@ -353,11 +396,11 @@ fn homes_by_id(households: [Household]) -> Map<Text, Text> {
   homes
 }
 
-fn match_line(found: Match, home: Text, first_home: Text, names: Names) -> Text {
-  claim spells_match(result, found, home, first_home)
+fn match_line(found: Match, home: Text, ending: Text, names: Names) -> Text {
+  claim spells_match(result, found, home, ending)
 
   (name, first) = (names.of(found.newcomer), names.of(found.first))
-  "{home}: {name} has the same name and birth date as {first} in {first_home}"
+  "{home}: {name} has the same name and birth date as {first} {ending}"
 }
 
 fn household_lines(done: Rewrite) -> List<Text> {

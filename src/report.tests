@@ -2,8 +2,8 @@ import unicode
 import ./old_format { OldFormat }
 import ./samples { DrawnTie, sample_changes, sample_day, sample_file, sample_report, sample_ties }
 
-fn report_on(ties_text: Str, changes_text: Str) -> Report {
-  Report(rewrite.run(sample_file, ties_text, changes_text, sample_day), sample_day)
+fn report_on(ties_text: Str, changes_text: Str, left: Str = "") -> Report {
+  Report(rewrite.run(sample_file, ties_text, changes_text, sample_day, left), sample_day)
 }
 
 test "the example's report" {
@@ -212,4 +212,39 @@ test "birth dates and then matches follow the other disagreements, as in a plain
   }
 
   expect report.text().contains(section_text("Disagreements to check", expected))
+}
+
+const bo_died = "P9,Ruan,Bo,M,1975-08-23,C900,died,2026-12-20\n"
+
+test "a guardian who has left still overrides the parents, and the flag and the tie say why" {
+  report = report_on("P9,guardian,P302\n{sample_ties}", "", bo_died)
+  expect report.flags == [
+    "C300: Inès Bakoyo (P302), born 2021-06-05, is separated from every recorded guardian: "
+      + "Bo Ruan (P9) who died on 2026-12-20",
+  ]
+  expect report.omissions[0]
+    == "Bo Ruan (P9) is guardian of Inès Bakoyo (P302): P9 died on 2026-12-20"
+}
+
+test "the birth date of someone who has left is neither doubted nor compared" {
+  left = bo_died.replace("1975", each("1900", "1975", "2020", "2062"))
+  report = report_on(sample_ties + "P402,parent,P9\nP9,parent,P203", "split,C9,P203,P402", left)
+  expect report.households.has("C9 is new: P203 PA, P402 GP")
+  expect report.birth_dates.is_empty()
+  expect report.doubts == [
+    "Teyu (P402) is parent of Bo Ruan (P9), "
+      + "but is no older than their descendant Patrice Mulenzi (P203)",
+  ]
+}
+
+test "a newcomer is matched against the records, then the register, then earlier newcomers" {
+  left = bo_died + "P8,Teyu,,F,2013-01-01,C800,departed,2025-01-01\n"
+  rows = "add,C100,Q1,RUAN,Bo,M,1975-08-23\nadd,C200,Q2,Ruan,Bo,M,1975-08-23\n"
+    + "add,C300,Q3,Teyu,,F,2013-01-01"
+  same = "has the same name and birth date as"
+  expect report_on("", rows, left).matches == [
+    "C100: Bo RUAN (Q1) {same} Bo Ruan (P9) who died on 2026-12-20",
+    "C200: Bo Ruan (Q2) {same} Bo Ruan (P9) who died on 2026-12-20",
+    "C300: Teyu (Q3) {same} Teyu (P402) in C400",
+  ]
 }
