@@ -1,13 +1,15 @@
 // Who is in which household and who has left, as the changes are made one by one.
-import ./changes { Change, applicant_after, departure_after, home_after, is_known_after }
+import time { Date }
+import ./changes { Change, applicant_after, departure_after, home_after, is_among, is_known_after }
 import ./records { CaseNumber, Group, Person, PersonId, have_same_people, max_members }
-import ./register { Departure, Leaver, times_registered }
+import ./register { Departure, Leaver, Reason, times_registered }
 
 pub type Refusal =
   | unknown_person(Text)
   | unknown_case(Text)
   | person_exists(Text)
   | has_left(Text)
+  | has_not_left(Text)
   | case_exists(Text)
   | already_there(person: Text, case_number: Text)
   | nobody_left(Text)
@@ -20,6 +22,7 @@ pub fn Refusal.message(self) -> Text {
     :unknown_case(number) => "there's no case {number}"
     :person_exists(id) => "{id} is already someone's identifier"
     :has_left(id) => "{id} has left. To bring them back, use return,CASE,{id}"
+    :has_not_left(id) => "{id} can't return, as they aren't in the register of those who have left"
     :case_exists(number) => "case number {number} is taken"
     :already_there(id, number) => "{id} is already in {number}"
     :nobody_left(number) => "nobody is left in {number}"
@@ -197,14 +200,21 @@ pub fn Caseload.apply(edit self, change: Change) {
     every id: Text { @home(id) == change.home_after(id, (old self).home(id)) }
   }
 
+  claim if succeeds {
+    every id: Text {
+      @departure(id) == change.departure_after(id, (old self).home(id), (old self).departure(id))
+    }
+  }
+
   // It gives a household the applicant that it names, and every other keeps its own.
   claim if succeeds {
     every number: CaseNumber {
+      earlier = (old self).applicant(number)
       @applicant(number)
-        == if change.new_applicant() is some(id) and @home(id) == number {
+        == if change.new_applicant(earlier is none) is some(id) and @home(id) == number {
           id
         } else {
-          (old self).applicant(number)
+          earlier
         }
     }
   }
@@ -234,6 +244,12 @@ pub fn Caseload.apply(edit self, change: Change) {
     }
     :add(number, person) => @admit(person, number)
     :recalculate(number) => _ = @occupants(number)  // This moves nobody, but must name a household.
+    :leave(reason, date, ids) => @take_out(ids, reason, date)
+    :come_back(number, first, others) => {
+      if not @cases.has(number) { @open(number, first) }
+      @bring_back([first], number)
+      @bring_back(others, number)
+    }
   }
 }
 
@@ -250,6 +266,9 @@ pub spec fn Caseload.allows(self, change: Change) -> Bool {
     :open(number, person) => not @cases.has(number) and not @people.has(person.id)
     :add(number, person) => @cases.has(number) and not @people.has(person.id)
     :recalculate(number) => @is_occupied(number)
+    :leave(_, _, ids) => @can_leave(ids)
+    :come_back(_, first, others) =>
+      @departure(first) is not none and not others.has(first) and @can_return(others)
   }
 }
 
@@ -258,6 +277,14 @@ spec fn Caseload.can_move(self, ids: [PersonId], number: CaseNumber) -> Bool {
   every at, id in ids {
     @home(id) is not none and @home(id) != number and not ids[..at].has(id)
   }
+}
+
+spec fn Caseload.can_leave(self, ids: [PersonId]) -> Bool {
+  every at, id in ids { @home(id) is not none and not ids[..at].has(id) }
+}
+
+spec fn Caseload.can_return(self, ids: [PersonId]) -> Bool {
+  every at, id in ids { @departure(id) is not none and not ids[..at].has(id) }
 }
 
 spec fn Caseload.is_occupied(self, number: CaseNumber) -> Bool {
@@ -288,6 +315,7 @@ fn Caseload.move_all(edit self, ids: [PersonId], number: CaseNumber) {
 
   claim every case: CaseNumber { @applicant(case) == (old self).applicant(case) }
   claim every person: Person { @knows(person) == (old self).knows(person) }
+  claim every id: Text { @departure(id) == (old self).departure(id) }
 
   for at, next in ids {
     invariant every id: Text {
@@ -311,11 +339,75 @@ fn Caseload.move(edit self, id: PersonId, number: CaseNumber) {
 
   claim every case: CaseNumber { @applicant(case) == (old self).applicant(case) }
   claim every person: Person { @knows(person) == (old self).knows(person) }
+  claim every other: Text { @departure(other) == (old self).departure(other) }
 
   if @case_of(id) == number { fail Refusal.already_there(id, number) }
   edit case = @cases.get(number) else fail Refusal.unknown_case(number)
   case.roll.add(id)
   @people[id].place = :household(number)
+}
+
+fn Caseload.take_out(edit self, ids: [PersonId], reason: Reason, date: Date) {
+  claim succeeds == (old self).can_leave(ids)
+  claim if succeeds { @has_taken_out(old self, ids, reason, date) }
+  claim every case: CaseNumber { @applicant(case) == (old self).applicant(case) }
+  claim every person: Person { @knows(person) == (old self).knows(person) }
+
+  for at, id in ids {
+    invariant @has_taken_out(old self, ids[..at], reason, date)
+
+    departure = Departure { case_number: @case_of(id), reason, date }
+    @people[id].place = :register(departure, @next_turn)
+    @next_turn += 1
+  }
+}
+
+spec fn Caseload.has_taken_out(
+  self,
+  before: Caseload,
+  ids: [PersonId],
+  reason: Reason,
+  date: Date,
+) -> Bool {
+  every id: Text {
+    if is_among(id, ids) {
+      before.home(id) is some(case_number)
+        and @departure(id) == Departure { case_number, reason, date }
+    } else {
+      @has_same_place(before, id)
+    }
+  }
+}
+
+fn Caseload.bring_back(edit self, ids: [PersonId], number: CaseNumber) {
+  require @cases.has(number)
+  claim succeeds == (old self).can_return(ids)
+  claim if succeeds { @has_brought_back(old self, ids, number) }
+  claim every case: CaseNumber { @applicant(case) == (old self).applicant(case) }
+  claim every person: Person { @knows(person) == (old self).knows(person) }
+
+  for at, id in ids {
+    invariant @has_brought_back(old self, ids[..at], number)
+
+    if not @has_left(id) { fail Refusal.has_not_left(id) }
+    @cases[number].roll.add(id)
+    @people[id].place = :household(number)
+  }
+}
+
+spec fn Caseload.has_brought_back(
+  self,
+  before: Caseload,
+  ids: [PersonId],
+  number: CaseNumber,
+) -> Bool {
+  every id: Text {
+    if is_among(id, ids) { @home(id) == number } else { @has_same_place(before, id) }
+  }
+}
+
+spec fn Caseload.has_same_place(self, before: Caseload, id: Text) -> Bool {
+  @home(id) == before.home(id) and @departure(id) == before.departure(id)
 }
 
 fn Caseload.case_of(self, id: Str) -> CaseNumber {

@@ -2,7 +2,7 @@
 import time
 import ./cells { identifier }
 import ./records { CaseNumber, Group, Name, Person, PersonId }
-import ./register { Departure, Leaver }
+import ./register { Departure, Leaver, Reason }
 import ./rows { Row }
 
 pub type Change =
@@ -13,6 +13,12 @@ pub type Change =
   | open(CaseNumber, Person)
   | add(CaseNumber, Person)
   | recalculate(CaseNumber)
+  | leave(Reason, time.Date, List<PersonId>)
+  | come_back(to: CaseNumber, first: PersonId, others: List<PersonId>)
+
+pub spec fn is_among(id: Text, ids: [PersonId]) -> Bool {
+  any named in ids { named == id }
+}
 
 // Where someone is after this change, if they were at `home`, which is none if they weren't on
 // file.
@@ -20,6 +26,8 @@ pub spec fn Change.home_after(self, id: Text, home: CaseNumber?) -> CaseNumber? 
   match self {
     :split(number, applicant, others) if id == applicant or any other in others { other == id } =>
       number
+    :come_back(number, first, others) if id == first or is_among(id, others) => number
+    :leave(_, _, ids) if is_among(id, ids) => none
     :move(number, ids) if any mover in ids { mover == id } => number
     :reunite(into, from) if home == from => into
     :open(number, person) | :add(number, person) if id == person.id => number
@@ -28,11 +36,31 @@ pub spec fn Change.home_after(self, id: Text, home: CaseNumber?) -> CaseNumber? 
 }
 
 // The person whom this change makes the applicant of the household that they end up in.
-pub spec fn Change.new_applicant(self) -> PersonId? {
+// `is_new` says that there was no such case before.
+pub spec fn Change.new_applicant(self, is_new: Bool) -> PersonId? {
   match self {
     :split(_, id, _) | :applicant(id) => id
     :open(_, person) => person.id
-    :move(_, _) | :reunite(_, _) | :add(_, _) | :recalculate(_) => none
+    :move(_, _) | :reunite(_, _) | :add(_, _) | :recalculate(_) | :leave(_, _, _) => none
+    :come_back(_, first, _) => if is_new { first } else { none }
+  }
+}
+
+// How someone is in the register after this change, if they were at `home` or had left `earlier`.
+pub spec fn Change.departure_after(
+  self,
+  id: Text,
+  home: CaseNumber?,
+  earlier: Departure?,
+) -> Departure? {
+  match self {
+    :leave(reason, date, ids) if is_among(id, ids) => Departure {
+      case_number: try home,
+      reason,
+      date,
+    }
+    :come_back(_, first, others) if id == first or is_among(id, others) => none
+    else => earlier
   }
 }
 
@@ -54,6 +82,16 @@ pub spec fn admits_nobody_unborn(made: [Change], today: time.Date) -> Bool {
   }
 }
 
+pub spec fn lets_nobody_leave_later(made: [Change], today: time.Date) -> Bool {
+  every change in made {
+    if change is :leave(_, date, _) { date <= today }
+  }
+}
+
+pub spec fn is_named_by_a_leave(made: [Change], id: Text) -> Bool {
+  any change in made { change is :leave(_, _, ids) and is_among(id, ids) }
+}
+
 // Where someone is once these changes have been made to these households, in order.
 pub spec fn home_after(groups: [Group], made: [Change], id: Text) -> CaseNumber? {
   last = made.last() else return groups.last_where(group => group.lists(id))?.case_number
@@ -64,18 +102,24 @@ pub spec fn home_after(groups: [Group], made: [Change], id: Text) -> CaseNumber?
 pub spec fn applicant_after(groups: [Group], made: [Change], number: CaseNumber) -> PersonId? {
   last =
     made.last() else return groups.last_where(group => group.case_number == number)?.members[0].id
-  if last.new_applicant() is some(id) and home_after(groups, made, id) == number { return id }
-  applicant_after(groups, made[..made.size - 1], number)
+  earlier = applicant_after(groups, made[..made.size - 1], number)
+  if last.new_applicant(earlier is none) is some(id) and home_after(groups, made, id) == number {
+    return id
+  }
+
+  earlier
 }
 
 // How someone last left, if they're in the register by then.
 pub spec fn departure_after(
-  _groups: [Group],
+  groups: [Group],
   leavers: [Leaver],
-  _made: [Change],
+  made: [Change],
   id: Text,
 ) -> Departure? {
-  leavers.last_where(leaver => leaver.person.id == id)?.departure
+  last = made.last() else return leavers.last_where(leaver => leaver.person.id == id)?.departure
+  rest = made[..made.size - 1]
+  last.departure_after(id, home_after(groups, rest, id), departure_after(groups, leavers, rest, id))
 }
 
 // Whether this very person, with these details, was on file, in the register or added by a change.
@@ -98,11 +142,18 @@ table Verb    | operands: Str {
   open        | "NEW-CASE,PERSON,SURNAME,GIVEN-NAMES,SEX,BORN"
   add         | "CASE,PERSON,SURNAME,GIVEN-NAMES,SEX,BORN"
   recalculate | "CASE"
+  leave       | "REASON,DATE,PERSON..."
+  come_back   | "CASE,PERSON..."
+}
+
+// A case can't be named `return`.
+fn Verb.word(self) -> Str {
+  if self is :come_back { "return" } else { @name }
 }
 
 pub fn parse(row: Row) -> Change {
-  verb = Verb.from_name(row.cells[0]) else fail row.mistake(
-    "\"{row.cells[0]}\" isn't one of {Verb.all.map(each => each.name).join(", ")}"
+  verb = Verb.all.first_where(each => each.word() == row.cells[0]) else fail row.mistake(
+    "\"{row.cells[0]}\" isn't one of {Verb.all.map(each => each.word()).join(", ")}"
   )
 
   match (verb, row.cells.size - 1) {
@@ -114,7 +165,11 @@ pub fn parse(row: Row) -> Change {
     (:open, 6) => :open(identifier(row, 1), newcomer(row))
     (:add, 6) => :add(identifier(row, 1), newcomer(row))
     (:recalculate, 1) => :recalculate(identifier(row, 1))
-    else => fail row.mistake("expected {verb.name},{verb.operands}")
+    (:leave, count) if count >= 3 =>
+      :leave(register.reason(row, 1), cells.date(row, 2), identifiers(row, 3))
+    (:come_back, count) if count >= 2 =>
+      :come_back(identifier(row, 1), identifier(row, 2), identifiers(row, 3))
+    else => fail row.mistake("expected {verb.word()},{verb.operands}")
   }
 }
 

@@ -9,6 +9,8 @@ test "each change" {
   expect parsed("reunite,C1,C2") == :reunite("C1", "C2")
   expect parsed("applicant,P1") == :applicant("P1")
   expect parsed("recalculate,C1") == :recalculate("C1")
+  expect parsed("leave,died,2026-12-20,P1,P2") == :leave(:died, date("2026-12-20"), ["P1", "P2"])
+  expect parsed("return,C1,P1,P2") == :come_back("C1", "P1", ["P2"])
 
   baby = Person { id: "P9", surname: "Teyú", given: "", sex: :other, born: date("2026-12-31") }
   expect parsed("open,C1,P9,Teyú,,X,2026-12-31") == :open("C1", baby)

@@ -3,7 +3,7 @@ import time { Date }
 import ./caseload { Caseload, times_listed }
 import ./changes {
   Change, admits_nobody_unborn, applicant_after, departure_after, home_after, is_known_after,
-  newcomers_in,
+  is_named_by_a_leave, lets_nobody_leave_later, newcomers_in,
 }
 import ./coding
 import ./family { Family }
@@ -42,6 +42,10 @@ pub type Rewrite {
     @made,
     @new_register.leavers,
   )
+  // Only a `leave` that names them takes anyone off the file, or alters their row of the register.
+  claim every leaver in @new_register.leavers {
+    @old_register.leavers.has(leaver) or is_named_by_a_leave(@made, leaver.person.id)
+  }
   claim are_apart(as_groups(@after.households), @new_register.leavers)
   claim follows_changes(as_groups(@before.households), @made, as_groups(@after.households))
   claim repeats_no_identifier(as_groups(@after.households))
@@ -141,6 +145,7 @@ pub fn run(
   claim if succeeds { result.old_register.file == register_text }
   claim if succeeds { ties.are_ties_in(ties_text, result.family.ties) }
   claim if succeeds { admits_nobody_unborn(result.made, today) }
+  claim if succeeds { lets_nobody_leave_later(result.made, today) }
 
   before = read_records(old_file)
   old_register = Register(register_text, before.households) catch e {
@@ -219,6 +224,7 @@ spec fn Changed.can_be_compared_with(self, start: [Group]) -> Bool {
 fn apply_changes(start: [Group], earlier: [Leaver], text: Str, today: Date) -> Changed {
   claim if succeeds { are_changes_in(text, result.made) }
   claim if succeeds { admits_nobody_unborn(result.made, today) }
+  claim if succeeds { lets_nobody_leave_later(result.made, today) }
   claim if succeeds {
     has_everyone_once(start, earlier, result.made, result.groups, result.leavers)
   }
@@ -260,6 +266,10 @@ fn apply_changes(start: [Group], earlier: [Leaver], text: Str, today: Date) -> C
         }
 
         newcomers.push(person)
+      }
+
+      if change is :leave(_, date, _) and date > today {
+        fail row.mistake("the date {date} is after this run's date, {today}")
       }
 
       if change is :recalculate(number) { recalculated.add(number) }

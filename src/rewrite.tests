@@ -286,3 +286,51 @@ test "a newcomer is refused just if they're born after the run's date" {
     expect rewritten("", rows_text).any(household => household.contains("P9 "))
   }
 }
+
+test "someone who has left still makes others kin" {
+  expect rewritten(sample_ties, "leave,died,2026-12-20,P101\napplicant,P102")[0]
+    == "C100: P102 PA 0 0, P103 CH 1 0, P104 CH 1 0, P105 PI 0 0"
+}
+
+test "a leave and a return cancel out, even if the case was empty in between" {
+  people = each("P101", "P103", "P105,P104,P103,P102,P101")
+  done = run(sample_file, "", "leave,died,2027-01-07,{people}\nreturn,C100,{people}", sample_day)
+  expect done.after.file == sample_file and done.new_register.file == ""
+}
+
+test "a return to a case that its applicant left doesn't name another" {
+  rows_text = "leave,departed,2026-12-20,P301,P302\nreturn,C300,P302"
+  expect rewritten("", rows_text) fails Refused { message, .. }
+    and message.starts_with("the main applicant has left C300.")
+}
+
+test "a leave or a return that makes no sense is refused, as is any other row about a leaver" {
+  has_left = "P401 has left. To bring them back, use return,CASE,P401"
+  not_there = "can't return, as they aren't in the register of those who have left"
+  (row, why) = each(
+    ("leave,moved,2026-12-20,P103", "\"moved\" isn't died, departed or withdrew"),
+    ("leave,died,20/12/2026,P103", "\"20/12/2026\" isn't a date like 2019-03-27"),
+    ("leave,died,2027-01-08,P103", "the date 2027-01-08 is after this run's date, 2027-01-07"),
+    ("leave,died,2026-12-20", "expected leave,REASON,DATE,PERSON..."),
+    ("leave,died,2026-12-20,P9", "P9 isn't on file"),
+    ("leave,died,2026-12-20,P103,P103", has_left.replace("P401", "P103")),
+    ("leave,died,2026-12-20,P401", has_left),
+    ("move,C100,P401", has_left),
+    ("split,C9,P401", has_left),
+    ("split,C9,P103,P401", has_left),
+    ("applicant,P401", has_left),
+    ("add,C9,P401,Teyu,,F,2020-01-01", has_left),
+    ("open,C400,P401,Teyu,,F,2020-01-01", has_left),
+    ("split,C400,P103", "case number C400 is taken"),
+    ("reunite,C100,C400", "nobody is left in C400"),
+    ("return,C400", "expected return,CASE,PERSON..."),
+    ("return,C400,P9", "P9 {not_there}"),
+    ("return,C400,P401,P103", "P103 {not_there}"),
+    ("return,C9,P401,P401", "P401 {not_there}"),
+  )
+  expect rewritten("", "leave,departed,2026-12-20,P401,P402\n{row}") fails Refused {
+    input: :changes,
+    line: some(2),
+    message,
+  } and message == why
+}
