@@ -18,3 +18,5 @@ Households changed: 4
   C200 was rewritten: P201 PA, P202 GC, P203 NR, P301 CH, P302 GC
   C500 is new: P105 PA, P103 GC
   C300 was closed, as everyone has left it
+
+People who left or returned: 0

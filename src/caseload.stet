@@ -389,7 +389,7 @@ fn Caseload.bring_back(edit self, ids: [PersonId], number: CaseNumber) {
   for at, id in ids {
     invariant @has_brought_back(old self, ids[..at], number)
 
-    if not @has_left(id) { fail Refusal.has_not_left(id) }
+    if @how_left(id) is none { fail Refusal.has_not_left(id) }
     @cases[number].roll.add(id)
     @people[id].place = :household(number)
   }
@@ -416,12 +416,15 @@ fn Caseload.case_of(self, id: Str) -> CaseNumber {
   number
 }
 
-fn Caseload.refuse_if_left(self, id: Str) {
-  if @has_left(id) { fail Refusal.has_left(id) }
+fn Caseload.refuse_if_left(self, id: Text) {
+  if @how_left(id) is not none { fail Refusal.has_left(id) }
 }
 
-fn Caseload.has_left(self, id: Str) -> Bool {
-  @people.get(id) is some(placed) and placed.place is :register(_, _)
+pub fn Caseload.how_left(self, id: Text) -> Departure? {
+  claim result == @departure(id)
+
+  :register(departure, _) = (try @people.get(id)).place else return none
+  departure
 }
 
 fn Caseload.occupants(self, number: CaseNumber) -> List<Person> {

@@ -16,6 +16,9 @@ pub type Change =
   | leave(Reason, time.Date, List<PersonId>)
   | come_back(to: CaseNumber, first: PersonId, others: List<PersonId>)
 
+// What a `leave` or a `return` did to one of its people.
+pub type Movement = left(PersonId, Departure) | returned(PersonId, to: CaseNumber)
+
 pub spec fn is_among(id: Text, ids: [PersonId]) -> Bool {
   any named in ids { named == id }
 }
@@ -120,6 +123,19 @@ pub spec fn departure_after(
   last = made.last() else return leavers.last_where(leaver => leaver.person.id == id)?.departure
   rest = made[..made.size - 1]
   last.departure_after(id, home_after(groups, rest, id), departure_after(groups, leavers, rest, id))
+}
+
+// One for each person in each `leave` or `return`, in order.
+pub spec fn movements_in(groups: [Group], leavers: [Leaver], made: [Change]) -> [Movement] {
+  last = made.last() else return []
+  earlier = movements_in(groups, leavers, made[..made.size - 1])
+  match last {
+    :leave(_, _, ids) => earlier
+      + ids.filter_map(id => Movement.left(id, try departure_after(groups, leavers, made, id)))
+    :come_back(number, first, others) =>
+      earlier + [Movement.returned(first, number)] + others.map(id => Movement.returned(id, number))
+    else => earlier
+  }
 }
 
 // Whether this very person, with these details, was on file, in the register or added by a change.

@@ -67,6 +67,7 @@ fn run(command: Command) {
       and findings.covers(done.after.households, done.family.ties)
       and findings.questions(done.before.households, done.family.ties)
       and findings.matches_newcomers(done)
+      and findings.lists_movements(done.movements)
   }
 
   // Once they're saved, the run succeeds. A print to Console that fails would end the program.

@@ -30,7 +30,7 @@ fn refusal(exit_code: Int, message: Str) -> CommandResult {
 test "the caseworker gets new records and a report" with scenarios {
   in_office(() => {
     stdout = "Children flagged: 1\nTies that the records don't express: 6\n"
-      + "Disagreements to check: 0\nHouseholds changed: 4\n"
+      + "Disagreements to check: 0\nHouseholds changed: 4\nPeople who left or returned: 0\n"
     expect run_command(changed) == CommandResult { stdout }
     expect read_file("new/report.txt") == sample_report
     expect read_file("new/left.csv") == ""
@@ -193,9 +193,16 @@ test "a newcomer who isn't born yet is refused" with scenarios {
   })
 }
 
-fn counts(flagged: Int, unexpressed: Int, disagreements: Int, households: Int) -> CommandResult {
+fn counts(
+  flagged: Int,
+  unexpressed: Int,
+  disagreements: Int,
+  households: Int,
+  movements: Int = 0,
+) -> CommandResult {
   stdout = "Children flagged: {flagged}\nTies that the records don't express: {unexpressed}\n"
     + "Disagreements to check: {disagreements}\nHouseholds changed: {households}\n"
+    + "People who left or returned: {movements}\n"
   CommandResult { stdout }
 }
 

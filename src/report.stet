@@ -1,6 +1,6 @@
 // What the caseworker is told about the new records.
 import time { Date }
-import ./changes { newcomers_in }
+import ./changes { Movement, newcomers_in }
 import ./children { Flag, needs_flag }
 import ./coding
 import ./doubts { Difference, Disagreement }
@@ -21,6 +21,7 @@ pub type Report {
   birth_dates: List<Text>,
   matches: List<Text>,
   households: List<Text>,
+  movements: List<Text>,
 }
 
 // Whether its flags, ties and birth dates are complete for these records, with nothing extra.
@@ -40,6 +41,12 @@ pub spec fn Report.matches_newcomers(self, done: Rewrite) -> Bool {
   earlier = people_in(done.before.households) + done.old_register.leavers.map(gone => gone.person)
   matches = matches_among(earlier, newcomers_in(done.made))
   lists_every_match(@matches, matches, done.after.households, done.new_register.leavers)
+}
+
+// Whether it has one line for each of these, in their order.
+pub spec fn Report.lists_movements(self, movements: [Movement]) -> Bool {
+  @movements.size == movements.size
+    and every at, movement in movements { is_about_movement(@movements[at], movement) }
 }
 
 // There's a line for each child who needs a flag, in whatever household, and for nobody else.
@@ -161,6 +168,13 @@ spec fn spells_match(line: Text, found: Match, home: Text, ending: Text) -> Bool
   }
 }
 
+spec fn is_about_movement(line: Text, movement: Movement) -> Bool {
+  match movement {
+    :left(id, departure) => is_about_person(line, departure.case_number, id)
+    :returned(id, number) => is_about_person(line, number, id) and line.ends_with(" returned")
+  }
+}
+
 spec fn is_about_tie(line: Text, tie: Tie) -> Bool {
   opaque
   any who: Text, of: Text {
@@ -176,6 +190,7 @@ pub fn Report.new(done: Rewrite, today: Date) -> Report {
   claim result.today == today and result.covers(done.after.households, done.family.ties)
   claim result.questions(done.before.households, done.family.ties)
   claim result.matches_newcomers(done)
+  claim result.lists_movements(done.movements)
 
   households = done.after.households
   names = Names(done)
@@ -187,6 +202,7 @@ pub fn Report.new(done: Rewrite, today: Date) -> Report {
     birth_dates: birth_date_lines(households, today, names),
     matches: match_lines(done, names),
     households: household_lines(done),
+    movements: done.movements.map(movement => movement_line(movement, names)),
   }
 }
 
@@ -201,6 +217,7 @@ pub spec fn Report.is_shown_by(self, text: [u8]) -> Bool {
       + section("Ties that the records don't express", @omissions)
       + section("Disagreements to check", @doubts + @birth_dates + @matches)
       + section("Households changed", @households)
+      + section("People who left or returned", @movements)
   )
 }
 
@@ -224,12 +241,13 @@ pub fn Report.summary(self) -> Text {
   @sections().map(((title, lines)) => "{title}: {lines.size}").join("\n")
 }
 
-fn Report.sections(self) -> [(Str, List<Text>); 4] {
+fn Report.sections(self) -> [(Str, List<Text>); 5] {
   [
     ("Children flagged", @flags),
     ("Ties that the records don't express", @omissions),
     ("Disagreements to check", @doubts + @birth_dates + @matches),
     ("Households changed", @households),
+    ("People who left or returned", @movements),
   ]
 }
 
@@ -419,4 +437,13 @@ fn household_lines(done: Rewrite) -> List<Text> {
   }
 
   lines
+}
+
+fn movement_line(movement: Movement, names: Names) -> Text {
+  claim is_about_movement(result, movement)
+
+  match movement {
+    :left(id, departure) => "{departure.case_number}: {names.of(id)} {departure.words()}"
+    :returned(id, number) => "{number}: {names.of(id)} returned"
+  }
 }

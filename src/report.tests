@@ -248,3 +248,22 @@ test "a newcomer is matched against the records, then the register, then earlier
     "C300: Teyu (Q3) {same} Teyu (P402) in C400",
   ]
 }
+
+test "each person in each leave or return has a line, with the case that they then left or joined" {
+  rows = "move,C400,P104\nleave,died,2026-12-20,P402,P104\nreturn,C300,P9,P104\nreunite,C200,C300\n"
+    + "leave,withdrew,2027-01-07,P9"
+  expect report_on("", rows, bo_died).movements == [
+    "C400: Teyu (P402) died on 2026-12-20",
+    "C400: Nour Darwan (P104) died on 2026-12-20",
+    "C300: Bo Ruan (P9) returned",
+    "C300: Nour Darwan (P104) returned",
+    "C200: Bo Ruan (P9) withdrew on 2027-01-07",
+  ]
+}
+
+test "a match says where its two people are once the run is over" {
+  rows =
+    "open,C9,Q1,Ruan,Bo,M,1975-08-23\nmove,C200,Q1\nleave,withdrew,2027-01-07,Q1\nreturn,C100,P9"
+  expect report_on("", rows, bo_died).matches
+    == ["C200: Bo Ruan (Q1) has the same name and birth date as Bo Ruan (P9) in C100"]
+}

@@ -2,8 +2,8 @@
 import time { Date }
 import ./caseload { Caseload, times_listed }
 import ./changes {
-  Change, admits_nobody_unborn, applicant_after, departure_after, home_after, is_known_after,
-  is_named_by_a_leave, lets_nobody_leave_later, newcomers_in,
+  Change, Movement, admits_nobody_unborn, applicant_after, departure_after, home_after,
+  is_known_after, is_named_by_a_leave, lets_nobody_leave_later, movements_in, newcomers_in,
 }
 import ./coding
 import ./family { Family }
@@ -23,12 +23,14 @@ pub type Rewrite {
   pub readonly old_register: Register,
   pub readonly made: ProofOnly<List<Change>>,
   pub readonly newcomers: List<Person>,
+  pub readonly movements: List<Movement>,
   pub readonly after: Reading,
   pub readonly new_register: Register,
   pub readonly family: Family,
   pub readonly kept: Set<CaseNumber>,  // The households whose records were left as they were.
 }
   claim @newcomers == newcomers_in(@made)
+  claim @movements == movements_in(as_groups(@before.households), @old_register.leavers, @made)
   claim has_everyone_once(
     as_groups(@before.households),
     @old_register.leavers,
@@ -192,6 +194,7 @@ pub fn run(
     old_register,
     made: changed.made,
     newcomers: changed.newcomers,
+    movements: changed.movements,
     after,
     new_register,
     family,
@@ -205,6 +208,7 @@ type Changed {
   groups: List<Group>,
   leavers: List<Leaver>,
   newcomers: List<Person>,
+  movements: List<Movement>,
   recalculated: Set<CaseNumber>,
 }
   claim @newcomers == newcomers_in(@made)
@@ -233,6 +237,10 @@ fn apply_changes(start: [Group], earlier: [Leaver], text: Str, today: Date) -> C
     has_each_departure(start, earlier, result.made, result.leavers)
   }
 
+  claim if succeeds {
+    result.movements == movements_in(start, earlier, result.made)
+  }
+
   claim if succeeds { are_apart(result.groups, result.leavers) }
   claim if succeeds { follows_changes(start, result.made, result.groups) }
   claim if succeeds { repeats_no_identifier(result.groups) }
@@ -242,7 +250,7 @@ fn apply_changes(start: [Group], earlier: [Leaver], text: Str, today: Date) -> C
     panic("reading the records and the register refuses a repeated person or case")
   }
 
-  var newcomers = List<Person>(), recalculated = Set<CaseNumber>()
+  var newcomers = List<Person>(), movements = List<Movement>(), recalculated = Set<CaseNumber>()
   spec var made = List<Change>()
   {
     listed = rows.parse(text)
@@ -251,6 +259,7 @@ fn apply_changes(start: [Group], earlier: [Leaver], text: Str, today: Date) -> C
         changes.parse(listed[done]) returns parsed and parsed == change
       }
 
+      invariant movements == movements_in(start, earlier, made)
       invariant caseload.is_outcome_of(start, earlier, made)
       invariant every group in start { caseload.began_with(group) }
       invariant every number: CaseNumber {
@@ -272,6 +281,7 @@ fn apply_changes(start: [Group], earlier: [Leaver], text: Str, today: Date) -> C
         fail row.mistake("the date {date} is after this run's date, {today}")
       }
 
+      movements.append(movements_of(change, caseload))
       if change is :recalculate(number) { recalculated.add(number) }
     }
   } catch e {
@@ -291,7 +301,18 @@ fn apply_changes(start: [Group], earlier: [Leaver], text: Str, today: Date) -> C
   }
 
   leavers = caseload.leavers()
-  Changed { caseload, made: proof_only(made), groups, leavers, newcomers, recalculated }
+  Changed { caseload, made: proof_only(made), groups, leavers, newcomers, movements, recalculated }
+}
+
+// The change has just been made to this caseload.
+fn movements_of(change: Change, caseload: Caseload) -> List<Movement> {
+  match change {
+    :leave(_, _, ids) =>
+      ids.map(id => Movement.left(id, caseload.how_left(id) else panic("they've just left")))
+    :come_back(number, first, others) =>
+      [Movement.returned(first, number)] + others.map(id => Movement.returned(id, number))
+    else => []
+  }
 }
 
 // Only the outcome counts, so a household is unchanged if the changes to it cancel out.
