@@ -64,7 +64,7 @@ fn run(command: Command) {
       and left.file == done.new_register.file
       and admits_nobody_unborn(done.made, findings.today)
       and lets_nobody_leave_later(done.made, findings.today)
-      and findings.covers(done.after.households, done.family.ties)
+      and findings.covers(done)
       and findings.questions(done.before.households, done.family.ties)
       and findings.matches_newcomers(done)
       and findings.lists_movements(done.movements)

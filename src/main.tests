@@ -358,3 +358,48 @@ test "a spreadsheet's error isn't taken for a newcomer's name" with scenarios {
     expect read_file_bytes("new/households.dat") is none
   })
 }
+
+test "people leave, are remembered by the next run, and return in the one after" with scenarios {
+  rows = "leave,died,2026-12-20,P101\napplicant,P102\nleave,departed,2027-01-07,P301,P302\n"
+  in_office_of_eight("", rows, () => {
+    expect run_command(changed)
+      == counts(flagged: 0, unexpressed: 5, disagreements: 0, households: 2, movements: 3)
+    yusuf = "P101,Darwan,Yusuf,M,1981-03-14,C100,died,2026-12-20\n"
+    expect read_file("new/left.csv")
+      == yusuf
+        + "P301,Mulenzi,\"Agnes, \"\"Nana\"\"\",F,1996-04-17,C300,departed,2027-01-07\n"
+        + "P302,Bakoyo,,F,2021-06-05,C300,departed,2027-01-07\n"
+
+    rest = "--ties ties.csv --date 2027-01-07"
+    expect run_command("write new/households.dat --left new/left.csv {rest} --out two")
+      == counts(flagged: 0, unexpressed: 3, disagreements: 0, households: 0)
+    for name in ["households.dat", "left.csv"] {
+      expect read_file_bytes("two/{name}") == read_file_bytes("new/{name}")
+    }
+
+    write_file("changes.csv", "return,C300,P301,P302\nadd,C200,P999,DARWAN,Yusuf,M,1981-03-14\n")
+    third = "write two/households.dat --left two/left.csv --changes changes.csv {rest} --out three"
+    expect run_command(third)
+      == counts(flagged: 0, unexpressed: 4, disagreements: 1, households: 2, movements: 2)
+    expect read_file("three/left.csv") == yusuf
+  })
+}
+
+test "a child whose guardian dies is flagged, and an applicant who returns still is one"
+    with scenarios {
+  rows = "leave,died,2026-12-20,P105,P201\nreturn,C200,P201\n"
+  in_office_of_eight("P105,guardian,P103\n", rows, () => {
+    expect run_command(changed)
+      == counts(flagged: 1, unexpressed: 3, disagreements: 0, households: 1, movements: 3)
+  })
+}
+
+test "an applicant who leaves others behind has to be replaced" with scenarios {
+  in_office_of_eight("", "leave,withdrew,2026-12-20,P101\n", () => {
+    expect run_command(changed) == refusal(
+      1,
+      "the changes file: the main applicant has left C100. Name another, with applicant,PERSON",
+    )
+    expect read_file("new/left.csv") is none
+  })
+}

@@ -1,13 +1,13 @@
 // What the caseworker is told about the new records.
 import time { Date }
-import ./changes { Movement, newcomers_in }
+import ./changes { Movement, is_named_by_a_leave, newcomers_in }
 import ./children { Flag, needs_flag }
 import ./coding
 import ./doubts { Difference, Disagreement }
 import ./family { Family }
 import ./omissions { Omission }
 import ./records { Household, Person, people_in }
-import ./register { Departures, Leaver }
+import ./register { Departures, Leaver, is_registered }
 import ./rewrite { Rewrite }
 import ./slips { Match, Unlikely, has_unlikely_birth_date, matches_among }
 import ./ties { Tie }
@@ -24,10 +24,11 @@ pub type Report {
   movements: List<Text>,
 }
 
-// Whether its flags, ties and birth dates are complete for these records, with nothing extra.
-pub spec fn Report.covers(self, households: [Household], recorded: [Tie]) -> Bool {
-  flags_every_child(@flags, households, recorded, @today)
-    and lists_every_tie(@omissions, households, recorded)
+// Whether its flags, ties and birth dates are complete for the new records, with nothing extra.
+pub spec fn Report.covers(self, done: Rewrite) -> Bool {
+  households = done.after.households
+  flags_every_child(@flags, households, done.family.ties, @today)
+    and lists_every_tie(@omissions, done)
     and lists_every_unlikely_birth_date(@birth_dates, households, @today)
 }
 
@@ -76,10 +77,24 @@ spec fn flags_every_child(
   }
 }
 
-// There's one line for each tie that the records don't express, in the order of the ties.
-spec fn lists_every_tie(lines: [Text], households: [Household], recorded: [Tie]) -> Bool {
-  missing = recorded.filter(tie => not omissions.is_expressed(households, tie))
+// There's one line for each tie that the records don't express, in order, unless it's in the past.
+spec fn lists_every_tie(lines: [Text], done: Rewrite) -> Bool {
+  missing = done.family.ties
+    .filter(tie => not omissions.is_expressed(done.after.households, tie))
+    .filter(tie => not is_in_the_past(tie, done))
   lines.size == missing.size and every at, tie in missing { is_about_tie(lines[at], tie) }
+}
+
+// One end is in the register, the other is too or is a label, and no `leave` of this run names
+// either.
+spec fn is_in_the_past(tie: Tie, done: Rewrite) -> Bool {
+  who_left = is_registered(done.new_register.leavers, tie.who)
+  of_left = is_registered(done.new_register.leavers, tie.of)
+  (who_left or of_left)
+    and (who_left or tie.who.starts_with("~"))
+    and (of_left or tie.of.starts_with("~"))
+    and not is_named_by_a_leave(done.made, tie.who)
+    and not is_named_by_a_leave(done.made, tie.of)
 }
 
 spec fn names_every_difference(lines: [Text], before: [Household], recorded: [Tie]) -> Bool {
@@ -187,7 +202,7 @@ spec fn is_about_tie(line: Text, tie: Tie) -> Bool {
 spec fn refers_to(name: Str, id: Str) -> Bool { name == id or name.ends_with(" ({id})") }
 
 pub fn Report.new(done: Rewrite, today: Date) -> Report {
-  claim result.today == today and result.covers(done.after.households, done.family.ties)
+  claim result.today == today and result.covers(done)
   claim result.questions(done.before.households, done.family.ties)
   claim result.matches_newcomers(done)
   claim result.lists_movements(done.movements)
@@ -197,7 +212,7 @@ pub fn Report.new(done: Rewrite, today: Date) -> Report {
   Report {
     today,
     flags: flag_lines(households, done.family, today, names),
-    omissions: omission_lines(households, done.family, names),
+    omissions: omission_lines(done, names),
     doubts: disagreement_lines(done, names) + backward_lines(households, done.family, names),
     birth_dates: birth_date_lines(households, today, names),
     matches: match_lines(done, names),
@@ -296,11 +311,24 @@ fn flag_line(flag: Flag, names: Names) -> Text {
   "{flag.case_number}: {names.of(flag.child.id)}, born {flag.child.born}, {concern}"
 }
 
-fn omission_lines(households: [Household], family: Family, names: Names) -> List<Text> {
-  claim lists_every_tie(result, households, family.ties)
+fn omission_lines(done: Rewrite, names: Names) -> List<Text> {
+  claim lists_every_tie(result, done)
 
-  omissions.find(households, family, names.departures)
+  departures = done.new_register.departures()
+  omissions.find(done.after.households, done.family, departures)
+    .filter(omission => is_current(omission.tie, departures, done.taken_out))
     .map(omission => omission_line(omission, names))
+}
+
+// Families that were resettled in earlier runs mustn't fill the report.
+fn is_current(tie: Tie, departures: Departures, taken_out: Set<Text>) -> Bool {
+  if taken_out.has(tie.who) or taken_out.has(tie.of) { return true }
+  match (departures.has(tie.who), departures.has(tie.of)) {
+    (true, true) => false
+    (true, false) => not tie.of.starts_with("~")
+    (false, true) => not tie.who.starts_with("~")
+    (false, false) => true
+  }
 }
 
 fn omission_line(omission: Omission, names: Names) -> Text {

@@ -267,3 +267,18 @@ test "a match says where its two people are once the run is over" {
   expect report_on("", rows, bo_died).matches
     == ["C200: Bo Ruan (Q1) has the same name and birth date as Bo Ruan (P9) in C100"]
 }
+
+test "a leaver's tie to a label or another leaver is listed only when a leave names one of the two" {
+  left = bo_died + "P8,Ruan,Al,M,1950-01-01,C900,departed,2025-01-01\n"
+  ties_text = "P8,parent,P9\n~A,parent,P8\nP9,spouse,~B\n~A,spouse,~C\nP203,sibling,P9\n"
+  (al, bo, label) = ("P8 departed on 2025-01-01", "P9 died on 2026-12-20", "~A isn't on file")
+  again = "P9 withdrew on 2027-01-01"
+  (rows, reasons) = each(
+    ("", "{label}; {bo}"),
+    ("leave,died,2027-01-01,P203", "{label}; P203 died on 2027-01-01"),
+    ("return,C9,P8", "{bo}; {label}; {label}; {bo}"),
+    ("return,C9,P9\nleave,withdrew,2027-01-01,P9", "{al}; {again}; {label}; {again}"),
+  )
+  listed = report_on(ties_text, rows, left).omissions
+  expect listed.filter_map(line => line.cut_text(": ").1).join("; ") == reasons
+}

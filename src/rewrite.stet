@@ -24,6 +24,7 @@ pub type Rewrite {
   pub readonly made: ProofOnly<List<Change>>,
   pub readonly newcomers: List<Person>,
   pub readonly movements: List<Movement>,
+  pub readonly taken_out: Set<Text>,  // Those whom a `leave` of this run names.
   pub readonly after: Reading,
   pub readonly new_register: Register,
   pub readonly family: Family,
@@ -31,6 +32,7 @@ pub type Rewrite {
 }
   claim @newcomers == newcomers_in(@made)
   claim @movements == movements_in(as_groups(@before.households), @old_register.leavers, @made)
+  claim every id: Text { @taken_out.has(id) == is_named_by_a_leave(@made, id) }
   claim has_everyone_once(
     as_groups(@before.households),
     @old_register.leavers,
@@ -195,6 +197,7 @@ pub fn run(
     made: changed.made,
     newcomers: changed.newcomers,
     movements: changed.movements,
+    taken_out: changed.taken_out,
     after,
     new_register,
     family,
@@ -209,9 +212,11 @@ type Changed {
   leavers: List<Leaver>,
   newcomers: List<Person>,
   movements: List<Movement>,
+  taken_out: Set<Text>,
   recalculated: Set<CaseNumber>,
 }
   claim @newcomers == newcomers_in(@made)
+  claim every id: Text { @taken_out.has(id) == is_named_by_a_leave(@made, id) }
   claim every number: CaseNumber { @recalculated.has(number) == @made.has(:recalculate(number)) }
 
 // What `unchanged_households` relies on, when it finds an old record by its number and uses `==`.
@@ -250,7 +255,8 @@ fn apply_changes(start: [Group], earlier: [Leaver], text: Str, today: Date) -> C
     panic("reading the records and the register refuses a repeated person or case")
   }
 
-  var newcomers = List<Person>(), movements = List<Movement>(), recalculated = Set<CaseNumber>()
+  var newcomers = List<Person>(), movements = List<Movement>()
+  var taken_out = Set<Text>(), recalculated = Set<CaseNumber>()
   spec var made = List<Change>()
   {
     listed = rows.parse(text)
@@ -260,6 +266,7 @@ fn apply_changes(start: [Group], earlier: [Leaver], text: Str, today: Date) -> C
       }
 
       invariant movements == movements_in(start, earlier, made)
+      invariant every id: Text { taken_out.has(id) == is_named_by_a_leave(made, id) }
       invariant caseload.is_outcome_of(start, earlier, made)
       invariant every group in start { caseload.began_with(group) }
       invariant every number: CaseNumber {
@@ -277,8 +284,12 @@ fn apply_changes(start: [Group], earlier: [Leaver], text: Str, today: Date) -> C
         newcomers.push(person)
       }
 
-      if change is :leave(_, date, _) and date > today {
-        fail row.mistake("the date {date} is after this run's date, {today}")
+      if change is :leave(_, date, ids) {
+        if date > today {
+          fail row.mistake("the date {date} is after this run's date, {today}")
+        }
+
+        for id in ids { taken_out.add(id) }
       }
 
       movements.append(movements_of(change, caseload))
@@ -301,7 +312,16 @@ fn apply_changes(start: [Group], earlier: [Leaver], text: Str, today: Date) -> C
   }
 
   leavers = caseload.leavers()
-  Changed { caseload, made: proof_only(made), groups, leavers, newcomers, movements, recalculated }
+  Changed {
+    caseload,
+    made: proof_only(made),
+    groups,
+    leavers,
+    newcomers,
+    movements,
+    taken_out,
+    recalculated,
+  }
 }
 
 // The change has just been made to this caseload.
