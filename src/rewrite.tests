@@ -1,5 +1,6 @@
 import ./old_format { OldFormat }
 import ./records { Line }
+import ./report { Report }
 import ./samples { person, sample_changes, sample_day, sample_file, sample_ties, summary }
 
 fn rewritten(ties_text: Str, changes_text: Str) -> List<Text> {
@@ -112,6 +113,7 @@ test "after any regrouping, surnames make no difference and a second run changes
   expect run(after.file, sample_ties, again, sample_day).after.file == after.file
 }
 
+type Anyone = Int where 0 <= it < 15  // This reaches the first newcomers too.
 type Which = Int where 0 <= it < 6
 
 type Step =
@@ -123,12 +125,20 @@ type Step =
   | open
   | add(Which)
   | recalculate(Which)
+  | leave(register.Reason, List<Anyone>)
+  | come_back(Which, List<Anyone>)
 
 // This keeps a household under the format's 99 people. caseload.tests tries that limit.
 type Steps = List<Step> where it.size <= 40
 
 // People and cases are known by their positions. `rows` is the changes file so far.
-data Model { people: List<Person>, homes: List<Int>, cases: List<ModelCase>, rows: Text }
+data Model {
+  people: List<Person>,
+  homes: List<Int?>,
+  cases: List<ModelCase>,
+  rows: Text,
+  left: List<(Person, Text)>,  // Each has the last three cells of their row.
+}
 
 data ModelCase {
   number: CaseNumber,
@@ -137,8 +147,13 @@ data ModelCase {
   is_recalculated: Bool = false,
 }
 
-fn Model.new(households: [Household]) -> Model {
-  var model = Model { people: [], homes: [], cases: [], rows: "" }
+fn Model.new(households: [Household], left: [(Person, Text)]) -> Model {
+  var model = Model { people: [], homes: [], cases: [], rows: "", left }
+  for (leaver, _) in left {
+    model.people.push(leaver)
+    model.homes.push(none)
+  }
+
   for case, household in households {
     model.cases.push(ModelCase { number: household.case_number, applicant: model.people.size })
     for line in household.lines { model.admit(line.person, case) }
@@ -169,31 +184,38 @@ fn Model.ids(self, people: [Int]) -> Text { people.map(who => @people[who].id).j
 // Makes the change and writes its row, unless it makes no sense just now.
 fn Model.try_step(edit self, step: Step) {
   count = @cases.size
+  unused = List
+      .filled_by(count + 1, at => "N{at}")
+      .first_where(number => @cases.all(case => case.number != number))
+    else panic("there are more numbers than cases")
   match step {
     :split(applicant, others) => {
       movers = Set.of([Int(applicant)] + others.map(who => Int(who))).keys()
-      @cases.push(ModelCase { number: "N{count}", applicant })
+      if movers.any(who => @homes[who] is none) { return }
+      @cases.push(ModelCase { number: unused, applicant })
       @move(movers, count)
-      @rows += "split,N{count},{@ids(movers)}\n"
+      @rows += "split,{unused},{@ids(movers)}\n"
     }
     :move(case, people) if case < count => {
-      movers = Set.of(people.map(who => Int(who))).keys().filter(who => @homes[who] != case)
+      movers = Set.of(people.map(who => Int(who)))
+        .keys()
+        .filter(who => @homes[who] is some(home) and home != case)
       if movers.is_empty() { return }
       @move(movers, case)
       @rows += "move,{@cases[case].number},{@ids(movers)}\n"
     }
-    :go_back(who) => {
+    :go_back(who) if @homes[who] is not none => {
       first = @cases.find_where(case => case.roll.has(who)) else panic("everyone is on a roll")
-      @try_step(:move(first, [who]))
+      if Which.of(first) is some(case) { @try_step(:move(case, [who])) }
     }
     :reunite(into, from) if into < count and into != from and @homes.has(from) => {
       @move(@occupants(from), into)
       @rows += "reunite,{@cases[into].number},{@cases[from].number}\n"
     }
-    :applicant(who) => @appoint(who)
+    :applicant(who) if @homes[who] is not none => @appoint(who)
     :open => {
-      @rows += "open,N{count},Q{@people.size},Same,,F,1980-01-01\n"
-      @cases.push(ModelCase { number: "N{count}", applicant: @people.size })
+      @rows += "open,{unused},Q{@people.size},Same,,F,1980-01-01\n"
+      @cases.push(ModelCase { number: unused, applicant: @people.size })
       @admit(person("Q{@people.size}"), count)
     }
     :add(case) if case < count => {
@@ -204,12 +226,37 @@ fn Model.try_step(edit self, step: Step) {
       @cases[case].is_recalculated = true
       @rows += "recalculate,{@cases[case].number}\n"
     }
+    :leave(reason, people) => {
+      leavers =
+        Set.of(people.map(who => who % @people.size)).keys().filter(who => @homes[who] is not none)
+      if leavers.is_empty() { return }
+      for who in leavers {
+        home = @homes[who].take() else panic("they're on file")
+        @left.push((@people[who], "{@cases[home].number},{reason.name},2026-12-20"))
+      }
+
+      @rows += "leave,{reason.name},2026-12-20,{@ids(leavers)}\n"
+    }
+    :come_back(which, people) => {
+      movers =
+        Set.of(people.map(who => who % @people.size)).keys().filter(who => @homes[who] is none)
+      applicant = movers.first() else return
+      case = min(Int(which), count)
+      if case == count { @cases.push(ModelCase { number: unused, applicant }) }
+      @move(movers, case)
+      for who in movers {
+        mover = copy @people[who]
+        @left.retain(((leaver, _)) => leaver != mover)
+      }
+
+      @rows += "return,{@cases[case].number},{@ids(movers)}\n"
+    }
     else => {}
   }
 }
 
 fn Model.appoint(edit self, who: Int) {
-  @cases[@homes[who]].applicant = who
+  @cases[@homes[who] else panic("they have left")].applicant = who
   @rows += "applicant,{@people[who].id}\n"
 }
 
@@ -232,23 +279,62 @@ fn Model.record(self, at: Int, old_records: [Household]) -> Household {
 }
 
 test "any fair changes file is accepted, and gives the bytes that a plain model does" (
-  steps: Steps,
+  runs: [Steps; 2],
 ) {
-  old_records = OldFormat.read(sample_file)
-  var model = Model(old_records)
-  for step in steps { model.try_step(step) }
+  var file = copy sample_file, left_file = "", left = List<(Person, Text)>()
+  for steps in runs {
+    old_records = OldFormat.read(file)
+    var model = Model(old_records, left)
+    for step in steps { model.try_step(step) }
 
-  var expected = List<Household>()
-  for case in 0..model.cases.size {
-    occupants = model.occupants(case)
-    last = occupants.last() else continue
-    if not occupants.has(model.cases[case].applicant) { model.appoint(last) }
-    expected.push(model.record(case, old_records))
+    var expected = List<Household>()
+    for case in 0..model.cases.size {
+      occupants = model.occupants(case)
+      last = occupants.last() else continue
+      if not occupants.has(model.cases[case].applicant) { model.appoint(last) }
+      expected.push(model.record(case, old_records))
+    }
+
+    done = run(file, "", model.rows, sample_day, left_file)
+    file = done.after.file
+    left_file = done.new_register.file
+    left = model.left
+    expect done.after.households == expected
+    expect file == OldFormat.write(expected)
+    expect left_file
+      == left
+        .map(
+          ((who, rest)) => "{who.id},{who.surname},{who.given},{who.sex.letter},{who.born},{rest}\n"
+        )
+        .join("")
+
+    // All the newcomers match each other, wherever they've ended up.
+    expect Report(done, sample_day).text().count("the same name") >= done.newcomers.size - 1
+
+    again = run(file, sample_ties, "", sample_day, left_file)
+    expect again.after.file == file and again.new_register.file == left_file
+  }
+}
+
+test "everyone can leave and return, even with a name that a newcomer couldn't be given" {
+  name = each(" Ruan", "\u{a0}", "#N/A", "\"Bo\", Jr")
+  var households = OldFormat.read(sample_file)
+  households[0].lines[0].person.surname = name
+  households[0].lines[0].person.given = name
+
+  var leaving = "", returning = ""
+  for household in households {
+    ids = household.lines.map(line => line.person.id).join(",")
+    leaving += "leave,departed,2027-01-07,{ids}\n"
+    returning += "return,{household.case_number},{ids}\n"
   }
 
-  after = run(sample_file, "", model.rows, sample_day).after
-  expect after.households == expected
-  expect after.file == OldFormat.write(expected)
+  gone = run(OldFormat.write(households), sample_ties, leaving, sample_day)
+  expect gone.after.households.is_empty()
+
+  earlier_day = samples.date("2020-01-01")
+  back = run(gone.after.file, sample_ties, returning, earlier_day, gone.new_register.file)
+  expect back.after.households == households and back.new_register.file == ""
 }
 
 test "a change that makes no sense is refused in the caseworker's words" {
