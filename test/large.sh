@@ -23,3 +23,34 @@ seq 50000 | sed 's/.*/open,X&,Y&,MÊME,child,M,2020-01-01/' > twins.csv
 "$PROGRAM" write old.dat --ties ties.csv --changes twins.csv --date 2027-01-07 --out twins > summary
 grep -qx "Disagreements to check: 50000" summary
 [ "$(grep -c 'same name and birth date as Child Même (K0-0) in C0$' twins/report.txt)" = 50000 ]
+
+# Everyone is resettled, and then returns, so the register is emptied from its first row on.
+everyone() {
+  tr -d '\r' < old.dat | LC_ALL=C awk -v verb="$1" '
+    /^H/ { printf "\n%s", verb == "return" ? "return," substr($0, 2, 10) : verb }
+    /^P/ { printf ",%s", substr($0, 4, 10) }
+    END { print "" }'
+}
+
+after() {
+  folder=$1
+  shift
+  "$PROGRAM" write "$folder/households.dat" --left "$folder/left.csv" --ties ties.csv \
+    --date 2027-01-07 "$@" > summary
+}
+
+everyone leave,departed,2026-12-20 > leave.csv
+after twins --changes leave.csv --out gone
+grep -qx "People who left or returned: 19800" summary
+grep -qx "Ties that the records don't express: $(grep -c . ties.csv)" summary
+
+after gone --out later
+grep -qx "Ties that the records don't express: 0" summary
+cmp later/households.dat gone/households.dat
+cmp later/left.csv gone/left.csv
+
+everyone return > return.csv
+seq 50000 | sed 's/.*/leave,withdrew,2027-01-07,Y&/' >> return.csv
+after later --changes return.csv --out back
+cmp back/households.dat old.dat
+[ "$(grep -c . back/left.csv)" = 50000 ]
