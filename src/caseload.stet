@@ -614,8 +614,19 @@ pub fn Caseload.leavers(self) -> List<Leaver> {
     @knows(leaver.person) and @departure(leaver.person.id) == leaver.departure
   }
 
+  claim result.all_distinct(leaver => leaver.person.id)
+
   var turns = List<(Int, Leaver)>()
   for _, placed in @people {
+    invariant every person: Person {
+      is_done = @knows(person) and @home(person.id) is none and not _rest.has(person.id)
+      turns.count(entry => entry.1.person == person) == if is_done { 1 } else { 0 }
+    }
+
+    invariant every entry in turns {
+      @knows(entry.1.person) and @departure(entry.1.person.id) == entry.1.departure
+    }
+
     :register(departure, turn) = placed.place else continue
     turns.push((turn, Leaver { person: placed.person, departure }))
   }

@@ -120,6 +120,10 @@ pub spec fn departure_after(
   made: [Change],
   id: Text,
 ) -> Departure? {
+  claim result is none
+    or is_named_by_a_leave(made, id)
+    or any leaver in leavers { leaver.person.id == id and result == leaver.departure }
+
   last = made.last() else return leavers.last_where(leaver => leaver.person.id == id)?.departure
   rest = made[..made.size - 1]
   last.departure_after(id, home_after(groups, rest, id), departure_after(groups, leavers, rest, id))

@@ -3,6 +3,7 @@ import time { Date }
 import ./family { Family }
 import ./kinship { says }
 import ./records { CaseNumber, Group, Person }
+import ./register { Leaver, is_registered }
 import ./ties { Tie }
 
 const adult_age = 18
@@ -46,6 +47,18 @@ fn guardians_of(child: Text, family: Family) -> List<Text> {
 pub spec fn needs_flag(person: Person, group: Group, recorded: [Tie], today: Date) -> Bool {
   is_under_18(person, today) and every member in group.members {
     is_under_18(member, today) or not is_guardian(recorded, member.id, person.id)
+  }
+}
+
+// Whether this is a child whose recorded guardians are all in the register.
+pub spec fn has_lost_every_guardian(
+  person: Person,
+  leavers: [Leaver],
+  recorded: [Tie],
+  today: Date,
+) -> Bool {
+  is_under_18(person, today) and every who: Text {
+    if is_guardian(recorded, who, person.id) { is_registered(leavers, who) }
   }
 }
 

@@ -207,6 +207,17 @@ pub fn Report.new(done: Rewrite, today: Date) -> Report {
   claim result.matches_newcomers(done)
   claim result.lists_movements(done.movements)
 
+  // Someone who has left never keeps a child from being flagged.
+  claim every household in done.after.households {
+    every child in household.as_group().members {
+      if children.has_lost_every_guardian(
+        child, done.new_register.leavers, done.family.ties, today,
+      ) {
+        any line in result.flags { is_about_child(line, household.case_number, child.id) }
+      }
+    }
+  }
+
   households = done.after.households
   names = Names(done)
   Report {
@@ -315,9 +326,12 @@ fn omission_lines(done: Rewrite, names: Names) -> List<Text> {
   claim lists_every_tie(result, done)
 
   departures = done.new_register.departures()
-  omissions.find(done.after.households, done.family, departures)
-    .filter(omission => is_current(omission.tie, departures, done.taken_out))
-    .map(omission => omission_line(omission, names))
+  found = omissions.find(done.after.households, done.family, departures)
+  current = found.filter(omission => is_current(omission.tie, departures, done.taken_out))
+  prove current == found.filter(omission => not is_in_the_past(omission.tie, done))
+  prove current.map(omission => omission.tie)
+    == found.map(omission => omission.tie).filter(tie => not is_in_the_past(tie, done))
+  current.map(omission => omission_line(omission, names))
 }
 
 // Families that were resettled in earlier runs mustn't fill the report.

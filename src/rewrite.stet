@@ -7,7 +7,7 @@ import ./changes {
 }
 import ./coding
 import ./family { Family }
-import ./records { CaseNumber, Group, Household, Person, as_groups, max_households }
+import ./records { CaseNumber, Group, Household, Person, PersonId, as_groups, max_households }
 import ./register { Leaver, Register, is_registered, times_registered }
 import ./rows
 import ./ties
@@ -46,10 +46,7 @@ pub type Rewrite {
     @made,
     @new_register.leavers,
   )
-  // Only a `leave` that names them takes anyone off the file, or alters their row of the register.
-  claim every leaver in @new_register.leavers {
-    @old_register.leavers.has(leaver) or is_named_by_a_leave(@made, leaver.person.id)
-  }
+  claim grows_only_by_leaves(@old_register.leavers, @made, @new_register.leavers)
   claim are_apart(as_groups(@after.households), @new_register.leavers)
   claim follows_changes(as_groups(@before.households), @made, as_groups(@after.households))
   claim repeats_no_identifier(as_groups(@after.households))
@@ -98,9 +95,16 @@ spec fn has_each_departure(
   }
 }
 
-// No identifier is in both a household and the register.
+// Only a `leave` that names them takes anyone off the file, or alters their row of the register.
+spec fn grows_only_by_leaves(earlier: [Leaver], made: [Change], leavers: [Leaver]) -> Bool {
+  every leaver in leavers {
+    earlier.has(leaver) or is_named_by_a_leave(made, leaver.person.id)
+  }
+}
+
+// No identifier is in the register twice, or in both a household and the register.
 spec fn are_apart(groups: [Group], leavers: [Leaver]) -> Bool {
-  every group in groups {
+  leavers.all_distinct(leaver => leaver.person.id) and every group in groups {
     every member in group.members { not is_registered(leavers, member.id) }
   }
 }
@@ -246,6 +250,7 @@ fn apply_changes(start: [Group], earlier: [Leaver], text: Str, today: Date) -> C
     result.movements == movements_in(start, earlier, result.made)
   }
 
+  claim if succeeds { grows_only_by_leaves(earlier, result.made, result.leavers) }
   claim if succeeds { are_apart(result.groups, result.leavers) }
   claim if succeeds { follows_changes(start, result.made, result.groups) }
   claim if succeeds { repeats_no_identifier(result.groups) }
@@ -289,7 +294,7 @@ fn apply_changes(start: [Group], earlier: [Leaver], text: Str, today: Date) -> C
           fail row.mistake("the date {date} is after this run's date, {today}")
         }
 
-        for id in ids { taken_out.add(id) }
+        add_each(edit taken_out, ids)
       }
 
       movements.append(movements_of(change, caseload))
@@ -312,6 +317,7 @@ fn apply_changes(start: [Group], earlier: [Leaver], text: Str, today: Date) -> C
   }
 
   leavers = caseload.leavers()
+  prove every leaver in earlier { caseload.knows(leaver.person) }
   Changed {
     caseload,
     made: proof_only(made),
@@ -324,15 +330,34 @@ fn apply_changes(start: [Group], earlier: [Leaver], text: Str, today: Date) -> C
   }
 }
 
+fn add_each(edit set: Set<Text>, ids: [PersonId]) {
+  claim every id: Text {
+    set.has(id) == ((old set).has(id) or changes.is_among(id, ids))
+  }
+
+  for id in ids { set.add(id) }
+}
+
 // The change has just been made to this caseload.
 fn movements_of(change: Change, caseload: Caseload) -> List<Movement> {
   match change {
-    :leave(_, _, ids) =>
-      ids.map(id => Movement.left(id, caseload.how_left(id) else panic("they've just left")))
+    :leave(_, _, ids) => departures_of(ids, caseload)
     :come_back(number, first, others) =>
       [Movement.returned(first, number)] + others.map(id => Movement.returned(id, number))
     else => []
   }
+}
+
+fn departures_of(ids: [PersonId], caseload: Caseload) -> List<Movement> {
+  claim result == ids.filter_map(id => Movement.left(id, try caseload.departure(id)))
+  claim result.size == ids.size
+
+  var movements = List<Movement>()
+  for id in ids {
+    movements.push(:left(id, caseload.how_left(id) else panic("they've just left")))
+  }
+
+  movements
 }
 
 // Only the outcome counts, so a household is unchanged if the changes to it cancel out.
