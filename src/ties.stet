@@ -6,7 +6,7 @@ import ./spelling
 pub type Kind = parent | guardian | spouse | sibling
 
 // `who` is the parent, guardian, spouse or sibling of `of`. Each is a person's identifier, or a
-// label that begins with ~ for someone who isn't on file, such as a parent who has died.
+// label that begins with ~ for someone who is neither on file nor in the register.
 pub data Tie { who: Text, kind: Kind, of: Text }
 
 pub fn Kind.is_mutual(self) -> Bool { self is :spouse | :sibling }
@@ -55,7 +55,7 @@ pub spec fn are_ties_in(text: Str, recorded: [Tie]) -> Bool {
 }
 
 // Returns each tie once, in the file's order.
-pub fn parse(text: Str, is_on_file: fn(Str) -> Bool) -> List<Tie> {
+pub fn parse(text: Str, is_known: fn(Str) -> Bool) -> List<Tie> {
   claim if succeeds { are_ties_in(text, result) }
 
   var ties = Set<Tie>()
@@ -76,7 +76,7 @@ pub fn parse(text: Str, is_on_file: fn(Str) -> Bool) -> List<Tie> {
       else fail row.mistake("\"{word}\" isn't parent, guardian, spouse or sibling")
 
     for name in [who, of] {
-      if not is_on_file(name) and not is_label(name) {
+      if not is_known(name) and not is_label(name) {
         fail row.mistake("\"{name}\" isn't on file. Put ~ before someone who isn't meant to be")
       }
     }
