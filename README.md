@@ -16,19 +16,29 @@ It needs Python 3.11 or later and a C compiler to build. Keep tmp/main.foreign b
     tmp/main write examples/households.dat --ties examples/ties.csv \
       --changes examples/changes.csv --date 2027-01-07 --out tmp/new
 
-That makes a new folder, which only you can read, with households.dat and report.txt. The report
-([this one](examples/report.txt)) lists:
+That makes a new folder, which only you can read, with households.dat, left.csv and report.txt. The
+report ([this one](examples/report.txt)) lists:
 - the children who have no adult guardian in their household
 - the ties that the records don't express, and why
 - where the old records or the birth dates disagree with the ties
-- everyone who would be 100 or older, or wouldn't be born yet
-- each newcomer with the name and birth date of someone on file or of an earlier newcomer, whatever
-  the capitals, spaces, hidden characters or sex. Namesakes exist, so nobody is refused or merged
+- everyone in the new records who would be 100 or older, or wouldn't be born yet
+- each newcomer with the name and birth date of someone on file, someone in the register or an earlier
+  newcomer, whatever the capitals, spaces, hidden characters or sex. Namesakes exist, so nobody is
+  refused or merged
 - the households that changed
+- the people who left or returned
 
-Ages are counted on `--date`, or else today. Next time, give it the new households.dat and the same
-ties file. To start a ties file, print the ties that the old records state, and then settle each
-line that's marked CHECK:
+Ages are counted on `--date`, or else today. Next time, give it the new households.dat, the new
+left.csv and the same ties file:
+
+    tmp/main write tmp/new/households.dat --left tmp/new/left.csv --ties examples/ties.csv --out tmp/next
+
+**Don't forget `--left`.** Without it, the run takes it that nobody left earlier, and its left.csv
+leaves them out. They then can't return, newcomers aren't matched against them, and their identifiers
+can be given to others. The run is refused only if a tie or a change still names one of them.
+
+To start a ties file, print the ties that the old records state, and then settle each line that's
+marked CHECK:
 
     tmp/main ties examples/households.dat > tmp/ties.csv
 
@@ -41,7 +51,8 @@ This is CSV in UTF-8, with no header. A line that begins with # is a comment, bu
 whole first cell is a spreadsheet's `#N/A`, `#REF!`, `#VALUE!`, `#NAME?`, `#DIV/0!`, `#NUM!` or `#NULL!`.
 
 `P1,parent,P2` says that P1 is a parent of P2, and the other ties are `guardian`, `spouse` and
-`sibling`. For someone who isn't on file, such as a parent who has died, write a label such as
+`sibling`. Someone who has left is still named by their identifier, so their ties need no editing.
+For someone who was never on file, such as a parent who died long ago, write a label such as
 `~Jean Mulenzi`. A label means one person throughout the file, so give two people of the same name
 different labels. Two that differ only in capitals, spaces or hidden characters are refused. So is
 `~unknown`, however it's typed, so write one such as `~father of P203` or `~unknown father of P203`.
@@ -58,8 +69,25 @@ It has the same form, and its rows are applied in order.
 | `add,C100,P106,Darwan,Amal,F,2026-12-01` | Someone new joins a case. The sex is F, M or X. |
 | `open,C600,P601,Ruan,Bo,M,1990-01-31` | Someone new is the applicant of a new case. |
 | `recalculate,C400` | A household that hasn't changed is written again from the ties. |
+| `leave,died,2026-12-20,P401` | These people go to the register. The reason is `died`, `departed` or `withdrew`. |
+| `return,C400,P401,P402` | They come back, even after `died`, and join that case. If there's none, it's opened, and the first is its applicant. |
 
-An `add` or an `open` is refused if its birth date is after the run's date.
+An `add` or an `open` is refused if its birth date is after the run's date, or if its surname or given
+names are one of those seven spreadsheet errors. A `leave` is refused if its date is after the run's.
+Only `return` may name someone who has left, and it may name nobody else.
+
+### The register
+left.csv remembers those who have left, and every run saves it, even if it's empty. It's CSV in UTF-8
+with no header. A row has the person, the case that they left, why and when, and new rows go last:
+
+    P401,Quiñal,Ramón,M,1975-08-23,C400,died,2026-12-20
+
+It's refused if it has a malformed row, repeats an identifier or has someone who's in the old records.
+
+For codes, and for comparing parents' birth dates, someone in the register counts as a label does.
+They're still a recorded guardian, so a child whose only `guardian` has died is flagged even beside a
+parent, until a tie names another. Their ties are listed as unexpressed. But one to a label, or to
+someone else in the register, is listed only when a `leave` of this run names one of the two.
 
 ### The codes
 The first that fits is used: PA main applicant, SP spouse, CH child, PR parent, SB sibling,
@@ -67,19 +95,25 @@ GC grandchild, GP grandparent, SC stepchild, NN niece or nephew, AU aunt or uncl
 PI parent-in-law, SI sibling-in-law, WD ward, OR other relative, NR no recorded relationship.
 
 ### Slips that aren't noticed
-- other error words, such as `#SPILL!`, which make a row a comment, and any error that's in a name's cell
+- other error words, such as `#SPILL!`, which make a row a comment or are taken for a name
 - other placeholder labels, such as `~father` or `~?`, which are one person like any label
 - other wrong birth dates, such as 1962 for 2026, unless they make a parent no older than their child
-- a circle of parents that's made only of labels
+- a circle of parents that's made only of labels and people who have left
+- a `leave` dated too early, even before the person's birth
+- a register from another run, or one that has lost rows, unless it clashes with another input
 - a wrong `--date`, which is believed
 
 ## How sure it is
 **Proved,** from the households that the old reader gives and the rows of the CSV files, to the
-households and the report that are passed on to be saved:
-- **Everyone is there once.** Each person who was on file or was added is on exactly one line, with
-  their identifier and details as they were. Nobody else is, and no identifier is repeated.
+households, the register and the report that are passed on to be saved:
+- **Everyone is there once.** Each person who was on file, in the register or added is on exactly one
+  line of the records or the register, never both, with their identifier and details as they were.
+  Nobody else is, and no identifier is repeated.
+- **Only a `leave` takes anyone off the file.** Each row of the register is one that it was given, or
+  is for someone whom a `leave` names, and has the case that they last left, why and when. Nothing is
+  saved if a `leave` is dated after the run.
 - **Changes do what they say.** Each moves the people that it names and nobody else, and each
-  household ends with the applicant that it had or was last given. Birth dates aside, a change is
+  household ends with the applicant that it had or was last given. Dates aside, a change is
   refused just when it makes no sense, as when it names someone who isn't on file, and a household
   just when it has lost its applicant or has over 99 people.
 - **An unchanged household keeps its old lines.** It counts as unchanged just when it has the people
@@ -90,11 +124,11 @@ households and the report that are passed on to be saved:
   ward. A link points at the first recorded parent of that sex, and is empty only if the household
   has none. Other names or birth dates would give the same codes and links.
 - **No child is missed.** The report flags each child, in any household, who has no adult guardian in
-  it, and flags nobody else.
+  it, and flags nobody else. So a child whose guardians are all in the register is flagged.
 - **No tie is lost in silence.** Each tie in the file is either stated by the records' codes and
-  links, or listed in the report, and never both. Two people whom the records give a parent in common
-  count as stated siblings. A household that's written from the ties states none that they don't bear
-  out.
+  links, or listed in the report, and never both. The only ones in neither are those of earlier leavers,
+  as "The register" says. Two people whom the records give a parent in common count as stated siblings.
+  A household that's written from the ties states none that they don't bear out.
 - **Nor is an old code or link.** Under its disagreements, the report names everyone whose code or
   links in the old records aren't the ones that the ties give.
 - **No unlikely birth date passes in silence.** Nothing is saved if a newcomer is born after the run's
@@ -103,31 +137,35 @@ households and the report that are passed on to be saved:
 - **Nor does a newcomer who matches someone.** Each has one line, in the rows' order, which names their
   first match, and no other newcomer has one. That names are compared without their capitals, spaces
   and hidden characters is only tested.
+- **Nor does anyone who leaves or returns.** Each person in each such row has one line, in order, with
+  the case that they then left or joined.
 
 Of a line in the report, what's proved is its identifiers, and its case number or kind of tie.
 src/kinship.stet defines the codes. The main claims are on `Rewrite`, `Report.covers`,
 `Report.matches_newcomers` and main's `run`.
 
 **Checked on every run,** before anything is saved: the old reader accepts the new file and reads
-just what was meant, nobody is lost, repeated or altered, and each unchanged household has its old
-bytes. The writer isn't proved, so it's this check that carries the proofs over to the file.
+just what was meant, the register's reader does the same beside those records, nobody is lost, repeated
+or altered, and each unchanged household has its old bytes. The two writers aren't proved, so it's this
+check that carries the proofs over to the files.
 
 **Only tested:**
-- that a whole run on fair input succeeds, and the order of the cases and of a changed household's
-  lines after the first, against a plain model
+- that a whole run on fair input succeeds, and the order of the cases, of the register and of a changed
+  household's lines after the first, against a plain model
+- that the next run accepts the same ties, and with no changes saves both files byte for byte
 - that the new writer's bytes are the old writer's, on generated households
 - reading the options and files and passing each to the right place, cutting CSV into rows, turning a
-  row into a change, and finding today's date
+  row into a change or a person in the register, refusing a wrong register, and finding today's date
 - that every refused change stops the run, and that a tie is refused if it names someone unknown, ties
   someone to themselves, respells a label or has `~unknown`
-- that a spreadsheet's error is refused, and that a birth date on or before the run's date isn't
-- the report's names and reasons, that no child is flagged twice, that each disagreement with an old
-  record is real and has its own line, comparing birth dates with ties, the order of the unlikely birth
-  dates, and the list of changed households
+- that a spreadsheet's error is refused, and that a birth or a `leave` on or before the run's date isn't
+- the report's names, reasons and dates, that no child is flagged twice, that each disagreement with an
+  old record is real and has its own line, comparing birth dates with ties, the order of the unlikely
+  birth dates, and the list of changed households
 - printing the draft of a ties file
-- that both files reach the disk, and that a kill, a power cut or a second run never leaves records
-  in the `--out` folder without their report
+- that all three files reach the disk, and that a kill, a power cut or a second run never leaves records
+  in the `--out` folder without their report and their register
 - all of the Python code
 
 A million people take about 35 seconds, most of it in the old reader, and the largest process takes
-2.2 GB.
+2.2 GB. Having them all leave, or all return, is no slower, and takes up to 2.5 GB.
