@@ -1,21 +1,20 @@
 # Notes
 
 ## Open questions about the spec
-1. **Should a `leave` that's dated before the person's birth be refused?** Only a date after the run's
-   is, as a birth date may be wrong too. So `leave,died,1926-12-20,P401` is believed. To correct it,
-   have them `return` and `leave` again.
-2. **Should a tie that's first recorded after both its people have gone be listed once?** A run can't
-   tell a new tie from an old one. So one between two people who left in earlier runs, or between one
-   of them and a label, is in no report until one of them returns, though it counts for codes.
+1. **What should happen when the sex of someone whom a mother or father link points at is corrected?**
+   A correction is meant to leave links alone, but the old reader refuses a mother who isn't F or a
+   father who isn't M (rule 7). So if nothing else has that household rewritten, the run is refused, and
+   says to add `recalculate`. The other choice is to drop just that link, and report it.
 
 ## Rules that must always hold
 1. Everyone who was on file, in the register or added ends in exactly one household or once in the
-   register, never both, and keeps their identifier and details. Only a `leave` that names them takes
-   anyone off the file.
+   register, never both, and keeps their identifier. Each of their details is the one that the last
+   `correct` row gave it, or else is as it was. Only a `leave` that names them takes anyone off the file.
 2. Nobody is made a relative because of a shared surname. Codes and links come from ties alone.
 3. A child who is separated from every recorded guardian is flagged. Someone who has left never keeps
    a child from being flagged.
-4. A household that didn't change has the very bytes that the old writer gave it.
+4. A household that didn't change has the very bytes that the old writer gave it. In one that was only
+   corrected, only the corrected fields differ.
 5. A mother or father link points at that person's own parent, however the lines were renumbered.
 6. No tie is lost in silence: the new records state it, or the report lists it. The one exception is a
    tie between someone in the new register and a label or someone else in it, which is listed only
@@ -27,6 +26,7 @@
 9. A match of names never changes a record, a code, a link or a flag.
 10. The next run accepts the records and the register that this one saved, with the same ties, and with
     no changes saves both byte for byte.
+11. No detail is corrected without a line in the report.
 
 ## Other rules
 - A child is anyone under 18 on the run's date, married or not. Someone born on 29 February turns 18,
@@ -35,11 +35,22 @@
   parents. To count a parent beside another guardian, give the parent a `guardian` tie too.
 - If an unchanged household's record disagrees with the ties, its bytes win, and the report lists the
   disagreement. `recalculate` has it rewritten.
-- For now, nobody can have a name or a birth date corrected. So an unlikely birth date is listed on
-  every run, until that person leaves.
+- An unlikely birth date is listed on every run, until it's corrected or that person leaves.
+- A `leave` is refused if it's dated before the birth date that one of its people has at that row. The
+  day of birth itself is accepted, and so is a register that already has an earlier date.
+- A tie that's first recorded after both its people have gone is in no report until one of them
+  returns, though it counts for codes.
+- `correct,P1,given` clears the given names with or without a last comma, as spreadsheets add and drop
+  those.
+- A corrected sex is judged against a household's links after the last row, so `recalculate` may come
+  before or after it. The refusal names the last row that corrected that person's sex.
+- The old records are compared with the ties by the corrected sexes. So if a correction makes someone a
+  mother or a father, the missing link is listed as a disagreement.
+- In "Details corrected", what a detail "was" is what it was just before that row. A name is shown as it
+  is, even if it has quotes of its own.
 - The layout is the one in legacy/.
 - A household is unchanged if it ends up with the same people and applicant, even after changes that
-  cancel out.
+  cancel out. If their details differ, it "was corrected", and keeps its order, codes and links.
 - An applicant is never guessed. If one leaves and others stay, the changes have to name another.
 - The applicant is on line 01, and the others keep their order, with arrivals last. New cases go at
   the end of the file.
@@ -61,9 +72,9 @@
 - A newcomer gets one line, for their first match in the old records, or else in the given register,
   or else in the rows. The surname and the given names each have to match, and accents count. Two
   people on file aren't compared, so a match is listed only by the run that adds the newcomer. Someone
-  who returns isn't a newcomer.
-- A newcomer's surname or given names can't be one of a spreadsheet's seven errors. Someone who already
-  has such a name keeps it, and can leave and return.
+  who returns or is corrected isn't a newcomer.
+- A newcomer's name, or a corrected one, can't be one of a spreadsheet's seven errors. Someone who
+  already has such a name keeps it, and can leave and return.
 - A new name that doesn't fit in 26 Latin-1 characters is refused, and never cut or respelled. A
   hundredth person in a household is refused too.
 - Spaces around a CSV cell are dropped, even no-break ones, and it makes no difference whether an
