@@ -191,6 +191,13 @@ fn Caseload.admit_group(edit self, group: Group) {
 
 pub fn Caseload.has(self, id: Str) -> Bool { @people.has(id) }
 
+pub fn Caseload.person(self, id: Str) -> read Person {
+  require @has(id)
+  claim result.id == id and @knows(result)
+
+  @people[id].person
+}
+
 // A change that's refused may be partly made, so don't use the caseload after that.
 pub fn Caseload.apply(edit self, change: Change) {
   claim succeeds == (old self).allows(change)

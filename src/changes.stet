@@ -154,6 +154,17 @@ pub spec fn is_known_after(
     or any change in made { change.admits(person) }
 }
 
+// No `leave` is dated before the birth date that one of its people has at that row.
+pub spec fn lets_nobody_leave_unborn(groups: [Group], leavers: [Leaver], made: [Change]) -> Bool {
+  last = made.last() else return true
+  rest = made[..made.size - 1]
+  lets_nobody_leave_unborn(groups, leavers, rest) and every person: Person {
+    if last is :leave(_, date, ids) and is_among(person.id, ids) {
+      not is_known_after(groups, leavers, rest, person) or person.born <= date
+    }
+  }
+}
+
 table Verb    | operands: Str {
   split       | "NEW-CASE,APPLICANT,PERSON..."
   move        | "CASE,PERSON..."

@@ -403,3 +403,13 @@ test "an applicant who leaves others behind has to be replaced" with scenarios {
     expect read_file("new/left.csv") is none
   })
 }
+
+test "a leave that's dated before the person's birth is refused" with scenarios {
+  in_office_of_eight("", "leave,departed,2012-11-29,P103\n", () => {
+    expect run_command(changed) == refusal(
+      1,
+      "the changes file, line 1: the date 2012-11-29 is before P103's birth date, 2012-11-30",
+    )
+    expect read_file("new/left.csv") is none
+  })
+}

@@ -3,7 +3,8 @@ import time { Date }
 import ./caseload { Caseload, times_listed }
 import ./changes {
   Change, Movement, admits_nobody_unborn, applicant_after, departure_after, home_after,
-  is_known_after, is_named_by_a_leave, lets_nobody_leave_later, movements_in, newcomers_in,
+  is_known_after, is_named_by_a_leave, lets_nobody_leave_later, lets_nobody_leave_unborn,
+  movements_in, newcomers_in,
 }
 import ./coding
 import ./family { Family }
@@ -47,6 +48,7 @@ pub type Rewrite {
     @new_register.leavers,
   )
   claim grows_only_by_leaves(@old_register.leavers, @made, @new_register.leavers)
+  claim lets_nobody_leave_unborn(as_groups(@before.households), @old_register.leavers, @made)
   claim are_apart(as_groups(@after.households), @new_register.leavers)
   claim follows_changes(as_groups(@before.households), @made, as_groups(@after.households))
   claim repeats_no_identifier(as_groups(@after.households))
@@ -250,6 +252,7 @@ fn apply_changes(start: [Group], earlier: [Leaver], text: Str, today: Date) -> C
     result.movements == movements_in(start, earlier, result.made)
   }
 
+  claim if succeeds { lets_nobody_leave_unborn(start, earlier, result.made) }
   claim if succeeds { grows_only_by_leaves(earlier, result.made, result.leavers) }
   claim if succeeds { are_apart(result.groups, result.leavers) }
   claim if succeeds { follows_changes(start, result.made, result.groups) }
@@ -272,6 +275,7 @@ fn apply_changes(start: [Group], earlier: [Leaver], text: Str, today: Date) -> C
 
       invariant movements == movements_in(start, earlier, made)
       invariant every id: Text { taken_out.has(id) == is_named_by_a_leave(made, id) }
+      invariant lets_nobody_leave_unborn(start, earlier, made)
       invariant caseload.is_outcome_of(start, earlier, made)
       invariant every group in start { caseload.began_with(group) }
       invariant every number: CaseNumber {
@@ -294,6 +298,7 @@ fn apply_changes(start: [Group], earlier: [Leaver], text: Str, today: Date) -> C
           fail row.mistake("the date {date} is after this run's date, {today}")
         }
 
+        refuse_leave_before_birth(row, date, ids, caseload)
         add_each(edit taken_out, ids)
       }
 
@@ -327,6 +332,19 @@ fn apply_changes(start: [Group], earlier: [Leaver], text: Str, today: Date) -> C
     movements,
     taken_out,
     recalculated,
+  }
+}
+
+fn refuse_leave_before_birth(row: rows.Row, date: Date, ids: [PersonId], caseload: Caseload) {
+  claim fails == any person: Person {
+    caseload.knows(person) and changes.is_among(person.id, ids) and date < person.born
+  }
+
+  for id in ids {
+    born = caseload.person(id).born
+    if date < born {
+      fail row.mistake("the date {date} is before {id}'s birth date, {born}")
+    }
   }
 }
 

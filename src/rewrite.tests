@@ -420,3 +420,22 @@ test "a leave or a return that makes no sense is refused, as is any other row ab
     message,
   } and message == why
 }
+
+test "a leave is refused just if it's dated before the birth of one of its people" {
+  expect rewritten("", "leave,died,2016-02-29,P103,P104") succeeds
+  (row, why) = each(
+    ("2016-02-28,P103,P104", "the date 2016-02-28 is before P104's birth date, 2016-02-29"),
+    ("2026-12-20,P9", "the date 2026-12-20 is before P9's birth date, 2026-12-21"),
+  )
+  expect rewritten("", "add,C100,P9,Teyu,,F,2026-12-21\nleave,died,{row}") fails Refused {
+    input: :changes,
+    line: some(2),
+    message,
+  } and message == why
+}
+
+test "a register that has someone leave before their birth is still accepted" {
+  left = "P9,Ruan,Bo,M,1975-08-23,C900,died,1926-12-20\n"
+  expect run(sample_file, "", "", sample_day, left).new_register.file == left
+  expect run(sample_file, "", "return,C900,P9", sample_day, left).new_register.file == ""
+}
