@@ -1,6 +1,7 @@
 // Who is in which household and who has left, as the changes are made one by one.
 import time { Date }
 import ./changes { Change, applicant_after, departure_after, home_after, is_among, is_known_after }
+import ./details { Detail }
 import ./records { CaseNumber, Group, Person, PersonId, have_same_people, max_members }
 import ./register { Departure, Leaver, Reason, times_registered }
 
@@ -47,9 +48,10 @@ pub type Caseload { people: Map<Text, Placed>, cases: Map<CaseNumber, Case>, nex
   claim every id, placed in @people {
     if placed.place is :household(number) { @cases.get(number) is some(case) and case.roll.has(id) }
   }
-  // Nothing removes a person, or alters their identifier or details.
+  // Nothing removes a person, or alters their identifier. `apply` says what becomes of their
+  // details.
   claim every method {
-    every id, placed in old @people { @people.get(id) is some(now) and now.person == placed.person }
+    every id, _ in old @people { @people.has(id) }
   }
   // Nor does anything reorder a roll.
   claim every method {
@@ -226,9 +228,13 @@ pub fn Caseload.apply(edit self, change: Change) {
     }
   }
 
+  // Only a `correct` alters anyone's details.
   claim if succeeds {
     every person: Person {
-      @knows(person) == ((old self).knows(person) or change.admits(person))
+      @knows(person)
+        == (change.admits(person) or any earlier: Person {
+          (old self).knows(earlier) and change.person_after(earlier) == person
+        })
     }
   }
 
@@ -257,6 +263,7 @@ pub fn Caseload.apply(edit self, change: Change) {
       @bring_back([first], number)
       @bring_back(others, number)
     }
+    :correct(id, detail) => @correct(id, detail)
   }
 }
 
@@ -269,7 +276,7 @@ pub spec fn Caseload.allows(self, change: Change) -> Bool {
       and @can_move(others, number)
     :move(number, ids) => ids.size == 0 or (@cases.has(number) and @can_move(ids, number))
     :reunite(into, from) => into != from and @cases.has(into) and @is_occupied(from)
-    :applicant(id) => @home(id) is not none
+    :applicant(id) | :correct(id, _) => @home(id) is not none
     :open(number, person) => not @cases.has(number) and not @people.has(person.id)
     :add(number, person) => @cases.has(number) and not @people.has(person.id)
     :recalculate(number) => @is_occupied(number)
@@ -309,6 +316,12 @@ fn Caseload.admit(edit self, person: Person, number: CaseNumber) {
   edit case = @cases.get(number) else fail Refusal.unknown_case(number)
   case.roll.add(person.id)
   @people[person.id] = Placed { person, place: :household(number) }
+}
+
+fn Caseload.correct(edit self, id: PersonId, detail: Detail) {
+  _ = @case_of(id)  // Someone who has left has to return first.
+  edit placed = @people[id]
+  placed.person = detail.given_to(placed.person)
 }
 
 fn Caseload.move_all(edit self, ids: [PersonId], number: CaseNumber) {

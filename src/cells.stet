@@ -20,6 +20,14 @@ pub fn date(row: Row, at: Int) -> Date {
   Date.read(row.cells[at]) else fail mistake(row, at, "isn't a date like 2019-03-27")
 }
 
+pub fn sex(row: Row, at: Int) -> Sex {
+  as_sex(row.cells[at]) else fail mistake(row, at, "isn't F, M or X")
+}
+
+pub fn birth_date(row: Row, at: Int) -> BirthDate {
+  as_birth_date(row.cells[at]) else fail mistake(row, at, "isn't a birth date like 2019-03-27")
+}
+
 pub fn as_sex(cell: Str) -> Sex? { Sex.all.first_where(sex => sex.letter == cell) }
 
 pub fn as_birth_date(cell: Str) -> BirthDate? { BirthDate.of(try Date.read(cell)) }

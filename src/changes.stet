@@ -1,7 +1,8 @@
 // What a caseworker can do to households, and the file that lists it.
 import time
 import ./cells { identifier }
-import ./records { CaseNumber, Group, Name, Person, PersonId }
+import ./details { Correction, Detail, Field }
+import ./records { CaseNumber, Group, Household, Line, Name, Person, PersonId }
 import ./register { Departure, Leaver, Reason }
 import ./rows { Row }
 
@@ -15,6 +16,7 @@ pub type Change =
   | recalculate(CaseNumber)
   | leave(Reason, time.Date, List<PersonId>)
   | come_back(to: CaseNumber, first: PersonId, others: List<PersonId>)
+  | correct(PersonId, Detail)
 
 // What a `leave` or a `return` did to one of its people.
 pub type Movement = left(PersonId, Departure) | returned(PersonId, to: CaseNumber)
@@ -45,6 +47,7 @@ pub spec fn Change.new_applicant(self, is_new: Bool) -> PersonId? {
     :split(_, id, _) | :applicant(id) => id
     :open(_, person) => person.id
     :move(_, _) | :reunite(_, _) | :add(_, _) | :recalculate(_) | :leave(_, _, _) => none
+    :correct(_, _) => none
     :come_back(_, first, _) => if is_new { first } else { none }
   }
 }
@@ -71,6 +74,45 @@ pub spec fn Change.admits(self, person: Person) -> Bool {
   self is :open(_, newcomer) | :add(_, newcomer) and newcomer == person
 }
 
+// What this change makes of someone's details.
+pub spec fn Change.person_after(self, person: Person) -> Person {
+  if self is :correct(id, detail) and id == person.id { detail.given_to(person) } else { person }
+}
+
+spec fn last_correction(made: [Change], id: Text, field: Field) -> Detail? {
+  made
+    .filter_map(change => {
+      if change is :correct(named, detail) and named == id and detail.field() == field {
+        detail
+      } else {
+        none
+      }
+    })
+    .last()
+}
+
+// They keep their identifier, and each detail is the last that a `correct` gave it, or else as it
+// was.
+pub spec fn corrected(person: Person, made: [Change]) -> Person {
+  claim result.id == person.id
+  claim every field: Field {
+    field.of(result) == (last_correction(made, person.id, field) else field.of(person))
+  }
+
+  last = made.last() else return person
+  last.person_after(corrected(person, made[..made.size - 1]))
+}
+
+// Only the details differ, and not the order, the codes or the links.
+pub spec fn corrected_record(record: Household, made: [Change]) -> Household {
+  lines = record.lines.map(line => Line { ..line, person: corrected(line.person, made) })
+  Household { case_number: record.case_number, lines }
+}
+
+pub spec fn corrected_records(records: [Household], made: [Change]) -> [Household] {
+  records.map(record => corrected_record(record, made))
+}
+
 pub spec fn newcomers_in(made: [Change]) -> [Person] {
   made.filter_map(change => if change is :open(_, person) | :add(_, person) {
     person
@@ -82,6 +124,12 @@ pub spec fn newcomers_in(made: [Change]) -> [Person] {
 pub spec fn admits_nobody_unborn(made: [Change], today: time.Date) -> Bool {
   every change in made {
     if change is :open(_, newcomer) | :add(_, newcomer) { newcomer.born <= today }
+  }
+}
+
+pub spec fn makes_nobody_unborn(made: [Change], today: time.Date) -> Bool {
+  every change in made {
+    if change is :correct(_, :born(born)) { born <= today }
   }
 }
 
@@ -142,8 +190,21 @@ pub spec fn movements_in(groups: [Group], leavers: [Leaver], made: [Change]) -> 
   }
 }
 
-// Whether this very person, with these details, was on file, in the register or added by a change.
+// Whether this is someone who was on file, in the register or added, with the details that they
+// have by then.
 pub spec fn is_known_after(
+  groups: [Group],
+  leavers: [Leaver],
+  made: [Change],
+  person: Person,
+) -> Bool {
+  any first: Person {
+    was_entered(groups, leavers, made, first) and corrected(first, made) == person
+  }
+}
+
+// Whether this very person, with these details, was on file, in the register or added by a change.
+pub spec fn was_entered(
   groups: [Group],
   leavers: [Leaver],
   made: [Change],
@@ -165,6 +226,24 @@ pub spec fn lets_nobody_leave_unborn(groups: [Group], leavers: [Leaver], made: [
   }
 }
 
+// Whether there's one for each `correct`, in order, with the details that its person had just
+// before.
+pub spec fn are_corrections_in(
+  groups: [Group],
+  leavers: [Leaver],
+  made: [Change],
+  listed: [Correction],
+) -> Bool {
+  last = made.last() else return listed.size == 0
+  rest = made[..made.size - 1]
+  :correct(id, detail) = last else return are_corrections_in(groups, leavers, rest, listed)
+  listed.last() is some(correction)
+    and correction.before.id == id
+    and correction.detail == detail
+    and is_known_after(groups, leavers, rest, correction.before)
+    and are_corrections_in(groups, leavers, rest, listed[..listed.size - 1])
+}
+
 table Verb    | operands: Str {
   split       | "NEW-CASE,APPLICANT,PERSON..."
   move        | "CASE,PERSON..."
@@ -175,6 +254,7 @@ table Verb    | operands: Str {
   recalculate | "CASE"
   leave       | "REASON,DATE,PERSON..."
   come_back   | "CASE,PERSON..."
+  correct     | "PERSON,FIELD,VALUE"
 }
 
 // A case can't be named `return`.
@@ -200,6 +280,7 @@ pub fn parse(row: Row) -> Change {
       :leave(register.reason(row, 1), cells.date(row, 2), identifiers(row, 3))
     (:come_back, count) if count >= 2 =>
       :come_back(identifier(row, 1), identifier(row, 2), identifiers(row, 3))
+    (:correct, _) => correction(row)
     else => fail row.mistake("expected {verb.word()},{verb.operands}")
   }
 }
@@ -226,4 +307,31 @@ fn newcomer(row: Row) -> Person {
   born = cells.as_birth_date(row.cells[6])
     else fail row.mistake("the birth date isn't a date like 2019-03-27")
   Person { id, surname, given: name(row, 4), sex, born }
+}
+
+fn correction(row: Row) -> Change {
+  (last, expected) = (row.cells.size - 1, "Expected correct,{Verb.correct.operands}")
+  if last < 2 {
+    fail cells.mistake(row, last, "has no field after it. {expected}")
+  }
+
+  if last > 3 {
+    fail cells.mistake(row, last, "is an extra cell. {expected}")
+  }
+
+  id = identifier(row, 1)
+  field = Field.from_name(row.cells[2])
+    else fail cells.mistake(row, 2, "isn't surname, given, sex or born")
+
+  // A row comes without the empty cells at its end.
+  detail: Detail = match field {
+    :given if last == 2 => :given("")
+    _ if last == 2 => fail cells.mistake(row, 2, "has no value after it. Only given may be empty")
+    :surname => :surname(name(row, 3))
+    :given => :given(name(row, 3))
+    :sex => :sex(cells.sex(row, 3))
+    :born => :born(cells.birth_date(row, 3))
+  }
+
+  :correct(id, detail)
 }

@@ -12,6 +12,12 @@ test "each change" {
   expect parsed("leave,died,2026-12-20,P1,P2") == :leave(:died, date("2026-12-20"), ["P1", "P2"])
   expect parsed("return,C1,P1,P2") == :come_back("C1", "P1", ["P2"])
 
+  expect parsed("correct,P1,surname,Teyú") == :correct("P1", :surname("Teyú"))
+  expect parsed("correct,P1,given, Zoe\u{301} ,,") == :correct("P1", :given("Zoé"))
+  expect parsed("correct,P1,given{each("", ",", ",\u{a0},")}") == :correct("P1", :given(""))
+  expect parsed("correct,P1,sex,X") == :correct("P1", :sex(:other))
+  expect parsed("correct,P1,born,2026-12-31") == :correct("P1", :born(date("2026-12-31")))
+
   baby = Person { id: "P9", surname: "Teyú", given: "", sex: :other, born: date("2026-12-31") }
   expect parsed("open,C1,P9,Teyú,,X,2026-12-31") == :open("C1", baby)
   expect parsed("add,C1,P9,Teyú,,X,2026-12-31") == :add("C1", baby)

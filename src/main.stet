@@ -4,7 +4,7 @@ import io
 import system
 import time { Date }
 import zone
-import ./changes { admits_nobody_unborn, lets_nobody_leave_later }
+import ./changes { admits_nobody_unborn, lets_nobody_leave_later, makes_nobody_unborn }
 import ./register { Register }
 import ./report { Report }
 import ./rewrite
@@ -63,6 +63,7 @@ fn run(command: Command) {
       and records.file == done.after.file
       and left.file == done.new_register.file
       and admits_nobody_unborn(done.made, findings.today)
+      and makes_nobody_unborn(done.made, findings.today)
       and lets_nobody_leave_later(done.made, findings.today)
       and findings.covers(done)
       and findings.questions(done.before.households, done.family.ties)

@@ -81,9 +81,8 @@ fn parse(row: Row) -> Leaver {
   surname = cells.name(row, 1)
   if surname.is_empty() { fail cells.mistake(row, 0, "has no surname") }
   given = cells.name(row, 2)
-  sex = cells.as_sex(row.cells[3]) else fail cells.mistake(row, 3, "isn't F, M or X")
-  born = cells.as_birth_date(row.cells[4])
-    else fail cells.mistake(row, 4, "isn't a birth date like 2019-03-27")
+  sex = cells.sex(row, 3)
+  born = cells.birth_date(row, 4)
   departure = Departure {
     case_number: cells.identifier(row, 5),
     reason: reason(row, 6),

@@ -2,11 +2,13 @@
 import time { Date }
 import ./caseload { Caseload, times_listed }
 import ./changes {
-  Change, Movement, admits_nobody_unborn, applicant_after, departure_after, home_after,
-  is_known_after, is_named_by_a_leave, lets_nobody_leave_later, lets_nobody_leave_unborn,
-  movements_in, newcomers_in,
+  Change, Movement, admits_nobody_unborn, applicant_after, are_corrections_in, corrected,
+  corrected_records, departure_after, home_after, makes_nobody_unborn, is_known_after,
+  is_named_by_a_leave, lets_nobody_leave_later, lets_nobody_leave_unborn, movements_in,
+  newcomers_in,
 }
 import ./coding
+import ./details { Correction, Corrections }
 import ./family { Family }
 import ./records { CaseNumber, Group, Household, Person, PersonId, as_groups, max_households }
 import ./register { Leaver, Register, is_registered, times_registered }
@@ -25,15 +27,23 @@ pub type Rewrite {
   pub readonly made: ProofOnly<List<Change>>,
   pub readonly newcomers: List<Person>,
   pub readonly movements: List<Movement>,
+  pub readonly corrections: Corrections,
   pub readonly taken_out: Set<Text>,  // Those whom a `leave` of this run names.
   pub readonly after: Reading,
   pub readonly new_register: Register,
   pub readonly family: Family,
-  pub readonly kept: Set<CaseNumber>,  // The households whose records were left as they were.
+  pub readonly kept: Set<CaseNumber>,  // The households that weren't written again from the ties.
 }
   claim @newcomers == newcomers_in(@made)
   claim @movements == movements_in(as_groups(@before.households), @old_register.leavers, @made)
   claim every id: Text { @taken_out.has(id) == is_named_by_a_leave(@made, id) }
+  claim are_corrections_in(
+    as_groups(@before.households),
+    @old_register.leavers,
+    @made,
+    @corrections.rows,
+  )
+  claim every person: Person { @corrections.person(person) == corrected(person, @made) }
   claim has_everyone_once(
     as_groups(@before.households),
     @old_register.leavers,
@@ -52,10 +62,12 @@ pub type Rewrite {
   claim are_apart(as_groups(@after.households), @new_register.leavers)
   claim follows_changes(as_groups(@before.households), @made, as_groups(@after.households))
   claim repeats_no_identifier(as_groups(@after.households))
-  // An unchanged household has its old lines, and any other is written from the ties alone.
+  // An unchanged household has its old lines but for corrected details, and any other is written
+  // from the ties alone.
   claim every household in @after.households {
-    if is_unchanged(household.as_group(), @before.households, @made) {
-      @kept.has(household.case_number) and @before.households.has(household)
+    records = corrected_records(@before.households, @made)
+    if is_unchanged(household.as_group(), records, @made) {
+      @kept.has(household.case_number) and records.has(household)
     } else {
       not @kept.has(household.case_number) and coding.follows_ties(household, @family.ties)
     }
@@ -71,7 +83,8 @@ spec fn is_unchanged(group: Group, before: [Household], made: [Change]) -> Bool 
     and any record in before { group.is_same_household(record.as_group()) }
 }
 
-// Everyone who was on file, in the register or added is there once, unaltered, and nobody else is.
+// Everyone who was on file, in the register or added is there once, altered only by their
+// corrections, and nobody else is.
 spec fn has_everyone_once(
   start: [Group],
   earlier: [Leaver],
@@ -155,6 +168,7 @@ pub fn run(
   claim if succeeds { result.old_register.file == register_text }
   claim if succeeds { ties.are_ties_in(ties_text, result.family.ties) }
   claim if succeeds { admits_nobody_unborn(result.made, today) }
+  claim if succeeds { makes_nobody_unborn(result.made, today) }
   claim if succeeds { lets_nobody_leave_later(result.made, today) }
 
   before = read_records(old_file)
@@ -176,17 +190,18 @@ pub fn run(
     none => coding.record_of(group, family)
   })
 
+  spec records = corrected_records(before.households, changed.made)
   prove as_groups(meant) == changed.groups
   prove verify.has_each_case_once(before.households) and verify.has_each_case_once(meant)
   prove every at, household in meant { household.as_group() == changed.groups[at] }
   prove every household in meant {
     unchanged.has(household.case_number)
-      == is_unchanged(household.as_group(), before.households, changed.made)
+      == is_unchanged(household.as_group(), records, changed.made)
   }
 
   prove every household in meant {
     if unchanged.has(household.case_number) {
-      before.households.has(household)
+      records.has(household)
     } else {
       coding.follows_ties(household, family.ties)
     }
@@ -195,7 +210,15 @@ pub fn run(
   file = writer.encode(meant)
   others = old_register.people() + changed.newcomers
   new_register = verify.read_back_register(register.encode(changed.leavers), changed.leavers, meant)
-  after = verify.read_back(file, meant, before, others, new_register.people(), changed.recalculated)
+  after = verify.read_back(
+    file,
+    meant,
+    before,
+    others,
+    new_register.people(),
+    changed.recalculated,
+    changed.corrections,
+  )
   kept = Set.of(unchanged.keys())
   Rewrite {
     before,
@@ -203,6 +226,7 @@ pub fn run(
     made: changed.made,
     newcomers: changed.newcomers,
     movements: changed.movements,
+    corrections: changed.corrections,
     taken_out: changed.taken_out,
     after,
     new_register,
@@ -218,9 +242,11 @@ type Changed {
   leavers: List<Leaver>,
   newcomers: List<Person>,
   movements: List<Movement>,
+  corrections: Corrections,
   taken_out: Set<Text>,
   recalculated: Set<CaseNumber>,
 }
+  claim every person: Person { @corrections.person(person) == corrected(person, @made) }
   claim @newcomers == newcomers_in(@made)
   claim every id: Text { @taken_out.has(id) == is_named_by_a_leave(@made, id) }
   claim every number: CaseNumber { @recalculated.has(number) == @made.has(:recalculate(number)) }
@@ -239,7 +265,12 @@ spec fn Changed.can_be_compared_with(self, start: [Group]) -> Bool {
 fn apply_changes(start: [Group], earlier: [Leaver], text: Str, today: Date) -> Changed {
   claim if succeeds { are_changes_in(text, result.made) }
   claim if succeeds { admits_nobody_unborn(result.made, today) }
+  claim if succeeds { makes_nobody_unborn(result.made, today) }
   claim if succeeds { lets_nobody_leave_later(result.made, today) }
+  claim if succeeds {
+    are_corrections_in(start, earlier, result.made, result.corrections.rows)
+  }
+
   claim if succeeds {
     has_everyone_once(start, earlier, result.made, result.groups, result.leavers)
   }
@@ -263,7 +294,7 @@ fn apply_changes(start: [Group], earlier: [Leaver], text: Str, today: Date) -> C
     panic("reading the records and the register refuses a repeated person or case")
   }
 
-  var newcomers = List<Person>(), movements = List<Movement>()
+  var newcomers = List<Person>(), movements = List<Movement>(), corrections = Corrections()
   var taken_out = Set<Text>(), recalculated = Set<CaseNumber>()
   spec var made = List<Change>()
   {
@@ -275,6 +306,8 @@ fn apply_changes(start: [Group], earlier: [Leaver], text: Str, today: Date) -> C
 
       invariant movements == movements_in(start, earlier, made)
       invariant every id: Text { taken_out.has(id) == is_named_by_a_leave(made, id) }
+      invariant are_corrections_in(start, earlier, made, corrections.rows)
+      invariant every person: Person { corrections.person(person) == corrected(person, made) }
       invariant lets_nobody_leave_unborn(start, earlier, made)
       invariant caseload.is_outcome_of(start, earlier, made)
       invariant every group in start { caseload.began_with(group) }
@@ -283,15 +316,18 @@ fn apply_changes(start: [Group], earlier: [Leaver], text: Str, today: Date) -> C
       }
 
       change = changes.parse(row)
+      if change is :correct(id, detail) and caseload.has(id) {
+        corrections.add(Correction { line: row.line, before: caseload.person(id), detail })
+      }
+
       caseload.apply(change) catch refusal { fail row.mistake(refusal.message()) }
       spec made += [change]
       if change is :open(_, person) | :add(_, person) {
-        if person.born > today {
-          fail row.mistake("the birth date {person.born} is after this run's date, {today}")
-        }
-
+        refuse_later_birth(row, person.born, today)
         newcomers.push(person)
       }
+
+      if change is :correct(_, :born(born)) { refuse_later_birth(row, born, today) }
 
       if change is :leave(_, date, ids) {
         if date > today {
@@ -330,8 +366,15 @@ fn apply_changes(start: [Group], earlier: [Leaver], text: Str, today: Date) -> C
     leavers,
     newcomers,
     movements,
+    corrections,
     taken_out,
     recalculated,
+  }
+}
+
+fn refuse_later_birth(row: rows.Row, born: Date, today: Date) {
+  if born > today {
+    fail row.mistake("the birth date {born} is after this run's date, {today}")
   }
 }
 
@@ -378,32 +421,34 @@ fn departures_of(ids: [PersonId], caseload: Caseload) -> List<Movement> {
   movements
 }
 
-// Only the outcome counts, so a household is unchanged if the changes to it cancel out.
+// Only the outcome counts, so a household is unchanged if the changes to it cancel out. A
+// correction doesn't count as a change, but is made to the record that's returned.
 fn unchanged_households(households: [Household], changed: Changed) -> Map<CaseNumber, Household> {
-  proved require changed.can_be_compared_with(as_groups(households))
+  spec records = corrected_records(households, changed.made)
+  proved require changed.can_be_compared_with(as_groups(records))
   claim every group in changed.groups {
-    result.has(group.case_number) == is_unchanged(group, households, changed.made)
+    result.has(group.case_number) == is_unchanged(group, records, changed.made)
   }
 
   claim every group in changed.groups {
     if result.get(group.case_number) is some(record) {
-      households.has(record) and record.as_group() == group
+      records.has(record) and record.as_group() == group
     }
   }
 
   places =
     Map.of_pairs(List.filled_by(households.size, at => (copy households[at].case_number, at)))
   var unchanged = Map<CaseNumber, Household>()
-  prove every at, record in households { as_groups(households)[at] == record.as_group() }
+  prove every at, record in records { as_groups(records)[at] == record.as_group() }
   for next, group in changed.groups {
     invariant every at, other in changed.groups {
-      unchanged.has(other.case_number)
-        == (at < next and is_unchanged(other, households, changed.made))
+      unchanged.has(other.case_number) == (at < next and is_unchanged(other, records, changed.made))
     }
 
     at = places.get(group.case_number) else continue
-    if households[at].group() == group and not changed.recalculated.has(group.case_number) {
-      unchanged[group.case_number] = households[at]
+    record = changed.corrections.record(households[at])
+    if record.group() == group and not changed.recalculated.has(group.case_number) {
+      unchanged[group.case_number] = record
     }
   }
 

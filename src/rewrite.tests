@@ -439,3 +439,61 @@ test "a register that has someone leave before their birth is still accepted" {
   expect run(sample_file, "", "", sample_day, left).new_register.file == left
   expect run(sample_file, "", "return,C900,P9", sample_day, left).new_register.file == ""
 }
+
+test "a correction changes only its own columns, whatever the ties say" {
+  (row, was, now) = each(
+    ("P102,surname,Keshmiri", "Keshmi  ", "Keshmiri"),
+    ("P101,given,", "Yusuf", "     "),
+    ("P203,sex,X", "M19901201", "X19901201"),
+    ("P203,born,2027-01-07", "M19901201", "M20270107"),
+  )
+  ties_text = each(sample_ties, "", "P203,spouse,P201")
+  (first, last) = each(("", ""), ("move,C400,P102,P203", "move,C100,P102\nmove,C200,P203"))
+  done = run(sample_file, ties_text, "{first}\ncorrect,{row}\n{last}", sample_day)
+  expect done.after.file == sample_file.replace(was, now)
+}
+
+test "a household that other changes rewrite has the corrected details" {
+  expect rewritten(sample_ties, "correct,P101,sex,F\napplicant,P102")[0]
+    == "C100: P102 PA 0 0, P101 SP 5 0, P103 CH 1 0, P104 CH 1 0, P105 PI 0 0"
+}
+
+test "a leave goes by the birth date at its row, and takes the corrected details to the register" {
+  (older, younger) = ("correct,P104,born,2006-02-28\n", "correct,P104,born,2026-12-01\n")
+  leave = "leave,died,2010-01-01,P104\n"
+  expect run(sample_file, "", older + leave, sample_day).new_register.file
+    == "P104,Darwan,Nour,F,2006-02-28,C100,died,2010-01-01\n"
+  expect rewritten("", "{older}{leave}return,C100,P104\n{younger}") succeeds
+  expect rewritten("", older + younger + leave) fails Refused { line: some(3), .. }
+}
+
+test "a wrong correction is refused, with the cell at fault" {
+  expected = "Expected correct,PERSON,FIELD,VALUE"
+  no_value = "has no value after it. Only given may be empty"
+  is_error = "is a spreadsheet's error. Put in what the cell should hold"
+  (row, why) = each(
+    ("", "\"correct\" has no field after it. {expected}"),
+    ("P103", "\"P103\" has no field after it. {expected}"),
+    ("P103,given,Samir,Sam", "\"Sam\" is an extra cell. {expected}"),
+    ("p103,given,Sam", "\"p103\" isn't 1 to 10 capitals, digits or hyphens"),
+    ("P103,id,P9", "\"id\" isn't surname, given, sex or born"),
+    ("P103,surname,\u{a0}", "\"surname\" {no_value}"),
+    ("P103,sex,", "\"sex\" {no_value}"),
+    ("P103,born", "\"born\" {no_value}"),
+    ("P103,surname,#N/A", "\"#N/A\" {is_error}"),
+    ("P103,given,#REF!", "\"#REF!\" {is_error}"),
+    ("P103,surname,Nguyễn", "\"Nguyễn\" doesn't fit in 26 Latin-1 characters"),
+    ("P103,given,{"a".repeat(27)}", "\"{"a".repeat(27)}\" doesn't fit in 26 Latin-1 characters"),
+    ("P103,sex,f", "\"f\" isn't F, M or X"),
+    ("P103,born,2021-02-29", "\"2021-02-29\" isn't a birth date like 2019-03-27"),
+    ("P103,born,0000-01-01", "\"0000-01-01\" isn't a birth date like 2019-03-27"),
+    ("P103,born,2027-01-08", "the birth date 2027-01-08 is after this run's date, 2027-01-07"),
+    ("P9,given,Bo\nadd,C100,P9,Teyu,,F,2020-01-01", "P9 isn't on file"),
+    ("P402,given,Bo", "P402 has left. To bring them back, use return,CASE,P402"),
+  )
+  expect rewritten("", "leave,departed,2026-12-20,P402\ncorrect,{row}") fails Refused {
+    input: :changes,
+    line: some(2),
+    message,
+  } and message == why
+}

@@ -1,4 +1,5 @@
 // Checks new records through the old reader, and their register, before anyone is given them.
+import ./details { Corrections }
 import ./old_format { OldFormat }
 import ./records { CaseNumber, Household, Person }
 import ./register { Leaver, Register }
@@ -70,6 +71,7 @@ pub fn read_back(
   others: [Person],
   gone: [Person],
   recalculated: Set<CaseNumber>,
+  corrections: Corrections = Corrections(),
 ) -> Reading {
   claim if succeeds { result.file == old file and result.households == meant }
   claim if succeeds and has_each_case_once(before.households) and has_each_case_once(meant) {
@@ -80,7 +82,11 @@ pub fn read_back(
 
   after = Reading(file) catch e { fail Fault.refused(e) }
   if after.households != meant { fail Fault.misread }
-  if everyone(after.households, gone) != everyone(before.households, others) {
+  if not are_same_people(
+    everyone(before.households, others),
+    everyone(after.households, gone),
+    corrections,
+  ) {
     fail Fault.people_differ
   }
 
@@ -101,6 +107,15 @@ fn everyone(households: [Household], others: [Person]) -> List<Person> {
   people.extend(others)
   people.sort_by(person => person.id[..])
   people
+}
+
+fn are_same_people(before: [Person], after: [Person], corrections: Corrections) -> Bool {
+  if before.size != after.size { return false }
+  for at, person in before {
+    if corrections.person(person) != after[at] { return false }
+  }
+
+  true
 }
 
 type Block { household: read Household, bytes: [u8] }

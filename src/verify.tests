@@ -43,6 +43,31 @@ test "a person who is lost, invented or altered is caught" {
   expect check(households) fails Fault.people_differ
 }
 
+test "a detail may differ only as its last correction says" {
+  var households = sample(), corrections = Corrections()
+  for given in ["Pa", "Pat"] {
+    before = households[1].lines[2].person
+    corrections.add(details.Correction { line: 1, before, detail: :given(given) })
+  }
+
+  given = each("Patrice", "Pa", "Pat")
+  households[1].lines[2].person.given = given
+  file = writer.encode(households)
+  if given == "Pat" {
+    expect read_back(file, households, Reading(sample_file), [], [], Set(), corrections) succeeds
+  } else {
+    expect read_back(
+      file,
+      households,
+      Reading(sample_file),
+      [],
+      [],
+      Set(),
+      corrections,
+    ) fails Fault.people_differ
+  }
+}
+
 test "an unchanged household's bytes may differ only if it was to be recalculated" {
   var households = sample()
   households[3].lines[1].relationship = :unrelated
