@@ -10,7 +10,7 @@ import ./changes {
 import ./coding
 import ./details { Correction, Corrections }
 import ./family { Family }
-import ./records { CaseNumber, Group, Household, Person, PersonId, as_groups, max_households }
+import ./records { CaseNumber, Group, Household, Person, PersonId, Sex, as_groups, max_households }
 import ./register { Leaver, Register, is_registered, times_registered }
 import ./rows
 import ./ties
@@ -189,6 +189,8 @@ pub fn run(
     some(household) => copy household
     none => coding.record_of(group, family)
   })
+
+  for household in meant { refuse_broken_links(household, changed.corrections) }
 
   spec records = corrected_records(before.households, changed.made)
   prove as_groups(meant) == changed.groups
@@ -453,4 +455,29 @@ fn unchanged_households(households: [Household], changed: Changed) -> Map<CaseNu
   }
 
   unchanged
+}
+
+// A correction leaves links alone, but the old reader refuses a mother who isn't F or a father who
+// isn't M. Only the caseworker can say whether the link or the correction is wrong.
+fn refuse_broken_links(record: Household, corrections: Corrections) {
+  for line in record.lines {
+    for (link, role, sex) in [
+      (line.mother, "mother", Sex.female),
+      (line.father, "father", Sex.male),
+    ] {
+      number = link else continue
+      parent = record.lines[number - 1].person
+      if parent.sex == sex { continue }
+
+      cause = corrections.rows.last_where(
+        row => row.before.id == parent.id and row.detail is :sex(_)
+      ) else panic("the link fitted until a sex was corrected")
+      fail Refused {
+        input: :changes,
+        line: cause.line,
+        message: "\"{parent.sex.letter}\" can't be {parent.id}'s sex while {record.case_number} has them as "
+          + "{line.person.id}'s {role}. To write its links again from the ties, add recalculate,{record.case_number}",
+      }
+    }
+  }
 }

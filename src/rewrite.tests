@@ -497,3 +497,31 @@ test "a wrong correction is refused, with the cell at fault" {
     message,
   } and message == why
 }
+
+test "a corrected sex that doesn't fit a kept link is refused" {
+  (id, sex, link) = each(
+    ("P102", "M", "P103's mother"),
+    ("P102", "X", "P103's mother"),
+    ("P101", "F", "P103's father"),
+    ("P105", "X", "P101's mother"),
+  )
+  rows_text =
+    "correct,{id},sex,X\ncorrect,{id},sex,{sex}\ncorrect,{id},given,Al\ncorrect,P203,sex,F\n"
+  round_trip = each("", "move,C200,P104\nmove,C100,P104")
+  expect rewritten(sample_ties, rows_text + round_trip) fails Refused {
+    input: :changes,
+    line: some(2),
+    message,
+  }
+    and message
+      == "\"{sex}\" can't be {id}'s sex while C100 has them as {link}. "
+        + "To write its links again from the ties, add recalculate,C100"
+}
+
+test "it's accepted if the household is rewritten, or the sex is put back" {
+  (fix, again) = ("correct,P102,sex,X\n", "recalculate,C100\n")
+  expect rewritten(sample_ties, each(fix + again, again + fix))[0]
+    == "C100: P101 PA 5 0, P102 SP 0 0, P103 CH 0 1, P104 CH 0 1, P105 PR 0 0"
+  expect run(sample_file, sample_ties, "{fix}correct,P102,sex,F", sample_day).after.file
+    == sample_file
+}
