@@ -91,6 +91,13 @@ pub fn Corrections.person(self, person: Person) -> Person {
   }
 }
 
+pub fn Corrections.people(self, take people: List<Person>) -> List<Person> {
+  claim result == (old people).map(person => @person(person))
+
+  for edit person in people { person = @person(person) }
+  people
+}
+
 // Returns a record with its people corrected, and its order, codes and links as they were.
 pub fn Corrections.record(self, record: Household) -> Household {
   lines = record.lines.map(line => Line { ..line, person: @person(line.person) })

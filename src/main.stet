@@ -4,7 +4,9 @@ import io
 import system
 import time { Date }
 import zone
-import ./changes { admits_nobody_unborn, lets_nobody_leave_later, makes_nobody_unborn }
+import ./changes {
+  admits_nobody_unborn, corrected_records, lets_nobody_leave_later, makes_nobody_unborn,
+}
 import ./register { Register }
 import ./report { Report }
 import ./rewrite
@@ -66,7 +68,7 @@ fn run(command: Command) {
       and makes_nobody_unborn(done.made, findings.today)
       and lets_nobody_leave_later(done.made, findings.today)
       and findings.covers(done)
-      and findings.questions(done.before.households, done.family.ties)
+      and findings.questions(corrected_records(done.before.households, done.made), done.family.ties)
       and findings.matches_newcomers(done)
       and findings.lists_movements(done.movements)
   }

@@ -1,6 +1,6 @@
 // What the caseworker is told about the new records.
 import time { Date }
-import ./changes { Movement, is_named_by_a_leave, newcomers_in }
+import ./changes { Movement, corrected, corrected_records, is_named_by_a_leave, newcomers_in }
 import ./children { Flag, needs_flag }
 import ./coding
 import ./doubts { Difference, Disagreement }
@@ -37,10 +37,19 @@ pub spec fn Report.questions(self, before: [Household], recorded: [Tie]) -> Bool
   names_every_difference(@doubts, before, recorded)
 }
 
+// Everyone who was on file or in the register, with their details after the last row.
+spec fn earlier_people(done: Rewrite) -> [Person] {
+  earlier = people_in(done.before.households) + done.old_register.leavers.map(gone => gone.person)
+  earlier.map(person => corrected(person, done.made))
+}
+
+spec fn new_people(done: Rewrite) -> [Person] {
+  newcomers_in(done.made).map(person => corrected(person, done.made))
+}
+
 // Whether it names just the newcomers who have the name and birth date of someone before them.
 pub spec fn Report.matches_newcomers(self, done: Rewrite) -> Bool {
-  earlier = people_in(done.before.households) + done.old_register.leavers.map(gone => gone.person)
-  matches = matches_among(earlier, newcomers_in(done.made))
+  matches = matches_among(earlier_people(done), new_people(done))
   lists_every_match(@matches, matches, done.after.households, done.new_register.leavers)
 }
 
@@ -203,7 +212,7 @@ spec fn refers_to(name: Str, id: Str) -> Bool { name == id or name.ends_with(" (
 
 pub fn Report.new(done: Rewrite, today: Date) -> Report {
   claim result.today == today and result.covers(done)
-  claim result.questions(done.before.households, done.family.ties)
+  claim result.questions(corrected_records(done.before.households, done.made), done.family.ties)
   claim result.matches_newcomers(done)
   claim result.lists_movements(done.movements)
 
@@ -364,9 +373,13 @@ fn backward_lines(households: [Household], family: Family, names: Names) -> List
 }
 
 fn disagreement_lines(done: Rewrite, names: Names) -> List<Text> {
-  claim names_every_difference(result, done.before.households, done.family.ties)
+  spec records = corrected_records(done.before.households, done.made)
+  claim names_every_difference(result, records, done.family.ties)
 
-  all_found = done.before.households.flat_map(record => doubts.disagreements(record, done.family))
+  // A parent's corrected sex decides which link the ties give.
+  all_found = done.before.households.flat_map(
+    record => doubts.disagreements(done.corrections.record(record), done.family)
+  )
   all_found.map(found => disagreement_line(found, done.kept.has(found.case_number), names))
 }
 
@@ -408,14 +421,13 @@ fn birth_date_line(case_number: Text, person: Person, why: Unlikely, names: Name
 }
 
 fn match_lines(done: Rewrite, names: Names) -> List<Text> {
-  spec earlier =
-    people_in(done.before.households) + done.old_register.leavers.map(gone => gone.person)
-  spec matches = matches_among(earlier, done.newcomers)
+  spec matches = matches_among(earlier_people(done), new_people(done))
   claim lists_every_match(result, matches, done.after.households, done.new_register.leavers)
 
   on_file = done.before.households.flat_map(record => record.group().members)
+  earlier = done.corrections.people(on_file + done.old_register.people())
   (homes, departures) = (homes_by_id(done.after.households), done.new_register.departures())
-  slips.find_matches(on_file + done.old_register.people(), done.newcomers).map(found => {
+  slips.find_matches(earlier, done.corrections.people(done.newcomers)).map(found => {
     own = whereabouts(found.newcomer, homes, departures)
     firsts = whereabouts(found.first, homes, departures)
     match_line(found, own.case_number, firsts.words, names)

@@ -282,3 +282,47 @@ test "a leaver's tie to a label or another leaver is listed only when a leave na
   listed = report_on(ties_text, rows, left).omissions
   expect listed.filter_map(line => line.cut_text(": ").1).join("; ") == reasons
 }
+
+test "names and ages are those after the last row" {
+  rows = "split,C9,P302\ncorrect,P302,born,2009-01-07\ncorrect,P203,born,2009-01-08\n"
+    + "correct,P203,given,Pat\ncorrect,P105,born,1857-01-01\nleave,died,2026-12-20,P402\n"
+    + "return,C400,P402\ncorrect,P402,given,Ana"
+  report = report_on(sample_ties, rows)
+  expect report.flags == ["C200: Pat Mulenzi (P203), born 2009-01-08, has no recorded guardian"]
+  expect report.birth_dates
+    == ["C100: Maryam Oresh (P105), born 1857-01-01, would be 100 or older. Check the birth date"]
+  expect report.movements[0] == "C400: Ana Teyu (P402) died on 2026-12-20"
+}
+
+test "a correction to either of two people makes or unmakes a match" {
+  (id, surname, rest, before, shown) = each(
+    ("P103", "Darwan", "Samir,M,2012-11-30", "", "Samir Darwin (P103) in C100"),
+    ("P9", "Ruan", "Bo,M,1975-08-23", "return,C9,P9", "Bo Darwin (P9) in C9"),
+    ("Q1", "Teyu", "Al,M,1990-01-01", "open,C9,Q1,Teyu,Al,M,1990-01-01", "Al Darwin (Q1) in C9"),
+  )
+  alike = "{before}\nadd,C200,Q2,{surname},{rest}\ncorrect,{each(id, "Q2")},surname,Darwin"
+  expect report_on("", alike, bo_died).matches.is_empty()
+
+  unalike =
+    "{before}\nadd,C200,Q2,Other,{rest}\ncorrect,{id},surname,Darwin\ncorrect,Q2,surname,Darwin"
+  expect report_on("", unalike, bo_died).matches
+    == ["C200: {rest.cut(',').0} Darwin (Q2) has the same name and birth date as {shown}"]
+}
+
+test "a correction doesn't make someone a newcomer" {
+  expect report_on("", "correct,P104,given,Samir\ncorrect,P104,born,2012-11-30").matches.is_empty()
+}
+
+test "a link that a corrected sex gives or takes away is pointed out" {
+  ties_text = sample_ties + "P203,parent,P202"
+  expect report_on(ties_text, "correct,P203,sex,F").doubts == [
+    "C200: Désiré Mulenzi (P202) had nobody as mother in the old record, but the ties give P203. "
+      + "The record was kept",
+    "C200: Patrice Mulenzi (P203) was NR to P201 in the old record, but the ties give OR. "
+      + "The record was kept",
+  ]
+  expect report_on(sample_ties, "correct,P301,sex,X\nrecalculate,C300").doubts == [
+    "C300: Inès Bakoyo (P302) had P301 as mother in the old record, but the ties give nobody. "
+      + "The ties were used",
+  ]
+}
