@@ -13,6 +13,15 @@ pub fn Detail.field(self) -> Field {
   }
 }
 
+// The value, as it's typed in a CSV file.
+pub fn Detail.cell(self) -> Text {
+  match self {
+    :surname(name) | :given(name) => name
+    :sex(sex) => sex.letter
+    :born(born) => "{born}"
+  }
+}
+
 pub fn Field.of(self, person: Person) -> Detail {
   match self {
     :surname => :surname(person.surname)

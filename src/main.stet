@@ -71,6 +71,7 @@ fn run(command: Command) {
       and findings.questions(corrected_records(done.before.households, done.made), done.family.ties)
       and findings.matches_newcomers(done)
       and findings.lists_movements(done.movements)
+      and findings.lists_corrections(done.corrections.rows)
   }
 
   // Once they're saved, the run succeeds. A print to Console that fails would end the program.

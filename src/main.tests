@@ -199,10 +199,12 @@ fn counts(
   disagreements: Int,
   households: Int,
   movements: Int = 0,
+  corrections: Int? = none,
 ) -> CommandResult {
   stdout = "Children flagged: {flagged}\nTies that the records don't express: {unexpressed}\n"
     + "Disagreements to check: {disagreements}\nHouseholds changed: {households}\n"
     + "People who left or returned: {movements}\n"
+    + if corrections is some(count) { "Details corrected: {count}\n" } else { "" }
   CommandResult { stdout }
 }
 
@@ -411,5 +413,81 @@ test "a leave that's dated before the person's birth is refused" with scenarios 
       "the changes file, line 1: the date 2012-11-29 is before P103's birth date, 2012-11-30",
     )
     expect read_file("new/left.csv") is none
+  })
+}
+
+// Patrice was registered a century too early and as a relative, and Agnes's child as Baby.
+fn in_office_with_slips(changes: Str, scene: fn()) {
+  in_office_of_eight("", changes, () => {
+    file = text_of("old.dat").replace("M19901201NR", "M19201201OR")
+    write_file("old.dat", file.replace("Bakoyo".pad_end(30), "{"Bakoyo".pad_end(26)}Baby"))
+    scene()
+  })
+}
+
+fn text_of(path: Str) -> Text { read_file(path) else panic("it wasn't saved") }
+
+const next_run =
+  "write new/households.dat --left new/left.csv --ties ties.csv --date 2027-01-07 --out two"
+
+test "details are corrected, and the next run has nothing to say of it" with scenarios {
+  in_office_with_slips("correct,P203,born,2020-12-01\ncorrect,P102,surname,Keshmiri\n", () => {
+    expect run_command(changed)
+      == counts(flagged: 1, unexpressed: 1, disagreements: 1, households: 2, corrections: 2)
+    expect text_of("new/households.dat")
+      == text_of("old.dat").replace("Keshmi  ", "Keshmiri").replace("M19201201OR", "M20201201OR")
+    expect text_of("new/report.txt").ends_with(
+      "Households changed: 2\n  C100 was corrected\n  C200 was corrected\n\n"
+        + "People who left or returned: 0\n\nDetails corrected: 2\n"
+        + "  P203: born was \"1920-12-01\", now \"2020-12-01\"\n"
+        + "  P102: surname was \"Keshmi\", now \"Keshmiri\"\n"
+    )
+
+    expect run_command(next_run)
+      == counts(flagged: 1, unexpressed: 1, disagreements: 1, households: 0)
+    expect text_of("two/households.dat") == text_of("new/households.dat")
+  })
+}
+
+test "corrections go with other changes, and may cancel out" with scenarios {
+  rows = "correct,P103,sex,F\napplicant,P102\ncorrect,P201,given,Rosa\ncorrect,P201,given,Rose\n"
+    + "correct,P302,given,\n"
+  in_office_with_slips(rows, () => {
+    expect run_command(changed)
+      == counts(flagged: 0, unexpressed: 1, disagreements: 2, households: 2, corrections: 4)
+  })
+}
+
+test "the register has a corrected name, and a newcomer is matched against it" with scenarios {
+  in_office_with_slips("correct,P105,surname,Oreshi\nleave,departed,2026-12-20,P105\n", () => {
+    expect run_command(changed) == counts(
+      flagged: 0,
+      unexpressed: 2,
+      disagreements: 2,
+      households: 1,
+      movements: 1,
+      corrections: 1,
+    )
+    expect text_of("new/left.csv") == "P105,Oreshi,Maryam,F,1957-01-01,C100,departed,2026-12-20\n"
+
+    write_file("changes.csv", "open,C900,P901,Oreshi,Maryam,F,1957-01-01\n")
+    expect run_command("{next_run} --changes changes.csv")
+      == counts(flagged: 0, unexpressed: 2, disagreements: 3, households: 1)
+  })
+}
+
+test "a wrong correction is refused, and nothing is written" with scenarios {
+  (row, why) = each(
+    ("P103,birthday,2012-11-03", "\"birthday\" isn't surname, given, sex or born"),
+    ("P103,born,2027-01-08", "the birth date 2027-01-08 is after this run's date, 2027-01-07"),
+    (
+      "P301,sex,M",
+      "\"M\" can't be P301's sex while C300 has them as P302's mother. "
+        + "To write its links again from the ties, add recalculate,C300",
+    ),
+  )
+  in_office_with_slips("correct,{row}\n", () => {
+    expect run_command(changed) == refusal(1, "the changes file, line 1: {why}")
+    expect read_file("new/households.dat") is none and read_file("new/report.txt") is none
   })
 }

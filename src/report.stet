@@ -3,6 +3,7 @@ import time { Date }
 import ./changes { Movement, corrected, corrected_records, is_named_by_a_leave, newcomers_in }
 import ./children { Flag, needs_flag }
 import ./coding
+import ./details { Correction }
 import ./doubts { Difference, Disagreement }
 import ./family { Family }
 import ./omissions { Omission }
@@ -22,6 +23,7 @@ pub type Report {
   matches: List<Text>,
   households: List<Text>,
   movements: List<Text>,
+  corrections: List<Text>,
 }
 
 // Whether its flags, ties and birth dates are complete for the new records, with nothing extra.
@@ -57,6 +59,12 @@ pub spec fn Report.matches_newcomers(self, done: Rewrite) -> Bool {
 pub spec fn Report.lists_movements(self, movements: [Movement]) -> Bool {
   @movements.size == movements.size
     and every at, movement in movements { is_about_movement(@movements[at], movement) }
+}
+
+// Whether it has one line for each of these, in their order.
+pub spec fn Report.lists_corrections(self, corrections: [Correction]) -> Bool {
+  @corrections.size == corrections.size
+    and every at, correction in corrections { is_about_correction(@corrections[at], correction) }
 }
 
 // There's a line for each child who needs a flag, in whatever household, and for nobody else.
@@ -199,6 +207,15 @@ spec fn is_about_movement(line: Text, movement: Movement) -> Bool {
   }
 }
 
+spec fn is_about_correction(line: Text, correction: Correction) -> Bool {
+  opaque
+  (id, field) = (correction.before.id, correction.detail.field())
+  (was, now) = (field.of(correction.before), correction.detail)
+  was.cell() returns _
+    and now.cell() returns _
+    and line == "{id}: {field.name} was \"{was.cell()}\", now \"{now.cell()}\""
+}
+
 spec fn is_about_tie(line: Text, tie: Tie) -> Bool {
   opaque
   any who: Text, of: Text {
@@ -215,6 +232,7 @@ pub fn Report.new(done: Rewrite, today: Date) -> Report {
   claim result.questions(corrected_records(done.before.households, done.made), done.family.ties)
   claim result.matches_newcomers(done)
   claim result.lists_movements(done.movements)
+  claim result.lists_corrections(done.corrections.rows)
 
   // Someone who has left never keeps a child from being flagged.
   claim every household in done.after.households {
@@ -238,6 +256,7 @@ pub fn Report.new(done: Rewrite, today: Date) -> Report {
     matches: match_lines(done, names),
     households: household_lines(done),
     movements: done.movements.map(movement => movement_line(movement, names)),
+    corrections: done.corrections.rows.map(correction_line),
   }
 }
 
@@ -253,6 +272,7 @@ pub spec fn Report.is_shown_by(self, text: [u8]) -> Bool {
       + section("Disagreements to check", @doubts + @birth_dates + @matches)
       + section("Households changed", @households)
       + section("People who left or returned", @movements)
+      + if @corrections.size == 0 { [] } else { section("Details corrected", @corrections) }
   )
 }
 
@@ -276,14 +296,17 @@ pub fn Report.summary(self) -> Text {
   @sections().map(((title, lines)) => "{title}: {lines.size}").join("\n")
 }
 
-fn Report.sections(self) -> [(Str, List<Text>); 5] {
-  [
+fn Report.sections(self) -> List<(Str, List<Text>)> {
+  var sections: List<(Str, List<Text>)> = [
     ("Children flagged", @flags),
     ("Ties that the records don't express", @omissions),
     ("Disagreements to check", @doubts + @birth_dates + @matches),
     ("Households changed", @households),
     ("People who left or returned", @movements),
   ]
+
+  if not @corrections.is_empty() { sections.push(("Details corrected", @corrections)) }
+  sections
 }
 
 type Names { people: Map<Text, read Person>, departures: Departures }
@@ -478,10 +501,18 @@ fn match_line(found: Match, home: Text, ending: Text, names: Names) -> Text {
 fn household_lines(done: Rewrite) -> List<Text> {
   before = Set.of(done.before.households.map(household => household.case_number))
   after = Set.of(done.after.households.map(household => household.case_number))
+  altered = Set.of(done.before.households.filter_map(record => {
+    if done.corrections.record(record) == record { none } else { copy record.case_number }
+  }))
+
   var lines = List<Text>()
   for household in done.after.households {
     number = household.case_number
-    if done.kept.has(number) { continue }
+    if done.kept.has(number) {
+      if altered.has(number) { lines.push("{number} was corrected") }
+      continue
+    }
+
     members = household.lines.map(line => "{line.person.id} {line.relationship.code}").join(", ")
     lines.push("{number} {if before.has(number) { "was rewritten" } else { "is new" }}: {members}")
   }
@@ -500,4 +531,12 @@ fn movement_line(movement: Movement, names: Names) -> Text {
     :left(id, departure) => "{departure.case_number}: {names.of(id)} {departure.words()}"
     :returned(id, number) => "{number}: {names.of(id)} returned"
   }
+}
+
+fn correction_line(correction: Correction) -> Text {
+  claim is_about_correction(result, correction)
+
+  field = correction.detail.field()
+  (was, now) = (field.of(correction.before).cell(), correction.detail.cell())
+  "{correction.before.id}: {field.name} was \"{was}\", now \"{now}\""
 }

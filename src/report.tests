@@ -326,3 +326,23 @@ test "a link that a corrected sex gives or takes away is pointed out" {
       + "The ties were used",
   ]
 }
+
+test "a household that was only corrected is listed so, unless its lines end up as they were" {
+  rows = "correct,P402,sex,X\ncorrect,P302,given,Ana\nrecalculate,C300\ncorrect,P203,given,Pat\n"
+    + "correct,P203,given,Patrice\ncorrect,P201,sex,F\nleave,died,2026-12-20,P103\n"
+    + "return,C100,P103\ncorrect,P103,given,Sam"
+  expect report_on(sample_ties, rows).households
+    == ["C100 was corrected", "C300 was rewritten: P301 PA, P302 CH", "C400 was corrected"]
+}
+
+test "each correct row has a line, with what the detail was just before it" {
+  rows = "correct,P402,given,\"Bo, \"\"Al\"\"\"\ncorrect,P402,given\ncorrect,P402,sex,F\n"
+    + "add,C100,P9,Teyu,,F,0026-12-01\ncorrect,P9,born,2026-12-01\nleave,died,2026-12-20,P9"
+  lines: List<Text> = [
+    `P402: given was "", now "Bo, "Al""`,
+    `P402: given was "Bo, "Al"", now ""`,
+    `P402: sex was "F", now "F"`,
+    `P9: born was "0026-12-01", now "2026-12-01"`,
+  ]
+  expect report_on(sample_ties, rows).text().ends_with(section_text("Details corrected", lines))
+}
