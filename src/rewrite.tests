@@ -127,6 +127,21 @@ type Step =
   | recalculate(Which)
   | leave(register.Reason, List<Anyone>)
   | come_back(Which, List<Anyone>)
+  | correct(Anyone, Fix)
+
+// Newcomers begin as Same, with no given names, F and 1980-01-01. Everyone leaves on 2026-12-20.
+table Fix  | field: Str | value: Str {
+  same     | "surname"  | "Same"
+  ruan     | "surname"  | "Ruañ"
+  nameless | "given"    | ""
+  bo       | "given"    | "Bo"
+  female   | "sex"      | "F"
+  male     | "sex"      | "M"
+  other    | "sex"      | "X"
+  adult    | "born"     | "1980-01-01"
+  in_time  | "born"     | "2026-12-20"
+  too_late | "born"     | "2026-12-21"
+}
 
 // This keeps a household under the format's 99 people. caseload.tests tries that limit.
 type Steps = List<Step> where it.size <= 40
@@ -137,7 +152,8 @@ data Model {
   homes: List<Int?>,
   cases: List<ModelCase>,
   rows: Text,
-  left: List<(Person, Text)>,  // Each has the last three cells of their row.
+  left: List<(Person, Text)>,    // Each has the last three cells of their row.
+  corrections: List<Text> = [],  // These are the report's lines.
 }
 
 data ModelCase {
@@ -227,8 +243,9 @@ fn Model.try_step(edit self, step: Step) {
       @rows += "recalculate,{@cases[case].number}\n"
     }
     :leave(reason, people) => {
-      leavers =
-        Set.of(people.map(who => who % @people.size)).keys().filter(who => @homes[who] is not none)
+      leavers = Set.of(people.map(who => who % @people.size))
+        .keys()
+        .filter(who => @homes[who] is not none and @people[who].born <= samples.date("2026-12-20"))
       if leavers.is_empty() { return }
       for who in leavers {
         home = @homes[who].take() else panic("they're on file")
@@ -251,8 +268,37 @@ fn Model.try_step(edit self, step: Step) {
 
       @rows += "return,{@cases[case].number},{@ids(movers)}\n"
     }
+    :correct(anyone, fix) if @homes[anyone % @people.size] is not none =>
+      @correct(anyone % @people.size, fix)
     else => {}
   }
+}
+
+fn Model.correct(edit self, who: Int, fix: Fix) {
+  edit target = @people[who]
+  was: Text = match fix.field {
+    "surname" => replace(edit target.surname, fix.value)
+    "given" => replace(edit target.given, fix.value)
+    "sex" => replace(edit target.sex, Sex.from_name(fix.name) else panic("it's a sex")).letter
+    else => "{replace(edit target.born, samples.date(fix.value))}"
+  }
+
+  @rows += "correct,{target.id},{fix.field},{fix.value}\n"
+  @corrections.push("{target.id}: {fix.field} was \"{was}\", now \"{fix.value}\"")
+}
+
+// Counts the last people who have the name and birth date of anyone before them.
+fn Model.matches(self, newcomers: Int) -> Int {
+  keys = @people.map(who => "{who.surname},{who.given},{who.born}")
+  List.filled_by(newcomers, at => keys.size - 1 - at).count(at => keys[..at].has(keys[at]))
+}
+
+fn has_fitting_links(record: Household) -> Bool {
+  sexes = record.lines.map(line => line.person.sex)
+  record.lines.all(line => {
+    line.mother.map(number => sexes[number - 1]) is none | some(:female)
+      and line.father.map(number => sexes[number - 1]) is none | some(:male)
+  })
 }
 
 fn Model.appoint(edit self, who: Int) {
@@ -267,10 +313,16 @@ fn Model.record(self, at: Int, old_records: [Household]) -> Household {
   members = order.map(who => copy @people[who])
   if old_records.get(at) is some(record)
       and not case.is_recalculated
-      and record.lines[0].person == members[0]
+      and record.lines[0].person.id == members[0].id
       and record.lines.size == members.size
-      and record.lines.all(line => members.has(line.person)) {
-    return record
+      and record.lines.all(line => members.any(member => member.id == line.person.id)) {
+    var kept = copy record
+    for edit line in kept.lines {
+      line.person =
+        members.first_where(member => member.id == line.person.id) else panic("they stayed")
+    }
+
+    return kept
   }
 
   var lines = members.map(member => Line { person: member, relationship: :unrelated })
@@ -295,6 +347,20 @@ test "any fair changes file is accepted, and gives the bytes that a plain model 
       expected.push(model.record(case, old_records))
     }
 
+    // A sex that doesn't fit a kept link is refused until that household is recalculated.
+    for edit record in expected {
+      if has_fitting_links(record) { continue }
+      again = "recalculate,{record.case_number}"
+      expect run(file, "", model.rows, sample_day, left_file) fails Refused { message, .. }
+        and message.ends_with(again)
+
+      case =
+        model.cases.find_where(each => each.number == record.case_number) else panic("it's a case")
+      model.cases[case].is_recalculated = true
+      model.rows += "{again}\n"
+      record = model.record(case, old_records)
+    }
+
     done = run(file, "", model.rows, sample_day, left_file)
     file = done.after.file
     left_file = done.new_register.file
@@ -308,8 +374,15 @@ test "any fair changes file is accepted, and gives the bytes that a plain model 
         )
         .join("")
 
-    // All the newcomers match each other, wherever they've ended up.
-    expect Report(done, sample_day).text().count("the same name") >= done.newcomers.size - 1
+    // Newcomers match by their last details, wherever they've ended up.
+    text = Report(done, sample_day).text()
+    expect text.count("the same name") == model.matches(done.newcomers.size)
+    expect text.cut_text("Details corrected: ").1
+      == if model.corrections.is_empty() {
+        none
+      } else {
+        "{model.corrections.size}\n  {model.corrections.join("\n  ")}\n"
+      }
 
     again = run(file, sample_ties, "", sample_day, left_file)
     expect again.after.file == file and again.new_register.file == left_file

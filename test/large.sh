@@ -54,3 +54,23 @@ seq 50000 | sed 's/.*/leave,withdrew,2027-01-07,Y&/' >> return.csv
 after later --changes return.csv --out back
 cmp back/households.dat old.dat
 [ "$(grep -c . back/left.csv)" = 50000 ]
+
+# Everyone's surname and birth date are corrected, and then put back.
+corrections() {
+  tr -d '\r' < old.dat | LC_ALL=C awk -v surname="$1" -v year="$2" '
+    /^P/ {
+      row = "correct," substr($0, 4, 10)
+      print row ",surname," surname
+      print row ",born," (substr($0, 67, 4) + year) "-01-01"
+    }'
+}
+
+corrections Autre 1 > correct.csv
+after back --changes correct.csv --out corrected
+grep -qx "Details corrected: 39600" summary
+[ "$(grep -c ' was corrected$' corrected/report.txt)" = 200 ]
+[ "$(grep -ac 'Autre .*10101' corrected/households.dat)" = 19800 ]
+
+corrections Même 0 > correct.csv
+after corrected --changes correct.csv --out restored
+cmp restored/households.dat old.dat
