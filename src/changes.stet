@@ -113,6 +113,13 @@ pub spec fn corrected_records(records: [Household], made: [Change]) -> [Househol
   records.map(record => corrected_record(record, made))
 }
 
+pub spec fn corrected_group(group: Group, made: [Change]) -> Group {
+  Group {
+    case_number: group.case_number,
+    members: group.members.map(member => corrected(member, made)),
+  }
+}
+
 pub spec fn newcomers_in(made: [Change]) -> [Person] {
   made.filter_map(change => if change is :open(_, person) | :add(_, person) {
     person
@@ -213,6 +220,34 @@ pub spec fn was_entered(
   (any group in groups { group.members.has(person) })
     or (any leaver in leavers { leaver.person == person })
     or any change in made { change.admits(person) }
+}
+
+// A newcomer has the details that they were added with, if no earlier row corrected them.
+pub proof fn known_after_one_more(
+  groups: [Group],
+  leavers: [Leaver],
+  made: [Change],
+  change: Change,
+) {
+  require if change is :open(_, newcomer) | :add(_, newcomer) {
+    corrected(newcomer, made) == newcomer
+  }
+
+  claim every person: Person {
+    is_known_after(groups, leavers, made + [change], person)
+      == (change.admits(person) or any earlier: Person {
+        is_known_after(groups, leavers, made, earlier) and change.person_after(earlier) == person
+      })
+  }
+
+  prove every first: Person {
+    corrected(first, made + [change]) == change.person_after(corrected(first, made))
+  }
+
+  prove every first: Person {
+    was_entered(groups, leavers, made + [change], first)
+      == (was_entered(groups, leavers, made, first) or change.admits(first))
+  }
 }
 
 // No `leave` is dated before the birth date that one of its people has at that row.

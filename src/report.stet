@@ -399,11 +399,20 @@ fn disagreement_lines(done: Rewrite, names: Names) -> List<Text> {
   spec records = corrected_records(done.before.households, done.made)
   claim names_every_difference(result, records, done.family.ties)
 
-  // A parent's corrected sex decides which link the ties give.
-  all_found = done.before.households.flat_map(
-    record => doubts.disagreements(done.corrections.record(record), done.family)
-  )
+  all_found = done.before.households.flat_map(record => disagreements_in(record, done))
   all_found.map(found => disagreement_line(found, done.kept.has(found.case_number), names))
+}
+
+// A parent's corrected sex decides which link the ties give.
+fn disagreements_in(record: Household, done: Rewrite) -> List<Disagreement> {
+  spec now = changes.corrected_record(record, done.made)
+  claim every at, line in now.lines {
+    coding.line_follows_ties(now, at, done.family.ties) or any found in result {
+      found.case_number == now.case_number and found.person == line.person.id
+    }
+  }
+
+  doubts.disagreements(done.corrected(record), done.family)
 }
 
 fn disagreement_line(found: Disagreement, is_kept: Bool, names: Names) -> Text {
@@ -502,7 +511,7 @@ fn household_lines(done: Rewrite) -> List<Text> {
   before = Set.of(done.before.households.map(household => household.case_number))
   after = Set.of(done.after.households.map(household => household.case_number))
   altered = Set.of(done.before.households.filter_map(record => {
-    if done.corrections.record(record) == record { none } else { copy record.case_number }
+    if done.corrected(record) == record { none } else { copy record.case_number }
   }))
 
   var lines = List<Text>()

@@ -3,9 +3,9 @@ import time { Date }
 import ./caseload { Caseload, times_listed }
 import ./changes {
   Change, Movement, admits_nobody_unborn, applicant_after, are_corrections_in, corrected,
-  corrected_records, departure_after, home_after, makes_nobody_unborn, is_known_after,
-  is_named_by_a_leave, lets_nobody_leave_later, lets_nobody_leave_unborn, movements_in,
-  newcomers_in,
+  corrected_group, corrected_record, corrected_records, departure_after, home_after,
+  makes_nobody_unborn, is_known_after, is_named_by_a_leave, lets_nobody_leave_later,
+  lets_nobody_leave_unborn, movements_in, newcomers_in,
 }
 import ./coding
 import ./details { Correction, Corrections }
@@ -76,6 +76,13 @@ pub type Rewrite {
   claim every household in @after.households {
     if @kept.has(household.case_number) { verify.has_same_bytes(@before, @after, household) }
   }
+
+// Returns an old record with the details that its people have after the last row.
+pub fn Rewrite.corrected(self, record: Household) -> Household {
+  claim result == corrected_record(record, @made)
+
+  @corrections.record(record)
+}
 
 // It has the people and the applicant that it had, and no change asked for it to be recalculated.
 spec fn is_unchanged(group: Group, before: [Household], made: [Change]) -> Bool {
@@ -184,6 +191,13 @@ pub fn run(
   }
 
   family = Family(recorded)
+  spec records = corrected_records(before.households, changed.made)
+  prove every record in before.households {
+    corrected_record(record, changed.made).as_group()
+      == corrected_group(record.as_group(), changed.made)
+  }
+
+  prove as_groups(records) == start.map(group => corrected_group(group, changed.made))
   unchanged = unchanged_households(before.households, changed)
   meant = changed.groups.map(group => match unchanged.get(group.case_number) {
     some(household) => copy household
@@ -192,7 +206,6 @@ pub fn run(
 
   for household in meant { refuse_broken_links(household, changed.corrections) }
 
-  spec records = corrected_records(before.households, changed.made)
   prove as_groups(meant) == changed.groups
   prove verify.has_each_case_once(before.households) and verify.has_each_case_once(meant)
   prove every at, household in meant { household.as_group() == changed.groups[at] }
@@ -290,7 +303,9 @@ fn apply_changes(start: [Group], earlier: [Leaver], text: Str, today: Date) -> C
   claim if succeeds { are_apart(result.groups, result.leavers) }
   claim if succeeds { follows_changes(start, result.made, result.groups) }
   claim if succeeds { repeats_no_identifier(result.groups) }
-  claim if succeeds { result.can_be_compared_with(start) }
+  claim if succeeds {
+    result.can_be_compared_with(start.map(group => corrected_group(group, result.made)))
+  }
 
   var caseload = Caseload(start, earlier) catch _ {
     panic("reading the records and the register refuses a repeated person or case")
@@ -310,6 +325,16 @@ fn apply_changes(start: [Group], earlier: [Leaver], text: Str, today: Date) -> C
       invariant every id: Text { taken_out.has(id) == is_named_by_a_leave(made, id) }
       invariant are_corrections_in(start, earlier, made, corrections.rows)
       invariant every person: Person { corrections.person(person) == corrected(person, made) }
+      invariant every person: Person {
+        caseload.has(person.id) or corrected(person, made) == person
+      }
+
+      invariant every leaver in earlier {
+        caseload.knows(leaver.person)
+          or taken_out.has(leaver.person.id)
+          or caseload.home(leaver.person.id) is not none
+      }
+
       invariant lets_nobody_leave_unborn(start, earlier, made)
       invariant caseload.is_outcome_of(start, earlier, made)
       invariant every group in start { caseload.began_with(group) }
@@ -323,6 +348,7 @@ fn apply_changes(start: [Group], earlier: [Leaver], text: Str, today: Date) -> C
       }
 
       caseload.apply(change) catch refusal { fail row.mistake(refusal.message()) }
+      proof changes.known_after_one_more(start, earlier, made, change)
       spec made += [change]
       if change is :open(_, person) | :add(_, person) {
         refuse_later_birth(row, person.born, today)
@@ -360,7 +386,7 @@ fn apply_changes(start: [Group], earlier: [Leaver], text: Str, today: Date) -> C
   }
 
   leavers = caseload.leavers()
-  prove every leaver in earlier { caseload.knows(leaver.person) }
+  prove every group in start { caseload.began_with(corrected_group(group, made)) }
   Changed {
     caseload,
     made: proof_only(made),
