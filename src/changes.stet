@@ -239,15 +239,6 @@ pub proof fn known_after_one_more(
         is_known_after(groups, leavers, made, earlier) and change.person_after(earlier) == person
       })
   }
-
-  prove every first: Person {
-    corrected(first, made + [change]) == change.person_after(corrected(first, made))
-  }
-
-  prove every first: Person {
-    was_entered(groups, leavers, made + [change], first)
-      == (was_entered(groups, leavers, made, first) or change.admits(first))
-  }
 }
 
 // No `leave` is dated before the birth date that one of its people has at that row.
