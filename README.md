@@ -27,9 +27,10 @@ report ([this one](examples/report.txt)) lists:
   refused or merged
 - the households that changed
 - the people who left or returned
+- each detail that was corrected, if there's a `correct` row
 
-Ages are counted on `--date`, or else today. Next time, give it the new households.dat, the new
-left.csv and the same ties file:
+It goes by everyone's details after the last row. Ages are counted on `--date`, or else today. Next
+time, give it the new households.dat, the new left.csv and the same ties file:
 
     tmp/main write tmp/new/households.dat --left tmp/new/left.csv --ties examples/ties.csv --out tmp/next
 
@@ -71,10 +72,16 @@ It has the same form, and its rows are applied in order.
 | `recalculate,C400` | A household that hasn't changed is written again from the ties. |
 | `leave,died,2026-12-20,P401` | These people go to the register. The reason is `died`, `departed` or `withdrew`. |
 | `return,C400,P401,P402` | They come back, even after `died`, and join that case. If there's none, it's opened, and the first is its applicant. |
+| `correct,P102,surname,Keshmiri` | One detail is put right: `surname`, `given`, `sex` or `born`. An empty `given` clears the given names. |
 
-An `add` or an `open` is refused if its birth date is after the run's date, or if its surname or given
-names are one of those seven spreadsheet errors. A `leave` is refused if its date is after the run's.
-Only `return` may name someone who has left, and it may name nobody else.
+An `add`, an `open` or a `correct` is refused if its birth date is after the run's date, or if its
+surname or given names are one of those seven spreadsheet errors. A `leave` is refused if its date is
+after the run's, or before the birth date that one of its people has at that row. Only `return` may
+name someone who has left, and it may name nobody else.
+
+A `correct` changes only that field of that person's line, and the household keeps its codes and links.
+But the format has no mother who isn't F, and no father who isn't M. So a corrected sex is refused if it
+doesn't fit a link that's kept. Add `recalculate` for that case, and its links are written from the ties.
 
 ### The register
 left.csv remembers those who have left, and every run saves it, even if it's empty. It's CSV in UTF-8
@@ -99,7 +106,8 @@ PI parent-in-law, SI sibling-in-law, WD ward, OR other relative, NR no recorded 
 - other placeholder labels, such as `~father` or `~?`, which are one person like any label
 - other wrong birth dates, such as 1962 for 2026, unless they make a parent no older than their child
 - a circle of parents that's made only of labels and people who have left
-- a `leave` dated too early, even before the person's birth
+- a `leave` dated too early, unless it's before the person's birth
+- a correction that gives someone the name and birth date of another, unless one is this run's newcomer
 - a register from another run, or one that has lost rows, unless it clashes with another input
 - a wrong `--date`, which is believed
 
@@ -107,17 +115,20 @@ PI parent-in-law, SI sibling-in-law, WD ward, OR other relative, NR no recorded 
 **Proved,** from the households that the old reader gives and the rows of the CSV files, to the
 households, the register and the report that are passed on to be saved:
 - **Everyone is there once.** Each person who was on file, in the register or added is on exactly one
-  line of the records or the register, never both, with their identifier and details as they were.
-  Nobody else is, and no identifier is repeated.
+  line of the records or the register, never both, with their identifier. Each of their details is the
+  one that the last `correct` row gave it, or else is as it was. Nobody else is there, and no identifier
+  is repeated.
 - **Only a `leave` takes anyone off the file.** Each row of the register is one that it was given, or
   is for someone whom a `leave` names, and has the case that they last left, why and when. Nothing is
-  saved if a `leave` is dated after the run.
+  saved if a `leave` is dated after the run, or before the birth date that its person then has.
 - **Changes do what they say.** Each moves the people that it names and nobody else, and each
   household ends with the applicant that it had or was last given. Dates aside, a change is
   refused just when it makes no sense, as when it names someone who isn't on file, and a household
-  just when it has lost its applicant or has over 99 people.
-- **An unchanged household keeps its old lines.** It counts as unchanged just when it has the people
-  and the applicant that it had, and no row recalculates it. Every other is written from the ties.
+  just when it has lost its applicant or has over 99 people. Refusing a sex that doesn't fit a link
+  comes after that, and is only tested.
+- **An unchanged household keeps its old lines,** but for corrected details. It counts as unchanged just
+  when it has the people and the applicant that it had, and no row recalculates it. Every other is
+  written from the ties.
 - **Codes and links come from ties alone,** in those other households. Each code is the first in the
   list above that the ties bear out, except that a second spouse is OR. So someone is NR just when no
   chain of parents, spouses and siblings joins them to the applicant, and they aren't the applicant's
@@ -130,35 +141,39 @@ households, the register and the report that are passed on to be saved:
   as "The register" says. Two people whom the records give a parent in common count as stated siblings.
   A household that's written from the ties states none that they don't bear out.
 - **Nor is an old code or link.** Under its disagreements, the report names everyone whose code or
-  links in the old records aren't the ones that the ties give.
-- **No unlikely birth date passes in silence.** Nothing is saved if a newcomer is born after the run's
-  date. The report says to check the birth date of everyone in the new records who would be 100 or
-  older or not born yet, and of nobody else.
+  links in the old records aren't the ones that the ties give, going by the corrected sexes.
+- **No unlikely birth date passes in silence.** Nothing is saved if a newcomer's birth date, or a
+  corrected one, is after the run's date. The report says to check the birth date of everyone in the
+  new records who would be 100 or older or not born yet, and of nobody else.
 - **Nor does a newcomer who matches someone.** Each has one line, in the rows' order, which names their
-  first match, and no other newcomer has one. That names are compared without their capitals, spaces
-  and hidden characters is only tested.
+  first match by the corrected details, and no other newcomer has one. That names are compared without
+  their capitals, spaces and hidden characters is only tested.
 - **Nor does anyone who leaves or returns.** Each person in each such row has one line, in order, with
   the case that they then left or joined.
+- **Nor does a correction.** Each `correct` row has one line, in order, with its field, the value just
+  before that row and the new one. How those two values are spelled is only tested.
 
-Of a line in the report, what's proved is its identifiers, and its case number or kind of tie.
+Of any other line in the report, what's proved is its identifiers, and its case number or kind of tie.
 src/kinship.stet defines the codes. The main claims are on `Rewrite`, `Report.covers`,
 `Report.matches_newcomers` and main's `run`.
 
 **Checked on every run,** before anything is saved: the old reader accepts the new file and reads
 just what was meant, the register's reader does the same beside those records, nobody is lost, repeated
-or altered, and each unchanged household has its old bytes. The two writers aren't proved, so it's this
-check that carries the proofs over to the files.
+or altered except by the corrections that the report lists, and each unchanged household with no
+altered detail has its old bytes. The two writers aren't proved, so it's this check that carries the
+proofs over to the files.
 
 **Only tested:**
 - that a whole run on fair input succeeds, and the order of the cases, of the register and of a changed
   household's lines after the first, against a plain model
 - that the next run accepts the same ties, and with no changes saves both files byte for byte
-- that the new writer's bytes are the old writer's, on generated households
+- that the new writer's bytes are the old writer's, on generated households, and that a correction
+  changes only the bytes of its field
 - reading the options and files and passing each to the right place, cutting CSV into rows, turning a
   row into a change or a person in the register, refusing a wrong register, and finding today's date
 - that every refused change stops the run, and that a tie is refused if it names someone unknown, ties
   someone to themselves, respells a label or has `~unknown`
-- that a spreadsheet's error is refused, and that a birth or a `leave` on or before the run's date isn't
+- that a spreadsheet's error is refused, and that a birth or a `leave` with a fair date isn't
 - the report's names, reasons and dates, that no child is flagged twice, that each disagreement with an
   old record is real and has its own line, comparing birth dates with ties, the order of the unlikely
   birth dates, and the list of changed households
@@ -168,4 +183,5 @@ check that carries the proofs over to the files.
 - all of the Python code
 
 A million people take about 35 seconds, most of it in the old reader, and the largest process takes
-2.2 GB. Having them all leave, or all return, is no slower, and takes up to 2.5 GB.
+2.2 GB. Having them all leave, or all return, is no slower, and takes up to 2.5 GB. Correcting a
+detail of each takes as long, and 2.7 GB.
