@@ -112,8 +112,9 @@ PI parent-in-law, SI sibling-in-law, WD ward, OR other relative, NR no recorded 
 - a wrong `--date`, which is believed
 
 ## How sure it is
-**Proved,** from the households that the old reader gives and the rows of the CSV files, to the
-households, the register and the report that are passed on to be saved:
+**Proved.** The proofs begin once the inputs have been read, and end at the households, the register and
+the report that are passed on to be saved. Reading is only tested: for example, that a `correct` row is
+taken to mean the person, the field and the value that you typed.
 - **Everyone is there once.** Each person who was on file, in the register or added is on exactly one
   line of the records or the register, never both, with their identifier. Each of their details is the
   one that the last `correct` row gave it, or else is as it was. Nobody else is there, and no identifier
@@ -122,38 +123,41 @@ households, the register and the report that are passed on to be saved:
   is for someone whom a `leave` names, and has the case that they last left, why and when. Nothing is
   saved if a `leave` is dated after the run, or before the birth date that its person then has.
 - **Changes do what they say.** Each moves the people that it names and nobody else, and each
-  household ends with the applicant that it had or was last given. Dates aside, a change is
-  refused just when it makes no sense, as when it names someone who isn't on file, and a household
-  just when it has lost its applicant or has over 99 people. Refusing a sex that doesn't fit a link
-  comes after that, and is only tested.
+  household ends with the applicant that it had or was last given. A change that makes no sense is
+  refused, as when it moves someone who isn't on file. So is a household that goes on without its
+  applicant, or has over 99 people.
 - **An unchanged household keeps its old lines,** but for corrected details. It counts as unchanged just
   when it has the people and the applicant that it had, and no row recalculates it. Every other is
   written from the ties.
 - **Codes and links come from ties alone,** in those other households. Each code is the first in the
   list above that the ties bear out, except that a second spouse is OR. So someone is NR just when no
   chain of parents, spouses and siblings joins them to the applicant, and they aren't the applicant's
-  ward. A link points at the first recorded parent of that sex, and is empty only if the household
-  has none. Other names or birth dates would give the same codes and links.
-- **No child is missed.** The report flags each child, in any household, who has no adult guardian in
-  it, and flags nobody else. So a child whose guardians are all in the register is flagged.
+  ward. A link points at the household's first line that has a parent of that sex, and is empty only if
+  there's none. Other names or birth dates would give the same codes and links.
+- **No child is missed.** The report flags everyone under 18, by their recorded birth date, who has no
+  adult guardian in their household, and flags nobody else. The guardians are those whom a `guardian`
+  tie names, or if there are none, the parents. So a child whose guardians have all left is flagged.
 - **No tie is lost in silence.** Each tie in the file is either stated by the records' codes and
   links, or listed in the report, and never both. The only ones in neither are those of earlier leavers,
   as "The register" says. Two people whom the records give a parent in common count as stated siblings.
   A household that's written from the ties states none that they don't bear out.
-- **Nor is an old code or link.** Under its disagreements, the report names everyone whose code or
-  links in the old records aren't the ones that the ties give, going by the corrected sexes.
-- **No unlikely birth date passes in silence.** Nothing is saved if a newcomer's birth date, or a
-  corrected one, is after the run's date. The report says to check the birth date of everyone in the
-  new records who would be 100 or older or not born yet, and of nobody else.
-- **Nor does a newcomer who matches someone.** Each has one line, in the rows' order, which names their
-  first match by the corrected details, and no other newcomer has one. That names are compared without
-  their capitals, spaces and hidden characters is only tested.
-- **Nor does anyone who leaves or returns.** Each person in each such row has one line, in order, with
-  the case that they then left or joined.
-- **Nor does a correction.** Each `correct` row has one line, in order, with its field, the value just
-  before that row and the new one. How those two values are spelled is only tested.
+- **An old code or link that disagrees is reported.** The report names everyone whose code or links in
+  the old records aren't the ones that the ties give, going by the corrected sexes.
+- **Every unlikely birth date is reported.** The report says to check the birth date of everyone in the
+  new records who would be 100 or older or not born yet, and of nobody else. Nothing is saved if a
+  newcomer's birth date, or a corrected one, is after the run's date.
+- **Every newcomer who matches someone is reported.** Each has one line, in the rows' order, which names
+  their first match by the corrected details, and no other newcomer has one. Telling whether two names
+  are the same is only tested.
+- **Everyone who leaves or returns is reported.** Each person in each such row has one line, in order,
+  with the case that they then left or joined.
+- **Every correction is reported.** Each `correct` row has one line, in order, with its field, the value
+  just before that row and the new one. How those two values are spelled is only tested.
 
-Of any other line in the report, what's proved is its identifiers, and its case number or kind of tie.
+Corrections aside, what's proved of these lines is whom each is about, by identifier, and its case number
+or kind of tie. The rest of a line is only tested, such as the guardians that a flag lists, and the codes
+or parents that a disagreement quotes.
+
 src/kinship.stet defines the codes. The main claims are on `Rewrite`, `Report.covers`,
 `Report.matches_newcomers` and main's `run`.
 
@@ -173,7 +177,8 @@ proofs over to the files.
   row into a change or a person in the register, refusing a wrong register, and finding today's date
 - that every refused change stops the run, and that a tie is refused if it names someone unknown, ties
   someone to themselves, respells a label or has `~unknown`
-- that a spreadsheet's error is refused, and that a birth or a `leave` with a fair date isn't
+- that a spreadsheet's error is refused, as is a corrected sex that doesn't fit a kept link, and that a
+  birth or a `leave` with a fair date isn't
 - the report's names, reasons and dates, that no child is flagged twice, that each disagreement with an
   old record is real and has its own line, comparing birth dates with ties, the order of the unlikely
   birth dates, and the list of changed households
