@@ -208,11 +208,8 @@ fn counts(
   CommandResult { stdout }
 }
 
-fn saved_disagreements() -> List<Text> {
-  text = read_file("new/report.txt") else panic("it wasn't saved")
-  section = text.split_text("\n\n").first_where(part => part.starts_with("Disagreements"))
-    else panic("it has no such section")
-  section.lines()[1..].map(line => copy line.trim())
+fn saved_section(title: Str) -> List<Text> {
+  samples.findings_under(title, text_of("new/report.txt"))
 }
 
 test "a newcomer who would be 100 or older is pointed out" with scenarios {
@@ -220,7 +217,7 @@ test "a newcomer who would be 100 or older is pointed out" with scenarios {
   in_small_office("", rows, () => {
     expect run_command(changed)
       == counts(flagged: 0, unexpressed: 0, disagreements: 2, households: 2)
-    expect saved_disagreements() == [
+    expect saved_section("Disagreements") == [
       "C200: Amal Darwan (P106), born 0026-12-01, would be 100 or older. Check the birth date",
       "C300: Maryam Oresh (P301), born 1927-01-07, would be 100 or older. Check the birth date",
     ]
@@ -242,7 +239,7 @@ test "an unlikely birth date on file is pointed out and kept, and namesakes on f
     write_file("old.dat", file)
     expect run_command(changed)
       == counts(flagged: 1, unexpressed: 0, disagreements: 2, households: 0)
-    expect saved_disagreements() == [
+    expect saved_section("Disagreements") == [
       "C300: Bo Ruan (P301), born 1900-01-01, would be 100 or older. Check the birth date",
       "C300: Ana Ruan (P302), born 2062-12-01, wouldn't be born yet. Check the birth date",
     ]
@@ -256,7 +253,7 @@ test "a newcomer who may have been entered twice is pointed out, and not merged"
   in_small_office("", rows, () => {
     expect run_command(changed)
       == counts(flagged: 1, unexpressed: 0, disagreements: 3, households: 2)
-    expect saved_disagreements() == [
+    expect saved_section("Disagreements") == [
       "C200: samir DAR WAN (P999) has the same name and birth date as Samir Darwan (P103) in C100",
       "C300: Bo Ruan (P302) has the same name and birth date as Bo Ruan (P301) in C300",
       "C300: Bo Ruan (P303) has the same name and birth date as Bo Ruan (P301) in C300",
@@ -489,5 +486,54 @@ test "a wrong correction is refused, and nothing is written" with scenarios {
   in_office_with_slips("correct,{row}\n", () => {
     expect run_command(changed) == refusal(1, "the changes file, line 1: {why}")
     expect read_file("new/households.dat") is none and read_file("new/report.txt") is none
+  })
+}
+
+// C700 has three sisters, and these are the ties that are drafted for them.
+fn in_office_with_sisters(more_ties: Str, changes: Str, scene: fn()) {
+  ties = "P301,parent,P302\nP702,sibling,P701\nP703,sibling,P701\n{more_ties}"
+  in_small_office(ties, changes, () => {
+    write_file("old.dat", as_file([
+      "HC100      03",
+      "P01P101      Darwan                    Yusuf                     M19810314PA0000",
+      "P02P102      Keshmi                    Leila                     F19840702SP0000",
+      "P03P103      Darwan                    Samir                     M20121130CH0201",
+      "HC200      01",
+      "P01P203      Mulenzi                   Patrice                   M19901201PA0000",
+      "HC300      02",
+      "P01P301      Mulenzi                   Agnes                     F19960417PA0000",
+      "P02P302      Bakoyo                    Ines                      F20210605CH0100",
+      "HC700      03",
+      "P01P701      Aro                       Ana                       F19900105PA0000",
+      "P02P702      Aro                       Bea                       F19920206SB0000",
+      "P03P703      Aro                       Cia                       F19940307SB0000",
+      "T0000004000000009",
+    ]))
+    scene()
+  })
+}
+
+test "a child who departs alone is flagged, by that run only" with scenarios {
+  rows = ["P103", "P302", "P301"].map(id => "leave,departed,2027-01-02,{id}\n").join("")
+  in_office_with_sisters("", rows, () => {
+    expect run_command(changed)
+      == counts(flagged: 1, unexpressed: 3, disagreements: 0, households: 2, movements: 3)
+    expect saved_section("Children flagged") == [
+      "C100: Samir Darwan (P103), born 2012-11-30, departed on 2027-01-02 without an adult guardian",
+    ]
+    expect run_command(next_run)
+      == counts(flagged: 0, unexpressed: 2, disagreements: 0, households: 0)
+  })
+}
+
+test "so is one who withdraws on another day than her mother, but not one who dies" with scenarios {
+  rows = "leave,died,2026-12-20,P103\nleave,withdrew,2026-12-20,P301\n"
+    + "leave,withdrew,2027-01-02,P302\n"
+  in_office_with_sisters("", rows, () => {
+    expect run_command(changed)
+      == counts(flagged: 1, unexpressed: 3, disagreements: 0, households: 2, movements: 3)
+    expect saved_section("Children flagged") == [
+      "C300: Ines Bakoyo (P302), born 2021-06-05, withdrew on 2027-01-02 without an adult guardian",
+    ]
   })
 }

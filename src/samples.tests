@@ -40,3 +40,10 @@ pub fn summary(household: Household) -> Text {
     )
     .join(", ")
 }
+
+// Returns the findings under one of a report's titles.
+pub fn findings_under(title: Str, report: Str) -> List<Text> {
+  section = report.split_text("\n\n").first_where(part => part.starts_with(title))
+    else panic("it has no such section")
+  section.lines()[1..].map(line => copy line.trim())
+}
