@@ -1,6 +1,8 @@
 import unicode
 import ./old_format { OldFormat }
-import ./samples { DrawnTie, sample_changes, sample_day, sample_file, sample_report, sample_ties }
+import ./samples {
+  DrawnTie, findings_under, sample_changes, sample_day, sample_file, sample_report, sample_ties,
+}
 
 fn report_on(ties_text: Str, changes_text: Str, left: Str = "") -> Report {
   Report(rewrite.run(sample_file, ties_text, changes_text, sample_day, left), sample_day)
@@ -126,7 +128,7 @@ test "a parent tie is doubted just if it leads to someone who is no younger" (
   })
 
   report = report_on(
-    sample_ties + recorded.map(tie => "{tie.who},{tie.kind.name},{tie.of}").join("\n"),
+    with_sample_ties(recorded),
     born.map((id, year) => "add,C400,{id},Same,,F,{year}-01-01").join("\n"),
   )
   expect report.doubts.map(line => line.cut(',').0.replace("Same (", "").replace(")", ""))
@@ -345,4 +347,83 @@ test "each correct row has a line, with what the detail was just before it" {
     `P9: born was "0026-12-01", now "2026-12-01"`,
   ]
   expect report_on(sample_ties, rows).text().ends_with(section_text("Details corrected", lines))
+}
+
+data Going { reason: register.Reason, is_recent: Bool }
+
+fn Going.date(self) -> Str {
+  if @is_recent { "2027-01-02" } else { "2026-12-20" }
+}
+
+// The adults turn 18 on the run's date, so they were children on any day that they left.
+data Client { is_child: Bool, left_earlier: Going? }
+
+fn Client.born(self) -> Str {
+  if @is_child { "2009-01-08" } else { "2009-01-07" }
+}
+
+// Returns the rows that add P0 to P5 to this case, and a register for those who left earlier.
+fn enter(clients: [Client; 6], case_number: Str) -> (Text, Text) {
+  var rows = "", left = ""
+  for who, client in clients {
+    details = "P{who},Same,,F,{client.born()}"
+    match client.left_earlier {
+      some(going) => left += "{details},C900,{going.reason.name},{going.date()}\n"
+      none => rows += "add,{case_number},{details}\n"
+    }
+  }
+
+  (rows, left)
+}
+
+fn with_sample_ties(recorded: [Tie]) -> Text {
+  sample_ties + recorded.map(tie => "{tie.who},{tie.kind.name},{tie.of}").join("\n")
+}
+
+// The first two are a guardian and a ward, or if the third is false, a parent and a child.
+type Care = (samples.Someone, samples.Someone, Bool)
+
+test "a leaver is flagged just if they're a child who went in this run without an adult guardian" (
+  clients: [Client; 6],
+  cares: [Care; 10],
+  trips: [(samples.Someone, Going); 8],
+) {
+  recorded = samples.drawn_ties(cares.map(((who, of, is_appointed)) => {
+    DrawnTie { who, kind: if is_appointed { :guardian } else { :parent }, of }
+  }))
+
+  // A trip takes someone off the file, or brings them back to C200.
+  (arrivals, left) = enter(clients, "C100")
+  var rows = arrivals, gone = clients.map(client => client.left_earlier)
+  var homes = clients.map(_ => "C100"), new_rows = List<Int>()
+  for (who, going) in trips {
+    if gone[who].take() is none {
+      rows += "leave,{going.reason.name},{going.date()},P{who}\n"
+      gone[who] = going
+      new_rows.push(who)
+    } else {
+      rows += "return,C200,P{who}\n"
+      homes[who] = "C200"
+      new_rows.retain(other => other != who)
+    }
+  }
+
+  report = report_on(with_sample_ties(recorded), rows, left)
+  var expected = copy report.flags
+  for who in new_rows {
+    going = gone[who] else panic("they have a row")
+    if not clients[who].is_child or going.reason is :died { continue }
+    is_ward = recorded.any(tie => tie.kind is :guardian and tie.of == "P{who}")
+    is_accompanied = cares.any(((other, of, is_appointed)) => {
+      of == who and is_appointed == is_ward and not clients[other].is_child and gone[other] == going
+    })
+
+    if is_accompanied { continue }
+    expected.push(
+      "{homes[who]}: Same (P{who}), born 2009-01-08, {going.reason.name} on {going.date()} "
+        + "without an adult guardian"
+    )
+  }
+
+  expect findings_under("Children flagged", report.text()) == expected
 }
