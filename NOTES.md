@@ -12,7 +12,8 @@
    `correct` row gave it, or else is as it was. Only a `leave` that names them takes anyone off the file.
 2. Nobody is made a relative because of a shared surname. Codes and links come from ties alone.
 3. A child who is separated from every recorded guardian is flagged. Someone who has left never keeps
-   a child from being flagged.
+   a child on file from being flagged. A child who departs or withdraws without an adult recorded
+   guardian is flagged by that run, and no other leaver is.
 4. A household that didn't change has the very bytes that the old writer gave it. In one that was only
    corrected, only the corrected fields differ.
 5. A mother or father link points at that person's own parent, however the lines were renumbered.
@@ -61,6 +62,8 @@
   dropped, and reported.
 - A child is also flagged if no guardian is recorded, or if the only ones with them are children.
   Every household is checked, changed or not.
+- Leavers are flagged by their rows in the new register, and in its order, after the children on file.
+  So a `leave` that a later `return` undoes counts neither for the child nor for a guardian.
 - People with a recorded parent in common are siblings. A sibling's sibling, or a parent's spouse, is
   only OR. A guardian tie makes nobody kin.
 - Of two spouses, mothers or fathers in a household, the one on the earlier line gets the code or the

@@ -3,7 +3,7 @@ import time { Date }
 import ./family { Family }
 import ./kinship { says }
 import ./records { CaseNumber, Group, Person }
-import ./register { Leaver, is_registered }
+import ./register { Leaver, Reason, is_registered }
 import ./ties { Tie }
 
 const adult_age = 18
@@ -120,4 +120,72 @@ pub fn flags_in(group: Group, family: Family, today: Date) -> List<Flag> {
   }
 
   group.members.filter_map(person => flag_for(person, group, family, today))
+}
+
+// Whether this is a child who departed or withdrew, and no adult guardian did so on the same day.
+pub spec fn went_alone(leaver: Leaver, leavers: [Leaver], recorded: [Tie], today: Date) -> Bool {
+  (person, departure) = (leaver.person, leaver.departure)
+  is_under_18(person, today)
+    and departure.reason is :departed | :withdrew
+    and not any other in leavers {
+      is_guardian(recorded, other.person.id, person.id)
+        and not is_under_18(other.person, today)
+        and other.departure.reason == departure.reason
+        and other.departure.date == departure.date
+    }
+}
+
+// Returns the children who went alone, of those leavers who are in `taken_out`.
+pub fn lone_leavers(
+  leavers: [Leaver],
+  taken_out: Set<Text>,
+  family: Family,
+  today: Date,
+) -> List<Leaver> {
+  claim result == leavers.filter(
+    leaver => taken_out.has(leaver.person.id) and went_alone(leaver, leavers, family.ties, today)
+  )
+
+  adults = adults_journeys(leavers, today)
+  leavers.filter(
+    leaver => taken_out.has(leaver.person.id) and is_lone(leaver, adults, family, today)
+  )
+}
+
+// Who left, why and when.
+type Journeys = Set<(Text, Reason, Date)>
+
+fn is_lone(leaver: Leaver, adults: Journeys, family: Family, today: Date) -> Bool {
+  claim every leavers: [Leaver] {
+    if are_adults_journeys(adults, leavers, today) {
+      result == went_alone(leaver, leavers, family.ties, today)
+    }
+  }
+
+  Leaver { person, departure } = leaver
+  if departure.reason is :died or not is_child(person, today) { return false }
+  guardians = guardians_of(person.id, family)
+  not guardians.any(guardian => adults.has((guardian, departure.reason, departure.date)))
+}
+
+spec fn are_adults_journeys(journeys: Journeys, leavers: [Leaver], today: Date) -> Bool {
+  every id: Text, reason: Reason, date: Date {
+    journeys.has((id, reason, date)) == any leaver in leavers {
+      leaver.person.id == id
+        and not is_under_18(leaver.person, today)
+        and leaver.departure.reason == reason
+        and leaver.departure.date == date
+    }
+  }
+}
+
+fn adults_journeys(leavers: [Leaver], today: Date) -> Journeys {
+  claim are_adults_journeys(result, leavers, today)
+
+  var journeys: Journeys = Set()
+  for Leaver { person, departure } in leavers {
+    if not is_child(person, today) { journeys.add((person.id, departure.reason, departure.date)) }
+  }
+
+  journeys
 }

@@ -1,7 +1,7 @@
 // What the caseworker is told about the new records.
 import time { Date }
 import ./changes { Movement, corrected, corrected_records, is_named_by_a_leave, newcomers_in }
-import ./children { Flag, needs_flag }
+import ./children { Flag, needs_flag, went_alone }
 import ./coding
 import ./details { Correction }
 import ./doubts { Difference, Disagreement }
@@ -17,6 +17,7 @@ import ./ties { Tie }
 pub type Report {
   pub readonly today: Date,
   flags: List<Text>,
+  lone_leavers: List<Text>,
   omissions: List<Text>,
   doubts: List<Text>,
   birth_dates: List<Text>,
@@ -30,6 +31,7 @@ pub type Report {
 pub spec fn Report.covers(self, done: Rewrite) -> Bool {
   households = done.after.households
   flags_every_child(@flags, households, done.family.ties, @today)
+    and flags_every_lone_leaver(@lone_leavers, done, @today)
     and lists_every_tie(@omissions, done)
     and lists_every_unlikely_birth_date(@birth_dates, households, @today)
 }
@@ -91,6 +93,18 @@ spec fn flags_every_child(
           and is_about_child(line, group.case_number, person.id)
       }
     }
+  }
+}
+
+// There's one line for each child who went alone by a `leave` of this run, in the register's order.
+spec fn flags_every_lone_leaver(lines: [Text], done: Rewrite, today: Date) -> Bool {
+  leavers = done.new_register.leavers
+  alone = leavers.filter(
+    leaver => is_named_by_a_leave(done.made, leaver.person.id)
+      and went_alone(leaver, leavers, done.family.ties, today)
+  )
+  lines.size == alone.size and every at, leaver in alone {
+    is_about_child(lines[at], leaver.departure.case_number, leaver.person.id)
   }
 }
 
@@ -234,7 +248,7 @@ pub fn Report.new(done: Rewrite, today: Date) -> Report {
   claim result.lists_movements(done.movements)
   claim result.lists_corrections(done.corrections.rows)
 
-  // Someone who has left never keeps a child from being flagged.
+  // Someone who has left never keeps a child on file from being flagged.
   claim every household in done.after.households {
     every child in household.as_group().members {
       if children.has_lost_every_guardian(
@@ -250,6 +264,7 @@ pub fn Report.new(done: Rewrite, today: Date) -> Report {
   Report {
     today,
     flags: flag_lines(households, done.family, today, names),
+    lone_leavers: lone_leaver_lines(done, today, names),
     omissions: omission_lines(done, names),
     doubts: disagreement_lines(done, names) + backward_lines(households, done.family, names),
     birth_dates: birth_date_lines(households, today, names),
@@ -267,7 +282,7 @@ spec fn section(title: Str, lines: [Text]) -> [u8] {
 // Whether this text ends with every finding, each on its own line and under its own title.
 pub spec fn Report.is_shown_by(self, text: [u8]) -> Bool {
   text.ends_with(
-    section("Children flagged", @flags)
+    section("Children flagged", @flags + @lone_leavers)
       + section("Ties that the records don't express", @omissions)
       + section("Disagreements to check", @doubts + @birth_dates + @matches)
       + section("Households changed", @households)
@@ -298,7 +313,7 @@ pub fn Report.summary(self) -> Text {
 
 fn Report.sections(self) -> List<(Str, List<Text>)> {
   var sections: List<(Str, List<Text>)> = [
-    ("Children flagged", @flags),
+    ("Children flagged", @flags + @lone_leavers),
     ("Ties that the records don't express", @omissions),
     ("Disagreements to check", @doubts + @birth_dates + @matches),
     ("Households changed", @households),
@@ -352,6 +367,21 @@ fn flag_line(flag: Flag, names: Names) -> Text {
   }
 
   "{flag.case_number}: {names.of(flag.child.id)}, born {flag.child.born}, {concern}"
+}
+
+fn lone_leaver_lines(done: Rewrite, today: Date, names: Names) -> List<Text> {
+  claim flags_every_lone_leaver(result, done, today)
+
+  alone = children.lone_leavers(done.new_register.leavers, done.taken_out, done.family, today)
+  alone.map(leaver => lone_leaver_line(leaver, names))
+}
+
+fn lone_leaver_line(leaver: Leaver, names: Names) -> Text {
+  claim is_about_child(result, leaver.departure.case_number, leaver.person.id)
+
+  Leaver { person, departure } = leaver
+  concern = "{departure.words()} without an adult guardian"
+  "{departure.case_number}: {names.of(person.id)}, born {person.born}, {concern}"
 }
 
 fn omission_lines(done: Rewrite, names: Names) -> List<Text> {
