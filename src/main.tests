@@ -537,3 +537,13 @@ test "so is one who withdraws on another day than her mother, but not one who di
     ]
   })
 }
+
+test "a run has to be given the register or told that there's none, and not both" with scenarios {
+  options = each("", "--left new/left.csv --first-run")
+  in_office_with_sisters("", "leave,died,2026-01-01,P203\n", () => {
+    expect run_command(changed).exit_code == 0
+    expect run_command("write new/households.dat --ties ties.csv --out two {options}")
+      == refusal(2, "give either --left FILE or, if nobody left earlier, --first-run (see --help)")
+    expect read_file("two/report.txt") is none and read_file("two/left.csv") is none
+  })
+}
