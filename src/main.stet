@@ -19,11 +19,12 @@ type Command =
   | ties(records: cli.File)          // print the ties that the records state, to start a ties file
 
 data Write {
-  ties: cli.File,  // the family ties, with rows such as P1,parent,P2
+  ties: cli.File,      // the family ties, with rows such as P1,parent,P2
   changes: cli.File?,  // the changes to make, with rows such as split,C2,P1
-  left: cli.File?,  // the left.csv that was saved with these records. Without it, nobody has left
-  out: cli.File,  // a new folder, for households.dat, left.csv and report.txt
-  date: Date?,  // the day on which ages are counted, if not today
+  left: cli.File?,     // the left.csv that was saved with these records
+  first_run: Bool,     // in place of --left, says that nobody left earlier
+  out: cli.File,       // a new folder, for households.dat, left.csv and report.txt
+  date: Date?,         // the day on which ages are counted, if not today
 }
 
 Command is cli.Cli
@@ -88,6 +89,14 @@ fn run(command: Command) {
 
 fn write(records: cli.File, options: Write) {
   claim before save(_, _, _, findings) { options.date is none or options.date == findings.today }
+
+  // A run goes by the register that it was given, unless it was told that there's none.
+  claim before rewrite.run(_, _, _, _, register) {
+    match options.left {
+      some(file) => read_text(file) returned register
+      none => options.first_run and register == ""
+    }
+  }
 
   today = options.date else local_date()
   old_file = read_bytes(records)
