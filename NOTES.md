@@ -28,6 +28,7 @@
 10. The next run accepts the records and the register that this one saved, with the same ties, and with
     no changes saves both byte for byte.
 11. No detail is corrected without a line in the report.
+12. No run goes without the register, unless it's told that nobody left earlier.
 
 ## Other rules
 - A child is anyone under 18 on the run's date, married or not. Someone born on 29 February turns 18,

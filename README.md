@@ -13,7 +13,7 @@ families here are invented.
 It needs Python 3.11 or later and a C compiler to build. Keep tmp/main.foreign beside the program.
 
     stet build
-    tmp/main write examples/households.dat --ties examples/ties.csv \
+    tmp/main write examples/households.dat --first-run --ties examples/ties.csv \
       --changes examples/changes.csv --date 2027-01-07 --out tmp/new
 
 That makes a new folder, which only you can read, with households.dat, left.csv and report.txt. The
@@ -34,9 +34,9 @@ time, give it the new households.dat, the new left.csv and the same ties file:
 
     tmp/main write tmp/new/households.dat --left tmp/new/left.csv --ties examples/ties.csv --out tmp/next
 
-**Don't forget `--left`.** Without it, the run takes it that nobody left earlier, and its left.csv
-leaves them out. They then can't return, newcomers aren't matched against them, and their identifiers
-can be given to others. The run is refused only if a tie or a change still names one of them.
+`write` needs either `--left FILE` or `--first-run`, and refuses both together. **`--first-run` says that
+nobody left earlier, and is believed,** unless a tie or a change still names one of them. If it's wrong,
+the new left.csv leaves them out, so they can't return and their identifiers can be given to others.
 
 To start a ties file, print the ties that the old records state, and then settle each line that's
 marked CHECK:

@@ -26,6 +26,8 @@ data Write {
   out: cli.File,       // a new folder, for households.dat, left.csv and report.txt
   date: Date?,         // the day on which ages are counted, if not today
 }
+  where first_run == (left is none),
+    "give either --left FILE or, if nobody left earlier, --first-run"
 
 Command is cli.Cli
 

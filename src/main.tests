@@ -7,9 +7,13 @@ import unix
 import ./old_format { OldFormat }
 import ./samples { sample_changes, sample_day, sample_file, sample_report, sample_ties, summary }
 
-const unchanged = "write old.dat --ties ties.csv --date 2027-01-07 --out new"
+const unchanged = "write old.dat --first-run --ties ties.csv --date 2027-01-07 --out new"
 const changed = "{unchanged} --changes changes.csv"
 const bo_withdrew = "P9,Ruan,Bo,M,1975-08-23,C900,withdrew,2026-12-20\n"
+
+fn with_register(command: Str, path: Str) -> Text {
+  command.replace("--first-run", "--left {path}")
+}
 
 fn in_office(scene: fn()) { in_office_with([], scene) }
 
@@ -46,8 +50,9 @@ test "with no date, ages are counted on the office's own day" with scenarios {
   (time_zone, today, flagged) = each(("UTC", "2027-03-01", 0), ("HST10", "2027-02-28", 1))
   in_office_with(["TZ={time_zone}"], () => {
     write_file("changes.csv", "open,C9,P9,Teyu,Bo,M,2009-03-01")
-    expect run_command("write old.dat --ties ties.csv --changes changes.csv --out new").exit_code
-      == 0
+    expect run_command(
+      "write old.dat --first-run --ties ties.csv --changes changes.csv --out new"
+    ).exit_code == 0
 
     text = read_file("new/report.txt") else panic("it wasn't saved")
     expect text.starts_with("Household records of {today},")
@@ -77,7 +82,7 @@ test "bad input is refused, and nothing is written" with scenarios {
     expect run_command(unchanged) == refusal(1, "the records file, line 1: the trailer is missing")
     expect run_command("ties old.dat")
       == refusal(1, "the records file, line 1: the trailer is missing")
-    expect run_command("write old.dat --out new").exit_code == 2
+    expect run_command("write old.dat --first-run --out new").exit_code == 2
     expect run_command("{unchanged} --changes x") == refusal(2, "\"x\": no such file or folder")
     expect read_file_bytes("new/households.dat") is none
   })
@@ -299,8 +304,8 @@ test "the register is carried over, and ties may name those in it" with scenario
     write_file("left.csv", bo_withdrew)
     write_file("ties.csv", "{sample_ties}P9,spouse,P301\n")
     expect run_command(unchanged).exit_code == 1
-    expect run_command("{unchanged} --left x") == refusal(2, "\"x\": no such file or folder")
-    expect run_command("{unchanged} --left left.csv").exit_code == 0
+    expect run_command(with_register(unchanged, "x")) == refusal(2, "\"x\": no such file or folder")
+    expect run_command(with_register(unchanged, "left.csv")).exit_code == 0
     expect read_file("new/left.csv") == bo_withdrew
     expect read_file_bytes("new/households.dat") == sample_file
   })
@@ -343,7 +348,7 @@ test "a wrong register, or a newcomer that doesn't go with it, is refused" with 
   )
   in_office_of_eight("", changes, () => {
     write_file("left.csv", left)
-    expect run_command("{changed} --left left.csv") == refusal(1, why)
+    expect run_command(with_register(changed, "left.csv")) == refusal(1, why)
     expect read_file_bytes("new/households.dat") is none and read_file("new/left.csv") is none
   })
 }

@@ -5,7 +5,8 @@ top=$(dirname "$0")/..
 
 check() {
   PYTHONPATH=$top/legacy python3 -B "$top/test/large_office.py" "$1" "$2"
-  "$PROGRAM" write old.dat --ties ties.csv --changes changes.csv --date 2027-01-07 --out "new$2" > summary
+  "$PROGRAM" write old.dat --first-run --ties ties.csv --changes changes.csv --date 2027-01-07 \
+    --out "new$2" > summary
   cmp "new$2/households.dat" expected.dat
   grep -qx "Children flagged: $(($1 / 2))" summary
   grep -qx "Ties that the records don't express: $1" summary
@@ -20,7 +21,8 @@ check 200 99
 
 # Each newcomer has the name and birth date of every child on file, and of all the other newcomers.
 seq 50000 | sed 's/.*/open,X&,Y&,MÊME,child,M,2020-01-01/' > twins.csv
-"$PROGRAM" write old.dat --ties ties.csv --changes twins.csv --date 2027-01-07 --out twins > summary
+"$PROGRAM" write old.dat --first-run --ties ties.csv --changes twins.csv --date 2027-01-07 \
+  --out twins > summary
 grep -qx "Disagreements to check: 50000" summary
 [ "$(grep -c 'same name and birth date as Child Même (K0-0) in C0$' twins/report.txt)" = 50000 ]
 

@@ -4,7 +4,7 @@ set -e
 top=$(dirname "$0")/..
 examples=$top/examples
 
-"$PROGRAM" write "$examples/households.dat" --ties "$examples/ties.csv" \
+"$PROGRAM" write "$examples/households.dat" --first-run --ties "$examples/ties.csv" \
   --changes "$examples/changes.csv" --date 2027-01-07 --out new
 cmp new/report.txt "$examples/report.txt"
 
@@ -19,5 +19,5 @@ for name in os.listdir("new"):
     assert os.stat(f"new/{name}").st_mode & 0o077 == 0, f"others can read {name}"
 END
 
-"$PROGRAM" write "$examples/households.dat" --ties "$examples/ties.csv" --out same
+"$PROGRAM" write "$examples/households.dat" --first-run --ties "$examples/ties.csv" --out same
 cmp same/households.dat "$examples/households.dat"
