@@ -552,3 +552,16 @@ test "a run has to be given the register or told that there's none, and not both
     expect read_file("two/report.txt") is none and read_file("two/left.csv") is none
   })
 }
+
+test "a tie that makes a child a guardian is questioned, and not refused" with scenarios {
+  in_office_with_sisters("P103,guardian,P203\nP302,guardian,~aunt of P302\n", "", () => {
+    expect run_command(unchanged)
+      == counts(flagged: 0, unexpressed: 2, disagreements: 2, households: 0)
+    expect saved_section("Disagreements") == [
+      "C100: Samir Darwan (P103), born 2012-11-30, is a child but is guardian of "
+        + "Patrice Mulenzi (P203). Check the tie",
+      "C300: Ines Bakoyo (P302), born 2021-06-05, is a child but is guardian of "
+        + "~aunt of P302. Check the tie",
+    ]
+  })
+}
