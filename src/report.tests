@@ -2,6 +2,7 @@ import unicode
 import ./old_format { OldFormat }
 import ./samples {
   DrawnTie, findings_under, sample_changes, sample_day, sample_file, sample_report, sample_ties,
+  ties_from,
 }
 
 fn report_on(ties_text: Str, changes_text: Str, left: Str = "") -> Report {
@@ -426,4 +427,30 @@ test "a leaver is flagged just if they're a child who went in this run without a
   }
 
   expect findings_under("Children flagged", report.text()) == expected
+}
+
+test "a guardian tie is questioned just if its guardian is a child in the new records" (
+  clients: [Client; 6],
+  drawn: [DrawnTie; 12],
+  leaver: samples.Someone,
+) {
+  recorded = samples.drawn_ties(drawn) + ties_from("~A guardian P0; P0 guardian ~A")
+  (arrivals, left) = enter(clients, "C100")
+  var rows = "{arrivals}reunite,C200,C100\ncorrect,P105,born,1857-01-01\n"
+  if clients[leaver].left_earlier is none { rows += "leave,died,2027-01-02,P{leaver}\n" }
+
+  report = report_on(with_sample_ties(recorded), rows, left)
+  var expected = copy report.doubts
+  for tie in Set.of(recorded) {
+    who = tie.who.trim_prefix("P").to_int() else continue
+    is_on_file = clients[who].left_earlier is none and who != leaver
+    if not (tie.kind is :guardian and is_on_file and clients[who].is_child) { continue }
+    ward = if tie.of == "~A" { "~A" } else { "Same ({tie.of})" }
+    expected.push(
+      "C200: Same ({tie.who}), born 2009-01-08, is a child but is guardian of {ward}. Check the tie"
+    )
+  }
+
+  expect findings_under("Disagreements", report.text())
+    == expected + report.birth_dates + report.matches
 }
