@@ -23,7 +23,7 @@ pub fn is_under(age: u8, person: Person, today: Date) -> Bool {
   (today.year - Int(age), today.month, today.day) < (born.year, born.month, born.day)
 }
 
-spec fn is_under_18(person: Person, today: Date) -> Bool {
+pub spec fn is_under_18(person: Person, today: Date) -> Bool {
   as_number(today) - as_number(person.born) < 18_00_00
 }
 

@@ -1,4 +1,6 @@
 // Finds what suggests that a tie is missing or wrong. Only a caseworker can settle these.
+import time { Date }
+import ./children { is_child, is_under_18 }
 import ./coding
 import ./family { Family }
 import ./records { CaseNumber, Household, LineNumber, Person, PersonId, Relationship }
@@ -97,4 +99,57 @@ fn eldest_descendants(people: Map<Text, read Person>, family: Family) -> Map<Tex
   }
 
   eldest
+}
+
+// A guardian tie, with the case and the birth date of its guardian.
+pub data ChildGuardian { tie: Tie, case_number: CaseNumber, born: Date }
+
+pub spec fn has_child(household: Household, id: Text, today: Date) -> Bool {
+  any line in household.lines { line.person.id == id and is_under_18(line.person, today) }
+}
+
+pub spec fn makes_a_child_guardian(tie: Tie, households: [Household], today: Date) -> Bool {
+  tie.kind is :guardian and any home in households { has_child(home, tie.who, today) }
+}
+
+// Such a tie may be the wrong way round. It isn't refused, since children do head households.
+pub fn child_guardians(
+  households: [Household],
+  recorded: [Tie],
+  today: Date,
+) -> List<ChildGuardian> {
+  claim result.map(found => found.tie)
+    == recorded.filter(tie => makes_a_child_guardian(tie, households, today))
+  claim every found in result {
+    any home in households {
+      home.case_number == found.case_number and has_child(home, found.tie.who, today)
+    }
+  }
+
+  on_file = children_by_id(households, today)
+  recorded.filter(tie => tie.kind is :guardian and on_file.has(tie.who)).map(tie => {
+    (case_number, born) = on_file[tie.who]
+    ChildGuardian { tie, case_number, born }
+  })
+}
+
+fn children_by_id(households: [Household], today: Date) -> Map<Text, (CaseNumber, Date)> {
+  claim every id: Text {
+    result.has(id) == any home in households { has_child(home, id, today) }
+  }
+
+  claim every id, child in result {
+    any home in households { home.case_number == child.0 and has_child(home, id, today) }
+  }
+
+  var found = Map<Text, (CaseNumber, Date)>()
+  for household in households {
+    for line in household.lines {
+      if is_child(line.person, today) {
+        found[line.person.id] = (household.case_number, line.person.born)
+      }
+    }
+  }
+
+  found
 }

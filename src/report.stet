@@ -4,7 +4,7 @@ import ./changes { Movement, corrected, corrected_records, is_named_by_a_leave, 
 import ./children { Flag, needs_flag, went_alone }
 import ./coding
 import ./details { Correction }
-import ./doubts { Difference, Disagreement }
+import ./doubts { ChildGuardian, Difference, Disagreement }
 import ./family { Family }
 import ./omissions { Omission }
 import ./records { Household, Person, people_in }
@@ -20,6 +20,7 @@ pub type Report {
   lone_leavers: List<Text>,
   omissions: List<Text>,
   doubts: List<Text>,
+  child_guardians: List<Text>,
   birth_dates: List<Text>,
   matches: List<Text>,
   households: List<Text>,
@@ -33,6 +34,7 @@ pub spec fn Report.covers(self, done: Rewrite) -> Bool {
   flags_every_child(@flags, households, done.family.ties, @today)
     and flags_every_lone_leaver(@lone_leavers, done, @today)
     and lists_every_tie(@omissions, done)
+    and lists_every_child_guardian(@child_guardians, households, done.family.ties, @today)
     and lists_every_unlikely_birth_date(@birth_dates, households, @today)
 }
 
@@ -137,6 +139,23 @@ spec fn names_every_difference(lines: [Text], before: [Household], recorded: [Ti
   }
 }
 
+// There's one line for each tie whose guardian is a child on file, in order, with that child's
+// case.
+spec fn lists_every_child_guardian(
+  lines: [Text],
+  households: [Household],
+  recorded: [Tie],
+  today: Date,
+) -> Bool {
+  doubted = recorded.filter(tie => doubts.makes_a_child_guardian(tie, households, today))
+  lines.size == doubted.size and every at, tie in doubted {
+    any home in households {
+      doubts.has_child(home, tie.who, today)
+        and is_about_child_guardian(lines[at], home.case_number, tie)
+    }
+  }
+}
+
 // There's a line for each person whose birth date is unlikely, and for nobody else.
 spec fn lists_every_unlikely_birth_date(
   lines: [Text],
@@ -186,6 +205,13 @@ spec fn is_about_child(line: Text, case_number: Text, id: Text) -> Bool {
   opaque
   any name: Text {
     refers_to(name, id) and line.starts_with("{case_number}: {name}, born ")
+  }
+}
+
+spec fn is_about_child_guardian(line: Text, case_number: Text, tie: Tie) -> Bool {
+  opaque
+  is_about_child(line, case_number, tie.who) and any ward: Text {
+    refers_to(ward, tie.of) and line.ends_with(" is guardian of {ward}. Check the tie")
   }
 }
 
@@ -267,6 +293,7 @@ pub fn Report.new(done: Rewrite, today: Date) -> Report {
     lone_leavers: lone_leaver_lines(done, today, names),
     omissions: omission_lines(done, names),
     doubts: disagreement_lines(done, names) + backward_lines(households, done.family, names),
+    child_guardians: child_guardian_lines(households, done.family.ties, today, names),
     birth_dates: birth_date_lines(households, today, names),
     matches: match_lines(done, names),
     households: household_lines(done),
@@ -284,7 +311,7 @@ pub spec fn Report.is_shown_by(self, text: [u8]) -> Bool {
   text.ends_with(
     section("Children flagged", @flags + @lone_leavers)
       + section("Ties that the records don't express", @omissions)
-      + section("Disagreements to check", @doubts + @birth_dates + @matches)
+      + section("Disagreements to check", @doubts + @child_guardians + @birth_dates + @matches)
       + section("Households changed", @households)
       + section("People who left or returned", @movements)
       + if @corrections.size == 0 { [] } else { section("Details corrected", @corrections) }
@@ -315,7 +342,7 @@ fn Report.sections(self) -> List<(Str, List<Text>)> {
   var sections: List<(Str, List<Text>)> = [
     ("Children flagged", @flags + @lone_leavers),
     ("Ties that the records don't express", @omissions),
-    ("Disagreements to check", @doubts + @birth_dates + @matches),
+    ("Disagreements to check", @doubts + @child_guardians + @birth_dates + @matches),
     ("Households changed", @households),
     ("People who left or returned", @movements),
   ]
@@ -465,6 +492,26 @@ fn difference_words(difference: Difference, applicant: Str) -> Text {
 fn link_words(role: Str, in_record: Text?, by_ties: Text?) -> Text {
   (was, is_now) = (in_record else "nobody", by_ties else "nobody")
   "had {was} as {role} in the old record, but the ties give {is_now}"
+}
+
+fn child_guardian_lines(
+  households: [Household],
+  recorded: [Tie],
+  today: Date,
+  names: Names,
+) -> List<Text> {
+  claim lists_every_child_guardian(result, households, recorded, today)
+
+  doubts.child_guardians(households, recorded, today)
+    .map(found => child_guardian_line(found, names))
+}
+
+fn child_guardian_line(found: ChildGuardian, names: Names) -> Text {
+  claim is_about_child_guardian(result, found.case_number, found.tie)
+
+  (child, ward) = (names.of(found.tie.who), names.of(found.tie.of))
+  "{found.case_number}: {child}, born {found.born}, is a child but is guardian of {ward}. "
+    + "Check the tie"
 }
 
 fn birth_date_lines(households: [Household], today: Date, names: Names) -> List<Text> {
