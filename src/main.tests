@@ -565,3 +565,17 @@ test "a tie that makes a child a guardian is questioned, and not refused" with s
     ]
   })
 }
+
+test "a sister who becomes OR is pointed out, by the run that writes her so" with scenarios {
+  in_office_with_sisters("", "applicant,P702\n", () => {
+    expect run_command(changed)
+      == counts(flagged: 0, unexpressed: 1, disagreements: 1, households: 1)
+    expect saved_section("Households") == ["C700 was rewritten: P702 PA, P701 SB, P703 OR"]
+    expect saved_section("Disagreements") == [
+      "C700: Cia Aro (P703) is written as OR, but has a sibling in common with P702. "
+        + "Add a sibling tie if they're siblings",
+    ]
+    expect run_command(next_run)
+      == counts(flagged: 0, unexpressed: 1, disagreements: 0, households: 0)
+  })
+}
