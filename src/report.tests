@@ -454,3 +454,52 @@ test "a guardian tie is questioned just if its guardian is a child in the new re
   expect findings_under("Disagreements", report.text())
     == expected + report.birth_dates + report.matches
 }
+
+test "an OR is questioned just if a sibling tie joins both them and the applicant to someone" (
+  homes: [Bool?; 6],
+  siblings: [(samples.Someone, samples.Someone); 6],
+  others: [DrawnTie; 3],
+  is_label: Bool,
+) {
+  drawn = siblings.map(((who, of)) => DrawnTie { who, kind: :sibling, of }) + others
+  recorded = samples.drawn_ties(drawn)
+
+  // P0 is a label or has left. Each of the others is in C400, or in one of two new cases.
+  var ties_text = with_sample_ties(recorded) + "\nP103,guardian,P203"
+  if is_label { ties_text = ties_text.replace("P0", "~P0") }
+  var rows = "correct,P105,born,1857-01-01\n", cases = Set<Text>()
+  for who in 1..6 {
+    number = if homes[who] is some(is_first) { "N{Int(is_first)}" } else { "C400" }
+    is_new = number != "C400" and not cases.has(number)
+    rows += "{if is_new { "open" } else { "add" }},{number},P{who},Same,,F,198{who}-01-01\n"
+    cases.add(number)
+  }
+
+  done = rewrite.run(sample_file, ties_text, rows, sample_day, bo_died.replace("P9", "P0"))
+  report = Report(done, sample_day)
+  pairs = recorded
+    .filter(tie => tie.kind is :sibling)
+    .flat_map(tie => ["{tie.who} {tie.of}", "{tie.of} {tie.who}"])
+  var expected = report.doubts + report.child_guardians
+  for household in done.after.households {
+    applicant = household.lines[0].person.id
+    for line in household.lines.filter(line => line.relationship is :other_relative) {
+      id = line.person.id
+      if not [0, 1, 2, 3, 4, 5].any(
+        third => pairs.has("{id} P{third}") and pairs.has("{applicant} P{third}")
+      ) {
+        continue
+      }
+
+      expected.push(
+        "{household.case_number}: Same ({id}) is written as OR, but has a sibling in common with "
+          + "{applicant}. Add a sibling tie if they're siblings"
+      )
+    }
+  }
+
+  expect findings_under("Disagreements", report.text()) == expected + report.birth_dates
+
+  kept = rewrite.run(done.after.file, ties_text, "", sample_day, done.new_register.file)
+  expect not Report(kept, sample_day).text().contains("sibling in common")
+}
