@@ -71,9 +71,9 @@
   link. A second spouse is OR. A parent of sex X gets no link.
 - A parent who is no older than their child is reported and not refused, as a birth date may be an
   estimate. If the child isn't on file, the nearest descendants who are take their place.
-- The disagreements end with the child guardians, in the ties' order, then the unlikely birth dates, in
-  the new records' order, and then the matches, in the rows'. Case numbers there are those of the new
-  records.
+- The disagreements end with the child guardians, in the ties' order, then the possible siblings and
+  the unlikely birth dates, each in the new records' order, and then the matches, in the rows'. Case
+  numbers there are those of the new records.
 - A newcomer gets one line, for their first match in the old records, or else in the given register,
   or else in the rows. The surname and the given names each have to match, and accents count. Two
   people on file aren't compared, so a match is listed only by the run that adds the newcomer. Someone

@@ -3,7 +3,8 @@ import time { Date }
 import ./children { is_child, is_under_18 }
 import ./coding
 import ./family { Family }
-import ./records { CaseNumber, Household, LineNumber, Person, PersonId, Relationship }
+import ./kinship { says }
+import ./records { CaseNumber, Household, Line, LineNumber, Person, PersonId, Relationship }
 import ./ties { Tie }
 
 pub type Difference =
@@ -152,4 +153,22 @@ fn children_by_id(households: [Household], today: Date) -> Map<Text, (CaseNumber
   }
 
   found
+}
+
+// Whether this line is OR, though sibling ties join its person and the applicant to the same third.
+pub spec fn may_be_sibling(line: Line, record: Household, recorded: [Tie]) -> Bool {
+  opaque
+  line.relationship is :other_relative and any third: Text {
+    says(recorded, third, :sibling, line.person.id)
+      and says(recorded, third, :sibling, record.lines[0].person.id)
+  }
+}
+
+// The two may share no parent, so OR may be right.
+pub fn is_possible_sibling(line: Line, record: Household, family: Family) -> Bool {
+  claim result == may_be_sibling(line, record, family.ties)
+
+  if line.relationship is not :other_relative { return false }
+  siblings = Set.of(family.all(:sibling, line.person.id))
+  family.all(:sibling, record.lines[0].person.id).any(third => siblings.has(third))
 }

@@ -21,6 +21,7 @@ pub type Report {
   omissions: List<Text>,
   doubts: List<Text>,
   child_guardians: List<Text>,
+  siblings: List<Text>,
   birth_dates: List<Text>,
   matches: List<Text>,
   households: List<Text>,
@@ -35,6 +36,7 @@ pub spec fn Report.covers(self, done: Rewrite) -> Bool {
     and flags_every_lone_leaver(@lone_leavers, done, @today)
     and lists_every_tie(@omissions, done)
     and lists_every_child_guardian(@child_guardians, households, done.family.ties, @today)
+    and lists_every_possible_sibling(@siblings, done)
     and lists_every_unlikely_birth_date(@birth_dates, households, @today)
 }
 
@@ -152,6 +154,29 @@ spec fn lists_every_child_guardian(
     any home in households {
       doubts.has_child(home, tie.who, today)
         and is_about_child_guardian(lines[at], home.case_number, tie)
+    }
+  }
+}
+
+// There's a line for each OR who may be the applicant's sibling, unless their household was kept,
+// and for nobody else.
+spec fn lists_every_possible_sibling(lines: [Text], done: Rewrite) -> Bool {
+  has_all = every household in done.after.households {
+    done.kept.has(household.case_number) or every entry in household.lines {
+      if doubts.may_be_sibling(entry, household, done.family.ties) {
+        any line in lines {
+          is_about_person(line, household.case_number, entry.person.id)
+        }
+      }
+    }
+  }
+
+  has_all and every line in lines {
+    any household in done.after.households {
+      not done.kept.has(household.case_number) and any entry in household.lines {
+        doubts.may_be_sibling(entry, household, done.family.ties)
+          and is_about_person(line, household.case_number, entry.person.id)
+      }
     }
   }
 }
@@ -294,6 +319,7 @@ pub fn Report.new(done: Rewrite, today: Date) -> Report {
     omissions: omission_lines(done, names),
     doubts: disagreement_lines(done, names) + backward_lines(households, done.family, names),
     child_guardians: child_guardian_lines(households, done.family.ties, today, names),
+    siblings: sibling_lines(done, names),
     birth_dates: birth_date_lines(households, today, names),
     matches: match_lines(done, names),
     households: household_lines(done),
@@ -311,7 +337,10 @@ pub spec fn Report.is_shown_by(self, text: [u8]) -> Bool {
   text.ends_with(
     section("Children flagged", @flags + @lone_leavers)
       + section("Ties that the records don't express", @omissions)
-      + section("Disagreements to check", @doubts + @child_guardians + @birth_dates + @matches)
+      + section(
+        "Disagreements to check",
+        @doubts + @child_guardians + @siblings + @birth_dates + @matches,
+      )
       + section("Households changed", @households)
       + section("People who left or returned", @movements)
       + if @corrections.size == 0 { [] } else { section("Details corrected", @corrections) }
@@ -342,7 +371,7 @@ fn Report.sections(self) -> List<(Str, List<Text>)> {
   var sections: List<(Str, List<Text>)> = [
     ("Children flagged", @flags + @lone_leavers),
     ("Ties that the records don't express", @omissions),
-    ("Disagreements to check", @doubts + @child_guardians + @birth_dates + @matches),
+    ("Disagreements to check", @doubts + @child_guardians + @siblings + @birth_dates + @matches),
     ("Households changed", @households),
     ("People who left or returned", @movements),
   ]
@@ -512,6 +541,23 @@ fn child_guardian_line(found: ChildGuardian, names: Names) -> Text {
   (child, ward) = (names.of(found.tie.who), names.of(found.tie.of))
   "{found.case_number}: {child}, born {found.born}, is a child but is guardian of {ward}. "
     + "Check the tie"
+}
+
+fn sibling_lines(done: Rewrite, names: Names) -> List<Text> {
+  claim lists_every_possible_sibling(result, done)
+
+  done.after.households.flat_map(household => household.lines.filter_map(entry => {
+    if done.kept.has(household.case_number) { return none }
+    if not doubts.is_possible_sibling(entry, household, done.family) { return none }
+    sibling_line(household, entry.person.id, names)
+  }))
+}
+
+fn sibling_line(household: Household, id: Text, names: Names) -> Text {
+  claim is_about_person(result, household.case_number, id)
+
+  "{household.case_number}: {names.of(id)} is written as OR, but has a sibling in common with "
+    + "{household.lines[0].person.id}. Add a sibling tie if they're siblings"
 }
 
 fn birth_date_lines(households: [Household], today: Date, names: Names) -> List<Text> {
