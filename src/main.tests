@@ -579,3 +579,19 @@ test "a sister who becomes OR is pointed out, by the run that writes her so" wit
       == counts(flagged: 0, unexpressed: 1, disagreements: 0, households: 0)
   })
 }
+
+test "a stranger can't be given the case that someone in the register may return to"
+    with scenarios {
+  in_office_with_sisters(
+    "",
+    each("open,C400,P601,Ruan,Bo,M,1990-01-31\n", "split,C400,P703\n"),
+    () => {
+      write_file("left.csv", "P401,Quinal,Ramon,M,1975-08-23,C400,departed,2026-12-20\n")
+      expect run_command(with_register(changed, "left.csv")) == refusal(
+        1,
+        "the changes file, line 1: case number C400 is taken, as P401 in the register left that case",
+      )
+      expect read_file("new/households.dat") is none and read_file("new/report.txt") is none
+    },
+  )
+}
