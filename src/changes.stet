@@ -3,7 +3,7 @@ import time
 import ./cells { identifier }
 import ./details { Correction, Detail, Field }
 import ./records { CaseNumber, Group, Household, Line, Name, Person, PersonId }
-import ./register { Departure, Leaver, Reason }
+import ./register { Departure, Leaver, Reason, has_case }
 import ./rows { Row }
 
 pub type Change =
@@ -143,6 +143,12 @@ pub spec fn makes_nobody_unborn(made: [Change], today: time.Date) -> Bool {
 pub spec fn lets_nobody_leave_later(made: [Change], today: time.Date) -> Bool {
   every change in made {
     if change is :leave(_, date, _) { date <= today }
+  }
+}
+
+pub spec fn reuses_no_case_number(made: [Change], earlier: [Leaver]) -> Bool {
+  every change in made {
+    if change is :open(number, _) | :split(number, _, _) { not has_case(earlier, number) }
   }
 }
 

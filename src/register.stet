@@ -22,6 +22,10 @@ pub spec fn is_registered(leavers: [Leaver], id: Text) -> Bool {
   any leaver in leavers { leaver.person.id == id }
 }
 
+pub spec fn has_case(leavers: [Leaver], number: CaseNumber) -> Bool {
+  any leaver in leavers { leaver.departure.case_number == number }
+}
+
 // A file, and the people who were read from it. Only this module can make one.
 pub type Register { pub readonly file: Text, pub readonly leavers: List<Leaver> }
 

@@ -5,13 +5,13 @@ import ./changes {
   Change, Movement, admits_nobody_unborn, applicant_after, are_corrections_in, corrected,
   corrected_group, corrected_record, corrected_records, departure_after, home_after,
   makes_nobody_unborn, is_known_after, is_named_by_a_leave, lets_nobody_leave_later,
-  lets_nobody_leave_unborn, movements_in, newcomers_in,
+  lets_nobody_leave_unborn, movements_in, newcomers_in, reuses_no_case_number,
 }
 import ./coding
 import ./details { Correction, Corrections }
 import ./family { Family }
 import ./records { CaseNumber, Group, Household, Person, PersonId, Sex, as_groups, max_households }
-import ./register { Leaver, Register, is_registered, times_registered }
+import ./register { Leaver, Register, has_case, is_registered, times_registered }
 import ./rows
 import ./ties
 import ./verify { Reading }
@@ -59,6 +59,13 @@ pub type Rewrite {
   )
   claim grows_only_by_leaves(@old_register.leavers, @made, @new_register.leavers)
   claim lets_nobody_leave_unborn(as_groups(@before.households), @old_register.leavers, @made)
+  claim reuses_no_case_number(@made, @old_register.leavers)
+  claim reopens_only_by_returns(
+    as_groups(@before.households),
+    @old_register.leavers,
+    @made,
+    as_groups(@after.households),
+  )
   claim are_apart(as_groups(@after.households), @new_register.leavers)
   claim follows_changes(as_groups(@before.households), @made, as_groups(@after.households))
   claim repeats_no_identifier(as_groups(@after.households))
@@ -122,6 +129,27 @@ spec fn grows_only_by_leaves(earlier: [Leaver], made: [Change], leavers: [Leaver
   every leaver in leavers {
     earlier.has(leaver) or is_named_by_a_leave(made, leaver.person.id)
   }
+}
+
+// A closed case that someone in the register left is on file again only if a `return` names it.
+spec fn reopens_only_by_returns(
+  start: [Group],
+  earlier: [Leaver],
+  made: [Change],
+  end: [Group],
+) -> Bool {
+  every group in end { may_be_on_file(group.case_number, start, earlier, made) }
+}
+
+spec fn may_be_on_file(
+  number: CaseNumber,
+  start: [Group],
+  earlier: [Leaver],
+  made: [Change],
+) -> Bool {
+  not has_case(earlier, number)
+    or (any group in start { group.case_number == number })
+    or any change in made { change is :come_back(to, _, _) and to == number }
 }
 
 // No identifier is in the register twice, or in both a household and the register.
@@ -300,6 +328,11 @@ fn apply_changes(start: [Group], earlier: [Leaver], text: Str, today: Date) -> C
 
   claim if succeeds { lets_nobody_leave_unborn(start, earlier, result.made) }
   claim if succeeds { grows_only_by_leaves(earlier, result.made, result.leavers) }
+  claim if succeeds { reuses_no_case_number(result.made, earlier) }
+  claim if succeeds {
+    reopens_only_by_returns(start, earlier, result.made, result.groups)
+  }
+
   claim if succeeds { are_apart(result.groups, result.leavers) }
   claim if succeeds { follows_changes(start, result.made, result.groups) }
   claim if succeeds { repeats_no_identifier(result.groups) }
