@@ -57,8 +57,10 @@
 - The applicant is on line 01, and the others keep their order, with arrivals last. New cases go at
   the end of the file.
 - A case that everyone has left is dropped from the file. Its number can't open a new case in that
-  run, but a later run may use it. A `move` or a `return` to it in that run joins the old case, which
-  still has its applicant and its order.
+  run. A `move` or a `return` to it in that run joins the old case, which still has its applicant and
+  its order.
+- An `open` or a `split` can't use a number that's in the given register, even if an earlier row has
+  brought back everyone who left that case. A later run may, once no row of its register has it.
 - A changed household is written from the ties alone. A code or link that only its old record had is
   dropped, and reported.
 - A child is also flagged if no guardian is recorded, or if the only ones with them are children.

@@ -2,7 +2,7 @@
 import csv
 import time { Date }
 import ./cells
-import ./records { CaseNumber, Household, Person }
+import ./records { CaseNumber, Household, Person, PersonId }
 import ./rows { Mistake, Row }
 
 pub type Reason = died | departed | withdrew
@@ -70,6 +70,18 @@ pub fn Register.departures(self) -> Departures {
   var departures: Departures = Map()
   for leaver in @leavers { departures[leaver.person.id] = leaver.departure }
   departures
+}
+
+// Returns the first of these who left each case.
+pub fn leavers_by_case(leavers: [Leaver]) -> Map<CaseNumber, PersonId> {
+  claim every number: CaseNumber { result.has(number) == has_case(leavers, number) }
+
+  var found = Map<CaseNumber, PersonId>()
+  for leaver in leavers {
+    _ = found.get_or_insert(leaver.departure.case_number, leaver.person.id)
+  }
+
+  found
 }
 
 fn parse(row: Row) -> Leaver {

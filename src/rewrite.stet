@@ -344,6 +344,7 @@ fn apply_changes(start: [Group], earlier: [Leaver], text: Str, today: Date) -> C
     panic("reading the records and the register refuses a repeated person or case")
   }
 
+  left_cases = register.leavers_by_case(earlier)
   var newcomers = List<Person>(), movements = List<Movement>(), corrections = Corrections()
   var taken_out = Set<Text>(), recalculated = Set<CaseNumber>()
   spec var made = List<Change>()
@@ -369,6 +370,11 @@ fn apply_changes(start: [Group], earlier: [Leaver], text: Str, today: Date) -> C
       }
 
       invariant lets_nobody_leave_unborn(start, earlier, made)
+      invariant reuses_no_case_number(made, earlier)
+      invariant every number: CaseNumber {
+        caseload.applicant(number) is none or may_be_on_file(number, start, earlier, made)
+      }
+
       invariant caseload.is_outcome_of(start, earlier, made)
       invariant every group in start { caseload.began_with(group) }
       invariant every number: CaseNumber {
@@ -376,6 +382,10 @@ fn apply_changes(start: [Group], earlier: [Leaver], text: Str, today: Date) -> C
       }
 
       change = changes.parse(row)
+      if change is :open(number, _) | :split(number, _, _) and left_cases.get(number) is some(id) {
+        fail row.mistake("case number {number} is taken, as {id} in the register left that case")
+      }
+
       if change is :correct(id, detail) and caseload.has(id) {
         corrections.add(Correction { line: row.line, before: caseload.person(id), detail })
       }

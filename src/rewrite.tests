@@ -153,6 +153,7 @@ data Model {
   cases: List<ModelCase>,
   rows: Text,
   left: List<(Person, Text)>,    // Each has the last three cells of their row.
+  taken: List<Text> = [],        // The case numbers in the given register.
   corrections: List<Text> = [],  // These are the report's lines.
 }
 
@@ -165,7 +166,8 @@ data ModelCase {
 
 fn Model.new(households: [Household], left: [(Person, Text)]) -> Model {
   var model = Model { people: [], homes: [], cases: [], rows: "", left }
-  for (leaver, _) in left {
+  for (leaver, cells) in left {
+    model.taken.push(cells.cut(',').0)
     model.people.push(leaver)
     model.homes.push(none)
   }
@@ -197,13 +199,17 @@ fn Model.occupants(self, case: Int) -> List<Int> {
 
 fn Model.ids(self, people: [Int]) -> Text { people.map(who => @people[who].id).join(",") }
 
+fn Model.unused_number(self, except: [Text]) -> Text {
+  List
+      .filled_by(@cases.size + except.size + 1, at => "N{at}")
+      .first_where(number => not except.has(number) and @cases.all(case => case.number != number))
+    else panic("there are more numbers than cases")
+}
+
 // Makes the change and writes its row, unless it makes no sense just now.
 fn Model.try_step(edit self, step: Step) {
   count = @cases.size
-  unused = List
-      .filled_by(count + 1, at => "N{at}")
-      .first_where(number => @cases.all(case => case.number != number))
-    else panic("there are more numbers than cases")
+  unused = @unused_number(except: @taken)
   match step {
     :split(applicant, others) => {
       movers = Set.of([Int(applicant)] + others.map(who => Int(who))).keys()
@@ -259,7 +265,10 @@ fn Model.try_step(edit self, step: Step) {
         Set.of(people.map(who => who % @people.size)).keys().filter(who => @homes[who] is none)
       applicant = movers.first() else return
       case = min(Int(which), count)
-      if case == count { @cases.push(ModelCase { number: unused, applicant }) }
+      if case == count {
+        @cases.push(ModelCase { number: @unused_number(except: []), applicant })
+      }
+
       @move(movers, case)
       for who in movers {
         mover = copy @people[who]
@@ -461,6 +470,27 @@ test "a return to a case that its applicant left doesn't name another" {
   rows_text = "leave,departed,2026-12-20,P301,P302\nreturn,C300,P302"
   expect rewritten("", rows_text) fails Refused { message, .. }
     and message.starts_with("the main applicant has left C300.")
+}
+
+const left_c900 = "P8,Ruan,Al,M,1950-01-01,C800,died,2025-01-01\n"
+  + "P9,Ruan,Bo,M,1975-08-23,C900,departed,2026-12-20\n"
+
+test "a case number in the given register stays taken for the whole run, and no longer" {
+  row = each("open,C900,Q1,Teyu,,F,1990-01-01", "split,C900,P203")
+  first = each("", "return,C100,P9", "return,C900,P9")
+  expect run(sample_file, "", "{first}\n{row}", sample_day, left_c900) fails Refused {
+    input: :changes,
+    line: some(2),
+    message,
+  } and message == "case number C900 is taken, as P9 in the register left that case"
+
+  back = run(sample_file, "", "return,C100,P9", sample_day, left_c900)
+  expect run(back.after.file, "", row, sample_day, back.new_register.file) succeeds
+}
+
+test "records that have reused a number are accepted, and anyone may still join that case" {
+  row = each("", "return,C400,P9", "move,C400,P203", "add,C400,Q1,Teyu,,F,1990-01-01")
+  expect run(sample_file, "", row, sample_day, left_c900.replace("C900", "C400")) succeeds
 }
 
 test "a leave or a return that makes no sense is refused, as is any other row about a leaver" {
