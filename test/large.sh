@@ -44,6 +44,7 @@ after() {
 everyone leave,departed,2026-12-20 > leave.csv
 after twins --changes leave.csv --out gone
 grep -qx "People who left or returned: 19800" summary
+[ "$(grep -c 'without an adult guardian$' gone/report.txt)" = 0 ]
 grep -qx "Ties that the records don't express: $(grep -c . ties.csv)" summary
 
 after gone --out later
@@ -56,6 +57,7 @@ seq 50000 | sed 's/.*/leave,withdrew,2027-01-07,Y&/' >> return.csv
 after later --changes return.csv --out back
 cmp back/households.dat old.dat
 [ "$(grep -c . back/left.csv)" = 50000 ]
+grep -qx "Children flagged: 50000" summary
 
 # Everyone's surname and birth date are corrected, and then put back.
 corrections() {
@@ -76,3 +78,13 @@ grep -qx "Details corrected: 39600" summary
 corrections Même 0 > correct.csv
 after corrected --changes correct.csv --out restored
 cmp restored/households.dat old.dat
+
+# Each new case has two siblings of one label, and a child who is the applicant's guardian.
+seq 20000 | awk '{
+  print "open,S" $1 ",A" $1 ",A" $1 ",,F,1990-01-01"
+  print "add,S" $1 ",B" $1 ",B" $1 ",,F,2020-01-01"
+  print "A" $1 ",sibling,~Ana\nB" $1 ",sibling,~Ana\nB" $1 ",guardian,A" $1 >> "ties.csv"
+}' > sisters.csv
+after restored --changes sisters.csv --out sisters
+[ "$(grep -c 'is a child but is guardian of' sisters/report.txt)" = 20000 ]
+[ "$(grep -c 'has a sibling in common with' sisters/report.txt)" = 20000 ]
