@@ -1,10 +1,7 @@
 # Notes
 
 ## Open questions about the spec
-1. **What should happen when the sex of someone whom a mother or father link points at is corrected?**
-   A correction is meant to leave links alone, but the old reader refuses a mother who isn't F or a
-   father who isn't M (rule 7). So if nothing else has that household rewritten, the run is refused, and
-   says to add `recalculate`. The other choice is to drop just that link, and report it.
+None.
 
 ## Rules that must always hold
 1. Everyone who was on file, in the register or added ends in exactly one household or once in the

@@ -19,8 +19,13 @@ It needs Python 3.11 or later and a C compiler to build. Keep tmp/main.foreign b
 That makes a new folder, which only you can read, with households.dat, left.csv and report.txt. The
 report ([this one](examples/report.txt)) lists:
 - the children who have no adult guardian in their household
+- the children who depart or withdraw in this run, unless the new register has an adult guardian of
+  theirs with the same reason and date, from whatever case or run
 - the ties that the records don't express, and why
 - where the old records or the birth dates disagree with the ties
+- each `guardian` tie whose guardian is a child in the new records, as it may be the wrong way round
+- everyone whom this run writes from the ties as OR, if they and the applicant each have a `sibling` tie
+  with the same person. The two may share no parent, so the code stays OR
 - everyone in the new records who would be 100 or older, or wouldn't be born yet
 - each newcomer with the name and birth date of someone on file, someone in the register or an earlier
   newcomer, whatever the capitals, spaces, hidden characters or sex. Namesakes exist, so nobody is
@@ -77,7 +82,8 @@ It has the same form, and its rows are applied in order.
 An `add`, an `open` or a `correct` is refused if its birth date is after the run's date, or if its
 surname or given names are one of those seven spreadsheet errors. A `leave` is refused if its date is
 after the run's, or before the birth date that one of its people has at that row. Only `return` may
-name someone who has left, and it may name nobody else.
+name someone who has left, and it may name nobody else. An `open` or a `split` is refused if its case
+number is in any row of the given register, since that family may return.
 
 A `correct` changes only that field of that person's line, and the household keeps its codes and links.
 But the format has no mother who isn't F, and no father who isn't M. So a corrected sex is refused if it
@@ -102,14 +108,28 @@ GC grandchild, GP grandparent, SC stepchild, NN niece or nephew, AU aunt or uncl
 PI parent-in-law, SI sibling-in-law, WD ward, OR other relative, NR no recorded relationship.
 
 ### Slips that aren't noticed
-- other error words, such as `#SPILL!`, which make a row a comment or are taken for a name
-- other placeholder labels, such as `~father` or `~?`, which are one person like any label
-- other wrong birth dates, such as 1962 for 2026, unless they make a parent no older than their child
+- other error words, such as `#SPILL!` or `#NV`, which are taken for a name or make a row a comment, and
+  so can hide a guardian
+- other placeholder labels, such as `~father` or `~?`, which are one person like any label, and so can
+  make strangers siblings
+- other wrong birth dates, such as 1962 for 2026, unless they make a parent no older than their child,
+  or a guardian a child. One that makes a child an adult lifts their flag, even if it's a correction
+- a second mother, a child who is a spouse or an applicant, and a pair who are both parent and spouse.
+  Such a tie is at most listed as unexpressed
 - a circle of parents that's made only of labels and people who have left
 - a `leave` dated too early, unless it's before the person's birth
 - a correction that gives someone the name and birth date of another, unless one is this run's newcomer
+- someone who's entered again without their accents, or with the surname and given names swapped
 - a register from another run, or one that has lost rows, unless it clashes with another input
-- a wrong `--date`, which is believed
+- a `return` to a number that another household already has, which joins that household
+- a wrong `--date`, which is believed, so one that's years ahead lifts the flags
+
+### Other limits
+- A tie between two labels is listed as unexpressed on every run, even once their whole family has left.
+- Of two spouses, the one on the earlier line is SP. So a change of applicant, or a split, that's undone
+  in a later run can swap SP and OR, with no disagreement.
+- A label with a tab or a right-to-left mark is refused with the advice to put ~ before it, though it
+  has one. Take out that character, which the message spells out.
 
 ## How sure it is
 **Proved.** The proofs begin once the inputs have been read, and end at the households, the register and
@@ -126,6 +146,10 @@ taken to mean the person, the field and the value that you typed.
   household ends with the applicant that it had or was last given. A change that makes no sense is
   refused, as when it moves someone who isn't on file. So is a household that goes on without its
   applicant, or has over 99 people.
+- **The register isn't dropped, and its case numbers aren't given away.** A run goes by the file that
+  `--left` names, and does without one only with `--first-run`. Nothing is saved if an `open` or a
+  `split` has a case number from that register. So if such a case is closed, it's in the new records only
+  if a `return` names it.
 - **An unchanged household keeps its old lines,** but for corrected details. It counts as unchanged just
   when it has the people and the applicant that it had, and no row recalculates it. Every other is
   written from the ties.
@@ -134,15 +158,22 @@ taken to mean the person, the field and the value that you typed.
   chain of parents, spouses and siblings joins them to the applicant, and they aren't the applicant's
   ward. A link points at the household's first line that has a parent of that sex, and is empty only if
   there's none. Other names or birth dates would give the same codes and links.
-- **No child is missed.** The report flags everyone under 18, by their recorded birth date, who has no
-  adult guardian in their household, and flags nobody else. The guardians are those whom a `guardian`
-  tie names, or if there are none, the parents. So a child whose guardians have all left is flagged.
+- **No child is missed.** The report flags everyone in the new records who is under 18, by their recorded
+  birth date, and has no adult guardian in their household. The guardians are those whom a `guardian` tie
+  names, or if there are none, the parents. So a child on file whose guardians have all left is flagged.
+  Then, in the register's order, it flags each child whose row comes from a `departed` or `withdrew` of
+  this run, unless an adult guardian's row has the same reason and date. It flags nobody else.
 - **No tie is lost in silence.** Each tie in the file is either stated by the records' codes and
   links, or listed in the report, and never both. The only ones in neither are those of earlier leavers,
   as "The register" says. Two people whom the records give a parent in common count as stated siblings.
   A household that's written from the ties states none that they don't bear out.
 - **An old code or link that disagrees is reported.** The report names everyone whose code or links in
   the old records aren't the ones that the ties give, going by the corrected sexes.
+- **Every child guardian is reported.** Each `guardian` tie whose guardian is a child in the new records
+  has one such line, in the ties' order, and no other tie has one.
+- **A possible sibling isn't written as OR in silence.** In the households that are written from the
+  ties, the report names each OR who has a `sibling` tie with someone that the applicant has one with,
+  and those lines are about nobody else.
 - **Every unlikely birth date is reported.** The report says to check the birth date of everyone in the
   new records who would be 100 or older or not born yet, and of nobody else. Nothing is saved if a
   newcomer's birth date, or a corrected one, is after the run's date.
@@ -178,10 +209,10 @@ proofs over to the files.
 - that every refused change stops the run, and that a tie is refused if it names someone unknown, ties
   someone to themselves, respells a label or has `~unknown`
 - that a spreadsheet's error is refused, as is a corrected sex that doesn't fit a kept link, and that a
-  birth or a `leave` with a fair date isn't
+  birth or a `leave` with a fair date isn't, nor a case number that's free
 - the report's names, reasons and dates, that no child is flagged twice, that each disagreement with an
   old record is real and has its own line, comparing birth dates with ties, the order of the unlikely
-  birth dates, and the list of changed households
+  birth dates, that each possible sibling has just one line, in order, and the list of changed households
 - printing the draft of a ties file
 - that all three files reach the disk, and that a kill, a power cut or a second run never leaves records
   in the `--out` folder without their report and their register

@@ -1,4 +1,6 @@
 # Reviews
+The owner has decided every question in the two reviews below. Those that weren't fixed are accepted
+limits, which README.md gives.
 
 ## 2027-01-08, of 81faea0
 **No bug found.**
