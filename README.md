@@ -115,7 +115,7 @@ PI parent-in-law, SI sibling-in-law, WD ward, OR other relative, NR no recorded 
 - other wrong birth dates, such as 1962 for 2026, unless they make a parent no older than their child,
   or a guardian a child. One that makes a child an adult lifts their flag, even if it's a correction
 - a second mother, a child who is a spouse or an applicant, and a pair who are both parent and spouse.
-  Such a tie is at most listed as unexpressed
+  Such ties are treated like any others
 - a circle of parents that's made only of labels and people who have left
 - a `leave` dated too early, unless it's before the person's birth
 - a correction that gives someone the name and birth date of another, unless one is this run's newcomer
@@ -129,7 +129,7 @@ PI parent-in-law, SI sibling-in-law, WD ward, OR other relative, NR no recorded 
 - Of two spouses, the one on the earlier line is SP. So a change of applicant, or a split, that's undone
   in a later run can swap SP and OR, with no disagreement.
 - A label with a tab or a right-to-left mark is refused with the advice to put ~ before it, though it
-  has one. Take out that character, which the message spells out.
+  has one. Retype it without that character.
 
 ## How sure it is
 **Proved.** The proofs begin once the inputs have been read, and end at the households, the register and
