@@ -56,3 +56,15 @@ test "a newcomer's name is refused if the whole of it is a spreadsheet's error" 
     and message.starts_with("\"{word}\" is a spreadsheet's error")
   expect parsed("{verb},C1,P9,{word} Darwan,{word.lower_ascii()},F,2020-01-01") succeeds
 }
+
+test "a newcomer is refused for their identifier, then their surname, sex, birth date and given names" {
+  (details, why) = each(
+    ("p9,,#N/A,f,2021-02-29", "\"p9\" isn't 1 to 10 capitals, digits or hyphens"),
+    ("P9,,#N/A,f,2021-02-29", "someone with one name has it as their surname"),
+    ("P9,Teyu,#N/A,f,2021-02-29", "the sex isn't F, M or X"),
+    ("P9,Teyu,#N/A,F,2021-02-29", "the birth date isn't a date like 2019-03-27"),
+    ("P9,Teyu,Nguyễn,F,2021-02-28", "\"Nguyễn\" doesn't fit in 26 Latin-1 characters"),
+  )
+  expect parsed("{each("add", "open")},C1,{details}") fails rows.Mistake { line: 1, message }
+    and message == why
+}

@@ -595,3 +595,59 @@ test "a stranger can't be given the case that someone in the register may return
     },
   )
 }
+
+test "the drafted ties are those that the records state, with a CHECK for a code that needs more"
+    with scenarios {
+  in_office_with_sisters("", "", () => {
+    ruans = as_file([
+      "HC800      02",
+      "P01P801      Ruan                      Eva                       F19600501PA0000",
+      "P02P802      Ruan                      Bo                        M20150809GC0000",
+      "T0000005000000011",
+    ])
+    write_file("old.dat", text_of("old.dat").replace(as_file(["T0000004000000009"]), ruans))
+    stdout = "# C100\nP102,spouse,P101\nP101,parent,P103\nP102,parent,P103\n# C200\n"
+      + "# C300\nP301,parent,P302\n# C700\nP702,sibling,P701\nP703,sibling,P701\n"
+      + "# C800\n# CHECK: P802 is GC to P801 in the record. These ties give NR.\n"
+    expect run_command("ties old.dat") == CommandResult { stdout }
+  })
+}
+
+test "a split, a reunion and a move are saved together, and only once" with scenarios {
+  in_office_with_sisters("", "split,C500,P102,P103\nreunite,C200,C300\nmove,C700,P302\n", () => {
+    expect run_command(changed)
+      == counts(flagged: 1, unexpressed: 3, disagreements: 0, households: 5)
+    expect run_command(changed) == refusal(3, "can't save new: it already exists")
+  })
+}
+
+test "moves that cancel out aren't a change, but a recalculation is" with scenarios {
+  in_office_with_sisters("", "move,C200,P103\nmove,C100,P103\nrecalculate,C700\n", () => {
+    expect run_command(changed)
+      == counts(flagged: 0, unexpressed: 0, disagreements: 0, households: 1)
+  })
+}
+
+test "a mother's sex can be corrected only if her household is recalculated" with scenarios {
+  in_office_with_sisters("", "correct,P301,sex,M\n", () => {
+    expect run_command(changed) == refusal(
+      1,
+      "the changes file, line 1: \"M\" can't be P301's sex while C300 has them as P302's mother. "
+        + "To write its links again from the ties, add recalculate,C300",
+    )
+
+    write_file("changes.csv", "correct,P301,sex,M\nrecalculate,C300\n")
+    expect run_command(changed)
+      == counts(flagged: 0, unexpressed: 0, disagreements: 2, households: 1, corrections: 1)
+  })
+}
+
+test "a wrong newcomer is refused for their first mistake" with scenarios {
+  (row, why) = each(
+    ("add,C9,P9,Ruan,Bo,M,2028-02-28\n", "there's no case C9"),
+    ("add,C100,P9,Ruan,Bo,m,2020-02-28\n", "the sex isn't F, M or X"),
+  )
+  in_office_with_sisters("", row, () => {
+    expect run_command(changed) == refusal(1, "the changes file, line 1: {why}")
+  })
+}

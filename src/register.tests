@@ -45,6 +45,14 @@ test "a malformed row is refused with its line and its cell" {
     and message.starts_with(why)
 }
 
+test "a row with several wrong cells is refused for the first" {
+  wrong = ["p401", "Nguyễn", "Ngô Đình", "m", "0000-08-23", "C 4", "Died", "2026-02-30"]
+  first = each(0..8)
+  row = ramon.split(',').list()[..first] + wrong[first..]
+  expect Register(row.join(","), []) fails Mistake { line: 1, message }
+    and message.starts_with("\"{wrong[first]}\" ")
+}
+
 test "so is a stray quote" {
   given = each("\"Ramón", "Ra\"món", "\"Ra\"món")
   expect Register(ramon.replace("Ramón", given), []) fails Mistake { line: 1, message }

@@ -628,3 +628,25 @@ test "it's accepted if the household is rewritten, or the sex is put back" {
   expect run(sample_file, sample_ties, "{fix}correct,P102,sex,F", sample_day).after.file
     == sample_file
 }
+
+test "a row is refused for its cells, then a case number in the register, its sense and its dates" {
+  taken = "case number C900 is taken, as P9 in the register left that case"
+  (row, why) = each(
+    ("open,C900,P101,Teyu,,f,2028-01-01", "the sex isn't F, M or X"),
+    ("open,C900,P101,Teyu,,F,2028-01-01", taken),
+    ("split,C900,P9", taken),
+    ("open,C9,P101,Teyu,,F,2028-01-01", "P101 is already someone's identifier"),
+    ("correct,Q1,born,2028-01-01", "Q1 isn't on file"),
+    ("leave,died,2028-01-01,P103,Q1", "Q1 isn't on file"),
+    ("leave,died,2000-01-01,P103,Q1", "Q1 isn't on file"),
+    ("leave,died,2028-01-01,P402", "the date 2028-01-01 is after this run's date, 2027-01-07"),
+  )
+
+  // P402 isn't born until 2033, and a later row's mistake comes after any of this one's.
+  file = sample_file.replace("F20130101", "F20330101")
+  expect run(file, "", "{row}\nmerge", sample_day, left_c900) fails Refused {
+    input: :changes,
+    line: some(1),
+    message,
+  } and message == why
+}
