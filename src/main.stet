@@ -67,14 +67,17 @@ fn run(command: Command) {
     last rewrite.run returned done
       and records.file == done.after.file
       and left.file == done.new_register.file
-      and admits_nobody_unborn(done.made, findings.today)
-      and makes_nobody_unborn(done.made, findings.today)
-      and lets_nobody_leave_later(done.made, findings.today)
+      and admits_nobody_unborn(done.history.made, findings.today)
+      and makes_nobody_unborn(done.history.made, findings.today)
+      and lets_nobody_leave_later(done.history.made, findings.today)
       and findings.covers(done)
-      and findings.questions(corrected_records(done.before.households, done.made), done.family.ties)
+      and findings.questions(
+        corrected_records(done.before.households, done.history.made),
+        done.family.ties,
+      )
       and findings.matches_newcomers(done)
-      and findings.lists_movements(done.movements)
-      and findings.lists_corrections(done.corrections.rows)
+      and findings.lists_movements(done.history.movements)
+      and findings.lists_corrections(done.history.corrections.rows)
   }
 
   // Once they're saved, the run succeeds. A print to Console that fails would end the program.

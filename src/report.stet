@@ -48,11 +48,11 @@ pub spec fn Report.questions(self, before: [Household], recorded: [Tie]) -> Bool
 // Everyone who was on file or in the register, with their details after the last row.
 spec fn earlier_people(done: Rewrite) -> [Person] {
   earlier = people_in(done.before.households) + done.old_register.leavers.map(gone => gone.person)
-  earlier.map(person => corrected(person, done.made))
+  earlier.map(person => corrected(person, done.history.made))
 }
 
 spec fn new_people(done: Rewrite) -> [Person] {
-  newcomers_in(done.made).map(person => corrected(person, done.made))
+  newcomers_in(done.history.made).map(person => corrected(person, done.history.made))
 }
 
 // Whether it names just the newcomers who have the name and birth date of someone before them.
@@ -104,7 +104,7 @@ spec fn flags_every_child(
 spec fn flags_every_lone_leaver(lines: [Text], done: Rewrite, today: Date) -> Bool {
   leavers = done.new_register.leavers
   alone = leavers.filter(
-    leaver => is_named_by_a_leave(done.made, leaver.person.id)
+    leaver => is_named_by_a_leave(done.history.made, leaver.person.id)
       and went_alone(leaver, leavers, done.family.ties, today)
   )
   lines.size == alone.size and every at, leaver in alone {
@@ -128,8 +128,8 @@ spec fn is_in_the_past(tie: Tie, done: Rewrite) -> Bool {
   (who_left or of_left)
     and (who_left or tie.who.starts_with("~"))
     and (of_left or tie.of.starts_with("~"))
-    and not is_named_by_a_leave(done.made, tie.who)
-    and not is_named_by_a_leave(done.made, tie.of)
+    and not is_named_by_a_leave(done.history.made, tie.who)
+    and not is_named_by_a_leave(done.history.made, tie.of)
 }
 
 spec fn names_every_difference(lines: [Text], before: [Household], recorded: [Tie]) -> Bool {
@@ -294,10 +294,13 @@ spec fn refers_to(name: Str, id: Str) -> Bool { name == id or name.ends_with(" (
 
 pub fn Report.new(done: Rewrite, today: Date) -> Report {
   claim result.today == today and result.covers(done)
-  claim result.questions(corrected_records(done.before.households, done.made), done.family.ties)
+  claim result.questions(
+    corrected_records(done.before.households, done.history.made),
+    done.family.ties,
+  )
   claim result.matches_newcomers(done)
-  claim result.lists_movements(done.movements)
-  claim result.lists_corrections(done.corrections.rows)
+  claim result.lists_movements(done.history.movements)
+  claim result.lists_corrections(done.history.corrections.rows)
 
   // Someone who has left never keeps a child on file from being flagged.
   claim every household in done.after.households {
@@ -323,8 +326,8 @@ pub fn Report.new(done: Rewrite, today: Date) -> Report {
     birth_dates: birth_date_lines(households, today, names),
     matches: match_lines(done, names),
     households: household_lines(done),
-    movements: done.movements.map(movement => movement_line(movement, names)),
-    corrections: done.corrections.rows.map(correction_line),
+    movements: done.history.movements.map(movement => movement_line(movement, names)),
+    corrections: done.history.corrections.rows.map(correction_line),
   }
 }
 
@@ -428,7 +431,8 @@ fn flag_line(flag: Flag, names: Names) -> Text {
 fn lone_leaver_lines(done: Rewrite, today: Date, names: Names) -> List<Text> {
   claim flags_every_lone_leaver(result, done, today)
 
-  alone = children.lone_leavers(done.new_register.leavers, done.taken_out, done.family, today)
+  alone =
+    children.lone_leavers(done.new_register.leavers, done.history.taken_out, done.family, today)
   alone.map(leaver => lone_leaver_line(leaver, names))
 }
 
@@ -445,7 +449,7 @@ fn omission_lines(done: Rewrite, names: Names) -> List<Text> {
 
   departures = done.new_register.departures()
   found = omissions.find(done.after.households, done.family, departures)
-  current = found.filter(omission => is_current(omission.tie, departures, done.taken_out))
+  current = found.filter(omission => is_current(omission.tie, departures, done.history.taken_out))
   prove current == found.filter(omission => not is_in_the_past(omission.tie, done))
   prove current.map(omission => omission.tie)
     == found.map(omission => omission.tie).filter(tie => not is_in_the_past(tie, done))
@@ -482,7 +486,7 @@ fn backward_lines(households: [Household], family: Family, names: Names) -> List
 }
 
 fn disagreement_lines(done: Rewrite, names: Names) -> List<Text> {
-  spec records = corrected_records(done.before.households, done.made)
+  spec records = corrected_records(done.before.households, done.history.made)
   claim names_every_difference(result, records, done.family.ties)
 
   all_found = done.before.households.flat_map(record => disagreements_in(record, done))
@@ -491,7 +495,7 @@ fn disagreement_lines(done: Rewrite, names: Names) -> List<Text> {
 
 // A parent's corrected sex decides which link the ties give.
 fn disagreements_in(record: Household, done: Rewrite) -> List<Disagreement> {
-  spec now = changes.corrected_record(record, done.made)
+  spec now = changes.corrected_record(record, done.history.made)
   claim every at, line in now.lines {
     coding.line_follows_ties(now, at, done.family.ties) or any found in result {
       found.case_number == now.case_number and found.person == line.person.id
@@ -580,13 +584,14 @@ fn match_lines(done: Rewrite, names: Names) -> List<Text> {
   claim lists_every_match(result, matches, done.after.households, done.new_register.leavers)
 
   on_file = done.before.households.flat_map(record => record.group().members)
-  earlier = done.corrections.people(on_file + done.old_register.people())
+  earlier = done.history.corrections.people(on_file + done.old_register.people())
   (homes, departures) = (homes_by_id(done.after.households), done.new_register.departures())
-  slips.find_matches(earlier, done.corrections.people(done.newcomers)).map(found => {
-    own = whereabouts(found.newcomer, homes, departures)
-    firsts = whereabouts(found.first, homes, departures)
-    match_line(found, own.case_number, firsts.words, names)
-  })
+  slips.find_matches(earlier, done.history.corrections.people(done.history.newcomers))
+    .map(found => {
+      own = whereabouts(found.newcomer, homes, departures)
+      firsts = whereabouts(found.first, homes, departures)
+      match_line(found, own.case_number, firsts.words, names)
+    })
 }
 
 // The case that someone is in or has left, and the words that follow their name to say so.

@@ -10,6 +10,7 @@ import ./changes {
 import ./coding
 import ./details { Correction, Corrections }
 import ./family { Family }
+import ./history { History }
 import ./records { CaseNumber, Group, Household, Person, PersonId, Sex, as_groups, max_households }
 import ./register { Leaver, Register, has_case, is_registered, times_registered }
 import ./rows
@@ -24,56 +25,47 @@ pub data Refused { input: Input, line: Int?, message: Text }
 pub type Rewrite {
   pub readonly before: Reading,
   pub readonly old_register: Register,
-  pub readonly made: ProofOnly<List<Change>>,
-  pub readonly newcomers: List<Person>,
-  pub readonly movements: List<Movement>,
-  pub readonly corrections: Corrections,
-  pub readonly taken_out: Set<Text>,  // Those whom a `leave` of this run names.
+  pub readonly history: History,
   pub readonly after: Reading,
   pub readonly new_register: Register,
   pub readonly family: Family,
   pub readonly kept: Set<CaseNumber>,  // The households that weren't written again from the ties.
 }
-  claim @newcomers == newcomers_in(@made)
-  claim @movements == movements_in(as_groups(@before.households), @old_register.leavers, @made)
-  claim every id: Text { @taken_out.has(id) == is_named_by_a_leave(@made, id) }
-  claim are_corrections_in(
-    as_groups(@before.households),
-    @old_register.leavers,
-    @made,
-    @corrections.rows,
-  )
-  claim every person: Person { @corrections.person(person) == corrected(person, @made) }
+  claim @history.began_with(as_groups(@before.households), @old_register.leavers)
   claim has_everyone_once(
     as_groups(@before.households),
     @old_register.leavers,
-    @made,
+    @history.made,
     as_groups(@after.households),
     @new_register.leavers,
   )
   claim has_each_departure(
     as_groups(@before.households),
     @old_register.leavers,
-    @made,
+    @history.made,
     @new_register.leavers,
   )
-  claim grows_only_by_leaves(@old_register.leavers, @made, @new_register.leavers)
-  claim lets_nobody_leave_unborn(as_groups(@before.households), @old_register.leavers, @made)
-  claim reuses_no_case_number(@made, @old_register.leavers)
+  claim grows_only_by_leaves(@old_register.leavers, @history.made, @new_register.leavers)
+  claim lets_nobody_leave_unborn(
+    as_groups(@before.households),
+    @old_register.leavers,
+    @history.made,
+  )
+  claim reuses_no_case_number(@history.made, @old_register.leavers)
   claim reopens_only_by_returns(
     as_groups(@before.households),
     @old_register.leavers,
-    @made,
+    @history.made,
     as_groups(@after.households),
   )
   claim are_apart(as_groups(@after.households), @new_register.leavers)
-  claim follows_changes(as_groups(@before.households), @made, as_groups(@after.households))
+  claim follows_changes(as_groups(@before.households), @history.made, as_groups(@after.households))
   claim repeats_no_identifier(as_groups(@after.households))
   // An unchanged household has its old lines but for corrected details, and any other is written
   // from the ties alone.
   claim every household in @after.households {
-    records = corrected_records(@before.households, @made)
-    if is_unchanged(household.as_group(), records, @made) {
+    records = corrected_records(@before.households, @history.made)
+    if is_unchanged(household.as_group(), records, @history.made) {
       @kept.has(household.case_number) and records.has(household)
     } else {
       not @kept.has(household.case_number) and coding.follows_ties(household, @family.ties)
@@ -86,9 +78,9 @@ pub type Rewrite {
 
 // Returns an old record with the details that its people have after the last row.
 pub fn Rewrite.corrected(self, record: Household) -> Household {
-  claim result == corrected_record(record, @made)
+  claim result == corrected_record(record, @history.made)
 
-  @corrections.record(record)
+  @history.corrections.record(record)
 }
 
 // It has the people and the applicant that it had, and no change asked for it to be recalculated.
@@ -197,14 +189,14 @@ pub fn run(
   register_text: Str = "",
 ) -> Rewrite {
   claim if succeeds {
-    result.before.file == old old_file and are_changes_in(changes_text, result.made)
+    result.before.file == old old_file and are_changes_in(changes_text, result.history.made)
   }
 
   claim if succeeds { result.old_register.file == register_text }
   claim if succeeds { ties.are_ties_in(ties_text, result.family.ties) }
-  claim if succeeds { admits_nobody_unborn(result.made, today) }
-  claim if succeeds { makes_nobody_unborn(result.made, today) }
-  claim if succeeds { lets_nobody_leave_later(result.made, today) }
+  claim if succeeds { admits_nobody_unborn(result.history.made, today) }
+  claim if succeeds { makes_nobody_unborn(result.history.made, today) }
+  claim if succeeds { lets_nobody_leave_later(result.history.made, today) }
 
   before = read_records(old_file)
   old_register = Register(register_text, before.households) catch e {
@@ -219,27 +211,27 @@ pub fn run(
   }
 
   family = Family(recorded)
-  spec records = corrected_records(before.households, changed.made)
+  spec records = corrected_records(before.households, changed.history.made)
   prove every record in before.households {
-    corrected_record(record, changed.made).as_group()
-      == corrected_group(record.as_group(), changed.made)
+    corrected_record(record, changed.history.made).as_group()
+      == corrected_group(record.as_group(), changed.history.made)
   }
 
-  prove as_groups(records) == start.map(group => corrected_group(group, changed.made))
+  prove as_groups(records) == start.map(group => corrected_group(group, changed.history.made))
   unchanged = unchanged_households(before.households, changed)
   meant = changed.groups.map(group => match unchanged.get(group.case_number) {
     some(household) => copy household
     none => coding.record_of(group, family)
   })
 
-  for household in meant { refuse_broken_links(household, changed.corrections) }
+  for household in meant { refuse_broken_links(household, changed.history.corrections) }
 
   prove as_groups(meant) == changed.groups
   prove verify.has_each_case_once(before.households) and verify.has_each_case_once(meant)
   prove every at, household in meant { household.as_group() == changed.groups[at] }
   prove every household in meant {
     unchanged.has(household.case_number)
-      == is_unchanged(household.as_group(), records, changed.made)
+      == is_unchanged(household.as_group(), records, changed.history.made)
   }
 
   prove every household in meant {
@@ -251,7 +243,7 @@ pub fn run(
   }
 
   file = writer.encode(meant)
-  others = old_register.people() + changed.newcomers
+  others = old_register.people() + changed.history.newcomers
   new_register = verify.read_back_register(register.encode(changed.leavers), changed.leavers, meant)
   after = verify.read_back(
     file,
@@ -259,40 +251,14 @@ pub fn run(
     before,
     others,
     new_register.people(),
-    changed.recalculated,
-    changed.corrections,
+    changed.history.recalculated,
+    changed.history.corrections,
   )
   kept = Set.of(unchanged.keys())
-  Rewrite {
-    before,
-    old_register,
-    made: changed.made,
-    newcomers: changed.newcomers,
-    movements: changed.movements,
-    corrections: changed.corrections,
-    taken_out: changed.taken_out,
-    after,
-    new_register,
-    family,
-    kept,
-  }
+  Rewrite { before, old_register, history: changed.history, after, new_register, family, kept }
 }
 
-type Changed {
-  caseload: Caseload,
-  made: ProofOnly<List<Change>>,
-  groups: List<Group>,
-  leavers: List<Leaver>,
-  newcomers: List<Person>,
-  movements: List<Movement>,
-  corrections: Corrections,
-  taken_out: Set<Text>,
-  recalculated: Set<CaseNumber>,
-}
-  claim every person: Person { @corrections.person(person) == corrected(person, @made) }
-  claim @newcomers == newcomers_in(@made)
-  claim every id: Text { @taken_out.has(id) == is_named_by_a_leave(@made, id) }
-  claim every number: CaseNumber { @recalculated.has(number) == @made.has(:recalculate(number)) }
+type Changed { caseload: Caseload, history: History, groups: List<Group>, leavers: List<Leaver> }
 
 // What `unchanged_households` relies on, when it finds an old record by its number and uses `==`.
 spec fn Changed.can_be_compared_with(self, start: [Group]) -> Bool {
@@ -306,38 +272,37 @@ spec fn Changed.can_be_compared_with(self, start: [Group]) -> Bool {
 }
 
 fn apply_changes(start: [Group], earlier: [Leaver], text: Str, today: Date) -> Changed {
-  claim if succeeds { are_changes_in(text, result.made) }
-  claim if succeeds { admits_nobody_unborn(result.made, today) }
-  claim if succeeds { makes_nobody_unborn(result.made, today) }
-  claim if succeeds { lets_nobody_leave_later(result.made, today) }
+  claim if succeeds { are_changes_in(text, result.history.made) }
+  claim if succeeds { admits_nobody_unborn(result.history.made, today) }
+  claim if succeeds { makes_nobody_unborn(result.history.made, today) }
+  claim if succeeds { lets_nobody_leave_later(result.history.made, today) }
+  claim if succeeds { result.history.began_with(start, earlier) }
   claim if succeeds {
-    are_corrections_in(start, earlier, result.made, result.corrections.rows)
+    has_everyone_once(start, earlier, result.history.made, result.groups, result.leavers)
   }
 
   claim if succeeds {
-    has_everyone_once(start, earlier, result.made, result.groups, result.leavers)
+    has_each_departure(start, earlier, result.history.made, result.leavers)
   }
 
   claim if succeeds {
-    has_each_departure(start, earlier, result.made, result.leavers)
+    lets_nobody_leave_unborn(start, earlier, result.history.made)
   }
 
   claim if succeeds {
-    result.movements == movements_in(start, earlier, result.made)
+    grows_only_by_leaves(earlier, result.history.made, result.leavers)
   }
 
-  claim if succeeds { lets_nobody_leave_unborn(start, earlier, result.made) }
-  claim if succeeds { grows_only_by_leaves(earlier, result.made, result.leavers) }
-  claim if succeeds { reuses_no_case_number(result.made, earlier) }
+  claim if succeeds { reuses_no_case_number(result.history.made, earlier) }
   claim if succeeds {
-    reopens_only_by_returns(start, earlier, result.made, result.groups)
+    reopens_only_by_returns(start, earlier, result.history.made, result.groups)
   }
 
   claim if succeeds { are_apart(result.groups, result.leavers) }
-  claim if succeeds { follows_changes(start, result.made, result.groups) }
+  claim if succeeds { follows_changes(start, result.history.made, result.groups) }
   claim if succeeds { repeats_no_identifier(result.groups) }
   claim if succeeds {
-    result.can_be_compared_with(start.map(group => corrected_group(group, result.made)))
+    result.can_be_compared_with(start.map(group => corrected_group(group, result.history.made)))
   }
 
   var caseload = Caseload(start, earlier) catch _ {
@@ -345,57 +310,47 @@ fn apply_changes(start: [Group], earlier: [Leaver], text: Str, today: Date) -> C
   }
 
   left_cases = register.leavers_by_case(earlier)
-  var newcomers = List<Person>(), movements = List<Movement>(), corrections = Corrections()
-  var taken_out = Set<Text>(), recalculated = Set<CaseNumber>()
-  spec var made = List<Change>()
+  var history = History()
   {
     listed = rows.parse(text)
     for at, row in listed {
-      invariant made.size == at and every done, change in made {
+      invariant history.made.size == at and every done, change in history.made {
         changes.parse(listed[done]) returns parsed and parsed == change
       }
 
-      invariant movements == movements_in(start, earlier, made)
-      invariant every id: Text { taken_out.has(id) == is_named_by_a_leave(made, id) }
-      invariant are_corrections_in(start, earlier, made, corrections.rows)
-      invariant every person: Person { corrections.person(person) == corrected(person, made) }
+      invariant history.began_with(start, earlier)
       invariant every person: Person {
-        caseload.has(person.id) or corrected(person, made) == person
+        caseload.has(person.id) or corrected(person, history.made) == person
       }
 
       invariant every leaver in earlier {
         caseload.knows(leaver.person)
-          or taken_out.has(leaver.person.id)
+          or history.taken_out.has(leaver.person.id)
           or caseload.home(leaver.person.id) is not none
       }
 
-      invariant lets_nobody_leave_unborn(start, earlier, made)
-      invariant reuses_no_case_number(made, earlier)
+      invariant lets_nobody_leave_unborn(start, earlier, history.made)
+      invariant reuses_no_case_number(history.made, earlier)
       invariant every number: CaseNumber {
-        caseload.applicant(number) is none or may_be_on_file(number, start, earlier, made)
+        caseload.applicant(number) is none or may_be_on_file(number, start, earlier, history.made)
       }
 
-      invariant caseload.is_outcome_of(start, earlier, made)
+      invariant caseload.is_outcome_of(start, earlier, history.made)
       invariant every group in start { caseload.began_with(group) }
-      invariant every number: CaseNumber {
-        recalculated.has(number) == made.has(:recalculate(number))
-      }
 
       change = changes.parse(row)
       if change is :open(number, _) | :split(number, _, _) and left_cases.get(number) is some(id) {
         fail row.mistake("case number {number} is taken, as {id} in the register left that case")
       }
 
-      if change is :correct(id, detail) and caseload.has(id) {
-        corrections.add(Correction { line: row.line, before: caseload.person(id), detail })
+      spec made = history.made
+      history.make(change, row.line, edit caseload) catch refusal {
+        fail row.mistake(refusal.message())
       }
 
-      caseload.apply(change) catch refusal { fail row.mistake(refusal.message()) }
       proof changes.known_after_one_more(start, earlier, made, change)
-      spec made += [change]
       if change is :open(_, person) | :add(_, person) {
         refuse_later_birth(row, person.born, today)
-        newcomers.push(person)
       }
 
       if change is :correct(_, :born(born)) { refuse_later_birth(row, born, today) }
@@ -406,11 +361,7 @@ fn apply_changes(start: [Group], earlier: [Leaver], text: Str, today: Date) -> C
         }
 
         refuse_leave_before_birth(row, date, ids, caseload)
-        add_each(edit taken_out, ids)
       }
-
-      movements.append(movements_of(change, caseload))
-      if change is :recalculate(number) { recalculated.add(number) }
     }
   } catch e {
     fail Refused { input: :changes, line: e.line, message: e.message }
@@ -429,18 +380,8 @@ fn apply_changes(start: [Group], earlier: [Leaver], text: Str, today: Date) -> C
   }
 
   leavers = caseload.leavers()
-  prove every group in start { caseload.began_with(corrected_group(group, made)) }
-  Changed {
-    caseload,
-    made: proof_only(made),
-    groups,
-    leavers,
-    newcomers,
-    movements,
-    corrections,
-    taken_out,
-    recalculated,
-  }
+  prove every group in start { caseload.began_with(corrected_group(group, history.made)) }
+  Changed { caseload, history, groups, leavers }
 }
 
 fn refuse_later_birth(row: rows.Row, born: Date, today: Date) {
@@ -462,43 +403,13 @@ fn refuse_leave_before_birth(row: rows.Row, date: Date, ids: [PersonId], caseloa
   }
 }
 
-fn add_each(edit set: Set<Text>, ids: [PersonId]) {
-  claim every id: Text {
-    set.has(id) == ((old set).has(id) or changes.is_among(id, ids))
-  }
-
-  for id in ids { set.add(id) }
-}
-
-// The change has just been made to this caseload.
-fn movements_of(change: Change, caseload: Caseload) -> List<Movement> {
-  match change {
-    :leave(_, _, ids) => departures_of(ids, caseload)
-    :come_back(number, first, others) =>
-      [Movement.returned(first, number)] + others.map(id => Movement.returned(id, number))
-    else => []
-  }
-}
-
-fn departures_of(ids: [PersonId], caseload: Caseload) -> List<Movement> {
-  claim result == ids.filter_map(id => Movement.left(id, try caseload.departure(id)))
-  claim result.size == ids.size
-
-  var movements = List<Movement>()
-  for id in ids {
-    movements.push(:left(id, caseload.how_left(id) else panic("they've just left")))
-  }
-
-  movements
-}
-
 // Only the outcome counts, so a household is unchanged if the changes to it cancel out. A
 // correction doesn't count as a change, but is made to the record that's returned.
 fn unchanged_households(households: [Household], changed: Changed) -> Map<CaseNumber, Household> {
-  spec records = corrected_records(households, changed.made)
+  spec records = corrected_records(households, changed.history.made)
   proved require changed.can_be_compared_with(as_groups(records))
   claim every group in changed.groups {
-    result.has(group.case_number) == is_unchanged(group, records, changed.made)
+    result.has(group.case_number) == is_unchanged(group, records, changed.history.made)
   }
 
   claim every group in changed.groups {
@@ -513,12 +424,13 @@ fn unchanged_households(households: [Household], changed: Changed) -> Map<CaseNu
   prove every at, record in records { as_groups(records)[at] == record.as_group() }
   for next, group in changed.groups {
     invariant every at, other in changed.groups {
-      unchanged.has(other.case_number) == (at < next and is_unchanged(other, records, changed.made))
+      unchanged.has(other.case_number)
+        == (at < next and is_unchanged(other, records, changed.history.made))
     }
 
     at = places.get(group.case_number) else continue
-    record = changed.corrections.record(households[at])
-    if record.group() == group and not changed.recalculated.has(group.case_number) {
+    record = changed.history.corrections.record(households[at])
+    if record.group() == group and not changed.history.recalculated.has(group.case_number) {
       unchanged[group.case_number] = record
     }
   }

@@ -385,7 +385,7 @@ test "any fair changes file is accepted, and gives the bytes that a plain model 
 
     // Newcomers match by their last details, wherever they've ended up.
     text = Report(done, sample_day).text()
-    expect text.count("the same name") == model.matches(done.newcomers.size)
+    expect text.count("the same name") == model.matches(done.history.newcomers.size)
     expect text.cut_text("Details corrected: ").1
       == if model.corrections.is_empty() {
         none
