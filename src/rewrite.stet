@@ -2,18 +2,17 @@
 import time { Date }
 import ./caseload { Caseload, times_listed }
 import ./changes {
-  Change, Movement, admits_nobody_unborn, applicant_after, are_corrections_in, corrected,
-  corrected_group, corrected_record, corrected_records, departure_after, home_after,
-  makes_nobody_unborn, is_known_after, is_named_by_a_leave, lets_nobody_leave_later,
-  lets_nobody_leave_unborn, movements_in, newcomers_in, reuses_no_case_number,
+  Change, admits_nobody_unborn, applicant_after, corrected, corrected_group, corrected_record,
+  corrected_records, departure_after, home_after, makes_nobody_unborn, is_known_after,
+  is_named_by_a_leave, lets_nobody_leave_later, lets_nobody_leave_unborn, reuses_no_case_number,
 }
 import ./coding
-import ./details { Correction, Corrections }
+import ./details { Corrections }
 import ./family { Family }
 import ./history { History }
 import ./records { CaseNumber, Group, Household, Person, PersonId, Sex, as_groups, max_households }
 import ./register { Leaver, Register, has_case, is_registered, times_registered }
-import ./rows
+import ./rows { Row }
 import ./ties
 import ./verify { Reading }
 import ./writer
@@ -338,35 +337,79 @@ fn apply_changes(start: [Group], earlier: [Leaver], text: Str, today: Date) -> C
       invariant caseload.is_outcome_of(start, earlier, history.made)
       invariant every group in start { caseload.began_with(group) }
 
-      change = changes.parse(row)
-      if change is :open(number, _) | :split(number, _, _) and left_cases.get(number) is some(id) {
-        fail row.mistake("case number {number} is taken, as {id} in the register left that case")
-      }
-
       spec made = history.made
-      history.make(change, row.line, edit caseload) catch refusal {
-        fail row.mistake(refusal.message())
-      }
-
-      proof changes.known_after_one_more(start, earlier, made, change)
-      if change is :open(_, person) | :add(_, person) {
-        refuse_later_birth(row, person.born, today)
-      }
-
-      if change is :correct(_, :born(born)) { refuse_later_birth(row, born, today) }
-
-      if change is :leave(_, date, ids) {
-        if date > today {
-          fail row.mistake("the date {date} is after this run's date, {today}")
-        }
-
-        refuse_leave_before_birth(row, date, ids, caseload)
-      }
+      apply_row(row, edit caseload, edit history, left_cases, today)
+      proof changes.known_after_one_more(start, earlier, made, history.made[at])
     }
   } catch e {
     fail Refused { input: :changes, line: e.line, message: e.message }
   }
 
+  groups = final_groups(caseload)
+  leavers = caseload.leavers()
+  prove every group in start { caseload.began_with(corrected_group(group, history.made)) }
+  Changed { caseload, history, groups, leavers }
+}
+
+// Only a row's first mistake is named, so the order of these steps decides which refusal the
+// caseworker sees. "There's no case C9" comes before a birth date that's still to come.
+fn apply_row(
+  row: Row,
+  edit caseload: Caseload,
+  edit history: History,
+  left_cases: Map<CaseNumber, PersonId>,
+  today: Date,
+) {
+  change = changes.parse(row)
+  refuse_reused_number(row, change, left_cases)
+  history.make(change, row.line, edit caseload) catch refusal {
+    fail row.mistake(refusal.message())
+  }
+
+  refuse_impossible_dates(row, change, caseload, today)
+}
+
+// A family in the register may return to the case that it left.
+fn refuse_reused_number(row: Row, change: Change, left_cases: Map<CaseNumber, PersonId>) {
+  if change is :open(number, _) | :split(number, _, _) and left_cases.get(number) is some(id) {
+    fail row.mistake("case number {number} is taken, as {id} in the register left that case")
+  }
+}
+
+// The change has just been made, so the caseload has everyone whom it names.
+fn refuse_impossible_dates(row: Row, change: Change, caseload: Caseload, today: Date) {
+  match change {
+    :open(_, person) | :add(_, person) => refuse_if_later(row, "birth date", person.born, today)
+    :correct(_, :born(born)) => refuse_if_later(row, "birth date", born, today)
+    :leave(_, date, ids) => {
+      refuse_if_later(row, "date", date, today)
+      refuse_leave_before_birth(row, date, ids, caseload)
+    }
+    else => {}
+  }
+}
+
+fn refuse_if_later(row: Row, what: Str, date: Date, today: Date) {
+  if date > today {
+    fail row.mistake("the {what} {date} is after this run's date, {today}")
+  }
+}
+
+fn refuse_leave_before_birth(row: Row, date: Date, ids: [PersonId], caseload: Caseload) {
+  claim fails == any person: Person {
+    caseload.knows(person) and changes.is_among(person.id, ids) and date < person.born
+  }
+
+  for id in ids {
+    born = caseload.person(id).born
+    if date < born {
+      fail row.mistake("the date {date} is before {id}'s birth date, {born}")
+    }
+  }
+}
+
+// Sizes and applicants are judged only after the last row, so these refusals name no line.
+fn final_groups(caseload: Caseload) -> List<Group> {
   groups = caseload.groups() catch refusal {
     fail Refused { input: :changes, line: none, message: refusal.message() }
   }
@@ -379,28 +422,7 @@ fn apply_changes(start: [Group], earlier: [Leaver], text: Str, today: Date) -> C
     }
   }
 
-  leavers = caseload.leavers()
-  prove every group in start { caseload.began_with(corrected_group(group, history.made)) }
-  Changed { caseload, history, groups, leavers }
-}
-
-fn refuse_later_birth(row: rows.Row, born: Date, today: Date) {
-  if born > today {
-    fail row.mistake("the birth date {born} is after this run's date, {today}")
-  }
-}
-
-fn refuse_leave_before_birth(row: rows.Row, date: Date, ids: [PersonId], caseload: Caseload) {
-  claim fails == any person: Person {
-    caseload.knows(person) and changes.is_among(person.id, ids) and date < person.born
-  }
-
-  for id in ids {
-    born = caseload.person(id).born
-    if date < born {
-      fail row.mistake("the date {date} is before {id}'s birth date, {born}")
-    }
-  }
+  groups
 }
 
 // Only the outcome counts, so a household is unchanged if the changes to it cancel out. A
