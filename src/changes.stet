@@ -128,15 +128,14 @@ pub spec fn newcomers_in(made: [Change]) -> [Person] {
   })
 }
 
-pub spec fn admits_nobody_unborn(made: [Change], today: time.Date) -> Bool {
+// No birth date that's typed, for a newcomer or in a correction, is after the run's date.
+pub spec fn has_no_future_birth(made: [Change], today: time.Date) -> Bool {
   every change in made {
-    if change is :open(_, newcomer) | :add(_, newcomer) { newcomer.born <= today }
-  }
-}
-
-pub spec fn makes_nobody_unborn(made: [Change], today: time.Date) -> Bool {
-  every change in made {
-    if change is :correct(_, :born(born)) { born <= today }
+    match change {
+      :open(_, newcomer) | :add(_, newcomer) => newcomer.born <= today
+      :correct(_, :born(born)) => born <= today
+      else => true
+    }
   }
 }
 

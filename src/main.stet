@@ -4,9 +4,7 @@ import io
 import system
 import time { Date }
 import zone
-import ./changes {
-  admits_nobody_unborn, corrected_records, lets_nobody_leave_later, makes_nobody_unborn,
-}
+import ./changes { corrected_records, has_no_future_birth, lets_nobody_leave_later }
 import ./register { Register }
 import ./report { Report }
 import ./rewrite
@@ -67,8 +65,7 @@ fn run(command: Command) {
     last rewrite.run returned done
       and records.file == done.after.file
       and left.file == done.new_register.file
-      and admits_nobody_unborn(done.history.made, findings.today)
-      and makes_nobody_unborn(done.history.made, findings.today)
+      and has_no_future_birth(done.history.made, findings.today)
       and lets_nobody_leave_later(done.history.made, findings.today)
       and findings.covers(done)
       and findings.questions(

@@ -2,9 +2,9 @@
 import time { Date }
 import ./caseload { Caseload, times_listed }
 import ./changes {
-  Change, admits_nobody_unborn, applicant_after, corrected, corrected_group, corrected_record,
-  corrected_records, departure_after, home_after, makes_nobody_unborn, is_known_after,
-  is_named_by_a_leave, lets_nobody_leave_later, lets_nobody_leave_unborn, reuses_no_case_number,
+  Change, applicant_after, corrected, corrected_group, corrected_record, corrected_records,
+  departure_after, has_no_future_birth, home_after, is_known_after, is_named_by_a_leave,
+  lets_nobody_leave_later, lets_nobody_leave_unborn, reuses_no_case_number,
 }
 import ./coding
 import ./details { Corrections }
@@ -193,8 +193,7 @@ pub fn run(
 
   claim if succeeds { result.old_register.file == register_text }
   claim if succeeds { ties.are_ties_in(ties_text, result.family.ties) }
-  claim if succeeds { admits_nobody_unborn(result.history.made, today) }
-  claim if succeeds { makes_nobody_unborn(result.history.made, today) }
+  claim if succeeds { has_no_future_birth(result.history.made, today) }
   claim if succeeds { lets_nobody_leave_later(result.history.made, today) }
 
   before = read_records(old_file)
@@ -272,8 +271,7 @@ spec fn Changed.can_be_compared_with(self, start: [Group]) -> Bool {
 
 fn apply_changes(start: [Group], earlier: [Leaver], text: Str, today: Date) -> Changed {
   claim if succeeds { are_changes_in(text, result.history.made) }
-  claim if succeeds { admits_nobody_unborn(result.history.made, today) }
-  claim if succeeds { makes_nobody_unborn(result.history.made, today) }
+  claim if succeeds { has_no_future_birth(result.history.made, today) }
   claim if succeeds { lets_nobody_leave_later(result.history.made, today) }
   claim if succeeds { result.history.began_with(start, earlier) }
   claim if succeeds {
