@@ -4,13 +4,14 @@ import ./changes { Movement, corrected, corrected_records, is_named_by_a_leave, 
 import ./children { Flag, needs_flag, went_alone }
 import ./coding
 import ./details { Correction }
-import ./doubts { ChildGuardian, Difference, Disagreement }
+import ./disagreements {
+  ChildGuardian, Difference, Discrepancy, Match, Unlikely, has_unlikely_birth_date, matches_among,
+}
 import ./family { Family }
 import ./omissions { Omission }
 import ./records { Household, Person, people_in }
 import ./register { Departures, Leaver, is_registered }
 import ./rewrite { Rewrite }
-import ./slips { Match, Unlikely, has_unlikely_birth_date, matches_among }
 import ./ties { Tie }
 
 // Each list has a line for each finding.
@@ -19,7 +20,8 @@ pub type Report {
   flags: List<Text>,
   lone_leavers: List<Text>,
   omissions: List<Text>,
-  doubts: List<Text>,
+  discrepancies: List<Text>,
+  backward_ties: List<Text>,
   child_guardians: List<Text>,
   siblings: List<Text>,
   birth_dates: List<Text>,
@@ -42,7 +44,7 @@ pub spec fn Report.covers(self, done: Rewrite) -> Bool {
 
 // Whether it names everyone whose code or links in these old records aren't what the ties give.
 pub spec fn Report.questions(self, before: [Household], recorded: [Tie]) -> Bool {
-  names_every_difference(@doubts, before, recorded)
+  names_every_discrepancy(@discrepancies, before, recorded)
 }
 
 // Everyone who was on file or in the register, with their details after the last row.
@@ -132,7 +134,7 @@ spec fn is_in_the_past(tie: Tie, done: Rewrite) -> Bool {
     and not is_named_by_a_leave(done.history.made, tie.of)
 }
 
-spec fn names_every_difference(lines: [Text], before: [Household], recorded: [Tie]) -> Bool {
+spec fn names_every_discrepancy(lines: [Text], before: [Household], recorded: [Tie]) -> Bool {
   every record in before {
     every at, entry in record.lines {
       coding.line_follows_ties(record, at, recorded)
@@ -149,10 +151,10 @@ spec fn lists_every_child_guardian(
   recorded: [Tie],
   today: Date,
 ) -> Bool {
-  doubted = recorded.filter(tie => doubts.makes_a_child_guardian(tie, households, today))
+  doubted = recorded.filter(tie => disagreements.makes_a_child_guardian(tie, households, today))
   lines.size == doubted.size and every at, tie in doubted {
     any home in households {
-      doubts.has_child(home, tie.who, today)
+      disagreements.has_child(home, tie.who, today)
         and is_about_child_guardian(lines[at], home.case_number, tie)
     }
   }
@@ -163,7 +165,7 @@ spec fn lists_every_child_guardian(
 spec fn lists_every_possible_sibling(lines: [Text], done: Rewrite) -> Bool {
   has_all = every household in done.after.households {
     done.kept.has(household.case_number) or every entry in household.lines {
-      if doubts.may_be_sibling(entry, household, done.family.ties) {
+      if disagreements.may_be_sibling(entry, household, done.family.ties) {
         any line in lines {
           is_about_person(line, household.case_number, entry.person.id)
         }
@@ -174,7 +176,7 @@ spec fn lists_every_possible_sibling(lines: [Text], done: Rewrite) -> Bool {
   has_all and every line in lines {
     any household in done.after.households {
       not done.kept.has(household.case_number) and any entry in household.lines {
-        doubts.may_be_sibling(entry, household, done.family.ties)
+        disagreements.may_be_sibling(entry, household, done.family.ties)
           and is_about_person(line, household.case_number, entry.person.id)
       }
     }
@@ -320,7 +322,8 @@ pub fn Report.new(done: Rewrite, today: Date) -> Report {
     flags: flag_lines(households, done.family, today, names),
     lone_leavers: lone_leaver_lines(done, today, names),
     omissions: omission_lines(done, names),
-    doubts: disagreement_lines(done, names) + backward_lines(households, done.family, names),
+    discrepancies: discrepancy_lines(done, names),
+    backward_ties: backward_lines(households, done.family, names),
     child_guardians: child_guardian_lines(households, done.family.ties, today, names),
     siblings: sibling_lines(done, names),
     birth_dates: birth_date_lines(households, today, names),
@@ -342,7 +345,7 @@ pub spec fn Report.is_shown_by(self, text: [u8]) -> Bool {
       + section("Ties that the records don't express", @omissions)
       + section(
         "Disagreements to check",
-        @doubts + @child_guardians + @siblings + @birth_dates + @matches,
+        @discrepancies + @backward_ties + @child_guardians + @siblings + @birth_dates + @matches,
       )
       + section("Households changed", @households)
       + section("People who left or returned", @movements)
@@ -374,13 +377,17 @@ fn Report.sections(self) -> List<(Str, List<Text>)> {
   var sections: List<(Str, List<Text>)> = [
     ("Children flagged", @flags + @lone_leavers),
     ("Ties that the records don't express", @omissions),
-    ("Disagreements to check", @doubts + @child_guardians + @siblings + @birth_dates + @matches),
+    ("Disagreements to check", @disagreements()),
     ("Households changed", @households),
     ("People who left or returned", @movements),
   ]
 
   if not @corrections.is_empty() { sections.push(("Details corrected", @corrections)) }
   sections
+}
+
+fn Report.disagreements(self) -> List<Text> {
+  @discrepancies + @backward_ties + @child_guardians + @siblings + @birth_dates + @matches
 }
 
 type Names { people: Map<Text, read Person>, departures: Departures }
@@ -474,7 +481,7 @@ fn omission_line(omission: Omission, names: Names) -> Text {
 }
 
 fn backward_lines(households: [Household], family: Family, names: Names) -> List<Text> {
-  doubts.backward_ties(households, family).map(found => {
+  disagreements.backward_ties(households, family).map(found => {
     conflict = if found.descendant == found.tie.of {
       "isn't the older of the two"
     } else {
@@ -485,16 +492,16 @@ fn backward_lines(households: [Household], family: Family, names: Names) -> List
   })
 }
 
-fn disagreement_lines(done: Rewrite, names: Names) -> List<Text> {
+fn discrepancy_lines(done: Rewrite, names: Names) -> List<Text> {
   spec records = corrected_records(done.before.households, done.history.made)
-  claim names_every_difference(result, records, done.family.ties)
+  claim names_every_discrepancy(result, records, done.family.ties)
 
-  all_found = done.before.households.flat_map(record => disagreements_in(record, done))
-  all_found.map(found => disagreement_line(found, done.kept.has(found.case_number), names))
+  all_found = done.before.households.flat_map(record => discrepancies_in(record, done))
+  all_found.map(found => discrepancy_line(found, done.kept.has(found.case_number), names))
 }
 
 // A parent's corrected sex decides which link the ties give.
-fn disagreements_in(record: Household, done: Rewrite) -> List<Disagreement> {
+fn discrepancies_in(record: Household, done: Rewrite) -> List<Discrepancy> {
   spec now = changes.corrected_record(record, done.history.made)
   claim every at, line in now.lines {
     coding.line_follows_ties(now, at, done.family.ties) or any found in result {
@@ -502,10 +509,10 @@ fn disagreements_in(record: Household, done: Rewrite) -> List<Disagreement> {
     }
   }
 
-  doubts.disagreements(done.corrected(record), done.family)
+  disagreements.discrepancies(done.corrected(record), done.family)
 }
 
-fn disagreement_line(found: Disagreement, is_kept: Bool, names: Names) -> Text {
+fn discrepancy_line(found: Discrepancy, is_kept: Bool, names: Names) -> Text {
   claim is_about_person(result, found.case_number, found.person)
 
   difference = difference_words(found.difference, found.applicant)
@@ -535,7 +542,7 @@ fn child_guardian_lines(
 ) -> List<Text> {
   claim lists_every_child_guardian(result, households, recorded, today)
 
-  doubts.child_guardians(households, recorded, today)
+  disagreements.child_guardians(households, recorded, today)
     .map(found => child_guardian_line(found, names))
 }
 
@@ -552,7 +559,7 @@ fn sibling_lines(done: Rewrite, names: Names) -> List<Text> {
 
   done.after.households.flat_map(household => household.lines.filter_map(entry => {
     if done.kept.has(household.case_number) { return none }
-    if not doubts.is_possible_sibling(entry, household, done.family) { return none }
+    if not disagreements.is_possible_sibling(entry, household, done.family) { return none }
     sibling_line(household, entry.person.id, names)
   }))
 }
@@ -568,7 +575,7 @@ fn birth_date_lines(households: [Household], today: Date, names: Names) -> List<
   claim lists_every_unlikely_birth_date(result, households, today)
 
   households.flat_map(household => household.lines.filter_map(entry => {
-    why = try slips.unlikely_birth_date(entry.person, today)
+    why = try disagreements.unlikely_birth_date(entry.person, today)
     birth_date_line(household.case_number, entry.person, why, names)
   }))
 }
@@ -586,7 +593,7 @@ fn match_lines(done: Rewrite, names: Names) -> List<Text> {
   on_file = done.before.households.flat_map(record => record.group().members)
   earlier = done.history.corrections.people(on_file + done.old_register.people())
   (homes, departures) = (homes_by_id(done.after.households), done.new_register.departures())
-  slips.find_matches(earlier, done.history.corrections.people(done.history.newcomers))
+  disagreements.find_matches(earlier, done.history.corrections.people(done.history.newcomers))
     .map(found => {
       own = whereabouts(found.newcomer, homes, departures)
       firsts = whereabouts(found.first, homes, departures)

@@ -16,7 +16,7 @@ test "the example's report" {
 test "a child is flagged even in a household that didn't change" {
   report = report_on(sample_ties.replace("P401,guardian,P402", ""), "")
   expect report.flags == ["C400: Teyu (P402), born 2013-01-01, has no recorded guardian"]
-  expect report.doubts == [
+  expect report.disagreements() == [
     "C400: Teyu (P402) was WD to P401 in the old record, but the ties give NR. The record was kept",
   ]
   expect report.households.is_empty()
@@ -32,7 +32,7 @@ test "a newborn whose only guardian is a child is flagged" {
 
 test "a link that only the old record had isn't dropped in silence" {
   report = report_on(sample_ties.replace("P102,parent,P104", ""), "applicant,P102")
-  expect report.doubts == [
+  expect report.disagreements() == [
     "C100: Nour Darwan (P104) had P102 as mother in the old record, but the ties give nobody. "
       + "The ties were used",
   ]
@@ -40,7 +40,7 @@ test "a link that only the old record had isn't dropped in silence" {
 
 test "nor is the applicant's own link, or one in a case that's closed" {
   ties_text = sample_ties.replace("P105,parent,P101", "P102,parent,P101")
-  expect report_on(ties_text, "reunite,C200,C100").doubts == [
+  expect report_on(ties_text, "reunite,C200,C100").disagreements() == [
     "C100: Yusuf Darwan (P101) had P105 as mother in the old record, but the ties give P102. "
       + "The ties were used",
     "C100: Maryam Oresh (P105) was PR to P101 in the old record, but the ties give NR. "
@@ -50,14 +50,14 @@ test "nor is the applicant's own link, or one in a case that's closed" {
 }
 
 test "a tie that is the wrong way round is pointed out" {
-  expect report_on(sample_ties + "P402,parent,P203", "").doubts
+  expect report_on(sample_ties + "P402,parent,P203", "").disagreements()
     == ["Teyu (P402) is parent of Patrice Mulenzi (P203), but isn't the older of the two"]
 }
 
 test "so is one that leads through someone who isn't on file" {
   report = report_on(sample_ties + "P402,parent,~Ana\n~Ana,parent,P203", "split,C9,P203,P402")
   expect report.households.has("C9 is new: P203 PA, P402 GP")
-  expect report.doubts == [
+  expect report.disagreements() == [
     "Teyu (P402) is parent of ~Ana, but is no older than their descendant Patrice Mulenzi (P203)",
   ]
 }
@@ -87,7 +87,7 @@ test "a tie that isn't expressed is given its reason" {
 }
 
 test "a link that only the ties have is pointed out" {
-  expect report_on(sample_ties + "P401,parent,P402", "").doubts == [
+  expect report_on(sample_ties + "P401,parent,P402", "").disagreements() == [
     "C400: Teyu (P402) was WD to P401 in the old record, but the ties give CH. The record was kept",
     "C400: Teyu (P402) had nobody as father in the old record, but the ties give P401. "
       + "The record was kept",
@@ -132,7 +132,8 @@ test "a parent tie is doubted just if it leads to someone who is no younger" (
     with_sample_ties(recorded),
     born.map((id, year) => "add,C400,{id},Same,,F,{year}-01-01").join("\n"),
   )
-  expect report.doubts.map(line => line.cut(',').0.replace("Same (", "").replace(")", ""))
+  doubted = report.discrepancies + report.backward_ties
+  expect doubted.map(line => line.cut(',').0.replace("Same (", "").replace(")", ""))
     == backward.map(tie => "{tie.who} is parent of {tie.of}")
 }
 
@@ -192,7 +193,7 @@ test "birth dates and then matches follow the other disagreements, as in a plain
   // The first household ends up behind others, and under another number.
   done = rewrite.run(OldFormat.write(households), "", "{rows}reunite,C300,C100", sample_day)
   report = Report(done, sample_day)
-  var expected = copy report.doubts, shown = Map<Text, (Text, Text)>()
+  var expected = report.discrepancies + report.backward_ties, shown = Map<Text, (Text, Text)>()
   for household in done.after.households {
     for line in household.lines {
       (person, number) = (line.person, household.case_number)
@@ -234,7 +235,7 @@ test "the birth date of someone who has left is neither doubted nor compared" {
   report = report_on(sample_ties + "P402,parent,P9\nP9,parent,P203", "split,C9,P203,P402", left)
   expect report.households.has("C9 is new: P203 PA, P402 GP")
   expect report.birth_dates.is_empty()
-  expect report.doubts == [
+  expect report.disagreements() == [
     "Teyu (P402) is parent of Bo Ruan (P9), "
       + "but is no older than their descendant Patrice Mulenzi (P203)",
   ]
@@ -318,13 +319,13 @@ test "a correction doesn't make someone a newcomer" {
 
 test "a link that a corrected sex gives or takes away is pointed out" {
   ties_text = sample_ties + "P203,parent,P202"
-  expect report_on(ties_text, "correct,P203,sex,F").doubts == [
+  expect report_on(ties_text, "correct,P203,sex,F").disagreements() == [
     "C200: Désiré Mulenzi (P202) had nobody as mother in the old record, but the ties give P203. "
       + "The record was kept",
     "C200: Patrice Mulenzi (P203) was NR to P201 in the old record, but the ties give OR. "
       + "The record was kept",
   ]
-  expect report_on(sample_ties, "correct,P301,sex,X\nrecalculate,C300").doubts == [
+  expect report_on(sample_ties, "correct,P301,sex,X\nrecalculate,C300").disagreements() == [
     "C300: Inès Bakoyo (P302) had P301 as mother in the old record, but the ties give nobody. "
       + "The ties were used",
   ]
@@ -440,7 +441,7 @@ test "a guardian tie is questioned just if its guardian is a child in the new re
   if clients[leaver].left_earlier is none { rows += "leave,died,2027-01-02,P{leaver}\n" }
 
   report = report_on(with_sample_ties(recorded), rows, left)
-  var expected = copy report.doubts
+  var expected = report.discrepancies + report.backward_ties
   for tie in Set.of(recorded) {
     who = tie.who.trim_prefix("P").to_int() else continue
     is_on_file = clients[who].left_earlier is none and who != leaver
@@ -480,7 +481,7 @@ test "an OR is questioned just if a sibling tie joins both them and the applican
   pairs = recorded
     .filter(tie => tie.kind is :sibling)
     .flat_map(tie => ["{tie.who} {tie.of}", "{tie.of} {tie.who}"])
-  var expected = report.doubts + report.child_guardians
+  var expected = report.discrepancies + report.backward_ties + report.child_guardians
   for household in done.after.households {
     applicant = household.lines[0].person.id
     for line in household.lines.filter(line => line.relationship is :other_relative) {

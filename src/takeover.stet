@@ -1,6 +1,6 @@
 // Drafts an office's first ties file from its old records.
 import ./coding
-import ./doubts
+import ./disagreements
 import ./family { Family }
 import ./records { Household }
 
@@ -13,7 +13,7 @@ pub fn draft_ties(households: [Household]) -> Text {
     for tie in stated { draft += "{tie.who},{tie.kind.name},{tie.of}\n" }
 
     applicant = record.lines[0].person.id
-    for found in doubts.disagreements(record, Family(stated)) {
+    for found in disagreements.discrepancies(record, Family(stated)) {
       :code(in_record, by_ties) = found.difference else continue
       draft += "# CHECK: {found.person} is {in_record.code} to {applicant} in the record. "
       draft += "These ties give {by_ties.code}.\n"

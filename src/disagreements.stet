@@ -1,10 +1,12 @@
-// Finds what suggests that a tie is missing or wrong. Only a caseworker can settle these.
+// Finds all that the report lists under "Disagreements to check", in the order that it does. Each
+// suggests a wrong tie or a slip of the keyboard, but may be right, so none is refused.
 import time { Date }
-import ./children { is_child, is_under_18 }
+import ./children { as_number, is_child, is_under_18 }
 import ./coding
 import ./family { Family }
 import ./kinship { says }
 import ./records { CaseNumber, Household, Line, LineNumber, Person, PersonId, Relationship }
+import ./spelling
 import ./ties { Tie }
 
 pub type Difference =
@@ -12,7 +14,8 @@ pub type Difference =
   | mother(in_record: PersonId?, by_ties: PersonId?)
   | father(in_record: PersonId?, by_ties: PersonId?)
 
-pub data Disagreement {
+// A code or a link in an old record that isn't the one that the ties give.
+pub data Discrepancy {
   case_number: CaseNumber,
   applicant: PersonId,
   person: PersonId,
@@ -21,7 +24,7 @@ pub data Disagreement {
 
 // A changed household is written from the ties alone. Without this, whatever only its old record
 // knew would be lost in silence.
-pub fn disagreements(record: Household, family: Family) -> List<Disagreement> {
+pub fn discrepancies(record: Household, family: Family) -> List<Discrepancy> {
   claim every at, line in record.lines {
     coding.line_follows_ties(record, at, family.ties)
       or any found in result { found.person == line.person.id }
@@ -30,7 +33,7 @@ pub fn disagreements(record: Household, family: Family) -> List<Disagreement> {
   claim every found in result { found.case_number == record.case_number }
 
   recalculated = coding.record_of(record.group(), family)
-  var found = List<Disagreement>()
+  var found = List<Discrepancy>()
   for at, line in record.lines {
     other = recalculated.lines[at]
     var differences = List<Difference>()
@@ -47,7 +50,7 @@ pub fn disagreements(record: Household, family: Family) -> List<Disagreement> {
     }
 
     for difference in differences {
-      found.push(Disagreement {
+      found.push(Discrepancy {
         case_number: record.case_number,
         applicant: record.lines[0].person.id,
         person: line.person.id,
@@ -171,4 +174,85 @@ pub fn is_possible_sibling(line: Line, record: Household, family: Family) -> Boo
   if line.relationship is not :other_relative { return false }
   siblings = Set.of(family.all(:sibling, line.person.id))
   family.all(:sibling, record.lines[0].person.id).any(third => siblings.has(third))
+}
+
+const unlikely_age = 100
+
+pub table Unlikely | words: Str {
+  too_old          | "would be {unlikely_age} or older"
+  unborn           | "wouldn't be born yet"
+}
+
+// They would be 100 or older, or not born yet.
+pub spec fn has_unlikely_birth_date(person: Person, today: Date) -> Bool {
+  not (0 <= as_number(today) - as_number(person.born) < 100_00_00)
+}
+
+pub fn unlikely_birth_date(person: Person, today: Date) -> Unlikely? {
+  claim (result is not none) == has_unlikely_birth_date(person, today)
+
+  if person.born > today { return :unborn }
+  if children.is_under(unlikely_age, person, today) { none } else { :too_old }
+}
+
+spec fn are_namesakes(a: Person, b: Person) -> Bool {
+  a.born == b.born and are_alike(a.surname, b.surname) and are_alike(a.given, b.given)
+}
+
+spec fn are_alike(a: Text, b: Text) -> Bool {
+  spelling.key(a) returns _ and spelling.key(b) returns _ and spelling.key(a) == spelling.key(b)
+}
+
+spec fn first_namesake(person: Person, earlier: [Person]) -> Person? {
+  earlier.first_where(other => are_namesakes(person, other))
+}
+
+pub data Match { newcomer: PersonId, first: PersonId }
+
+// Each newcomer who has a namesake on file or among the earlier newcomers, with the first of those.
+pub spec fn matches_among(on_file: [Person], newcomers: [Person]) -> [Match] {
+  last = newcomers.last() else return []
+  earlier = newcomers[..newcomers.size - 1]
+  first = first_namesake(last, on_file + earlier) else return matches_among(on_file, earlier)
+  matches_among(on_file, earlier) + [Match { newcomer: last.id, first: first.id }]
+}
+
+// Namesakes have the same key.
+fn namesake_key(person: Person) -> (Text, Text, Date) {
+  (spelling.key(person.surname), spelling.key(person.given), person.born)
+}
+
+pub fn find_matches(on_file: [Person], newcomers: [Person]) -> List<Match> {
+  claim result == matches_among(on_file, newcomers)
+
+  // A key is slow to make, and most people on file have no newcomer's birth date.
+  birth_dates = Set.of(newcomers.map(newcomer => newcomer.born))
+  var firsts = Map<(Text, Text, Date), Person>()
+  for at, person in on_file {
+    invariant every newcomer in newcomers {
+      if namesake_key(newcomer) returns sought {
+        firsts.get(sought) == first_namesake(newcomer, on_file[..at])
+      }
+    }
+
+    if birth_dates.has(person.born) { _ = firsts.get_or_insert(namesake_key(person), person) }
+  }
+
+  var found = List<Match>()
+  for at, person in newcomers {
+    invariant found == matches_among(on_file, newcomers[..at])
+    invariant every newcomer in newcomers {
+      if namesake_key(newcomer) returns sought {
+        firsts.get(sought) == first_namesake(newcomer, on_file + newcomers[..at])
+      }
+    }
+
+    own_key = namesake_key(person)
+    match firsts.get(own_key) {
+      some(first) => found.push(Match { newcomer: person.id, first: first.id })
+      none => firsts[own_key] = person
+    }
+  }
+
+  found
 }
