@@ -167,8 +167,23 @@ pub spec fn may_be_sibling(line: Line, record: Household, recorded: [Tie]) -> Bo
   }
 }
 
+pub data PossibleSibling { case_number: CaseNumber, person: PersonId, applicant: PersonId }
+
+// Looks only in the households that were written from the ties, and not in those that were kept.
+pub fn possible_siblings(
+  households: [Household],
+  kept: Set<CaseNumber>,
+  family: Family,
+) -> List<PossibleSibling> {
+  households.flat_map(record => record.lines.filter_map(line => {
+    if kept.has(record.case_number) or not is_possible_sibling(line, record, family) { return none }
+    applicant = record.lines[0].person.id
+    PossibleSibling { case_number: record.case_number, person: line.person.id, applicant }
+  }))
+}
+
 // The two may share no parent, so OR may be right.
-pub fn is_possible_sibling(line: Line, record: Household, family: Family) -> Bool {
+fn is_possible_sibling(line: Line, record: Household, family: Family) -> Bool {
   claim result == may_be_sibling(line, record, family.ties)
 
   if line.relationship is not :other_relative { return false }
@@ -188,7 +203,17 @@ pub spec fn has_unlikely_birth_date(person: Person, today: Date) -> Bool {
   not (0 <= as_number(today) - as_number(person.born) < 100_00_00)
 }
 
-pub fn unlikely_birth_date(person: Person, today: Date) -> Unlikely? {
+pub data UnlikelyBirth { case_number: CaseNumber, person: PersonId, born: Date, why: Unlikely }
+
+pub fn unlikely_births(households: [Household], today: Date) -> List<UnlikelyBirth> {
+  households.flat_map(record => record.lines.filter_map(line => {
+    person = line.person
+    why = try unlikely_birth_date(person, today)
+    UnlikelyBirth { case_number: record.case_number, person: person.id, born: person.born, why }
+  }))
+}
+
+fn unlikely_birth_date(person: Person, today: Date) -> Unlikely? {
   claim (result is not none) == has_unlikely_birth_date(person, today)
 
   if person.born > today { return :unborn }

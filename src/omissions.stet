@@ -3,7 +3,7 @@ import ./coding
 import ./family { Family }
 import ./records { CaseNumber, Household }
 import ./register { Departure, Departures }
-import ./ties { Kind, Tie }
+import ./ties { Kind, Tie, is_label }
 
 pub type Reason =
   | not_on_file(Text)
@@ -85,6 +85,17 @@ fn unexpressed(recorded: [Tie], households: [Household]) -> List<Tie> {
   }
 
   recorded.filter(tie => not shown.holds(tie))
+}
+
+// Families that were resettled in earlier runs mustn't fill the report.
+pub fn is_current(tie: Tie, departures: Departures, taken_out: Set<Text>) -> Bool {
+  if taken_out.has(tie.who) or taken_out.has(tie.of) { return true }
+  match (departures.has(tie.who), departures.has(tie.of)) {
+    (true, true) => false
+    (true, false) => not is_label(tie.of)
+    (false, true) => not is_label(tie.who)
+    (false, false) => true
+  }
 }
 
 type Place { household_at: Size, line_at: Size }

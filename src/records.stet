@@ -107,3 +107,17 @@ pub fn people_by_id(households: [Household]) -> Map<Text, read Person> {
 
   people
 }
+
+// Returns the number of the case that each person is in.
+pub fn homes_by_id(households: [Household]) -> Map<Text, Text> {
+  claim every id, number in result {
+    any home in households { home.case_number == number and home.as_group().lists(id) }
+  }
+
+  var homes = Map<Text, Text>()
+  for household in households {
+    for entry in household.lines { homes[entry.person.id] = household.case_number }
+  }
+
+  homes
+}

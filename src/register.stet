@@ -61,11 +61,15 @@ pub fn Register.new(take file: Text, households: [Household]) -> Register {
 
 pub fn Register.people(self) -> List<Person> { @leavers.map(leaver => leaver.person) }
 
+pub spec fn are_departures_of(departures: Departures, leavers: [Leaver]) -> Bool {
+  (every id: Text { departures.has(id) == is_registered(leavers, id) })
+    and every id, departure in departures {
+      any leaver in leavers { leaver.person.id == id and leaver.departure == departure }
+    }
+}
+
 pub fn Register.departures(self) -> Departures {
-  claim every id: Text { result.has(id) == is_registered(@leavers, id) }
-  claim every id, departure in result {
-    any leaver in @leavers { leaver.person.id == id and leaver.departure == departure }
-  }
+  claim are_departures_of(result, @leavers)
 
   var departures: Departures = Map()
   for leaver in @leavers { departures[leaver.person.id] = leaver.departure }

@@ -5,12 +5,14 @@ import ./children { Flag, needs_flag, went_alone }
 import ./coding
 import ./details { Correction }
 import ./disagreements {
-  ChildGuardian, Difference, Discrepancy, Match, Unlikely, has_unlikely_birth_date, matches_among,
+  ChildGuardian, Difference, Discrepancy, Match, PossibleSibling, UnlikelyBirth,
+  has_unlikely_birth_date, matches_among,
 }
 import ./family { Family }
+import ./fates { Fate }
 import ./omissions { Omission }
 import ./records { Household, Person, people_in }
-import ./register { Departures, Leaver, is_registered }
+import ./register { Departures, Leaver, are_departures_of, is_registered }
 import ./rewrite { Rewrite }
 import ./ties { Tie }
 
@@ -328,7 +330,7 @@ pub fn Report.new(done: Rewrite, today: Date) -> Report {
     siblings: sibling_lines(done, names),
     birth_dates: birth_date_lines(households, today, names),
     matches: match_lines(done, names),
-    households: household_lines(done),
+    households: fates.find(done).map(household_line),
     movements: done.history.movements.map(movement => movement_line(movement, names)),
     corrections: done.history.corrections.rows.map(correction_line),
   }
@@ -393,6 +395,8 @@ fn Report.disagreements(self) -> List<Text> {
 type Names { people: Map<Text, read Person>, departures: Departures }
 
 fn Names.new(done: Rewrite) -> Names {
+  claim are_departures_of(result.departures, done.new_register.leavers)
+
   var people = records.people_by_id(done.after.households)
   for leaver in done.new_register.leavers { people[leaver.person.id] = leaver.person }
   Names { people, departures: done.new_register.departures() }
@@ -452,26 +456,17 @@ fn lone_leaver_line(leaver: Leaver, names: Names) -> Text {
 }
 
 fn omission_lines(done: Rewrite, names: Names) -> List<Text> {
+  proved require are_departures_of(names.departures, done.new_register.leavers)
   claim lists_every_tie(result, done)
 
-  departures = done.new_register.departures()
+  departures = names.departures
   found = omissions.find(done.after.households, done.family, departures)
-  current = found.filter(omission => is_current(omission.tie, departures, done.history.taken_out))
+  current =
+    found.filter(omission => omissions.is_current(omission.tie, departures, done.history.taken_out))
   prove current == found.filter(omission => not is_in_the_past(omission.tie, done))
   prove current.map(omission => omission.tie)
     == found.map(omission => omission.tie).filter(tie => not is_in_the_past(tie, done))
   current.map(omission => omission_line(omission, names))
-}
-
-// Families that were resettled in earlier runs mustn't fill the report.
-fn is_current(tie: Tie, departures: Departures, taken_out: Set<Text>) -> Bool {
-  if taken_out.has(tie.who) or taken_out.has(tie.of) { return true }
-  match (departures.has(tie.who), departures.has(tie.of)) {
-    (true, true) => false
-    (true, false) => not tie.of.starts_with("~")
-    (false, true) => not tie.who.starts_with("~")
-    (false, false) => true
-  }
 }
 
 fn omission_line(omission: Omission, names: Names) -> Text {
@@ -557,48 +552,41 @@ fn child_guardian_line(found: ChildGuardian, names: Names) -> Text {
 fn sibling_lines(done: Rewrite, names: Names) -> List<Text> {
   claim lists_every_possible_sibling(result, done)
 
-  done.after.households.flat_map(household => household.lines.filter_map(entry => {
-    if done.kept.has(household.case_number) { return none }
-    if not disagreements.is_possible_sibling(entry, household, done.family) { return none }
-    sibling_line(household, entry.person.id, names)
-  }))
+  disagreements.possible_siblings(done.after.households, done.kept, done.family)
+    .map(found => sibling_line(found, names))
 }
 
-fn sibling_line(household: Household, id: Text, names: Names) -> Text {
-  claim is_about_person(result, household.case_number, id)
+fn sibling_line(found: PossibleSibling, names: Names) -> Text {
+  claim is_about_person(result, found.case_number, found.person)
 
-  "{household.case_number}: {names.of(id)} is written as OR, but has a sibling in common with "
-    + "{household.lines[0].person.id}. Add a sibling tie if they're siblings"
+  "{found.case_number}: {names.of(found.person)} is written as OR, but has a sibling in common "
+    + "with {found.applicant}. Add a sibling tie if they're siblings"
 }
 
 fn birth_date_lines(households: [Household], today: Date, names: Names) -> List<Text> {
   claim lists_every_unlikely_birth_date(result, households, today)
 
-  households.flat_map(household => household.lines.filter_map(entry => {
-    why = try disagreements.unlikely_birth_date(entry.person, today)
-    birth_date_line(household.case_number, entry.person, why, names)
-  }))
+  disagreements.unlikely_births(households, today).map(found => birth_date_line(found, names))
 }
 
-fn birth_date_line(case_number: Text, person: Person, why: Unlikely, names: Names) -> Text {
-  claim is_about_birth_date(result, case_number, person.id)
+fn birth_date_line(found: UnlikelyBirth, names: Names) -> Text {
+  claim is_about_birth_date(result, found.case_number, found.person)
 
-  "{case_number}: {names.of(person.id)}, born {person.born}, {why.words}. Check the birth date"
+  "{found.case_number}: {names.of(found.person)}, born {found.born}, {found.why.words}. "
+    + "Check the birth date"
 }
 
 fn match_lines(done: Rewrite, names: Names) -> List<Text> {
   spec matches = matches_among(earlier_people(done), new_people(done))
+  proved require are_departures_of(names.departures, done.new_register.leavers)
   claim lists_every_match(result, matches, done.after.households, done.new_register.leavers)
 
-  on_file = done.before.households.flat_map(record => record.group().members)
-  earlier = done.history.corrections.people(on_file + done.old_register.people())
-  (homes, departures) = (homes_by_id(done.after.households), done.new_register.departures())
-  disagreements.find_matches(earlier, done.history.corrections.people(done.history.newcomers))
-    .map(found => {
-      own = whereabouts(found.newcomer, homes, departures)
-      firsts = whereabouts(found.first, homes, departures)
-      match_line(found, own.case_number, firsts.words, names)
-    })
+  homes = records.homes_by_id(done.after.households)
+  disagreements.find_matches(done.earlier_people(), done.newcomers()).map(found => {
+    own = whereabouts(found.newcomer, homes, names.departures)
+    firsts = whereabouts(found.first, homes, names.departures)
+    match_line(found, own.case_number, firsts.words, names)
+  })
 }
 
 // The case that someone is in or has left, and the words that follow their name to say so.
@@ -622,19 +610,6 @@ fn whereabouts(id: Text, homes: Map<Text, Text>, departures: Departures) -> Wher
   }
 }
 
-fn homes_by_id(households: [Household]) -> Map<Text, Text> {
-  claim every id, number in result {
-    any home in households { home.case_number == number and home.as_group().lists(id) }
-  }
-
-  var homes = Map<Text, Text>()
-  for household in households {
-    for entry in household.lines { homes[entry.person.id] = household.case_number }
-  }
-
-  homes
-}
-
 fn match_line(found: Match, home: Text, ending: Text, names: Names) -> Text {
   claim spells_match(result, found, home, ending)
 
@@ -642,30 +617,17 @@ fn match_line(found: Match, home: Text, ending: Text, names: Names) -> Text {
   "{home}: {name} has the same name and birth date as {first} {ending}"
 }
 
-fn household_lines(done: Rewrite) -> List<Text> {
-  before = Set.of(done.before.households.map(household => household.case_number))
-  after = Set.of(done.after.households.map(household => household.case_number))
-  altered = Set.of(done.before.households.filter_map(record => {
-    if done.corrected(record) == record { none } else { copy record.case_number }
-  }))
-
-  var lines = List<Text>()
-  for household in done.after.households {
-    number = household.case_number
-    if done.kept.has(number) {
-      if altered.has(number) { lines.push("{number} was corrected") }
-      continue
-    }
-
-    members = household.lines.map(line => "{line.person.id} {line.relationship.code}").join(", ")
-    lines.push("{number} {if before.has(number) { "was rewritten" } else { "is new" }}: {members}")
+fn household_line(fate: Fate) -> Text {
+  match fate {
+    :corrected(number) => "{number} was corrected"
+    :rewritten(household) => "{household.case_number} was rewritten: {members_of(household)}"
+    :opened(household) => "{household.case_number} is new: {members_of(household)}"
+    :closed(number) => "{number} was closed, as everyone has left it"
   }
+}
 
-  for number in before.difference(after) {
-    lines.push("{number} was closed, as everyone has left it")
-  }
-
-  lines
+fn members_of(household: Household) -> Text {
+  household.lines.map(line => "{line.person.id} {line.relationship.code}").join(", ")
 }
 
 fn movement_line(movement: Movement, names: Names) -> Text {

@@ -82,6 +82,15 @@ pub fn Rewrite.corrected(self, record: Household) -> Household {
   @history.corrections.record(record)
 }
 
+// Returns everyone who was on file or in the register, with their details after the last row.
+pub fn Rewrite.earlier_people(self) -> List<Person> {
+  on_file = @before.households.flat_map(record => record.group().members)
+  @history.corrections.people(on_file + @old_register.people())
+}
+
+// Returns the newcomers, with their details after the last row.
+pub fn Rewrite.newcomers(self) -> List<Person> { @history.corrections.people(@history.newcomers) }
+
 // It has the people and the applicant that it had, and no change asked for it to be recalculated.
 spec fn is_unchanged(group: Group, before: [Household], made: [Change]) -> Bool {
   not made.has(:recalculate(group.case_number))

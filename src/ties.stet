@@ -11,8 +11,11 @@ pub data Tie { who: Text, kind: Kind, of: Text }
 
 pub fn Kind.is_mutual(self) -> Bool { self is :spouse | :sibling }
 
-fn is_label(name: Str) -> Bool {
-  name.starts_with("~") and name.size > 1 and not name.chars.any(char => char.is_unsafe_to_print())
+// No identifier begins with ~.
+pub fn is_label(name: Str) -> Bool { name.starts_with("~") }
+
+fn is_valid_label(name: Str) -> Bool {
+  is_label(name) and name.size > 1 and not name.chars.any(char => char.is_unsafe_to_print())
 }
 
 // Refuses labels that may be one person or several. Either guess could give someone a wrong code.
@@ -76,7 +79,7 @@ pub fn parse(text: Str, is_known: fn(Str) -> Bool) -> List<Tie> {
       else fail row.mistake("\"{word}\" isn't parent, guardian, spouse or sibling")
 
     for name in [who, of] {
-      if not is_known(name) and not is_label(name) {
+      if not is_known(name) and not is_valid_label(name) {
         fail row.mistake("\"{name}\" isn't on file. Put ~ before someone who isn't meant to be")
       }
     }
