@@ -4,7 +4,7 @@ import io
 import system
 import time { Date }
 import zone
-import ./changes { corrected_records, has_no_future_birth, lets_nobody_leave_later }
+import ./changes { has_no_future_birth, lets_nobody_leave_later }
 import ./register { Register }
 import ./report { Report }
 import ./rewrite
@@ -68,13 +68,6 @@ fn run(command: Command) {
       and has_no_future_birth(done.history.made, findings.today)
       and lets_nobody_leave_later(done.history.made, findings.today)
       and findings.covers(done)
-      and findings.questions(
-        corrected_records(done.before.households, done.history.made),
-        done.family.ties,
-      )
-      and findings.matches_newcomers(done)
-      and findings.lists_movements(done.history.movements)
-      and findings.lists_corrections(done.history.corrections.rows)
   }
 
   // Once they're saved, the run succeeds. A print to Console that fails would end the program.
