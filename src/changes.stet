@@ -2,7 +2,7 @@
 import time
 import ./cells { identifier }
 import ./details { Correction, Detail, Field }
-import ./records { CaseNumber, Group, Household, Line, Name, Person, PersonId }
+import ./records { CaseNumber, Group, Household, Line, Person, PersonId }
 import ./register { Departure, Leaver, Reason, has_case }
 import ./rows { Row }
 
@@ -288,7 +288,7 @@ table Verb    | operands: Str {
   correct     | "PERSON,FIELD,VALUE"
 }
 
-// A case can't be named `return`.
+// The word that begins its row. `return` is a keyword in Stet, so the code calls that `come_back`.
 fn Verb.word(self) -> Str {
   if self is :come_back { "return" } else { @name }
 }
@@ -304,8 +304,8 @@ pub fn parse(row: Row) -> Change {
     (:move, count) if count >= 2 => :move(identifier(row, 1), identifiers(row, 2))
     (:reunite, 2) => :reunite(identifier(row, 1), identifier(row, 2))
     (:applicant, 1) => :applicant(identifier(row, 1))
-    (:open, 6) => :open(identifier(row, 1), newcomer(row))
-    (:add, 6) => :add(identifier(row, 1), newcomer(row))
+    (:open, 6) => :open(identifier(row, 1), cells.person(row, 2, :newcomer))
+    (:add, 6) => :add(identifier(row, 1), cells.person(row, 2, :newcomer))
     (:recalculate, 1) => :recalculate(identifier(row, 1))
     (:leave, count) if count >= 3 =>
       :leave(register.reason(row, 1), cells.date(row, 2), identifiers(row, 3))
@@ -320,24 +320,6 @@ fn identifiers(row: Row, from: Int) -> List<PersonId> {
   var found = List<PersonId>()
   for at in from..row.cells.size { found.push(identifier(row, at)) }
   found
-}
-
-fn name(row: Row, at: Int) -> Name {
-  rows.refuse_spreadsheet_error(row.cells[at], row.line)
-  cells.name(row, at)
-}
-
-fn newcomer(row: Row) -> Person {
-  id = identifier(row, 2)
-  surname = name(row, 3)
-  if surname.is_empty() {
-    fail row.mistake("someone with one name has it as their surname")
-  }
-
-  sex = cells.as_sex(row.cells[5]) else fail row.mistake("the sex isn't F, M or X")
-  born = cells.as_birth_date(row.cells[6])
-    else fail row.mistake("the birth date isn't a date like 2019-03-27")
-  Person { id, surname, given: name(row, 4), sex, born }
 }
 
 fn correction(row: Row) -> Change {
@@ -355,14 +337,7 @@ fn correction(row: Row) -> Change {
     else fail cells.mistake(row, 2, "isn't surname, given, sex or born")
 
   // A row comes without the empty cells at its end.
-  detail: Detail = match field {
-    :given if last == 2 => :given("")
-    _ if last == 2 => fail cells.mistake(row, 2, "has no value after it. Only given may be empty")
-    :surname => :surname(name(row, 3))
-    :given => :given(name(row, 3))
-    :sex => :sex(cells.sex(row, 3))
-    :born => :born(cells.birth_date(row, 3))
-  }
-
-  :correct(id, detail)
+  if last == 3 { return :correct(id, cells.detail(row, 3, field)) }
+  if field is :given { return :correct(id, :given("")) }
+  fail cells.mistake(row, 2, "has no value after it. Only given may be empty")
 }

@@ -29,16 +29,23 @@ pub spec fn has_case(leavers: [Leaver], number: CaseNumber) -> Bool {
 // A file, and the people who were read from it. Only this module can make one.
 pub type Register { pub readonly file: Text, pub readonly leavers: List<Leaver> }
 
-const columns: List<Text> = [
-  "PERSON", "SURNAME", "GIVEN-NAMES", "SEX", "BORN", "CASE", "REASON", "DATE",
-]
+table Column  | title: Str {
+  id          | "PERSON"
+  surname     | "SURNAME"
+  given       | "GIVEN-NAMES"
+  sex         | "SEX"
+  born        | "BORN"
+  case_number | "CASE"
+  reason      | "REASON"
+  date        | "DATE"
+}
 
 // Reads the register that goes with these records.
 pub fn Register.new(take file: Text, households: [Household]) -> Register {
   claim if succeeds { result.file == old file }
 
   var leavers = List<Leaver>(), lines = Map<Text, Int>()
-  for row in rows.parse(file, name_columns: [1, 2]) {
+  for row in rows.parse(file, name_columns: [Int(Column.surname), Int(Column.given)]) {
     leaver = parse(row)
     if lines.put(leaver.person.id, row.line) is some(first) {
       fail row.mistake("{leaver.person.id} is already on line {first}")
@@ -89,28 +96,25 @@ pub fn leavers_by_case(leavers: [Leaver]) -> Map<CaseNumber, PersonId> {
 }
 
 fn parse(row: Row) -> Leaver {
-  if columns.get(row.cells.size) is some(missing) {
-    fail cells.mistake(row, 0, "has no {missing} cell. Expected {columns.join(",")}")
+  if Column.all.get(row.cells.size) is some(missing) {
+    fail cells.mistake(row, 0, "has no {missing.title} cell. Expected {titles()}")
   }
 
-  if row.cells.size > columns.size {
-    fail cells.mistake(row, row.cells.size - 1, "is an extra cell. Expected {columns.join(",")}")
+  if row.cells.size > Column.all.size {
+    fail cells.mistake(row, row.cells.size - 1, "is an extra cell. Expected {titles()}")
   }
 
-  id = cells.identifier(row, 0)
-  surname = cells.name(row, 1)
-  if surname.is_empty() { fail cells.mistake(row, 0, "has no surname") }
-  given = cells.name(row, 2)
-  sex = cells.sex(row, 3)
-  born = cells.birth_date(row, 4)
+  person = cells.person(row, Int(Column.id), :register)
   departure = Departure {
-    case_number: cells.identifier(row, 5),
-    reason: reason(row, 6),
-    date: cells.date(row, 7),
+    case_number: cells.identifier(row, Int(Column.case_number)),
+    reason: reason(row, Int(Column.reason)),
+    date: cells.date(row, Int(Column.date)),
   }
 
-  Leaver { person: Person { id, surname, given, sex, born }, departure }
+  Leaver { person, departure }
 }
+
+fn titles() -> Text { Column.all.map(column => column.title).join(",") }
 
 pub fn reason(row: Row, at: Int) -> Reason {
   Reason.from_name(row.cells[at])
