@@ -5,7 +5,9 @@ import server/scenarios {
 }
 import unix
 import ./old_format { OldFormat }
-import ./samples { sample_changes, sample_day, sample_file, sample_report, sample_ties, summary }
+import ./samples {
+  run_on_sample, sample_changes, sample_day, sample_file, sample_report, sample_ties, summary,
+}
 
 const unchanged = "write old.dat --first-run --ties ties.csv --date 2027-01-07 --out new"
 const changed = "{unchanged} --changes changes.csv"
@@ -115,7 +117,7 @@ test "whatever fails, there are all three files or none" with scenarios {
 
 test "a kill leaves no records without a report and a register, even in the unfinished folder"
     with Fs, Disk, FileInfo, FileControl = system.FakeDisk.new(), Process = unix.FakeProcess.new() {
-  done = rewrite.run(sample_file, sample_ties, sample_changes, sample_day, bo_withdrew)
+  done = run_on_sample(sample_ties, sample_changes, bo_withdrew)
   Disk.snapshot_at = each(0..30)
   save("new", done.after, done.new_register, Report(done, sample_day))
   expect Disk.changes_tried < 30

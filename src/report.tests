@@ -1,12 +1,12 @@
 import unicode
 import ./old_format { OldFormat }
 import ./samples {
-  DrawnTie, findings_under, sample_changes, sample_day, sample_file, sample_report, sample_ties,
-  ties_from,
+  DrawnTie, findings_under, run_on_sample, sample_changes, sample_day, sample_file, sample_report,
+  sample_ties, ties_from,
 }
 
 fn report_on(ties_text: Str, changes_text: Str, left: Str = "") -> Report {
-  Report(rewrite.run(sample_file, ties_text, changes_text, sample_day, left), sample_day)
+  Report(run_on_sample(ties_text, changes_text, left), sample_day)
 }
 
 test "the example's report" {
@@ -191,7 +191,7 @@ test "birth dates and then matches follow the other disagreements, as in a plain
   }
 
   // The first household ends up behind others, and under another number.
-  done = rewrite.run(OldFormat.write(households), "", "{rows}reunite,C300,C100", sample_day)
+  done = rewrite.run(OldFormat.write(households), "", "{rows}reunite,C300,C100", sample_day, "")
   report = Report(done, sample_day)
   var expected = report.discrepancies + report.backward_ties, shown = Map<Text, (Text, Text)>()
   for household in done.after.households {
@@ -476,7 +476,7 @@ test "an OR is questioned just if a sibling tie joins both them and the applican
     cases.add(number)
   }
 
-  done = rewrite.run(sample_file, ties_text, rows, sample_day, bo_died.replace("P9", "P0"))
+  done = run_on_sample(ties_text, rows, bo_died.replace("P9", "P0"))
   report = Report(done, sample_day)
   pairs = recorded
     .filter(tie => tie.kind is :sibling)

@@ -194,7 +194,7 @@ pub fn run(
   ties_text: Str,
   changes_text: Str,
   today: Date,
-  register_text: Str = "",
+  register_text: Str,
 ) -> Rewrite {
   claim if succeeds {
     result.before.file == old old_file and are_changes_in(changes_text, result.history.made)
@@ -250,17 +250,16 @@ pub fn run(
   }
 
   file = writer.encode(meant)
-  others = old_register.people() + changed.history.newcomers
   new_register = verify.read_back_register(register.encode(changed.leavers), changed.leavers, meant)
-  after = verify.read_back(
-    file,
-    meant,
-    before,
+  others = old_register.people() + changed.history.newcomers
+  origin = verify.Origin {
+    records: before,
     others,
-    new_register.people(),
-    changed.history.recalculated,
-    changed.history.corrections,
-  )
+    recalculated: changed.history.recalculated,
+    corrections: changed.history.corrections,
+  }
+
+  after = verify.read_back(file, meant, new_register.leavers, origin)
   kept = Set.of(unchanged.keys())
   Rewrite { before, old_register, history: changed.history, after, new_register, family, kept }
 }

@@ -1,10 +1,12 @@
 import ./old_format { OldFormat }
 import ./records { Line }
 import ./report { Report }
-import ./samples { person, sample_changes, sample_day, sample_file, sample_ties, summary }
+import ./samples {
+  person, run_on_sample, sample_changes, sample_day, sample_file, sample_ties, summary,
+}
 
 fn rewritten(ties_text: Str, changes_text: Str) -> List<Text> {
-  run(sample_file, ties_text, changes_text, sample_day).after.households
+  run_on_sample(ties_text, changes_text).after.households
     .map(household => "{household.case_number}: {summary(household)}")
 }
 
@@ -16,7 +18,7 @@ test "a split, a new applicant and a reunion" {
     "C500: P105 PA 0 0, P103 GC 0 0",
   ]
 
-  expect run(sample_file, sample_ties, sample_changes, sample_day).kept.keys() == ["C400"]
+  expect run_on_sample(sample_ties, sample_changes).kept.keys() == ["C400"]
 }
 
 test "everyone is recoded around a new applicant" {
@@ -29,12 +31,12 @@ test "everyone is recoded around a new applicant" {
 test "unchanged households keep the old writer's bytes, whatever the ties say" {
   ties_text = each(sample_ties, "", "P203,spouse,P201")
   changes_text = each("", "move,C200,P103\nmove,C100,P103", "applicant,P102\napplicant,P101")
-  expect run(sample_file, ties_text, changes_text, sample_day).after.file == sample_file
+  expect run_on_sample(ties_text, changes_text).after.file == sample_file
 }
 
 test "recalculating from the ties gives what the old writer was given by hand" {
   changes_text = "recalculate,C100\nrecalculate,C200\nrecalculate,C300\nrecalculate,C400"
-  expect run(sample_file, sample_ties, changes_text, sample_day).after.file == sample_file
+  expect run_on_sample(sample_ties, changes_text).after.file == sample_file
 }
 
 test "recalculate takes up a new tie" {
@@ -44,7 +46,7 @@ test "recalculate takes up a new tie" {
 
 test "a newcomer can have ties, even in a file that was empty" {
   changes_text = "open,C1,A,Teyu,Ana,F,1990-01-01\nadd,C1,B,Ruan,Bo,M,2020-01-01"
-  households = run(OldFormat.write([]), "A,parent,B", changes_text, sample_day).after.households
+  households = run(OldFormat.write([]), "A,parent,B", changes_text, sample_day, "").after.households
   expect households.map(summary) == ["A PA 0 0, B CH 1 0"]
 }
 
@@ -55,30 +57,18 @@ test "a label is one person, however its accents are encoded and whatever space 
 }
 
 test "a refusal says which input is at fault" {
-  expect run([], "", "", sample_day) fails Refused { input: :records, line: some(1), .. }
-  expect run(sample_file, "\nP9,parent,P101", "", sample_day) fails Refused {
-    input: :ties,
-    line: some(2),
-    ..,
-  }
+  expect run([], "", "", sample_day, "") fails Refused { input: :records, line: some(1), .. }
+  expect run_on_sample("\nP9,parent,P101", "") fails Refused { input: :ties, line: some(2), .. }
 
-  expect run(sample_file, "", "\nmove,C9,P101", sample_day) fails Refused {
-    input: :changes,
-    line: some(2),
-    ..,
-  }
+  expect run_on_sample("", "\nmove,C9,P101") fails Refused { input: :changes, line: some(2), .. }
 
-  expect run(sample_file, "", "move,C200,P101", sample_day) fails Refused {
-    input: :changes,
-    line: none,
-    ..,
-  }
+  expect run_on_sample("", "move,C200,P101") fails Refused { input: :changes, line: none, .. }
 }
 
 test "a damaged file is refused, or else passes through untouched" (at: u16, byte: u8) {
   var file = copy sample_file
   file[Int(at) % file.size] = byte
-  rewrite = run(file, "", "", sample_day) catch Refused { input: :records, .. } { return }
+  rewrite = run(file, "", "", sample_day, "") catch Refused { input: :records, .. } { return }
   expect rewrite.after.file == file
 }
 
@@ -105,12 +95,12 @@ test "after any regrouping, surnames make no difference and a second run changes
     }
   }
 
-  after = run(OldFormat.write(households), sample_ties, changes_text, sample_day).after
+  after = run(OldFormat.write(households), sample_ties, changes_text, sample_day, "").after
   expect after.households.map(household => "{household.case_number}: {summary(household)}")
     == rewritten(sample_ties, changes_text)
 
   again = after.households.map(household => "recalculate,{household.case_number}").join("\n")
-  expect run(after.file, sample_ties, again, sample_day).after.file == after.file
+  expect run(after.file, sample_ties, again, sample_day, "").after.file == after.file
 }
 
 type Anyone = Int where 0 <= it < 15  // This reaches the first newcomers too.
@@ -411,7 +401,7 @@ test "everyone can leave and return, even with a name that a newcomer couldn't b
     returning += "return,{household.case_number},{ids}\n"
   }
 
-  gone = run(OldFormat.write(households), sample_ties, leaving, sample_day)
+  gone = run(OldFormat.write(households), sample_ties, leaving, sample_day, "")
   expect gone.after.households.is_empty()
 
   earlier_day = samples.date("2020-01-01")
@@ -428,7 +418,7 @@ test "a change that makes no sense is refused in the caseworker's words" {
     ("move,C200,P302", "P302 is already in C200"),
     ("recalculate,C300", "nobody is left in C300"),
   )
-  expect run(sample_file, "", "reunite,C200,C300\n{row}", sample_day) fails Refused {
+  expect run_on_sample("", "reunite,C200,C300\n{row}") fails Refused {
     input: :changes,
     line: some(2),
     message,
@@ -462,7 +452,7 @@ test "someone who has left still makes others kin" {
 
 test "a leave and a return cancel out, even if the case was empty in between" {
   people = each("P101", "P103", "P105,P104,P103,P102,P101")
-  done = run(sample_file, "", "leave,died,2027-01-07,{people}\nreturn,C100,{people}", sample_day)
+  done = run_on_sample("", "leave,died,2027-01-07,{people}\nreturn,C100,{people}")
   expect done.after.file == sample_file and done.new_register.file == ""
 }
 
@@ -478,19 +468,19 @@ const left_c900 = "P8,Ruan,Al,M,1950-01-01,C800,died,2025-01-01\n"
 test "a case number in the given register stays taken for the whole run, and no longer" {
   row = each("open,C900,Q1,Teyu,,F,1990-01-01", "split,C900,P203")
   first = each("", "return,C100,P9", "return,C900,P9")
-  expect run(sample_file, "", "{first}\n{row}", sample_day, left_c900) fails Refused {
+  expect run_on_sample("", "{first}\n{row}", left_c900) fails Refused {
     input: :changes,
     line: some(2),
     message,
   } and message == "case number C900 is taken, as P9 in the register left that case"
 
-  back = run(sample_file, "", "return,C100,P9", sample_day, left_c900)
+  back = run_on_sample("", "return,C100,P9", left_c900)
   expect run(back.after.file, "", row, sample_day, back.new_register.file) succeeds
 }
 
 test "records that have reused a number are accepted, and anyone may still join that case" {
   row = each("", "return,C400,P9", "move,C400,P203", "add,C400,Q1,Teyu,,F,1990-01-01")
-  expect run(sample_file, "", row, sample_day, left_c900.replace("C900", "C400")) succeeds
+  expect run_on_sample("", row, left_c900.replace("C900", "C400")) succeeds
 }
 
 test "a leave or a return that makes no sense is refused, as is any other row about a leaver" {
@@ -539,8 +529,8 @@ test "a leave is refused just if it's dated before the birth of one of its peopl
 
 test "a register that has someone leave before their birth is still accepted" {
   left = "P9,Ruan,Bo,M,1975-08-23,C900,died,1926-12-20\n"
-  expect run(sample_file, "", "", sample_day, left).new_register.file == left
-  expect run(sample_file, "", "return,C900,P9", sample_day, left).new_register.file == ""
+  expect run_on_sample("", "", left).new_register.file == left
+  expect run_on_sample("", "return,C900,P9", left).new_register.file == ""
 }
 
 test "a correction changes only its own columns, whatever the ties say" {
@@ -552,7 +542,7 @@ test "a correction changes only its own columns, whatever the ties say" {
   )
   ties_text = each(sample_ties, "", "P203,spouse,P201")
   (first, last) = each(("", ""), ("move,C400,P102,P203", "move,C100,P102\nmove,C200,P203"))
-  done = run(sample_file, ties_text, "{first}\ncorrect,{row}\n{last}", sample_day)
+  done = run_on_sample(ties_text, "{first}\ncorrect,{row}\n{last}")
   expect done.after.file == sample_file.replace(was, now)
 }
 
@@ -564,7 +554,7 @@ test "a household that other changes rewrite has the corrected details" {
 test "a leave goes by the birth date at its row, and takes the corrected details to the register" {
   (older, younger) = ("correct,P104,born,2006-02-28\n", "correct,P104,born,2026-12-01\n")
   leave = "leave,died,2010-01-01,P104\n"
-  expect run(sample_file, "", older + leave, sample_day).new_register.file
+  expect run_on_sample("", older + leave).new_register.file
     == "P104,Darwan,Nour,F,2006-02-28,C100,died,2010-01-01\n"
   expect rewritten("", "{older}{leave}return,C100,P104\n{younger}") succeeds
   expect rewritten("", older + younger + leave) fails Refused { line: some(3), .. }
@@ -625,8 +615,7 @@ test "it's accepted if the household is rewritten, or the sex is put back" {
   (fix, again) = ("correct,P102,sex,X\n", "recalculate,C100\n")
   expect rewritten(sample_ties, each(fix + again, again + fix))[0]
     == "C100: P101 PA 5 0, P102 SP 0 0, P103 CH 0 1, P104 CH 0 1, P105 PR 0 0"
-  expect run(sample_file, sample_ties, "{fix}correct,P102,sex,F", sample_day).after.file
-    == sample_file
+  expect run_on_sample(sample_ties, "{fix}correct,P102,sex,F").after.file == sample_file
 }
 
 test "a row is refused for its cells, then a case number in the register, its sense and its dates" {

@@ -1,6 +1,7 @@
 // What the other tests share.
 import time
 import ./records { Household, Person, PersonId, Sex }
+import ./rewrite { Rewrite }
 import ./ties { Kind, Tie }
 
 pub const sample_file: [u8] = embed "../examples/households.dat"
@@ -10,6 +11,11 @@ pub const sample_report: Str = embed "../examples/report.txt"
 pub const sample_day: time.Date = date("2027-01-07")
 
 pub fn date(text: Str) -> time.Date { time.Date.read(text) else panic("{text} isn't a date") }
+
+// Runs on the example's records and day, with an empty register unless it's given one.
+pub fn run_on_sample(ties_text: Str, changes_text: Str, left: Str = "") -> Rewrite {
+  rewrite.run(sample_file, ties_text, changes_text, sample_day, left)
+}
 
 // Everyone made here has the same surname, which must never make them relatives.
 pub fn person(id: PersonId, sex: Sex = :female, born: Str = "1980-01-01") -> Person {

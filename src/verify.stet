@@ -63,38 +63,46 @@ pub fn read_back_register(take file: Text, meant: [Leaver], households: [Househo
   saved
 }
 
-// `others` are the newcomers and those in the old register, and `gone` are those in the new one.
+// What a run began with, and the only ways in which it may have altered that.
+pub data Origin {
+  records: read Reading,
+  others: [Person],  // The newcomers, and those in the old register.
+  recalculated: read Set<CaseNumber>,
+  corrections: read Corrections,
+}
+
+// Reads the new records as the next run will. `leavers` are those in the new register.
 pub fn read_back(
   take file: List<u8>,
   meant: [Household],
-  before: Reading,
-  others: [Person],
-  gone: [Person],
-  recalculated: Set<CaseNumber>,
-  corrections: Corrections = Corrections(),
+  leavers: [Leaver],
+  origin: Origin,
 ) -> Reading {
   claim if succeeds { result.file == old file and result.households == meant }
-  claim if succeeds and has_each_case_once(before.households) and has_each_case_once(meant) {
+  claim if succeeds
+      and has_each_case_once(origin.records.households)
+      and has_each_case_once(meant) {
     every household in meant {
-      recalculated.has(household.case_number) or has_same_bytes(before, result, household)
+      origin.recalculated.has(household.case_number)
+        or has_same_bytes(origin.records, result, household)
     }
   }
 
   after = Reading(file) catch e { fail Fault.refused(e) }
   if after.households != meant { fail Fault.misread }
   if not are_same_people(
-    everyone(before.households, others),
-    everyone(after.households, gone),
-    corrections,
+    everyone(origin.records.households, origin.others),
+    everyone(after.households, leavers.map(leaver => leaver.person)),
+    origin.corrections,
   ) {
     fail Fault.people_differ
   }
 
-  old_blocks = before.blocks()
+  old_blocks = origin.records.blocks()
   for number, block in after.blocks() {
     old_block = old_blocks.get(number) else continue
     is_unchanged = old_block.household.group() == block.household.group()
-    if is_unchanged and not recalculated.has(number) and old_block.bytes != block.bytes {
+    if is_unchanged and not origin.recalculated.has(number) and old_block.bytes != block.bytes {
       fail Fault.bytes_differ(number)
     }
   }

@@ -1,16 +1,24 @@
 import ./records { Line }
-import ./samples { person, sample_file }
+import ./samples { person, sample_day, sample_file }
 import ./writer
 
 fn sample() -> List<Household> { OldFormat.read(sample_file) }
 
+// Checks these records against the example's. Unless it's given a file, it writes them itself.
 fn check(
   meant: [Household],
+  file: [u8]? = none,
   newcomers: [Person] = [],
   gone: [Person] = [],
   recalculated: Set<CaseNumber> = Set(),
+  corrections: Corrections = Corrections(),
 ) {
-  _ = read_back(writer.encode(meant), meant, Reading(sample_file), newcomers, gone, recalculated)
+  departure = register.Departure { case_number: "C200", reason: :died, date: sample_day }
+  leavers = gone.map(leaver => Leaver { person: leaver, departure })
+  before = Reading(sample_file)
+  origin = Origin { records: before, others: newcomers, recalculated, corrections }
+  written = writer.encode(meant)
+  _ = read_back(file else written, meant, leavers, origin)
 }
 
 test "a fair change passes" {
@@ -28,7 +36,7 @@ test "records that the old reader refuses are caught" {
 
 test "records that read differently are caught" {
   file = sample_file.replace("CH0201", "CH0501")
-  expect read_back(file, sample(), Reading(sample_file), [], [], Set()) fails Fault.misread
+  expect check(sample(), file) fails Fault.misread
 }
 
 test "a person who is lost, invented or altered is caught" {
@@ -52,19 +60,10 @@ test "a detail may differ only as its last correction says" {
 
   given = each("Patrice", "Pa", "Pat")
   households[1].lines[2].person.given = given
-  file = writer.encode(households)
   if given == "Pat" {
-    expect read_back(file, households, Reading(sample_file), [], [], Set(), corrections) succeeds
+    expect check(households, corrections: corrections) succeeds
   } else {
-    expect read_back(
-      file,
-      households,
-      Reading(sample_file),
-      [],
-      [],
-      Set(),
-      corrections,
-    ) fails Fault.people_differ
+    expect check(households, corrections: corrections) fails Fault.people_differ
   }
 }
 
