@@ -1,5 +1,6 @@
 // Finds the children who have no guardian with them.
 import time { Date }
+import ./dates { as_number }
 import ./family { Family }
 import ./kinship { says }
 import ./records { CaseNumber, Group, Person }
@@ -14,20 +15,12 @@ pub data Flag { child: Person, case_number: CaseNumber, concern: Concern, guardi
 pub fn is_child(person: Person, today: Date) -> Bool {
   claim result == is_under_18(person, today)
 
-  is_under(adult_age, person, today)
-}
-
-// Someone born on 29 February has their birthday on 1 March, unless it's a leap year.
-pub fn is_under(age: u8, person: Person, today: Date) -> Bool {
-  born = person.born
-  (today.year - Int(age), today.month, today.day) < (born.year, born.month, born.day)
+  dates.is_under(adult_age, person.born, today)
 }
 
 pub spec fn is_under_18(person: Person, today: Date) -> Bool {
   as_number(today) - as_number(person.born) < 18_00_00
 }
-
-pub spec fn as_number(date: Date) -> Int { date.year * 10_000 + date.month * 100 + date.day }
 
 // A guardian tie overrides the parents, since one of them may have lost custody.
 spec fn is_guardian(recorded: [Tie], who: Text, child: Text) -> Bool {

@@ -1,8 +1,9 @@
 // Finds all that the report lists under "Disagreements to check", in the order that it does. Each
 // suggests a wrong tie or a slip of the keyboard, but may be right, so none is refused.
 import time { Date }
-import ./children { as_number, is_child, is_under_18 }
+import ./children { is_child, is_under_18 }
 import ./coding
+import ./dates { as_number }
 import ./family { Family }
 import ./kinship { says }
 import ./records { CaseNumber, Household, Line, LineNumber, Person, PersonId, Relationship }
@@ -217,7 +218,7 @@ fn unlikely_birth_date(person: Person, today: Date) -> Unlikely? {
   claim (result is not none) == has_unlikely_birth_date(person, today)
 
   if person.born > today { return :unborn }
-  if children.is_under(unlikely_age, person, today) { none } else { :too_old }
+  if dates.is_under(unlikely_age, person.born, today) { none } else { :too_old }
 }
 
 spec fn are_namesakes(a: Person, b: Person) -> Bool {

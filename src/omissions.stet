@@ -5,7 +5,8 @@ import ./records { CaseNumber, Household }
 import ./register { Departure, Departures }
 import ./ties { Kind, Tie, is_label }
 
-pub type Reason =
+// Why the records don't express a tie.
+pub type Obstacle =
   | not_on_file(Text)
   | left(Text, Departure)
   | apart(CaseNumber, CaseNumber)
@@ -17,7 +18,7 @@ pub type Reason =
   | second_spouse
   | closer_code
 
-pub fn Reason.words(self) -> Text {
+pub fn Obstacle.words(self) -> Text {
   match self {
     :not_on_file(name) => "{name} isn't on file"
     :left(id, departure) => "{id} {departure.words()}"
@@ -32,7 +33,7 @@ pub fn Reason.words(self) -> Text {
   }
 }
 
-pub data Omission { tie: Tie, reason: Reason }
+pub data Omission { tie: Tie, obstacle: Obstacle }
 
 spec fn is_stated(households: [Household], who: Text, kind: Kind, of: Text) -> Bool {
   any household in households { coding.states(household, Tie { who, kind, of }) }
@@ -59,10 +60,10 @@ pub fn find(households: [Household], family: Family, departures: Departures) -> 
   claim result.map(omission => omission.tie)
     == family.ties.filter(tie => not is_expressed(households, tie))
 
-  var places = Map<Text, Place>()
+  var positions = Map<Text, Position>()
   for household_at, household in households {
     for line_at, line in household.lines {
-      places[line.person.id] = Place { household_at, line_at }
+      positions[line.person.id] = Position { household_at, line_at }
     }
   }
 
@@ -72,7 +73,7 @@ pub fn find(households: [Household], family: Family, departures: Departures) -> 
 
   unexpressed(family.ties, households).map(tie => Omission {
     tie,
-    reason: reason_for(tie, households, places, departures, if_recalculated),
+    obstacle: obstacle_to(tie, households, positions, departures, if_recalculated),
   })
 }
 
@@ -98,17 +99,17 @@ pub fn is_current(tie: Tie, departures: Departures, taken_out: Set<Text>) -> Boo
   }
 }
 
-type Place { household_at: Size, line_at: Size }
+type Position { household_at: Size, line_at: Size }
 
-fn reason_for(
+fn obstacle_to(
   tie: Tie,
   households: [Household],
-  places: Map<Text, Place>,
+  positions: Map<Text, Position>,
   departures: Departures,
   if_recalculated: Family,
-) -> Reason {
-  who = places.get(tie.who) else return why_absent(tie.who, departures)
-  of = places.get(tie.of) else return why_absent(tie.of, departures)
+) -> Obstacle {
+  who = positions.get(tie.who) else return why_absent(tie.who, departures)
+  of = positions.get(tie.of) else return why_absent(tie.of, departures)
   household = households[who.household_at]
   if who.household_at != of.household_at {
     return :apart(household.case_number, households[of.household_at].case_number)
@@ -126,6 +127,6 @@ fn reason_for(
   }
 }
 
-fn why_absent(name: Text, departures: Departures) -> Reason {
+fn why_absent(name: Text, departures: Departures) -> Obstacle {
   if departures.get(name) is some(departure) { :left(name, departure) } else { :not_on_file(name) }
 }

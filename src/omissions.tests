@@ -9,31 +9,31 @@ fn records_from(text: Str) -> List<Household> {
   )
 }
 
-fn reasons(text: Str) -> List<Reason> {
-  find(records_from(text), Family(ties_from(text)), Map()).map(omission => omission.reason)
+fn obstacles(text: Str) -> List<Obstacle> {
+  find(records_from(text), Family(ties_from(text)), Map()).map(omission => omission.obstacle)
 }
 
 test "what a code or a link states isn't listed" {
-  expect reasons("A spouse B; B parent C; X parent A").is_empty()
-  expect reasons("A sibling B; A guardian C").is_empty()
-  expect reasons("A parent B; A parent C; B sibling C").is_empty()
+  expect obstacles("A spouse B; B parent C; X parent A").is_empty()
+  expect obstacles("A sibling B; A guardian C").is_empty()
+  expect obstacles("A parent B; A parent C; B sibling C").is_empty()
 }
 
 test "each tie that the format can't express" {
-  expect reasons(each("~Gran parent A", "A parent ~Gran")) == [:not_on_file("~Gran")]
-  expect reasons("Z parent B") == [:apart("C2", "C1")]
-  expect reasons("X parent B") == [:parent_of_other_sex]
-  expect reasons("A parent C; B parent C") == [:link_taken]
-  expect reasons(each("B spouse C", "B sibling C", "B guardian C")) == [:neither_is_applicant]
-  expect reasons("B guardian A") == [:applicants_guardian]
-  expect reasons("A spouse B; A spouse C") == [:second_spouse]
-  expect reasons("A sibling B; A guardian B") == [:closer_code]
+  expect obstacles(each("~Gran parent A", "A parent ~Gran")) == [:not_on_file("~Gran")]
+  expect obstacles("Z parent B") == [:apart("C2", "C1")]
+  expect obstacles("X parent B") == [:parent_of_other_sex]
+  expect obstacles("A parent C; B parent C") == [:link_taken]
+  expect obstacles(each("B spouse C", "B sibling C", "B guardian C")) == [:neither_is_applicant]
+  expect obstacles("B guardian A") == [:applicants_guardian]
+  expect obstacles("A spouse B; A spouse C") == [:second_spouse]
+  expect obstacles("A sibling B; A guardian B") == [:closer_code]
 }
 
 test "a tie that is newer than the record is listed too" {
   recorded = ties_from("A spouse B")
   expect find(records_from(""), Family(recorded), Map())
-    == [Omission { tie: recorded[0], reason: :not_recalculated("C1") }]
+    == [Omission { tie: recorded[0], obstacle: :not_recalculated("C1") }]
 }
 
 // Reads a tie off one record by its letters and numbers, as a clerk would.
@@ -71,5 +71,5 @@ test "the list has just the ties that a clerk can't see in the records" (
   found = find(households, family, Map())
   expect found.map(omission => omission.tie)
     == family.ties.filter(tie => not households.any(household => clerk_sees(household, tie)))
-  expect found.all(omission => omission.reason is not :not_recalculated(_))
+  expect found.all(omission => omission.obstacle is not :not_recalculated(_))
 }

@@ -446,7 +446,7 @@ fn unchanged_households(households: [Household], changed: Changed) -> Map<CaseNu
     }
   }
 
-  places =
+  positions =
     Map.of_pairs(List.filled_by(households.size, at => (copy households[at].case_number, at)))
   var unchanged = Map<CaseNumber, Household>()
   prove every at, record in records { as_groups(records)[at] == record.as_group() }
@@ -456,7 +456,7 @@ fn unchanged_households(households: [Household], changed: Changed) -> Map<CaseNu
         == (at < next and is_unchanged(other, records, changed.history.made))
     }
 
-    at = places.get(group.case_number) else continue
+    at = positions.get(group.case_number) else continue
     record = changed.history.corrections.record(households[at])
     if record.group() == group and not changed.history.recalculated.has(group.case_number) {
       unchanged[group.case_number] = record

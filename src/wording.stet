@@ -68,7 +68,7 @@ pub fn lone_leaver_line(leaver: Leaver, names: Names) -> Text {
 pub fn omission_line(omission: Omission, names: Names) -> Text {
   claim is_about_tie(result, omission.tie)
 
-  "{names.tie(omission.tie)}: {omission.reason.words()}"
+  "{names.tie(omission.tie)}: {omission.obstacle.words()}"
 }
 
 pub fn discrepancy_line(found: Discrepancy, is_kept: Bool, names: Names) -> Text {
