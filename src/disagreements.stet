@@ -176,6 +176,16 @@ pub fn possible_siblings(
   kept: Set<CaseNumber>,
   family: Family,
 ) -> List<PossibleSibling> {
+  claim every record in households {
+    kept.has(record.case_number) or every line in record.lines {
+      if may_be_sibling(line, record, family.ties) {
+        any found in result {
+          found.case_number == record.case_number and found.person == line.person.id
+        }
+      }
+    }
+  }
+
   households.flat_map(record => record.lines.filter_map(line => {
     if kept.has(record.case_number) or not is_possible_sibling(line, record, family) { return none }
     applicant = record.lines[0].person.id

@@ -9,6 +9,8 @@ import ./records { CaseNumber, Group, Person, PersonId }
 import ./register { Leaver }
 
 pub type History {
+  pub readonly start: ProofOnly<List<Group>>,
+  pub readonly earlier: ProofOnly<List<Leaver>>,  // The register that the run began with.
   pub readonly made: ProofOnly<List<Change>> = proof_only([]),
   pub readonly newcomers: List<Person> = [],
   pub readonly movements: List<Movement> = [],
@@ -17,26 +19,46 @@ pub type History {
   pub readonly recalculated: Set<CaseNumber> = Set(),
 }
   claim @newcomers == newcomers_in(@made)
+  claim @movements == movements_in(@start, @earlier, @made)
+  claim are_corrections_in(@start, @earlier, @made, @corrections.rows)
   claim every person: Person { @corrections.person(person) == corrected(person, @made) }
   claim every id: Text { @taken_out.has(id) == is_named_by_a_leave(@made, id) }
   claim every number: CaseNumber { @recalculated.has(number) == @made.has(:recalculate(number)) }
 
-pub fn History.new() -> History {
-  claim result.made.size == 0 and result.movements.size == 0 and result.corrections.rows.size == 0
+pub fn History.new(start: [Group], earlier: [Leaver]) -> History {
+  claim result.began_with(start, earlier) and result.made.size == 0
 
-  History {}
+  History { start: proof_only(start), earlier: proof_only(earlier) }
 }
 
-// Whether it has the movements and the corrections that its changes make, from this start.
 pub spec fn History.began_with(self, start: [Group], earlier: [Leaver]) -> Bool {
-  @movements == movements_in(start, earlier, @made)
-    and are_corrections_in(start, earlier, @made, @corrections.rows)
+  @start == start and @earlier == earlier
+}
+
+// Whether this is the caseload that its changes give. The later clauses are what `make` and the
+// claims on Rewrite need to know of it.
+pub spec fn History.led_to(self, caseload: Caseload) -> Bool {
+  caseload.is_outcome_of(@start, @earlier, @made)
+    and (every group in @start { caseload.began_with(group) })
+    and (every person: Person {
+      caseload.has(person.id) or corrected(person, @made) == person
+    })
+    and every leaver in @earlier {
+      caseload.knows(leaver.person)
+        or @taken_out.has(leaver.person.id)
+        or caseload.home(leaver.person.id) is not none
+    }
 }
 
 // Makes the change on this line of the file, and records what it did.
 pub fn History.make(edit self, change: Change, line: Int, edit caseload: Caseload) {
+  proved require @led_to(caseload)
+  claim @began_with(old @start, old @earlier)
+  claim if succeeds { @made == old @made + [change] and @led_to(caseload) }
+
   before = person_to_correct(change, caseload)
   caseload.apply(change)
+  proof changes.known_after_one_more(@start, @earlier, @made, change)
   match change {
     :open(_, person) | :add(_, person) => @newcomers.push(person)
     :leave(_, _, ids) => {

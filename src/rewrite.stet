@@ -315,7 +315,7 @@ fn apply_changes(start: [Group], earlier: [Leaver], text: Str, today: Date) -> C
   }
 
   left_cases = register.leavers_by_case(earlier)
-  var history = History()
+  var history = History(start, earlier)
   {
     listed = rows.parse(text)
     for at, row in listed {
@@ -323,29 +323,14 @@ fn apply_changes(start: [Group], earlier: [Leaver], text: Str, today: Date) -> C
         changes.parse(listed[done]) returns parsed and parsed == change
       }
 
-      invariant history.began_with(start, earlier)
-      invariant every person: Person {
-        caseload.has(person.id) or corrected(person, history.made) == person
-      }
-
-      invariant every leaver in earlier {
-        caseload.knows(leaver.person)
-          or history.taken_out.has(leaver.person.id)
-          or caseload.home(leaver.person.id) is not none
-      }
-
+      invariant history.began_with(start, earlier) and history.led_to(caseload)
       invariant lets_nobody_leave_unborn(start, earlier, history.made)
       invariant reuses_no_case_number(history.made, earlier)
       invariant every number: CaseNumber {
         caseload.applicant(number) is none or may_be_on_file(number, start, earlier, history.made)
       }
 
-      invariant caseload.is_outcome_of(start, earlier, history.made)
-      invariant every group in start { caseload.began_with(group) }
-
-      spec made = history.made
       apply_row(row, edit caseload, edit history, left_cases, today)
-      proof changes.known_after_one_more(start, earlier, made, history.made[at])
     }
   } catch e {
     fail Refused { input: :changes, line: e.line, message: e.message }
@@ -366,6 +351,8 @@ fn apply_row(
   left_cases: Map<CaseNumber, PersonId>,
   today: Date,
 ) {
+  proved require history.led_to(caseload)
+
   change = changes.parse(row)
   refuse_reused_number(row, change, left_cases)
   history.make(change, row.line, edit caseload) catch refusal {
