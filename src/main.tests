@@ -4,6 +4,9 @@ import server/scenarios {
   write_file,
 }
 import unix
+import ./offices {
+  Office, office_of_eight, office_of_five, office_with_sisters, office_with_slips, records_file,
+}
 import ./old_format { OldFormat }
 import ./samples {
   run_on_sample, sample_changes, sample_day, sample_file, sample_report, sample_ties, summary,
@@ -17,16 +20,21 @@ fn with_register(command: Str, path: Str) -> Text {
   command.replace("--first-run", "--left {path}")
 }
 
-fn in_office(scene: fn()) { in_office_with([], scene) }
+// Gives the scene a machine with old.dat, ties.csv and changes.csv, which are the example's.
+fn in_example_office(settings: [Str] = [], scene: fn()) {
+  files: List<(Str, [u8])> = [
+    ("old.dat", sample_file),
+    ("ties.csv", sample_ties),
+    ("changes.csv", sample_changes),
+  ]
+  scenarios.run(main, autostart: false, settings: settings, files: files, scene)
+}
 
-fn in_office_with(settings: [Str], scene: fn()) {
-  scenarios.run(
-    main,
-    autostart: false,
-    settings: settings,
-    files: [("old.dat", sample_file), ("ties.csv", sample_ties), ("changes.csv", sample_changes)],
-    scene,
-  )
+// Gives the scene a machine with this office's old.dat and ties.csv, and with changes.csv.
+fn in_office(office: Office, more_ties: Str = "", changes: Str = "", scene: fn()) {
+  (records, ties) = (records_file(office.lines), office.ties + more_ties)
+  files: List<(Str, [u8])> = [("old.dat", records), ("ties.csv", ties), ("changes.csv", changes)]
+  scenarios.run(main, autostart: false, files: files, scene)
 }
 
 fn refusal(exit_code: Int, message: Str) -> CommandResult {
@@ -34,7 +42,7 @@ fn refusal(exit_code: Int, message: Str) -> CommandResult {
 }
 
 test "the caseworker gets new records and a report" with scenarios {
-  in_office(() => {
+  in_example_office(() => {
     stdout = "Children flagged: 1\nTies that the records don't express: 6\n"
       + "Disagreements to check: 0\nHouseholds changed: 4\nPeople who left or returned: 0\n"
     expect run_command(changed) == CommandResult { stdout }
@@ -50,7 +58,7 @@ test "the caseworker gets new records and a report" with scenarios {
 // The simulated clock says 09:00 UTC on 1 March 2027, when it's still February ten hours west.
 test "with no date, ages are counted on the office's own day" with scenarios {
   (time_zone, today, flagged) = each(("UTC", "2027-03-01", 0), ("HST10", "2027-02-28", 1))
-  in_office_with(["TZ={time_zone}"], () => {
+  in_example_office(["TZ={time_zone}"], () => {
     write_file("changes.csv", "open,C9,P9,Teyu,Bo,M,2009-03-01")
     expect run_command(
       "write old.dat --first-run --ties ties.csv --changes changes.csv --out new"
@@ -63,7 +71,7 @@ test "with no date, ages are counted on the office's own day" with scenarios {
 }
 
 test "an earlier run's folder is never replaced" with scenarios {
-  in_office(() => {
+  in_example_office(() => {
     expect run_command(unchanged).exit_code == 0
     expect run_command(changed) == refusal(3, "can't save new: it already exists")
     expect read_file_bytes("new/households.dat") == sample_file
@@ -71,7 +79,7 @@ test "an earlier run's folder is never replaced" with scenarios {
 }
 
 test "bad input is refused, and nothing is written" with scenarios {
-  in_office(() => {
+  in_example_office(() => {
     write_file("changes.csv", "move,C200,P101")
     expect run_command(changed) == refusal(
       1,
@@ -93,7 +101,7 @@ test "bad input is refused, and nothing is written" with scenarios {
 test "an option that's given twice is refused, so that no file is passed over" with scenarios {
   (option, value) =
     each(("--ties", "more.csv"), ("--changes", "more.csv"), ("--date", "2040-01-01"))
-  in_office(() => {
+  in_example_office(() => {
     write_file("more.csv", "")
     expect run_command("{changed} {option} {value}")
       == refusal(2, "{option} was given twice (see --help)")
@@ -105,14 +113,14 @@ test "records that the old reader reads differently aren't written" with scenari
   households = OldFormat.read(sample_file)
   OldFormat.read.answer_next(households)
   OldFormat.read.answer_next(households.reversed())
-  in_office(() => {
+  in_example_office(() => {
     expect run_command(unchanged).exit_code == 4
     expect read_file_bytes("new/households.dat") is none
   })
 }
 
 test "whatever fails, there are all three files or none" with scenarios {
-  in_office(() => check_all_or_nothing(changed))
+  in_example_office(() => check_all_or_nothing(changed))
 }
 
 test "a kill leaves no records without a report and a register, even in the unfinished folder"
@@ -131,7 +139,7 @@ test "a kill leaves no records without a report and a register, even in the unfi
 }
 
 test "a run that saved its records succeeds, even if nobody reads its summary" with scenarios {
-  in_office(() => {
+  in_example_office(() => {
     process = scenarios.start_command(changed)
     process.close_output()
     expect process.wait_for_exit(1m) == 0
@@ -141,11 +149,11 @@ test "a run that saved its records succeeds, even if nobody reads its summary" w
 }
 
 test "two runs into one folder never mix their files" with scenarios {
-  in_office(() => check_concurrent(changed, unchanged, busy: ["in progress"]))
+  in_example_office(() => check_concurrent(changed, unchanged, busy: ["in progress"]))
 }
 
 test "an office takes over with drafted ties, and is told what they lack" with scenarios {
-  in_office(() => {
+  in_example_office(() => {
     write_file("ties.csv", run_command("ties old.dat").stdout)
     expect run_command(unchanged).exit_code == 0
     expect read_file_bytes("new/households.dat") == sample_file
@@ -156,34 +164,12 @@ test "an office takes over with drafted ties, and is told what they lack" with s
   })
 }
 
-const two_households: List<Text> = [
-  "HC100      03",
-  "P01P101      Darwan                    Yusuf                     M19810314PA0000",
-  "P02P102      Keshmi                    Leila                     F19840702SP0000",
-  "P03P103      Darwan                    Samir                     M20121130CH0201",
-  "HC200      02",
-  "P01P201      Mulenzi                   Rose                      F19690520PA0000",
-  "P02P203      Mulenzi                   Patrice                   M19901201NR0000",
-]
-
-fn as_file(lines: [Text]) -> Text { lines.map(line => "{line.pad_end(80)}\r\n").join("") }
-
-// The ties that are given begin on line 4 of their file.
-fn in_small_office(more_ties: Str, changes: Str, scene: fn()) {
-  in_office(() => {
-    write_file("old.dat", as_file(two_households + ["T0000002000000005"]))
-    write_file("ties.csv", "P101,spouse,P102\nP101,parent,P103\nP102,parent,P103\n{more_ties}")
-    write_file("changes.csv", changes)
-    scene()
-  })
-}
-
 test "a spreadsheet's error is refused, and not taken for a comment" with scenarios {
   (more_ties, changes, mistake) = each(
     ("#N/A,guardian,P103\n", "", "the ties file, line 4: \"#N/A\""),
     ("", "\"#REF!\",C200,P103\n", "the changes file, line 1: \"#REF!\""),
   )
-  in_small_office(more_ties, changes, () => {
+  in_office(office_of_five, more_ties, changes, () => {
     expect run_command(changed)
       == refusal(1, "{mistake} is a spreadsheet's error. Put in what the cell should hold")
     expect read_file_bytes("new/households.dat") is none
@@ -191,7 +177,7 @@ test "a spreadsheet's error is refused, and not taken for a comment" with scenar
 }
 
 test "a newcomer who isn't born yet is refused" with scenarios {
-  in_small_office("", "add,C100,P106,Darwan,Amal,F,2027-01-08\n", () => {
+  in_office(office_of_five, changes: "add,C100,P106,Darwan,Amal,F,2027-01-08\n", () => {
     expect run_command(changed) == refusal(
       1,
       "the changes file, line 1: the birth date 2027-01-08 is after this run's date, 2027-01-07",
@@ -221,7 +207,7 @@ fn saved_section(title: Str) -> List<Text> {
 
 test "a newcomer who would be 100 or older is pointed out" with scenarios {
   rows = "add,C200,P106,Darwan,Amal,F,0026-12-01\nopen,C300,P301,Oresh,Maryam,F,1927-01-07\n"
-  in_small_office("", rows, () => {
+  in_office(office_of_five, changes: rows, () => {
     expect run_command(changed)
       == counts(flagged: 0, unexpressed: 0, disagreements: 2, households: 2)
     expect saved_section("Disagreements") == [
@@ -233,31 +219,27 @@ test "a newcomer who would be 100 or older is pointed out" with scenarios {
 
 test "an unlikely birth date on file is pointed out and kept, and namesakes on file aren't listed"
     with scenarios {
-  file = as_file(
-    two_households + [
-      "HC300      03",
-      "P01P301      Ruan                      Bo                        M19000101PA0000",
-      "P02P302      Ruan                      Ana                       F20621201NR0000",
-      "P03P303      Mulenzi                   Patrice                   M19901201NR0000",
-      "T0000003000000008",
-    ]
-  )
-  in_small_office("", "", () => {
-    write_file("old.dat", file)
+  lines = office_of_five.lines + [
+    "HC300      03",
+    "P01P301      Ruan                      Bo                        M19000101PA0000",
+    "P02P302      Ruan                      Ana                       F20621201NR0000",
+    "P03P303      Mulenzi                   Patrice                   M19901201NR0000",
+  ]
+  in_office(Office { ..office_of_five, lines }, () => {
     expect run_command(changed)
       == counts(flagged: 1, unexpressed: 0, disagreements: 2, households: 0)
     expect saved_section("Disagreements") == [
       "C300: Bo Ruan (P301), born 1900-01-01, would be 100 or older. Check the birth date",
       "C300: Ana Ruan (P302), born 2062-12-01, wouldn't be born yet. Check the birth date",
     ]
-    expect read_file("new/households.dat") == file
+    expect read_file("new/households.dat") == records_file(lines)
   })
 }
 
 test "a newcomer who may have been entered twice is pointed out, and not merged" with scenarios {
   rows = "add,C200,P999,DAR WAN,samir,X,2012-11-30\nopen,C300,P301,Ruan,Bo,M,1990-01-31\n"
     + "add,C300,P302,Ruan,Bo,M,1990-01-31\nadd,C300,P303,Ruan,Bo,M,1990-01-31\n"
-  in_small_office("", rows, () => {
+  in_office(office_of_five, changes: rows, () => {
     expect run_command(changed)
       == counts(flagged: 1, unexpressed: 0, disagreements: 3, households: 2)
     expect saved_section("Disagreements") == [
@@ -280,7 +262,7 @@ test "the label ~unknown is refused, so that strangers aren't made siblings" wit
     ("~unknown,parent,P201\n~unknown,parent,P203\n", "recalculate,C200\n", "~unknown"),
     ("~Unknown,parent,P203\n", "", "~Unknown"),
   )
-  in_small_office(more_ties, changes, () => {
+  in_office(office_of_five, more_ties, changes, () => {
     expect run_command(changed) == refusal(
       1,
       "the ties file, line 4: \"{label}\" could be anyone. Use a label that fits only one person, "
@@ -295,14 +277,14 @@ test "what only comes close to a slip is neither refused nor listed" with scenar
     + "#N/A means that a lookup failed\n#P201,guardian,P103\n"
   rows = "add,C100,P106,Darwan,Amal,F,2027-01-07\nopen,C300,P301,Oresh,Maryam,F,1927-01-08\n"
     + "open,C400,P401,Darwan,Samir,M,2012-11-29\n"
-  in_small_office(more_ties, rows, () => {
+  in_office(office_of_five, more_ties, changes: rows, () => {
     expect run_command(changed)
       == counts(flagged: 1, unexpressed: 1, disagreements: 0, households: 3)
   })
 }
 
 test "the register is carried over, and ties may name those in it" with scenarios {
-  in_office(() => {
+  in_example_office(() => {
     write_file("left.csv", bo_withdrew)
     write_file("ties.csv", "{sample_ties}P9,spouse,P301\n")
     expect run_command(unchanged).exit_code == 1
@@ -310,27 +292,6 @@ test "the register is carried over, and ties may name those in it" with scenario
     expect run_command(with_register(unchanged, "left.csv")).exit_code == 0
     expect read_file("new/left.csv") == bo_withdrew
     expect read_file_bytes("new/households.dat") == sample_file
-  })
-}
-
-fn in_office_of_eight(more_ties: Str, changes: Str, scene: fn()) {
-  ties = "P105,parent,P101\nP301,parent,P302\n~father of P302,parent,P302\n{more_ties}"
-  in_small_office(ties, changes, () => {
-    write_file("old.dat", as_file([
-      "HC100      04",
-      "P01P101      Darwan                    Yusuf                     M19810314PA0400",
-      "P02P102      Keshmi                    Leila                     F19840702SP0000",
-      "P03P103      Darwan                    Samir                     M20121130CH0201",
-      "P04P105      Oresh                     Maryam                    F19570101PR0000",
-      "HC200      02",
-      "P01P201      Mulenzi                   Rose                      F19690520PA0000",
-      "P02P203      Mulenzi                   Patrice                   M19901201NR0000",
-      "HC300      02",
-      `P01P301      Mulenzi                   Agnes, "Nana"             F19960417PA0000`,
-      "P02P302      Bakoyo                                              F20210605CH0100",
-      "T0000003000000008",
-    ]))
-    scene()
   })
 }
 
@@ -348,7 +309,7 @@ test "a wrong register, or a newcomer that doesn't go with it, is refused" with 
         + "Use the left.csv that was saved with these records",
     ),
   )
-  in_office_of_eight("", changes, () => {
+  in_office(office_of_eight, changes: changes, () => {
     write_file("left.csv", left)
     expect run_command(with_register(changed, "left.csv")) == refusal(1, why)
     expect read_file_bytes("new/households.dat") is none and read_file("new/left.csv") is none
@@ -356,7 +317,7 @@ test "a wrong register, or a newcomer that doesn't go with it, is refused" with 
 }
 
 test "a spreadsheet's error isn't taken for a newcomer's name" with scenarios {
-  in_office_of_eight("", "add,C100,P106,Darwan,#N/A,F,2026-12-01\n", () => {
+  in_office(office_of_eight, changes: "add,C100,P106,Darwan,#N/A,F,2026-12-01\n", () => {
     expect run_command(changed) == refusal(
       1,
       "the changes file, line 1: \"#N/A\" is a spreadsheet's error. Put in what the cell should hold",
@@ -367,7 +328,7 @@ test "a spreadsheet's error isn't taken for a newcomer's name" with scenarios {
 
 test "people leave, are remembered by the next run, and return in the one after" with scenarios {
   rows = "leave,died,2026-12-20,P101\napplicant,P102\nleave,departed,2027-01-07,P301,P302\n"
-  in_office_of_eight("", rows, () => {
+  in_office(office_of_eight, changes: rows, () => {
     expect run_command(changed)
       == counts(flagged: 0, unexpressed: 5, disagreements: 0, households: 2, movements: 3)
     yusuf = "P101,Darwan,Yusuf,M,1981-03-14,C100,died,2026-12-20\n"
@@ -394,14 +355,14 @@ test "people leave, are remembered by the next run, and return in the one after"
 test "a child whose guardian dies is flagged, and an applicant who returns still is one"
     with scenarios {
   rows = "leave,died,2026-12-20,P105,P201\nreturn,C200,P201\n"
-  in_office_of_eight("P105,guardian,P103\n", rows, () => {
+  in_office(office_of_eight, more_ties: "P105,guardian,P103\n", changes: rows, () => {
     expect run_command(changed)
       == counts(flagged: 1, unexpressed: 3, disagreements: 0, households: 1, movements: 3)
   })
 }
 
 test "an applicant who leaves others behind has to be replaced" with scenarios {
-  in_office_of_eight("", "leave,withdrew,2026-12-20,P101\n", () => {
+  in_office(office_of_eight, changes: "leave,withdrew,2026-12-20,P101\n", () => {
     expect run_command(changed) == refusal(
       1,
       "the changes file: the main applicant has left C100. Name another, with applicant,PERSON",
@@ -411,21 +372,12 @@ test "an applicant who leaves others behind has to be replaced" with scenarios {
 }
 
 test "a leave that's dated before the person's birth is refused" with scenarios {
-  in_office_of_eight("", "leave,departed,2012-11-29,P103\n", () => {
+  in_office(office_of_eight, changes: "leave,departed,2012-11-29,P103\n", () => {
     expect run_command(changed) == refusal(
       1,
       "the changes file, line 1: the date 2012-11-29 is before P103's birth date, 2012-11-30",
     )
     expect read_file("new/left.csv") is none
-  })
-}
-
-// Patrice was registered a century too early and as a relative, and Agnes's child as Baby.
-fn in_office_with_slips(changes: Str, scene: fn()) {
-  in_office_of_eight("", changes, () => {
-    file = text_of("old.dat").replace("M19901201NR", "M19201201OR")
-    write_file("old.dat", file.replace("Bakoyo".pad_end(30), "{"Bakoyo".pad_end(26)}Baby"))
-    scene()
   })
 }
 
@@ -435,7 +387,8 @@ const next_run =
   "write new/households.dat --left new/left.csv --ties ties.csv --date 2027-01-07 --out two"
 
 test "details are corrected, and the next run has nothing to say of it" with scenarios {
-  in_office_with_slips("correct,P203,born,2020-12-01\ncorrect,P102,surname,Keshmiri\n", () => {
+  rows = "correct,P203,born,2020-12-01\ncorrect,P102,surname,Keshmiri\n"
+  in_office(office_with_slips, changes: rows, () => {
     expect run_command(changed)
       == counts(flagged: 1, unexpressed: 1, disagreements: 1, households: 2, corrections: 2)
     expect text_of("new/households.dat")
@@ -456,14 +409,15 @@ test "details are corrected, and the next run has nothing to say of it" with sce
 test "corrections go with other changes, and may cancel out" with scenarios {
   rows = "correct,P103,sex,F\napplicant,P102\ncorrect,P201,given,Rosa\ncorrect,P201,given,Rose\n"
     + "correct,P302,given,\n"
-  in_office_with_slips(rows, () => {
+  in_office(office_with_slips, changes: rows, () => {
     expect run_command(changed)
       == counts(flagged: 0, unexpressed: 1, disagreements: 2, households: 2, corrections: 4)
   })
 }
 
 test "the register has a corrected name, and a newcomer is matched against it" with scenarios {
-  in_office_with_slips("correct,P105,surname,Oreshi\nleave,departed,2026-12-20,P105\n", () => {
+  rows = "correct,P105,surname,Oreshi\nleave,departed,2026-12-20,P105\n"
+  in_office(office_with_slips, changes: rows, () => {
     expect run_command(changed) == counts(
       flagged: 0,
       unexpressed: 2,
@@ -490,39 +444,15 @@ test "a wrong correction is refused, and nothing is written" with scenarios {
         + "To write its links again from the ties, add recalculate,C300",
     ),
   )
-  in_office_with_slips("correct,{row}\n", () => {
+  in_office(office_with_slips, changes: "correct,{row}\n", () => {
     expect run_command(changed) == refusal(1, "the changes file, line 1: {why}")
     expect read_file("new/households.dat") is none and read_file("new/report.txt") is none
   })
 }
 
-// C700 has three sisters, and these are the ties that are drafted for them.
-fn in_office_with_sisters(more_ties: Str, changes: Str, scene: fn()) {
-  ties = "P301,parent,P302\nP702,sibling,P701\nP703,sibling,P701\n{more_ties}"
-  in_small_office(ties, changes, () => {
-    write_file("old.dat", as_file([
-      "HC100      03",
-      "P01P101      Darwan                    Yusuf                     M19810314PA0000",
-      "P02P102      Keshmi                    Leila                     F19840702SP0000",
-      "P03P103      Darwan                    Samir                     M20121130CH0201",
-      "HC200      01",
-      "P01P203      Mulenzi                   Patrice                   M19901201PA0000",
-      "HC300      02",
-      "P01P301      Mulenzi                   Agnes                     F19960417PA0000",
-      "P02P302      Bakoyo                    Ines                      F20210605CH0100",
-      "HC700      03",
-      "P01P701      Aro                       Ana                       F19900105PA0000",
-      "P02P702      Aro                       Bea                       F19920206SB0000",
-      "P03P703      Aro                       Cia                       F19940307SB0000",
-      "T0000004000000009",
-    ]))
-    scene()
-  })
-}
-
 test "a child who departs alone is flagged, by that run only" with scenarios {
   rows = ["P103", "P302", "P301"].map(id => "leave,departed,2027-01-02,{id}\n").join("")
-  in_office_with_sisters("", rows, () => {
+  in_office(office_with_sisters, changes: rows, () => {
     expect run_command(changed)
       == counts(flagged: 1, unexpressed: 3, disagreements: 0, households: 2, movements: 3)
     expect saved_section("Children flagged") == [
@@ -536,7 +466,7 @@ test "a child who departs alone is flagged, by that run only" with scenarios {
 test "so is one who withdraws on another day than her mother, but not one who dies" with scenarios {
   rows = "leave,died,2026-12-20,P103\nleave,withdrew,2026-12-20,P301\n"
     + "leave,withdrew,2027-01-02,P302\n"
-  in_office_with_sisters("", rows, () => {
+  in_office(office_with_sisters, changes: rows, () => {
     expect run_command(changed)
       == counts(flagged: 1, unexpressed: 3, disagreements: 0, households: 2, movements: 3)
     expect saved_section("Children flagged") == [
@@ -547,7 +477,7 @@ test "so is one who withdraws on another day than her mother, but not one who di
 
 test "a run has to be given the register or told that there's none, and not both" with scenarios {
   options = each("", "--left new/left.csv --first-run")
-  in_office_with_sisters("", "leave,died,2026-01-01,P203\n", () => {
+  in_office(office_with_sisters, changes: "leave,died,2026-01-01,P203\n", () => {
     expect run_command(changed).exit_code == 0
     expect run_command("write new/households.dat --ties ties.csv --out two {options}")
       == refusal(2, "give either --left FILE or, if nobody left earlier, --first-run (see --help)")
@@ -556,7 +486,8 @@ test "a run has to be given the register or told that there's none, and not both
 }
 
 test "a tie that makes a child a guardian is questioned, and not refused" with scenarios {
-  in_office_with_sisters("P103,guardian,P203\nP302,guardian,~aunt of P302\n", "", () => {
+  more_ties = "P103,guardian,P203\nP302,guardian,~aunt of P302\n"
+  in_office(office_with_sisters, more_ties, () => {
     expect run_command(unchanged)
       == counts(flagged: 0, unexpressed: 2, disagreements: 2, households: 0)
     expect saved_section("Disagreements") == [
@@ -569,7 +500,7 @@ test "a tie that makes a child a guardian is questioned, and not refused" with s
 }
 
 test "a sister who becomes OR is pointed out, by the run that writes her so" with scenarios {
-  in_office_with_sisters("", "applicant,P702\n", () => {
+  in_office(office_with_sisters, changes: "applicant,P702\n", () => {
     expect run_command(changed)
       == counts(flagged: 0, unexpressed: 1, disagreements: 1, households: 1)
     expect saved_section("Households") == ["C700 was rewritten: P702 PA, P701 SB, P703 OR"]
@@ -584,30 +515,25 @@ test "a sister who becomes OR is pointed out, by the run that writes her so" wit
 
 test "a stranger can't be given the case that someone in the register may return to"
     with scenarios {
-  in_office_with_sisters(
-    "",
-    each("open,C400,P601,Ruan,Bo,M,1990-01-31\n", "split,C400,P703\n"),
-    () => {
-      write_file("left.csv", "P401,Quinal,Ramon,M,1975-08-23,C400,departed,2026-12-20\n")
-      expect run_command(with_register(changed, "left.csv")) == refusal(
-        1,
-        "the changes file, line 1: case number C400 is taken, as P401 in the register left that case",
-      )
-      expect read_file("new/households.dat") is none and read_file("new/report.txt") is none
-    },
-  )
+  row = each("open,C400,P601,Ruan,Bo,M,1990-01-31\n", "split,C400,P703\n")
+  in_office(office_with_sisters, changes: row, () => {
+    write_file("left.csv", "P401,Quinal,Ramon,M,1975-08-23,C400,departed,2026-12-20\n")
+    expect run_command(with_register(changed, "left.csv")) == refusal(
+      1,
+      "the changes file, line 1: case number C400 is taken, as P401 in the register left that case",
+    )
+    expect read_file("new/households.dat") is none and read_file("new/report.txt") is none
+  })
 }
 
 test "the drafted ties are those that the records state, with a CHECK for a code that needs more"
     with scenarios {
-  in_office_with_sisters("", "", () => {
-    ruans = as_file([
-      "HC800      02",
-      "P01P801      Ruan                      Eva                       F19600501PA0000",
-      "P02P802      Ruan                      Bo                        M20150809GC0000",
-      "T0000005000000011",
-    ])
-    write_file("old.dat", text_of("old.dat").replace(as_file(["T0000004000000009"]), ruans))
+  lines = office_with_sisters.lines + [
+    "HC800      02",
+    "P01P801      Ruan                      Eva                       F19600501PA0000",
+    "P02P802      Ruan                      Bo                        M20150809GC0000",
+  ]
+  in_office(Office { ..office_with_sisters, lines }, () => {
     stdout = "# C100\nP102,spouse,P101\nP101,parent,P103\nP102,parent,P103\n# C200\n"
       + "# C300\nP301,parent,P302\n# C700\nP702,sibling,P701\nP703,sibling,P701\n"
       + "# C800\n# CHECK: P802 is GC to P801 in the record. These ties give NR.\n"
@@ -616,7 +542,8 @@ test "the drafted ties are those that the records state, with a CHECK for a code
 }
 
 test "a split, a reunion and a move are saved together, and only once" with scenarios {
-  in_office_with_sisters("", "split,C500,P102,P103\nreunite,C200,C300\nmove,C700,P302\n", () => {
+  rows = "split,C500,P102,P103\nreunite,C200,C300\nmove,C700,P302\n"
+  in_office(office_with_sisters, changes: rows, () => {
     expect run_command(changed)
       == counts(flagged: 1, unexpressed: 3, disagreements: 0, households: 5)
     expect run_command(changed) == refusal(3, "can't save new: it already exists")
@@ -624,14 +551,15 @@ test "a split, a reunion and a move are saved together, and only once" with scen
 }
 
 test "moves that cancel out aren't a change, but a recalculation is" with scenarios {
-  in_office_with_sisters("", "move,C200,P103\nmove,C100,P103\nrecalculate,C700\n", () => {
+  rows = "move,C200,P103\nmove,C100,P103\nrecalculate,C700\n"
+  in_office(office_with_sisters, changes: rows, () => {
     expect run_command(changed)
       == counts(flagged: 0, unexpressed: 0, disagreements: 0, households: 1)
   })
 }
 
 test "a mother's sex can be corrected only if her household is recalculated" with scenarios {
-  in_office_with_sisters("", "correct,P301,sex,M\n", () => {
+  in_office(office_with_sisters, changes: "correct,P301,sex,M\n", () => {
     expect run_command(changed) == refusal(
       1,
       "the changes file, line 1: \"M\" can't be P301's sex while C300 has them as P302's mother. "
@@ -649,7 +577,7 @@ test "a wrong newcomer is refused for their first mistake" with scenarios {
     ("add,C9,P9,Ruan,Bo,M,2028-02-28\n", "there's no case C9"),
     ("add,C100,P9,Ruan,Bo,m,2020-02-28\n", "the sex isn't F, M or X"),
   )
-  in_office_with_sisters("", row, () => {
+  in_office(office_with_sisters, changes: row, () => {
     expect run_command(changed) == refusal(1, "the changes file, line 1: {why}")
   })
 }
