@@ -14,6 +14,10 @@ import ./samples {
 
 const unchanged = "write old.dat --first-run --ties ties.csv --date 2027-01-07 --out new"
 const changed = "{unchanged} --changes changes.csv"
+
+const next_run =
+  "write new/households.dat --left new/left.csv --ties ties.csv --date 2027-01-07 --out two"
+
 const bo_withdrew = "P9,Ruan,Bo,M,1975-08-23,C900,withdrew,2026-12-20\n"
 
 fn with_register(command: Str, path: Str) -> Text {
@@ -41,17 +45,47 @@ fn refusal(exit_code: Int, message: Str) -> CommandResult {
   CommandResult { exit_code, stderr: "households: {message}\n" }
 }
 
+// What a run prints when it succeeds.
+fn counts(
+  flagged: Int,
+  unexpressed: Int,
+  disagreements: Int,
+  households: Int,
+  movements: Int = 0,
+  corrections: Int? = none,
+) -> CommandResult {
+  stdout = "Children flagged: {flagged}\nTies that the records don't express: {unexpressed}\n"
+    + "Disagreements to check: {disagreements}\nHouseholds changed: {households}\n"
+    + "People who left or returned: {movements}\n"
+    + if corrections is some(count) { "Details corrected: {count}\n" } else { "" }
+  CommandResult { stdout }
+}
+
+fn saved_section(title: Str) -> List<Text> {
+  samples.findings_under(title, text_of("new/report.txt"))
+}
+
+fn text_of(path: Str) -> Text { read_file(path) else panic("it wasn't saved") }
+
+fn saved_households() -> List<Text> {
+  saved = read_file_bytes("new/households.dat") else panic("it wasn't saved")
+  OldFormat.read(saved).map(summary)
+}
+
+fn is_nothing_saved(folder: Str = "new") -> Bool {
+  ["households.dat", "left.csv", "report.txt"].all(
+    name => read_file_bytes("{folder}/{name}") is none
+  )
+}
+
 test "the caseworker gets new records and a report" with scenarios {
   in_example_office(() => {
-    stdout = "Children flagged: 1\nTies that the records don't express: 6\n"
-      + "Disagreements to check: 0\nHouseholds changed: 4\nPeople who left or returned: 0\n"
-    expect run_command(changed) == CommandResult { stdout }
+    expect run_command(changed)
+      == counts(flagged: 1, unexpressed: 6, disagreements: 0, households: 4)
     expect read_file("new/report.txt") == sample_report
     expect read_file("new/left.csv") == ""
     expect read_file_bytes("old.dat") == sample_file
-
-    saved = read_file_bytes("new/households.dat") else panic("it wasn't saved")
-    expect summary(OldFormat.read(saved)[0]) == "P102 PA 0 0, P101 SP 0 0, P104 CH 1 2"
+    expect saved_households()[0] == "P102 PA 0 0, P101 SP 0 0, P104 CH 1 2"
   })
 }
 
@@ -64,7 +98,7 @@ test "with no date, ages are counted on the office's own day" with scenarios {
       "write old.dat --first-run --ties ties.csv --changes changes.csv --out new"
     ).exit_code == 0
 
-    text = read_file("new/report.txt") else panic("it wasn't saved")
+    text = text_of("new/report.txt")
     expect text.starts_with("Household records of {today},")
     expect text.contains("\nChildren flagged: {flagged}\n")
   })
@@ -94,7 +128,7 @@ test "bad input is refused, and nothing is written" with scenarios {
       == refusal(1, "the records file, line 1: the trailer is missing")
     expect run_command("write old.dat --first-run --out new").exit_code == 2
     expect run_command("{unchanged} --changes x") == refusal(2, "\"x\": no such file or folder")
-    expect read_file_bytes("new/households.dat") is none
+    expect is_nothing_saved()
   })
 }
 
@@ -105,7 +139,7 @@ test "an option that's given twice is refused, so that no file is passed over" w
     write_file("more.csv", "")
     expect run_command("{changed} {option} {value}")
       == refusal(2, "{option} was given twice (see --help)")
-    expect read_file_bytes("new/households.dat") is none
+    expect is_nothing_saved()
   })
 }
 
@@ -115,7 +149,7 @@ test "records that the old reader reads differently aren't written" with scenari
   OldFormat.read.answer_next(households.reversed())
   in_example_office(() => {
     expect run_command(unchanged).exit_code == 4
-    expect read_file_bytes("new/households.dat") is none
+    expect is_nothing_saved()
   })
 }
 
@@ -158,7 +192,7 @@ test "an office takes over with drafted ties, and is told what they lack" with s
     expect run_command(unchanged).exit_code == 0
     expect read_file_bytes("new/households.dat") == sample_file
 
-    text = read_file("new/report.txt") else panic("it wasn't saved")
+    text = text_of("new/report.txt")
     expect text.contains("(P202), born 2014-09-09, has no recorded guardian")
     expect text.contains("Disagreements to check: 1\n  C200: Désiré Mulenzi (P202) was GC")
   })
@@ -172,7 +206,7 @@ test "a spreadsheet's error is refused, and not taken for a comment" with scenar
   in_office(office_of_five, more_ties, changes, () => {
     expect run_command(changed)
       == refusal(1, "{mistake} is a spreadsheet's error. Put in what the cell should hold")
-    expect read_file_bytes("new/households.dat") is none
+    expect is_nothing_saved()
   })
 }
 
@@ -182,27 +216,8 @@ test "a newcomer who isn't born yet is refused" with scenarios {
       1,
       "the changes file, line 1: the birth date 2027-01-08 is after this run's date, 2027-01-07",
     )
-    expect read_file_bytes("new/households.dat") is none
+    expect is_nothing_saved()
   })
-}
-
-fn counts(
-  flagged: Int,
-  unexpressed: Int,
-  disagreements: Int,
-  households: Int,
-  movements: Int = 0,
-  corrections: Int? = none,
-) -> CommandResult {
-  stdout = "Children flagged: {flagged}\nTies that the records don't express: {unexpressed}\n"
-    + "Disagreements to check: {disagreements}\nHouseholds changed: {households}\n"
-    + "People who left or returned: {movements}\n"
-    + if corrections is some(count) { "Details corrected: {count}\n" } else { "" }
-  CommandResult { stdout }
-}
-
-fn saved_section(title: Str) -> List<Text> {
-  samples.findings_under(title, text_of("new/report.txt"))
 }
 
 test "a newcomer who would be 100 or older is pointed out" with scenarios {
@@ -248,8 +263,7 @@ test "a newcomer who may have been entered twice is pointed out, and not merged"
       "C300: Bo Ruan (P303) has the same name and birth date as Bo Ruan (P301) in C300",
     ]
 
-    saved = read_file_bytes("new/households.dat") else panic("it wasn't saved")
-    expect OldFormat.read(saved).map(summary) == [
+    expect saved_households() == [
       "P101 PA 0 0, P102 SP 0 0, P103 CH 2 1",
       "P201 PA 0 0, P203 NR 0 0, P999 NR 0 0",
       "P301 PA 0 0, P302 NR 0 0, P303 NR 0 0",
@@ -268,7 +282,7 @@ test "the label ~unknown is refused, so that strangers aren't made siblings" wit
       "the ties file, line 4: \"{label}\" could be anyone. Use a label that fits only one person, "
         + "such as ~father of P203",
     )
-    expect read_file_bytes("new/households.dat") is none
+    expect is_nothing_saved()
   })
 }
 
@@ -312,7 +326,7 @@ test "a wrong register, or a newcomer that doesn't go with it, is refused" with 
   in_office(office_of_eight, changes: changes, () => {
     write_file("left.csv", left)
     expect run_command(with_register(changed, "left.csv")) == refusal(1, why)
-    expect read_file_bytes("new/households.dat") is none and read_file("new/left.csv") is none
+    expect is_nothing_saved()
   })
 }
 
@@ -322,7 +336,7 @@ test "a spreadsheet's error isn't taken for a newcomer's name" with scenarios {
       1,
       "the changes file, line 1: \"#N/A\" is a spreadsheet's error. Put in what the cell should hold",
     )
-    expect read_file_bytes("new/households.dat") is none
+    expect is_nothing_saved()
   })
 }
 
@@ -337,15 +351,15 @@ test "people leave, are remembered by the next run, and return in the one after"
         + "P301,Mulenzi,\"Agnes, \"\"Nana\"\"\",F,1996-04-17,C300,departed,2027-01-07\n"
         + "P302,Bakoyo,,F,2021-06-05,C300,departed,2027-01-07\n"
 
-    rest = "--ties ties.csv --date 2027-01-07"
-    expect run_command("write new/households.dat --left new/left.csv {rest} --out two")
+    expect run_command(next_run)
       == counts(flagged: 0, unexpressed: 3, disagreements: 0, households: 0)
     for name in ["households.dat", "left.csv"] {
       expect read_file_bytes("two/{name}") == read_file_bytes("new/{name}")
     }
 
     write_file("changes.csv", "return,C300,P301,P302\nadd,C200,P999,DARWAN,Yusuf,M,1981-03-14\n")
-    third = "write two/households.dat --left two/left.csv --changes changes.csv {rest} --out three"
+    third = "write two/households.dat --left two/left.csv --changes changes.csv --ties ties.csv "
+      + "--date 2027-01-07 --out three"
     expect run_command(third)
       == counts(flagged: 0, unexpressed: 4, disagreements: 1, households: 2, movements: 2)
     expect read_file("three/left.csv") == yusuf
@@ -367,7 +381,7 @@ test "an applicant who leaves others behind has to be replaced" with scenarios {
       1,
       "the changes file: the main applicant has left C100. Name another, with applicant,PERSON",
     )
-    expect read_file("new/left.csv") is none
+    expect is_nothing_saved()
   })
 }
 
@@ -377,14 +391,9 @@ test "a leave that's dated before the person's birth is refused" with scenarios 
       1,
       "the changes file, line 1: the date 2012-11-29 is before P103's birth date, 2012-11-30",
     )
-    expect read_file("new/left.csv") is none
+    expect is_nothing_saved()
   })
 }
-
-fn text_of(path: Str) -> Text { read_file(path) else panic("it wasn't saved") }
-
-const next_run =
-  "write new/households.dat --left new/left.csv --ties ties.csv --date 2027-01-07 --out two"
 
 test "details are corrected, and the next run has nothing to say of it" with scenarios {
   rows = "correct,P203,born,2020-12-01\ncorrect,P102,surname,Keshmiri\n"
@@ -446,7 +455,7 @@ test "a wrong correction is refused, and nothing is written" with scenarios {
   )
   in_office(office_with_slips, changes: "correct,{row}\n", () => {
     expect run_command(changed) == refusal(1, "the changes file, line 1: {why}")
-    expect read_file("new/households.dat") is none and read_file("new/report.txt") is none
+    expect is_nothing_saved()
   })
 }
 
@@ -481,7 +490,7 @@ test "a run has to be given the register or told that there's none, and not both
     expect run_command(changed).exit_code == 0
     expect run_command("write new/households.dat --ties ties.csv --out two {options}")
       == refusal(2, "give either --left FILE or, if nobody left earlier, --first-run (see --help)")
-    expect read_file("two/report.txt") is none and read_file("two/left.csv") is none
+    expect is_nothing_saved("two")
   })
 }
 
@@ -522,7 +531,7 @@ test "a stranger can't be given the case that someone in the register may return
       1,
       "the changes file, line 1: case number C400 is taken, as P401 in the register left that case",
     )
-    expect read_file("new/households.dat") is none and read_file("new/report.txt") is none
+    expect is_nothing_saved()
   })
 }
 
