@@ -78,6 +78,37 @@ fn is_nothing_saved(folder: Str = "new") -> Bool {
   )
 }
 
+// Starting a ties file
+
+test "the drafted ties are those that the records state, with a CHECK for a code that needs more"
+    with scenarios {
+  lines = office_with_sisters.lines + [
+    "HC800      02",
+    "P01P801      Ruan                      Eva                       F19600501PA0000",
+    "P02P802      Ruan                      Bo                        M20150809GC0000",
+  ]
+  in_office(Office { ..office_with_sisters, lines }, () => {
+    stdout = "# C100\nP102,spouse,P101\nP101,parent,P103\nP102,parent,P103\n# C200\n"
+      + "# C300\nP301,parent,P302\n# C700\nP702,sibling,P701\nP703,sibling,P701\n"
+      + "# C800\n# CHECK: P802 is GC to P801 in the record. These ties give NR.\n"
+    expect run_command("ties old.dat") == CommandResult { stdout }
+  })
+}
+
+test "an office takes over with drafted ties, and is told what they lack" with scenarios {
+  in_example_office(() => {
+    write_file("ties.csv", run_command("ties old.dat").stdout)
+    expect run_command(unchanged).exit_code == 0
+    expect read_file_bytes("new/households.dat") == sample_file
+
+    text = text_of("new/report.txt")
+    expect text.contains("(P202), born 2014-09-09, has no recorded guardian")
+    expect text.contains("Disagreements to check: 1\n  C200: Désiré Mulenzi (P202) was GC")
+  })
+}
+
+// Changing households
+
 test "the caseworker gets new records and a report" with scenarios {
   in_example_office(() => {
     expect run_command(changed)
@@ -88,6 +119,25 @@ test "the caseworker gets new records and a report" with scenarios {
     expect saved_households()[0] == "P102 PA 0 0, P101 SP 0 0, P104 CH 1 2"
   })
 }
+
+test "a split, a reunion and a move are saved together, and only once" with scenarios {
+  rows = "split,C500,P102,P103\nreunite,C200,C300\nmove,C700,P302\n"
+  in_office(office_with_sisters, changes: rows, () => {
+    expect run_command(changed)
+      == counts(flagged: 1, unexpressed: 3, disagreements: 0, households: 5)
+    expect run_command(changed) == refusal(3, "can't save new: it already exists")
+  })
+}
+
+test "moves that cancel out aren't a change, but a recalculation is" with scenarios {
+  rows = "move,C200,P103\nmove,C100,P103\nrecalculate,C700\n"
+  in_office(office_with_sisters, changes: rows, () => {
+    expect run_command(changed)
+      == counts(flagged: 0, unexpressed: 0, disagreements: 0, households: 1)
+  })
+}
+
+// Options and wrong input
 
 // The simulated clock says 09:00 UTC on 1 March 2027, when it's still February ten hours west.
 test "with no date, ages are counted on the office's own day" with scenarios {
@@ -104,11 +154,14 @@ test "with no date, ages are counted on the office's own day" with scenarios {
   })
 }
 
-test "an earlier run's folder is never replaced" with scenarios {
+test "an option that's given twice is refused, so that no file is passed over" with scenarios {
+  (option, value) =
+    each(("--ties", "more.csv"), ("--changes", "more.csv"), ("--date", "2040-01-01"))
   in_example_office(() => {
-    expect run_command(unchanged).exit_code == 0
-    expect run_command(changed) == refusal(3, "can't save new: it already exists")
-    expect read_file_bytes("new/households.dat") == sample_file
+    write_file("more.csv", "")
+    expect run_command("{changed} {option} {value}")
+      == refusal(2, "{option} was given twice (see --help)")
+    expect is_nothing_saved()
   })
 }
 
@@ -132,72 +185,6 @@ test "bad input is refused, and nothing is written" with scenarios {
   })
 }
 
-test "an option that's given twice is refused, so that no file is passed over" with scenarios {
-  (option, value) =
-    each(("--ties", "more.csv"), ("--changes", "more.csv"), ("--date", "2040-01-01"))
-  in_example_office(() => {
-    write_file("more.csv", "")
-    expect run_command("{changed} {option} {value}")
-      == refusal(2, "{option} was given twice (see --help)")
-    expect is_nothing_saved()
-  })
-}
-
-test "records that the old reader reads differently aren't written" with scenarios {
-  households = OldFormat.read(sample_file)
-  OldFormat.read.answer_next(households)
-  OldFormat.read.answer_next(households.reversed())
-  in_example_office(() => {
-    expect run_command(unchanged).exit_code == 4
-    expect is_nothing_saved()
-  })
-}
-
-test "whatever fails, there are all three files or none" with scenarios {
-  in_example_office(() => check_all_or_nothing(changed))
-}
-
-test "a kill leaves no records without a report and a register, even in the unfinished folder"
-    with Fs, Disk, FileInfo, FileControl = system.FakeDisk.new(), Process = unix.FakeProcess.new() {
-  done = run_on_sample(sample_ties, sample_changes, bo_withdrew)
-  Disk.snapshot_at = each(0..30)
-  save("new", done.after, done.new_register, Report(done, sample_day))
-  expect Disk.changes_tried < 30
-
-  files = Disk.at_snapshot().files
-  for path, _ in files {
-    folder = path.strip_suffix("households.dat") else continue
-    expect files.get("{folder}report.txt") == sample_report.bytes
-    expect files.get("{folder}left.csv") == bo_withdrew.bytes
-  }
-}
-
-test "a run that saved its records succeeds, even if nobody reads its summary" with scenarios {
-  in_example_office(() => {
-    process = scenarios.start_command(changed)
-    process.close_output()
-    expect process.wait_for_exit(1m) == 0
-    expect process.stderr().starts_with("households: saved new, but couldn't print the summary: ")
-    expect read_file("new/report.txt") == sample_report
-  })
-}
-
-test "two runs into one folder never mix their files" with scenarios {
-  in_example_office(() => check_concurrent(changed, unchanged, busy: ["in progress"]))
-}
-
-test "an office takes over with drafted ties, and is told what they lack" with scenarios {
-  in_example_office(() => {
-    write_file("ties.csv", run_command("ties old.dat").stdout)
-    expect run_command(unchanged).exit_code == 0
-    expect read_file_bytes("new/households.dat") == sample_file
-
-    text = text_of("new/report.txt")
-    expect text.contains("(P202), born 2014-09-09, has no recorded guardian")
-    expect text.contains("Disagreements to check: 1\n  C200: Désiré Mulenzi (P202) was GC")
-  })
-}
-
 test "a spreadsheet's error is refused, and not taken for a comment" with scenarios {
   (more_ties, changes, mistake) = each(
     ("#N/A,guardian,P103\n", "", "the ties file, line 4: \"#N/A\""),
@@ -207,67 +194,6 @@ test "a spreadsheet's error is refused, and not taken for a comment" with scenar
     expect run_command(changed)
       == refusal(1, "{mistake} is a spreadsheet's error. Put in what the cell should hold")
     expect is_nothing_saved()
-  })
-}
-
-test "a newcomer who isn't born yet is refused" with scenarios {
-  in_office(office_of_five, changes: "add,C100,P106,Darwan,Amal,F,2027-01-08\n", () => {
-    expect run_command(changed) == refusal(
-      1,
-      "the changes file, line 1: the birth date 2027-01-08 is after this run's date, 2027-01-07",
-    )
-    expect is_nothing_saved()
-  })
-}
-
-test "a newcomer who would be 100 or older is pointed out" with scenarios {
-  rows = "add,C200,P106,Darwan,Amal,F,0026-12-01\nopen,C300,P301,Oresh,Maryam,F,1927-01-07\n"
-  in_office(office_of_five, changes: rows, () => {
-    expect run_command(changed)
-      == counts(flagged: 0, unexpressed: 0, disagreements: 2, households: 2)
-    expect saved_section("Disagreements") == [
-      "C200: Amal Darwan (P106), born 0026-12-01, would be 100 or older. Check the birth date",
-      "C300: Maryam Oresh (P301), born 1927-01-07, would be 100 or older. Check the birth date",
-    ]
-  })
-}
-
-test "an unlikely birth date on file is pointed out and kept, and namesakes on file aren't listed"
-    with scenarios {
-  lines = office_of_five.lines + [
-    "HC300      03",
-    "P01P301      Ruan                      Bo                        M19000101PA0000",
-    "P02P302      Ruan                      Ana                       F20621201NR0000",
-    "P03P303      Mulenzi                   Patrice                   M19901201NR0000",
-  ]
-  in_office(Office { ..office_of_five, lines }, () => {
-    expect run_command(changed)
-      == counts(flagged: 1, unexpressed: 0, disagreements: 2, households: 0)
-    expect saved_section("Disagreements") == [
-      "C300: Bo Ruan (P301), born 1900-01-01, would be 100 or older. Check the birth date",
-      "C300: Ana Ruan (P302), born 2062-12-01, wouldn't be born yet. Check the birth date",
-    ]
-    expect read_file("new/households.dat") == records_file(lines)
-  })
-}
-
-test "a newcomer who may have been entered twice is pointed out, and not merged" with scenarios {
-  rows = "add,C200,P999,DAR WAN,samir,X,2012-11-30\nopen,C300,P301,Ruan,Bo,M,1990-01-31\n"
-    + "add,C300,P302,Ruan,Bo,M,1990-01-31\nadd,C300,P303,Ruan,Bo,M,1990-01-31\n"
-  in_office(office_of_five, changes: rows, () => {
-    expect run_command(changed)
-      == counts(flagged: 1, unexpressed: 0, disagreements: 3, households: 2)
-    expect saved_section("Disagreements") == [
-      "C200: samir DAR WAN (P999) has the same name and birth date as Samir Darwan (P103) in C100",
-      "C300: Bo Ruan (P302) has the same name and birth date as Bo Ruan (P301) in C300",
-      "C300: Bo Ruan (P303) has the same name and birth date as Bo Ruan (P301) in C300",
-    ]
-
-    expect saved_households() == [
-      "P101 PA 0 0, P102 SP 0 0, P103 CH 2 1",
-      "P201 PA 0 0, P203 NR 0 0, P999 NR 0 0",
-      "P301 PA 0 0, P302 NR 0 0, P303 NR 0 0",
-    ]
   })
 }
 
@@ -286,46 +212,24 @@ test "the label ~unknown is refused, so that strangers aren't made siblings" wit
   })
 }
 
-test "what only comes close to a slip is neither refused nor listed" with scenarios {
-  more_ties = "P102,parent,P106\n~unknown father of P203,parent,P203\n"
-    + "#N/A means that a lookup failed\n#P201,guardian,P103\n"
-  rows = "add,C100,P106,Darwan,Amal,F,2027-01-07\nopen,C300,P301,Oresh,Maryam,F,1927-01-08\n"
-    + "open,C400,P401,Darwan,Samir,M,2012-11-29\n"
-  in_office(office_of_five, more_ties, changes: rows, () => {
-    expect run_command(changed)
-      == counts(flagged: 1, unexpressed: 1, disagreements: 0, households: 3)
-  })
-}
+// Newcomers
 
-test "the register is carried over, and ties may name those in it" with scenarios {
-  in_example_office(() => {
-    write_file("left.csv", bo_withdrew)
-    write_file("ties.csv", "{sample_ties}P9,spouse,P301\n")
-    expect run_command(unchanged).exit_code == 1
-    expect run_command(with_register(unchanged, "x")) == refusal(2, "\"x\": no such file or folder")
-    expect run_command(with_register(unchanged, "left.csv")).exit_code == 0
-    expect read_file("new/left.csv") == bo_withdrew
-    expect read_file_bytes("new/households.dat") == sample_file
-  })
-}
-
-test "a wrong register, or a newcomer that doesn't go with it, is refused" with scenarios {
-  (left, changes, why) = each(
-    (
-      "P401,Ruan,Bo,M,1975-08-23,C400,withdrew,2026-12-20\n",
-      "add,C200,P401,Teyu,Ana,F,1999-02-03\n",
-      "the changes file, line 1: P401 has left. To bring them back, use return,CASE,P401",
-    ),
-    (
-      "P203,Mulenzi,Patrice,M,1990-12-01,C200,departed,2026-12-20\n",
-      "",
-      "the register file, line 1: P203 is on file, in C200. "
-        + "Use the left.csv that was saved with these records",
-    ),
+test "a wrong newcomer is refused for their first mistake" with scenarios {
+  (row, why) = each(
+    ("add,C9,P9,Ruan,Bo,M,2028-02-28\n", "there's no case C9"),
+    ("add,C100,P9,Ruan,Bo,m,2020-02-28\n", "the sex isn't F, M or X"),
   )
-  in_office(office_of_eight, changes: changes, () => {
-    write_file("left.csv", left)
-    expect run_command(with_register(changed, "left.csv")) == refusal(1, why)
+  in_office(office_with_sisters, changes: row, () => {
+    expect run_command(changed) == refusal(1, "the changes file, line 1: {why}")
+  })
+}
+
+test "a newcomer who isn't born yet is refused" with scenarios {
+  in_office(office_of_five, changes: "add,C100,P106,Darwan,Amal,F,2027-01-08\n", () => {
+    expect run_command(changed) == refusal(
+      1,
+      "the changes file, line 1: the birth date 2027-01-08 is after this run's date, 2027-01-07",
+    )
     expect is_nothing_saved()
   })
 }
@@ -339,6 +243,8 @@ test "a spreadsheet's error isn't taken for a newcomer's name" with scenarios {
     expect is_nothing_saved()
   })
 }
+
+// Leaving, returning and the register
 
 test "people leave, are remembered by the next run, and return in the one after" with scenarios {
   rows = "leave,died,2026-12-20,P101\napplicant,P102\nleave,departed,2027-01-07,P301,P302\n"
@@ -366,15 +272,6 @@ test "people leave, are remembered by the next run, and return in the one after"
   })
 }
 
-test "a child whose guardian dies is flagged, and an applicant who returns still is one"
-    with scenarios {
-  rows = "leave,died,2026-12-20,P105,P201\nreturn,C200,P201\n"
-  in_office(office_of_eight, more_ties: "P105,guardian,P103\n", changes: rows, () => {
-    expect run_command(changed)
-      == counts(flagged: 1, unexpressed: 3, disagreements: 0, households: 1, movements: 3)
-  })
-}
-
 test "an applicant who leaves others behind has to be replaced" with scenarios {
   in_office(office_of_eight, changes: "leave,withdrew,2026-12-20,P101\n", () => {
     expect run_command(changed) == refusal(
@@ -394,6 +291,64 @@ test "a leave that's dated before the person's birth is refused" with scenarios 
     expect is_nothing_saved()
   })
 }
+
+test "the register is carried over, and ties may name those in it" with scenarios {
+  in_example_office(() => {
+    write_file("left.csv", bo_withdrew)
+    write_file("ties.csv", "{sample_ties}P9,spouse,P301\n")
+    expect run_command(unchanged).exit_code == 1
+    expect run_command(with_register(unchanged, "x")) == refusal(2, "\"x\": no such file or folder")
+    expect run_command(with_register(unchanged, "left.csv")).exit_code == 0
+    expect read_file("new/left.csv") == bo_withdrew
+    expect read_file_bytes("new/households.dat") == sample_file
+  })
+}
+
+test "a run has to be given the register or told that there's none, and not both" with scenarios {
+  options = each("", "--left new/left.csv --first-run")
+  in_office(office_with_sisters, changes: "leave,died,2026-01-01,P203\n", () => {
+    expect run_command(changed).exit_code == 0
+    expect run_command("write new/households.dat --ties ties.csv --out two {options}")
+      == refusal(2, "give either --left FILE or, if nobody left earlier, --first-run (see --help)")
+    expect is_nothing_saved("two")
+  })
+}
+
+test "a wrong register, or a newcomer that doesn't go with it, is refused" with scenarios {
+  (left, changes, why) = each(
+    (
+      "P401,Ruan,Bo,M,1975-08-23,C400,withdrew,2026-12-20\n",
+      "add,C200,P401,Teyu,Ana,F,1999-02-03\n",
+      "the changes file, line 1: P401 has left. To bring them back, use return,CASE,P401",
+    ),
+    (
+      "P203,Mulenzi,Patrice,M,1990-12-01,C200,departed,2026-12-20\n",
+      "",
+      "the register file, line 1: P203 is on file, in C200. "
+        + "Use the left.csv that was saved with these records",
+    ),
+  )
+  in_office(office_of_eight, changes: changes, () => {
+    write_file("left.csv", left)
+    expect run_command(with_register(changed, "left.csv")) == refusal(1, why)
+    expect is_nothing_saved()
+  })
+}
+
+test "a stranger can't be given the case that someone in the register may return to"
+    with scenarios {
+  row = each("open,C400,P601,Ruan,Bo,M,1990-01-31\n", "split,C400,P703\n")
+  in_office(office_with_sisters, changes: row, () => {
+    write_file("left.csv", "P401,Quinal,Ramon,M,1975-08-23,C400,departed,2026-12-20\n")
+    expect run_command(with_register(changed, "left.csv")) == refusal(
+      1,
+      "the changes file, line 1: case number C400 is taken, as P401 in the register left that case",
+    )
+    expect is_nothing_saved()
+  })
+}
+
+// Corrections
 
 test "details are corrected, and the next run has nothing to say of it" with scenarios {
   rows = "correct,P203,born,2020-12-01\ncorrect,P102,surname,Keshmiri\n"
@@ -459,6 +414,31 @@ test "a wrong correction is refused, and nothing is written" with scenarios {
   })
 }
 
+test "a mother's sex can be corrected only if her household is recalculated" with scenarios {
+  in_office(office_with_sisters, changes: "correct,P301,sex,M\n", () => {
+    expect run_command(changed) == refusal(
+      1,
+      "the changes file, line 1: \"M\" can't be P301's sex while C300 has them as P302's mother. "
+        + "To write its links again from the ties, add recalculate,C300",
+    )
+
+    write_file("changes.csv", "correct,P301,sex,M\nrecalculate,C300\n")
+    expect run_command(changed)
+      == counts(flagged: 0, unexpressed: 0, disagreements: 2, households: 1, corrections: 1)
+  })
+}
+
+// Children who are flagged
+
+test "a child whose guardian dies is flagged, and an applicant who returns still is one"
+    with scenarios {
+  rows = "leave,died,2026-12-20,P105,P201\nreturn,C200,P201\n"
+  in_office(office_of_eight, more_ties: "P105,guardian,P103\n", changes: rows, () => {
+    expect run_command(changed)
+      == counts(flagged: 1, unexpressed: 3, disagreements: 0, households: 1, movements: 3)
+  })
+}
+
 test "a child who departs alone is flagged, by that run only" with scenarios {
   rows = ["P103", "P302", "P301"].map(id => "leave,departed,2027-01-02,{id}\n").join("")
   in_office(office_with_sisters, changes: rows, () => {
@@ -484,15 +464,7 @@ test "so is one who withdraws on another day than her mother, but not one who di
   })
 }
 
-test "a run has to be given the register or told that there's none, and not both" with scenarios {
-  options = each("", "--left new/left.csv --first-run")
-  in_office(office_with_sisters, changes: "leave,died,2026-01-01,P203\n", () => {
-    expect run_command(changed).exit_code == 0
-    expect run_command("write new/households.dat --ties ties.csv --out two {options}")
-      == refusal(2, "give either --left FILE or, if nobody left earlier, --first-run (see --help)")
-    expect is_nothing_saved("two")
-  })
-}
+// Disagreements to check
 
 test "a tie that makes a child a guardian is questioned, and not refused" with scenarios {
   more_ties = "P103,guardian,P203\nP302,guardian,~aunt of P302\n"
@@ -522,71 +494,117 @@ test "a sister who becomes OR is pointed out, by the run that writes her so" wit
   })
 }
 
-test "a stranger can't be given the case that someone in the register may return to"
+test "a newcomer who would be 100 or older is pointed out" with scenarios {
+  rows = "add,C200,P106,Darwan,Amal,F,0026-12-01\nopen,C300,P301,Oresh,Maryam,F,1927-01-07\n"
+  in_office(office_of_five, changes: rows, () => {
+    expect run_command(changed)
+      == counts(flagged: 0, unexpressed: 0, disagreements: 2, households: 2)
+    expect saved_section("Disagreements") == [
+      "C200: Amal Darwan (P106), born 0026-12-01, would be 100 or older. Check the birth date",
+      "C300: Maryam Oresh (P301), born 1927-01-07, would be 100 or older. Check the birth date",
+    ]
+  })
+}
+
+test "an unlikely birth date on file is pointed out and kept, and namesakes on file aren't listed"
     with scenarios {
-  row = each("open,C400,P601,Ruan,Bo,M,1990-01-31\n", "split,C400,P703\n")
-  in_office(office_with_sisters, changes: row, () => {
-    write_file("left.csv", "P401,Quinal,Ramon,M,1975-08-23,C400,departed,2026-12-20\n")
-    expect run_command(with_register(changed, "left.csv")) == refusal(
-      1,
-      "the changes file, line 1: case number C400 is taken, as P401 in the register left that case",
-    )
+  lines = office_of_five.lines + [
+    "HC300      03",
+    "P01P301      Ruan                      Bo                        M19000101PA0000",
+    "P02P302      Ruan                      Ana                       F20621201NR0000",
+    "P03P303      Mulenzi                   Patrice                   M19901201NR0000",
+  ]
+  in_office(Office { ..office_of_five, lines }, () => {
+    expect run_command(changed)
+      == counts(flagged: 1, unexpressed: 0, disagreements: 2, households: 0)
+    expect saved_section("Disagreements") == [
+      "C300: Bo Ruan (P301), born 1900-01-01, would be 100 or older. Check the birth date",
+      "C300: Ana Ruan (P302), born 2062-12-01, wouldn't be born yet. Check the birth date",
+    ]
+    expect read_file("new/households.dat") == records_file(lines)
+  })
+}
+
+test "a newcomer who may have been entered twice is pointed out, and not merged" with scenarios {
+  rows = "add,C200,P999,DAR WAN,samir,X,2012-11-30\nopen,C300,P301,Ruan,Bo,M,1990-01-31\n"
+    + "add,C300,P302,Ruan,Bo,M,1990-01-31\nadd,C300,P303,Ruan,Bo,M,1990-01-31\n"
+  in_office(office_of_five, changes: rows, () => {
+    expect run_command(changed)
+      == counts(flagged: 1, unexpressed: 0, disagreements: 3, households: 2)
+    expect saved_section("Disagreements") == [
+      "C200: samir DAR WAN (P999) has the same name and birth date as Samir Darwan (P103) in C100",
+      "C300: Bo Ruan (P302) has the same name and birth date as Bo Ruan (P301) in C300",
+      "C300: Bo Ruan (P303) has the same name and birth date as Bo Ruan (P301) in C300",
+    ]
+
+    expect saved_households() == [
+      "P101 PA 0 0, P102 SP 0 0, P103 CH 2 1",
+      "P201 PA 0 0, P203 NR 0 0, P999 NR 0 0",
+      "P301 PA 0 0, P302 NR 0 0, P303 NR 0 0",
+    ]
+  })
+}
+
+test "what only comes close to a slip is neither refused nor listed" with scenarios {
+  more_ties = "P102,parent,P106\n~unknown father of P203,parent,P203\n"
+    + "#N/A means that a lookup failed\n#P201,guardian,P103\n"
+  rows = "add,C100,P106,Darwan,Amal,F,2027-01-07\nopen,C300,P301,Oresh,Maryam,F,1927-01-08\n"
+    + "open,C400,P401,Darwan,Samir,M,2012-11-29\n"
+  in_office(office_of_five, more_ties, changes: rows, () => {
+    expect run_command(changed)
+      == counts(flagged: 1, unexpressed: 1, disagreements: 0, households: 3)
+  })
+}
+
+// Saving
+
+test "records that the old reader reads differently aren't written" with scenarios {
+  households = OldFormat.read(sample_file)
+  OldFormat.read.answer_next(households)
+  OldFormat.read.answer_next(households.reversed())
+  in_example_office(() => {
+    expect run_command(unchanged).exit_code == 4
     expect is_nothing_saved()
   })
 }
 
-test "the drafted ties are those that the records state, with a CHECK for a code that needs more"
-    with scenarios {
-  lines = office_with_sisters.lines + [
-    "HC800      02",
-    "P01P801      Ruan                      Eva                       F19600501PA0000",
-    "P02P802      Ruan                      Bo                        M20150809GC0000",
-  ]
-  in_office(Office { ..office_with_sisters, lines }, () => {
-    stdout = "# C100\nP102,spouse,P101\nP101,parent,P103\nP102,parent,P103\n# C200\n"
-      + "# C300\nP301,parent,P302\n# C700\nP702,sibling,P701\nP703,sibling,P701\n"
-      + "# C800\n# CHECK: P802 is GC to P801 in the record. These ties give NR.\n"
-    expect run_command("ties old.dat") == CommandResult { stdout }
-  })
-}
-
-test "a split, a reunion and a move are saved together, and only once" with scenarios {
-  rows = "split,C500,P102,P103\nreunite,C200,C300\nmove,C700,P302\n"
-  in_office(office_with_sisters, changes: rows, () => {
-    expect run_command(changed)
-      == counts(flagged: 1, unexpressed: 3, disagreements: 0, households: 5)
+test "an earlier run's folder is never replaced" with scenarios {
+  in_example_office(() => {
+    expect run_command(unchanged).exit_code == 0
     expect run_command(changed) == refusal(3, "can't save new: it already exists")
+    expect read_file_bytes("new/households.dat") == sample_file
   })
 }
 
-test "moves that cancel out aren't a change, but a recalculation is" with scenarios {
-  rows = "move,C200,P103\nmove,C100,P103\nrecalculate,C700\n"
-  in_office(office_with_sisters, changes: rows, () => {
-    expect run_command(changed)
-      == counts(flagged: 0, unexpressed: 0, disagreements: 0, households: 1)
-  })
+test "whatever fails, there are all three files or none" with scenarios {
+  in_example_office(() => check_all_or_nothing(changed))
 }
 
-test "a mother's sex can be corrected only if her household is recalculated" with scenarios {
-  in_office(office_with_sisters, changes: "correct,P301,sex,M\n", () => {
-    expect run_command(changed) == refusal(
-      1,
-      "the changes file, line 1: \"M\" can't be P301's sex while C300 has them as P302's mother. "
-        + "To write its links again from the ties, add recalculate,C300",
-    )
+test "a kill leaves no records without a report and a register, even in the unfinished folder"
+    with Fs, Disk, FileInfo, FileControl = system.FakeDisk.new(), Process = unix.FakeProcess.new() {
+  done = run_on_sample(sample_ties, sample_changes, bo_withdrew)
+  Disk.snapshot_at = each(0..30)
+  save("new", done.after, done.new_register, Report(done, sample_day))
+  expect Disk.changes_tried < 30
 
-    write_file("changes.csv", "correct,P301,sex,M\nrecalculate,C300\n")
-    expect run_command(changed)
-      == counts(flagged: 0, unexpressed: 0, disagreements: 2, households: 1, corrections: 1)
-  })
+  files = Disk.at_snapshot().files
+  for path, _ in files {
+    folder = path.strip_suffix("households.dat") else continue
+    expect files.get("{folder}report.txt") == sample_report.bytes
+    expect files.get("{folder}left.csv") == bo_withdrew.bytes
+  }
 }
 
-test "a wrong newcomer is refused for their first mistake" with scenarios {
-  (row, why) = each(
-    ("add,C9,P9,Ruan,Bo,M,2028-02-28\n", "there's no case C9"),
-    ("add,C100,P9,Ruan,Bo,m,2020-02-28\n", "the sex isn't F, M or X"),
-  )
-  in_office(office_with_sisters, changes: row, () => {
-    expect run_command(changed) == refusal(1, "the changes file, line 1: {why}")
+test "two runs into one folder never mix their files" with scenarios {
+  in_example_office(() => check_concurrent(changed, unchanged, busy: ["in progress"]))
+}
+
+test "a run that saved its records succeeds, even if nobody reads its summary" with scenarios {
+  in_example_office(() => {
+    process = scenarios.start_command(changed)
+    process.close_output()
+    expect process.wait_for_exit(1m) == 0
+    expect process.stderr().starts_with("households: saved new, but couldn't print the summary: ")
+    expect read_file("new/report.txt") == sample_report
   })
 }
