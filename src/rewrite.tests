@@ -1,6 +1,6 @@
+// These are examples. model.tests compares generated runs with a plain model.
 import ./old_format { OldFormat }
-import ./records { Line }
-import ./report { Report }
+import ./records
 import ./samples {
   person, run_on_sample, sample_changes, sample_day, sample_file, sample_ties, summary,
 }
@@ -9,6 +9,11 @@ fn rewritten(ties_text: Str, changes_text: Str) -> List<Text> {
   run_on_sample(ties_text, changes_text).after.households
     .map(household => "{household.case_number}: {summary(household)}")
 }
+
+const left_c900 = "P8,Ruan,Al,M,1950-01-01,C800,died,2025-01-01\n"
+  + "P9,Ruan,Bo,M,1975-08-23,C900,departed,2026-12-20\n"
+
+// Changing households
 
 test "a split, a new applicant and a reunion" {
   expect rewritten(sample_ties, sample_changes) == [
@@ -44,32 +49,10 @@ test "recalculate takes up a new tie" {
     == "C200: P201 PA 0 0, P202 NR 0 0, P203 SP 0 0"
 }
 
-test "a newcomer can have ties, even in a file that was empty" {
-  changes_text = "open,C1,A,Teyu,Ana,F,1990-01-01\nadd,C1,B,Ruan,Bo,M,2020-01-01"
-  households = run(OldFormat.write([]), "A,parent,B", changes_text, sample_day, "").after.households
-  expect households.map(summary) == ["A PA 0 0, B CH 1 0"]
-}
-
 test "a label is one person, however its accents are encoded and whatever space follows it" {
   again = each("~Zoe\u{301}", "~Zoé\u{a0}")
   expect rewritten("~Zoé,parent,P301\n{again},parent,P203", "move,C300,P203")[2]
     == "C300: P301 PA 0 0, P302 NR 0 0, P203 SB 0 0"
-}
-
-test "a refusal says which input is at fault" {
-  expect run([], "", "", sample_day, "") fails Refused { input: :records, line: some(1), .. }
-  expect run_on_sample("\nP9,parent,P101", "") fails Refused { input: :ties, line: some(2), .. }
-
-  expect run_on_sample("", "\nmove,C9,P101") fails Refused { input: :changes, line: some(2), .. }
-
-  expect run_on_sample("", "move,C200,P101") fails Refused { input: :changes, line: none, .. }
-}
-
-test "a damaged file is refused, or else passes through untouched" (at: u16, byte: u8) {
-  var file = copy sample_file
-  file[Int(at) % file.size] = byte
-  rewrite = run(file, "", "", sample_day, "") catch Refused { input: :records, .. } { return }
-  expect rewrite.after.file == file
 }
 
 type Who = Int where 0 <= it < 12
@@ -103,310 +86,22 @@ test "after any regrouping, surnames make no difference and a second run changes
   expect run(after.file, sample_ties, again, sample_day, "").after.file == after.file
 }
 
-type Anyone = Int where 0 <= it < 15  // This reaches the first newcomers too.
-type Which = Int where 0 <= it < 6
+// Wrong input
 
-type Step =
-  | split(Who, List<Who>)
-  | move(Which, List<Who>)
-  | go_back(Who)
-  | reunite(Which, Which)
-  | applicant(Who)
-  | open
-  | add(Which)
-  | recalculate(Which)
-  | leave(register.Reason, List<Anyone>)
-  | come_back(Which, List<Anyone>)
-  | correct(Anyone, Fix)
+test "a refusal says which input is at fault" {
+  expect run([], "", "", sample_day, "") fails Refused { input: :records, line: some(1), .. }
+  expect run_on_sample("\nP9,parent,P101", "") fails Refused { input: :ties, line: some(2), .. }
 
-// Newcomers begin as Same, with no given names, F and 1980-01-01. Everyone leaves on 2026-12-20.
-table Fix  | field: Str | value: Str {
-  same     | "surname"  | "Same"
-  ruan     | "surname"  | "Ruañ"
-  nameless | "given"    | ""
-  bo       | "given"    | "Bo"
-  female   | "sex"      | "F"
-  male     | "sex"      | "M"
-  other    | "sex"      | "X"
-  adult    | "born"     | "1980-01-01"
-  in_time  | "born"     | "2026-12-20"
-  too_late | "born"     | "2026-12-21"
+  expect run_on_sample("", "\nmove,C9,P101") fails Refused { input: :changes, line: some(2), .. }
+
+  expect run_on_sample("", "move,C200,P101") fails Refused { input: :changes, line: none, .. }
 }
 
-// This keeps a household under the format's 99 people. caseload.tests tries that limit.
-type Steps = List<Step> where it.size <= 40
-
-// People and cases are known by their positions. `rows` is the changes file so far.
-data Model {
-  people: List<Person>,
-  homes: List<Int?>,
-  cases: List<ModelCase>,
-  rows: Text,
-  left: List<(Person, Text)>,    // Each has the last three cells of their row.
-  taken: List<Text> = [],        // The case numbers in the given register.
-  corrections: List<Text> = [],  // These are the report's lines.
-}
-
-data ModelCase {
-  number: CaseNumber,
-  applicant: Int,
-  roll: List<Int> = [],
-  is_recalculated: Bool = false,
-}
-
-fn Model.new(households: [Household], left: [(Person, Text)]) -> Model {
-  var model = Model { people: [], homes: [], cases: [], rows: "", left }
-  for (leaver, cells) in left {
-    model.taken.push(cells.cut(',').0)
-    model.people.push(leaver)
-    model.homes.push(none)
-  }
-
-  for case, household in households {
-    model.cases.push(ModelCase { number: household.case_number, applicant: model.people.size })
-    for line in household.lines { model.admit(line.person, case) }
-  }
-
-  model
-}
-
-fn Model.admit(edit self, newcomer: Person, case: Int) {
-  @cases[case].roll.push(@people.size)
-  @people.push(newcomer)
-  @homes.push(case)
-}
-
-fn Model.move(edit self, movers: [Int], case: Int) {
-  for who in movers {
-    @homes[who] = case
-    @cases[case].roll.push_unique(who)
-  }
-}
-
-fn Model.occupants(self, case: Int) -> List<Int> {
-  @cases[case].roll.filter(who => @homes[who] == case)
-}
-
-fn Model.ids(self, people: [Int]) -> Text { people.map(who => @people[who].id).join(",") }
-
-fn Model.unused_number(self, except: [Text]) -> Text {
-  List
-      .filled_by(@cases.size + except.size + 1, at => "N{at}")
-      .first_where(number => not except.has(number) and @cases.all(case => case.number != number))
-    else panic("there are more numbers than cases")
-}
-
-// Makes the change and writes its row, unless it makes no sense just now.
-fn Model.try_step(edit self, step: Step) {
-  count = @cases.size
-  unused = @unused_number(except: @taken)
-  match step {
-    :split(applicant, others) => {
-      movers = Set.of([Int(applicant)] + others.map(who => Int(who))).keys()
-      if movers.any(who => @homes[who] is none) { return }
-      @cases.push(ModelCase { number: unused, applicant })
-      @move(movers, count)
-      @rows += "split,{unused},{@ids(movers)}\n"
-    }
-    :move(case, people) if case < count => {
-      movers = Set.of(people.map(who => Int(who)))
-        .keys()
-        .filter(who => @homes[who] is some(home) and home != case)
-      if movers.is_empty() { return }
-      @move(movers, case)
-      @rows += "move,{@cases[case].number},{@ids(movers)}\n"
-    }
-    :go_back(who) if @homes[who] is not none => {
-      first = @cases.find_where(case => case.roll.has(who)) else panic("everyone is on a roll")
-      if Which.of(first) is some(case) { @try_step(:move(case, [who])) }
-    }
-    :reunite(into, from) if into < count and into != from and @homes.has(from) => {
-      @move(@occupants(from), into)
-      @rows += "reunite,{@cases[into].number},{@cases[from].number}\n"
-    }
-    :applicant(who) if @homes[who] is not none => @appoint(who)
-    :open => {
-      @rows += "open,{unused},Q{@people.size},Same,,F,1980-01-01\n"
-      @cases.push(ModelCase { number: unused, applicant: @people.size })
-      @admit(person("Q{@people.size}"), count)
-    }
-    :add(case) if case < count => {
-      @rows += "add,{@cases[case].number},Q{@people.size},Same,,F,1980-01-01\n"
-      @admit(person("Q{@people.size}"), case)
-    }
-    :recalculate(case) if @homes.has(case) => {
-      @cases[case].is_recalculated = true
-      @rows += "recalculate,{@cases[case].number}\n"
-    }
-    :leave(reason, people) => {
-      leavers = Set.of(people.map(who => who % @people.size))
-        .keys()
-        .filter(who => @homes[who] is not none and @people[who].born <= samples.date("2026-12-20"))
-      if leavers.is_empty() { return }
-      for who in leavers {
-        home = @homes[who].take() else panic("they're on file")
-        @left.push((@people[who], "{@cases[home].number},{reason.name},2026-12-20"))
-      }
-
-      @rows += "leave,{reason.name},2026-12-20,{@ids(leavers)}\n"
-    }
-    :come_back(which, people) => {
-      movers =
-        Set.of(people.map(who => who % @people.size)).keys().filter(who => @homes[who] is none)
-      applicant = movers.first() else return
-      case = min(Int(which), count)
-      if case == count {
-        @cases.push(ModelCase { number: @unused_number(except: []), applicant })
-      }
-
-      @move(movers, case)
-      for who in movers {
-        mover = copy @people[who]
-        @left.retain(((leaver, _)) => leaver != mover)
-      }
-
-      @rows += "return,{@cases[case].number},{@ids(movers)}\n"
-    }
-    :correct(anyone, fix) if @homes[anyone % @people.size] is not none =>
-      @correct(anyone % @people.size, fix)
-    else => {}
-  }
-}
-
-fn Model.correct(edit self, who: Int, fix: Fix) {
-  edit target = @people[who]
-  was: Text = match fix.field {
-    "surname" => replace(edit target.surname, fix.value)
-    "given" => replace(edit target.given, fix.value)
-    "sex" => replace(edit target.sex, Sex.from_name(fix.name) else panic("it's a sex")).letter
-    else => "{replace(edit target.born, samples.date(fix.value))}"
-  }
-
-  @rows += "correct,{target.id},{fix.field},{fix.value}\n"
-  @corrections.push("{target.id}: {fix.field} was \"{was}\", now \"{fix.value}\"")
-}
-
-// Counts the last people who have the name and birth date of anyone before them.
-fn Model.matches(self, newcomers: Int) -> Int {
-  keys = @people.map(who => "{who.surname},{who.given},{who.born}")
-  List.filled_by(newcomers, at => keys.size - 1 - at).count(at => keys[..at].has(keys[at]))
-}
-
-fn has_fitting_links(record: Household) -> Bool {
-  sexes = record.lines.map(line => line.person.sex)
-  record.lines.all(line => {
-    line.mother.map(number => sexes[number - 1]) is none | some(:female)
-      and line.father.map(number => sexes[number - 1]) is none | some(:male)
-  })
-}
-
-fn Model.appoint(edit self, who: Int) {
-  @cases[@homes[who] else panic("they have left")].applicant = who
-  @rows += "applicant,{@people[who].id}\n"
-}
-
-// With no ties, a rewritten household has only NR, so it can't be mistaken for one that was kept.
-fn Model.record(self, at: Int, old_records: [Household]) -> Household {
-  case = @cases[at]
-  order = [case.applicant] + @occupants(at).filter(who => who != case.applicant)
-  members = order.map(who => copy @people[who])
-  if old_records.get(at) is some(record)
-      and not case.is_recalculated
-      and record.lines[0].person.id == members[0].id
-      and record.lines.size == members.size
-      and record.lines.all(line => members.any(member => member.id == line.person.id)) {
-    var kept = copy record
-    for edit line in kept.lines {
-      line.person =
-        members.first_where(member => member.id == line.person.id) else panic("they stayed")
-    }
-
-    return kept
-  }
-
-  var lines = members.map(member => Line { person: member, relationship: :unrelated })
-  lines[0].relationship = :applicant
-  Household { case_number: case.number, lines }
-}
-
-test "any fair changes file is accepted, and gives the bytes that a plain model does" (
-  runs: [Steps; 2],
-) {
-  var file = copy sample_file, left_file = "", left = List<(Person, Text)>()
-  for steps in runs {
-    old_records = OldFormat.read(file)
-    var model = Model(old_records, left)
-    for step in steps { model.try_step(step) }
-
-    var expected = List<Household>()
-    for case in 0..model.cases.size {
-      occupants = model.occupants(case)
-      last = occupants.last() else continue
-      if not occupants.has(model.cases[case].applicant) { model.appoint(last) }
-      expected.push(model.record(case, old_records))
-    }
-
-    // A sex that doesn't fit a kept link is refused until that household is recalculated.
-    for edit record in expected {
-      if has_fitting_links(record) { continue }
-      again = "recalculate,{record.case_number}"
-      expect run(file, "", model.rows, sample_day, left_file) fails Refused { message, .. }
-        and message.ends_with(again)
-
-      case =
-        model.cases.find_where(each => each.number == record.case_number) else panic("it's a case")
-      model.cases[case].is_recalculated = true
-      model.rows += "{again}\n"
-      record = model.record(case, old_records)
-    }
-
-    done = run(file, "", model.rows, sample_day, left_file)
-    file = done.after.file
-    left_file = done.new_register.file
-    left = model.left
-    expect done.after.households == expected
-    expect file == OldFormat.write(expected)
-    expect left_file
-      == left
-        .map(
-          ((who, rest)) => "{who.id},{who.surname},{who.given},{who.sex.letter},{who.born},{rest}\n"
-        )
-        .join("")
-
-    // Newcomers match by their last details, wherever they've ended up.
-    text = Report(done, sample_day).text()
-    expect text.count("the same name") == model.matches(done.history.newcomers.size)
-    expect text.cut_text("Details corrected: ").1
-      == if model.corrections.is_empty() {
-        none
-      } else {
-        "{model.corrections.size}\n  {model.corrections.join("\n  ")}\n"
-      }
-
-    again = run(file, sample_ties, "", sample_day, left_file)
-    expect again.after.file == file and again.new_register.file == left_file
-  }
-}
-
-test "everyone can leave and return, even with a name that a newcomer couldn't be given" {
-  name = each(" Ruan", "\u{a0}", "#N/A", "\"Bo\", Jr")
-  var households = OldFormat.read(sample_file)
-  households[0].lines[0].person.surname = name
-  households[0].lines[0].person.given = name
-
-  var leaving = "", returning = ""
-  for household in households {
-    ids = household.lines.map(line => line.person.id).join(",")
-    leaving += "leave,departed,2027-01-07,{ids}\n"
-    returning += "return,{household.case_number},{ids}\n"
-  }
-
-  gone = run(OldFormat.write(households), sample_ties, leaving, sample_day, "")
-  expect gone.after.households.is_empty()
-
-  earlier_day = samples.date("2020-01-01")
-  back = run(gone.after.file, sample_ties, returning, earlier_day, gone.new_register.file)
-  expect back.after.households == households and back.new_register.file == ""
+test "a damaged file is refused, or else passes through untouched" (at: u16, byte: u8) {
+  var file = copy sample_file
+  file[Int(at) % file.size] = byte
+  rewrite = run(file, "", "", sample_day, "") catch Refused { input: :records, .. } { return }
+  expect rewrite.after.file == file
 }
 
 test "a change that makes no sense is refused in the caseworker's words" {
@@ -423,6 +118,36 @@ test "a change that makes no sense is refused in the caseworker's words" {
     line: some(2),
     message,
   } and message == why
+}
+
+test "a row is refused for its cells, then a case number in the register, its sense and its dates" {
+  taken = "case number C900 is taken, as P9 in the register left that case"
+  (row, why) = each(
+    ("open,C900,P101,Teyu,,f,2028-01-01", "the sex isn't F, M or X"),
+    ("open,C900,P101,Teyu,,F,2028-01-01", taken),
+    ("split,C900,P9", taken),
+    ("open,C9,P101,Teyu,,F,2028-01-01", "P101 is already someone's identifier"),
+    ("correct,Q1,born,2028-01-01", "Q1 isn't on file"),
+    ("leave,died,2028-01-01,P103,Q1", "Q1 isn't on file"),
+    ("leave,died,2000-01-01,P103,Q1", "Q1 isn't on file"),
+    ("leave,died,2028-01-01,P402", "the date 2028-01-01 is after this run's date, 2027-01-07"),
+  )
+
+  // P402 isn't born until 2033, and a later row's mistake comes after any of this one's.
+  file = sample_file.replace("F20130101", "F20330101")
+  expect run(file, "", "{row}\nmerge", sample_day, left_c900) fails Refused {
+    input: :changes,
+    line: some(1),
+    message,
+  } and message == why
+}
+
+// Newcomers
+
+test "a newcomer can have ties, even in a file that was empty" {
+  changes_text = "open,C1,A,Teyu,Ana,F,1990-01-01\nadd,C1,B,Ruan,Bo,M,2020-01-01"
+  households = run(OldFormat.write([]), "A,parent,B", changes_text, sample_day, "").after.households
+  expect households.map(summary) == ["A PA 0 0, B CH 1 0"]
 }
 
 test "a newcomer is refused just if they're born after the run's date" {
@@ -445,6 +170,29 @@ test "a newcomer is refused just if they're born after the run's date" {
   }
 }
 
+// Leaving, returning and the register
+
+test "everyone can leave and return, even with a name that a newcomer couldn't be given" {
+  name = each(" Ruan", "\u{a0}", "#N/A", "\"Bo\", Jr")
+  var households = OldFormat.read(sample_file)
+  households[0].lines[0].person.surname = name
+  households[0].lines[0].person.given = name
+
+  var leaving = "", returning = ""
+  for household in households {
+    ids = household.lines.map(line => line.person.id).join(",")
+    leaving += "leave,departed,2027-01-07,{ids}\n"
+    returning += "return,{household.case_number},{ids}\n"
+  }
+
+  gone = run(OldFormat.write(households), sample_ties, leaving, sample_day, "")
+  expect gone.after.households.is_empty()
+
+  earlier_day = samples.date("2020-01-01")
+  back = run(gone.after.file, sample_ties, returning, earlier_day, gone.new_register.file)
+  expect back.after.households == households and back.new_register.file == ""
+}
+
 test "someone who has left still makes others kin" {
   expect rewritten(sample_ties, "leave,died,2026-12-20,P101\napplicant,P102")[0]
     == "C100: P102 PA 0 0, P103 CH 1 0, P104 CH 1 0, P105 PI 0 0"
@@ -461,9 +209,6 @@ test "a return to a case that its applicant left doesn't name another" {
   expect rewritten("", rows_text) fails Refused { message, .. }
     and message.starts_with("the main applicant has left C300.")
 }
-
-const left_c900 = "P8,Ruan,Al,M,1950-01-01,C800,died,2025-01-01\n"
-  + "P9,Ruan,Bo,M,1975-08-23,C900,departed,2026-12-20\n"
 
 test "a case number in the given register stays taken for the whole run, and no longer" {
   row = each("open,C900,Q1,Teyu,,F,1990-01-01", "split,C900,P203")
@@ -532,6 +277,8 @@ test "a register that has someone leave before their birth is still accepted" {
   expect run_on_sample("", "", left).new_register.file == left
   expect run_on_sample("", "return,C900,P9", left).new_register.file == ""
 }
+
+// Corrections
 
 test "a correction changes only its own columns, whatever the ties say" {
   (row, was, now) = each(
@@ -616,26 +363,4 @@ test "it's accepted if the household is rewritten, or the sex is put back" {
   expect rewritten(sample_ties, each(fix + again, again + fix))[0]
     == "C100: P101 PA 5 0, P102 SP 0 0, P103 CH 0 1, P104 CH 0 1, P105 PR 0 0"
   expect run_on_sample(sample_ties, "{fix}correct,P102,sex,F").after.file == sample_file
-}
-
-test "a row is refused for its cells, then a case number in the register, its sense and its dates" {
-  taken = "case number C900 is taken, as P9 in the register left that case"
-  (row, why) = each(
-    ("open,C900,P101,Teyu,,f,2028-01-01", "the sex isn't F, M or X"),
-    ("open,C900,P101,Teyu,,F,2028-01-01", taken),
-    ("split,C900,P9", taken),
-    ("open,C9,P101,Teyu,,F,2028-01-01", "P101 is already someone's identifier"),
-    ("correct,Q1,born,2028-01-01", "Q1 isn't on file"),
-    ("leave,died,2028-01-01,P103,Q1", "Q1 isn't on file"),
-    ("leave,died,2000-01-01,P103,Q1", "Q1 isn't on file"),
-    ("leave,died,2028-01-01,P402", "the date 2028-01-01 is after this run's date, 2027-01-07"),
-  )
-
-  // P402 isn't born until 2033, and a later row's mistake comes after any of this one's.
-  file = sample_file.replace("F20130101", "F20330101")
-  expect run(file, "", "{row}\nmerge", sample_day, left_c900) fails Refused {
-    input: :changes,
-    line: some(1),
-    message,
-  } and message == why
 }
