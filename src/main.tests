@@ -9,7 +9,8 @@ import ./offices {
 }
 import ./old_format { OldFormat }
 import ./samples {
-  run_on_sample, sample_changes, sample_day, sample_file, sample_report, sample_ties, summary,
+  bo_left, run_on_sample, sample_changes, sample_day, sample_file, sample_report, sample_ties,
+  summary,
 }
 
 const unchanged = "write old.dat --first-run --ties ties.csv --date 2027-01-07 --out new"
@@ -17,8 +18,6 @@ const changed = "{unchanged} --changes changes.csv"
 
 const next_run =
   "write new/households.dat --left new/left.csv --ties ties.csv --date 2027-01-07 --out two"
-
-const bo_withdrew = "P9,Ruan,Bo,M,1975-08-23,C900,withdrew,2026-12-20\n"
 
 fn with_register(command: Str, path: Str) -> Text {
   command.replace("--first-run", "--left {path}")
@@ -294,12 +293,12 @@ test "a leave that's dated before the person's birth is refused" with scenarios 
 
 test "the register is carried over, and ties may name those in it" with scenarios {
   in_example_office(() => {
-    write_file("left.csv", bo_withdrew)
+    write_file("left.csv", bo_left(:withdrew))
     write_file("ties.csv", "{sample_ties}P9,spouse,P301\n")
     expect run_command(unchanged).exit_code == 1
     expect run_command(with_register(unchanged, "x")) == refusal(2, "\"x\": no such file or folder")
     expect run_command(with_register(unchanged, "left.csv")).exit_code == 0
-    expect read_file("new/left.csv") == bo_withdrew
+    expect read_file("new/left.csv") == bo_left(:withdrew)
     expect read_file_bytes("new/households.dat") == sample_file
   })
 }
@@ -582,7 +581,7 @@ test "whatever fails, there are all three files or none" with scenarios {
 
 test "a kill leaves no records without a report and a register, even in the unfinished folder"
     with Fs, Disk, FileInfo, FileControl = system.FakeDisk.new(), Process = unix.FakeProcess.new() {
-  done = run_on_sample(sample_ties, sample_changes, bo_withdrew)
+  done = run_on_sample(sample_ties, sample_changes, bo_left(:withdrew))
   Disk.snapshot_at = each(0..30)
   save("new", done.after, done.new_register, Report(done, sample_day))
   expect Disk.changes_tried < 30
@@ -591,7 +590,7 @@ test "a kill leaves no records without a report and a register, even in the unfi
   for path, _ in files {
     folder = path.strip_suffix("households.dat") else continue
     expect files.get("{folder}report.txt") == sample_report.bytes
-    expect files.get("{folder}left.csv") == bo_withdrew.bytes
+    expect files.get("{folder}left.csv") == bo_left(:withdrew).bytes
   }
 }
 

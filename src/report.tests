@@ -1,8 +1,8 @@
 import unicode
 import ./old_format { OldFormat }
 import ./samples {
-  DrawnTie, findings_under, run_on_sample, sample_changes, sample_day, sample_file, sample_report,
-  sample_ties, ties_from,
+  DrawnTie, Gap, bo_left, findings_under, run_on_sample, sample_changes, sample_day, sample_file,
+  sample_report, sample_ties, ties_from,
 }
 
 fn report_on(ties_text: Str, changes_text: Str, left: Str = "") -> Report {
@@ -151,14 +151,9 @@ table Born | day: Str     | doubt: Str? {
   long_ago | "1926-12-01" | "would be 100 or older"
 }
 
-table Gap     | text: Str {
-  nothing     | ""
-  space       | " "
-  no_break    | "\u{a0}"
-  soft_hyphen | "\u{ad}"
-}
+type NameGap = Gap where it is not :zero_width  // That one isn't in Latin-1.
 
-data Typed { named: Named, born: Born, sex: records.Sex, gap: Gap, is_upper: Bool }
+data Typed { named: Named, born: Born, sex: records.Sex, gap: NameGap, is_upper: Bool }
 
 fn Typed.spell(self, name: Str) -> Text {
   spaced = name.char_list().map(char => "{char}").join(@gap.text)
@@ -218,10 +213,8 @@ test "birth dates and then matches follow the other disagreements, as in a plain
   expect report.text().contains(section_text("Disagreements to check", expected))
 }
 
-const bo_died = "P9,Ruan,Bo,M,1975-08-23,C900,died,2026-12-20\n"
-
 test "a guardian who has left still overrides the parents, and the flag and the tie say why" {
-  report = report_on("P9,guardian,P302\n{sample_ties}", "", bo_died)
+  report = report_on("P9,guardian,P302\n{sample_ties}", "", bo_left(:died))
   expect report.flags == [
     "C300: Inès Bakoyo (P302), born 2021-06-05, is separated from every recorded guardian: "
       + "Bo Ruan (P9) who died on 2026-12-20",
@@ -231,7 +224,7 @@ test "a guardian who has left still overrides the parents, and the flag and the 
 }
 
 test "the birth date of someone who has left is neither doubted nor compared" {
-  left = bo_died.replace("1975", each("1900", "1975", "2020", "2062"))
+  left = bo_left(:died).replace("1975", each("1900", "1975", "2020", "2062"))
   report = report_on(sample_ties + "P402,parent,P9\nP9,parent,P203", "split,C9,P203,P402", left)
   expect report.households.has("C9 is new: P203 PA, P402 GP")
   expect report.birth_dates.is_empty()
@@ -242,7 +235,7 @@ test "the birth date of someone who has left is neither doubted nor compared" {
 }
 
 test "a newcomer is matched against the records, then the register, then earlier newcomers" {
-  left = bo_died + "P8,Teyu,,F,2013-01-01,C800,departed,2025-01-01\n"
+  left = bo_left(:died) + "P8,Teyu,,F,2013-01-01,C800,departed,2025-01-01\n"
   rows = "add,C100,Q1,RUAN,Bo,M,1975-08-23\nadd,C200,Q2,Ruan,Bo,M,1975-08-23\n"
     + "add,C300,Q3,Teyu,,F,2013-01-01"
   same = "has the same name and birth date as"
@@ -256,7 +249,7 @@ test "a newcomer is matched against the records, then the register, then earlier
 test "each person in each leave or return has a line, with the case that they then left or joined" {
   rows = "move,C400,P104\nleave,died,2026-12-20,P402,P104\nreturn,C300,P9,P104\nreunite,C200,C300\n"
     + "leave,withdrew,2027-01-07,P9"
-  expect report_on("", rows, bo_died).movements == [
+  expect report_on("", rows, bo_left(:died)).movements == [
     "C400: Teyu (P402) died on 2026-12-20",
     "C400: Nour Darwan (P104) died on 2026-12-20",
     "C300: Bo Ruan (P9) returned",
@@ -268,12 +261,12 @@ test "each person in each leave or return has a line, with the case that they th
 test "a match says where its two people are once the run is over" {
   rows =
     "open,C9,Q1,Ruan,Bo,M,1975-08-23\nmove,C200,Q1\nleave,withdrew,2027-01-07,Q1\nreturn,C100,P9"
-  expect report_on("", rows, bo_died).matches
+  expect report_on("", rows, bo_left(:died)).matches
     == ["C200: Bo Ruan (Q1) has the same name and birth date as Bo Ruan (P9) in C100"]
 }
 
 test "a leaver's tie to a label or another leaver is listed only when a leave names one of the two" {
-  left = bo_died + "P8,Ruan,Al,M,1950-01-01,C900,departed,2025-01-01\n"
+  left = bo_left(:died) + "P8,Ruan,Al,M,1950-01-01,C900,departed,2025-01-01\n"
   ties_text = "P8,parent,P9\n~A,parent,P8\nP9,spouse,~B\n~A,spouse,~C\nP203,sibling,P9\n"
   (al, bo, label) = ("P8 departed on 2025-01-01", "P9 died on 2026-12-20", "~A isn't on file")
   again = "P9 withdrew on 2027-01-01"
@@ -305,11 +298,11 @@ test "a correction to either of two people makes or unmakes a match" {
     ("Q1", "Teyu", "Al,M,1990-01-01", "open,C9,Q1,Teyu,Al,M,1990-01-01", "Al Darwin (Q1) in C9"),
   )
   alike = "{before}\nadd,C200,Q2,{surname},{rest}\ncorrect,{each(id, "Q2")},surname,Darwin"
-  expect report_on("", alike, bo_died).matches.is_empty()
+  expect report_on("", alike, bo_left(:died)).matches.is_empty()
 
   unalike =
     "{before}\nadd,C200,Q2,Other,{rest}\ncorrect,{id},surname,Darwin\ncorrect,Q2,surname,Darwin"
-  expect report_on("", unalike, bo_died).matches
+  expect report_on("", unalike, bo_left(:died)).matches
     == ["C200: {rest.cut(',').0} Darwin (Q2) has the same name and birth date as {shown}"]
 }
 
@@ -476,7 +469,7 @@ test "an OR is questioned just if a sibling tie joins both them and the applican
     cases.add(number)
   }
 
-  done = run_on_sample(ties_text, rows, bo_died.replace("P9", "P0"))
+  done = run_on_sample(ties_text, rows, bo_left(:died).replace("P9", "P0"))
   report = Report(done, sample_day)
   pairs = recorded
     .filter(tie => tie.kind is :sibling)

@@ -2,7 +2,7 @@
 import ./old_format { OldFormat }
 import ./records
 import ./samples {
-  person, run_on_sample, sample_changes, sample_day, sample_file, sample_ties, summary,
+  bo_left, person, run_on_sample, sample_changes, sample_day, sample_file, sample_ties, summary,
 }
 
 fn rewritten(ties_text: Str, changes_text: Str) -> List<Text> {
@@ -10,8 +10,7 @@ fn rewritten(ties_text: Str, changes_text: Str) -> List<Text> {
     .map(household => "{household.case_number}: {summary(household)}")
 }
 
-const left_c900 = "P8,Ruan,Al,M,1950-01-01,C800,died,2025-01-01\n"
-  + "P9,Ruan,Bo,M,1975-08-23,C900,departed,2026-12-20\n"
+const two_leavers = "P8,Ruan,Al,M,1950-01-01,C800,died,2025-01-01\n" + bo_left(:departed)
 
 // Changing households
 
@@ -135,7 +134,7 @@ test "a row is refused for its cells, then a case number in the register, its se
 
   // P402 isn't born until 2033, and a later row's mistake comes after any of this one's.
   file = sample_file.replace("F20130101", "F20330101")
-  expect run(file, "", "{row}\nmerge", sample_day, left_c900) fails Refused {
+  expect run(file, "", "{row}\nmerge", sample_day, two_leavers) fails Refused {
     input: :changes,
     line: some(1),
     message,
@@ -213,19 +212,19 @@ test "a return to a case that its applicant left doesn't name another" {
 test "a case number in the given register stays taken for the whole run, and no longer" {
   row = each("open,C900,Q1,Teyu,,F,1990-01-01", "split,C900,P203")
   first = each("", "return,C100,P9", "return,C900,P9")
-  expect run_on_sample("", "{first}\n{row}", left_c900) fails Refused {
+  expect run_on_sample("", "{first}\n{row}", two_leavers) fails Refused {
     input: :changes,
     line: some(2),
     message,
   } and message == "case number C900 is taken, as P9 in the register left that case"
 
-  back = run_on_sample("", "return,C100,P9", left_c900)
+  back = run_on_sample("", "return,C100,P9", two_leavers)
   expect run(back.after.file, "", row, sample_day, back.new_register.file) succeeds
 }
 
 test "records that have reused a number are accepted, and anyone may still join that case" {
   row = each("", "return,C400,P9", "move,C400,P203", "add,C400,Q1,Teyu,,F,1990-01-01")
-  expect run_on_sample("", row, left_c900.replace("C900", "C400")) succeeds
+  expect run_on_sample("", row, two_leavers.replace("C900", "C400")) succeeds
 }
 
 test "a leave or a return that makes no sense is refused, as is any other row about a leaver" {
@@ -273,7 +272,7 @@ test "a leave is refused just if it's dated before the birth of one of its peopl
 }
 
 test "a register that has someone leave before their birth is still accepted" {
-  left = "P9,Ruan,Bo,M,1975-08-23,C900,died,1926-12-20\n"
+  left = bo_left(:died).replace("2026", "1926")
   expect run_on_sample("", "", left).new_register.file == left
   expect run_on_sample("", "return,C900,P9", left).new_register.file == ""
 }

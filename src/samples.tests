@@ -1,6 +1,7 @@
 // What the other tests share.
 import time
 import ./records { Household, Person, PersonId, Sex }
+import ./register
 import ./rewrite { Rewrite }
 import ./ties { Kind, Tie }
 
@@ -20,6 +21,20 @@ pub fn run_on_sample(ties_text: Str, changes_text: Str, left: Str = "") -> Rewri
 // Everyone made here has the same surname, which must never make them relatives.
 pub fn person(id: PersonId, sex: Sex = :female, born: Str = "1980-01-01") -> Person {
   Person { id, surname: "Same", given: "", sex, born: date(born) }
+}
+
+// A register's row, for someone whom no sample has on file.
+pub fn bo_left(reason: register.Reason) -> Text {
+  "P9,Ruan,Bo,M,1975-08-23,C900,{reason.name},2026-12-20\n"
+}
+
+// What may be typed between two letters, and make no difference.
+pub table Gap | text: Str {
+  nothing     | ""
+  space       | " "
+  no_break    | "\u{a0}"
+  zero_width  | "\u{200b}"
+  soft_hyphen | "\u{ad}"
 }
 
 // Reads ties such as "A parent B; B spouse C".

@@ -1,4 +1,5 @@
 import unicode
+import ./samples { Gap }
 
 fn parsed(text: Str) -> List<Text> {
   parse(text, name => name is "A" | "B").map(tie => "{tie.who} is {tie.kind.name} of {tie.of}")
@@ -29,14 +30,6 @@ test "a label that's spelled two ways is refused, and not taken for two people" 
   again = each("~Jean\u{a0}Mulenzi", "~Jean Mulenzi\u{200b}", "~ Jean Mulenzi", "~Jean MULENZI")
   expect parsed("~Jean Mulenzi,parent,A\n{again},parent,B") fails rows.Mistake { line: 2, message }
     and message.contains("line 1")
-}
-
-table Gap     | text: Str {
-  nothing     | ""
-  space       | " "
-  no_break    | "\u{a0}"
-  zero_width  | "\u{200b}"
-  soft_hyphen | "\u{ad}"
 }
 
 data Spelling { is_accented: Bool, is_parent: Bool, letters: [(Gap, Bool); 3] }
