@@ -19,7 +19,7 @@ test "a code or a link that no tie supports is found" {
     == [("P104", :mother("P102", none))]
 }
 
-test "so is one that the record lacks" {
+test "a code or a link that the ties give and the record lacks is found" {
   expect differences(sample_ties + "P203,parent,P202")
     == [("P202", :father(none, "P203")), ("P203", :code(:unrelated, :other_relative))]
 }

@@ -451,7 +451,8 @@ test "a child who departs alone is flagged, by that run only" with scenarios {
   })
 }
 
-test "so is one who withdraws on another day than her mother, but not one who dies" with scenarios {
+test "a child who withdraws on another day than her mother is flagged, but not one who dies"
+    with scenarios {
   rows = "leave,died,2026-12-20,P103\nleave,withdrew,2026-12-20,P301\n"
     + "leave,withdrew,2027-01-02,P302\n"
   in_office(office_with_sisters, changes: rows, () => {

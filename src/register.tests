@@ -53,13 +53,13 @@ test "a row with several wrong cells is refused for the first" {
     and message.starts_with("\"{wrong[first]}\" ")
 }
 
-test "so is a stray quote" {
+test "a stray quote in the register is refused with its line and its cell" {
   given = each("\"Ramón", "Ra\"món", "\"Ra\"món")
   expect Register(ramon.replace("Ramón", given), []) fails Mistake { line: 1, message }
     and message.ends_with(", in cell 3")
 }
 
-test "so is someone who's there twice, or is in the records" {
+test "a register is refused if it has someone twice, or someone who is in the records" {
   expect Register("{ramon}\n\n{ramon.replace("Ramón", "Bo")}", []) fails Mistake {
     line: 3,
     message: "P401 is already on line 1",

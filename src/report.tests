@@ -38,7 +38,7 @@ test "a link that only the old record had isn't dropped in silence" {
   ]
 }
 
-test "nor is the applicant's own link, or one in a case that's closed" {
+test "a link that's dropped is reported even if it's the applicant's, or its case is closed" {
   ties_text = sample_ties.replace("P105,parent,P101", "P102,parent,P101")
   expect report_on(ties_text, "reunite,C200,C100").disagreements() == [
     "C100: Yusuf Darwan (P101) had P105 as mother in the old record, but the ties give P102. "
@@ -54,7 +54,7 @@ test "a tie that is the wrong way round is pointed out" {
     == ["Teyu (P402) is parent of Patrice Mulenzi (P203), but isn't the older of the two"]
 }
 
-test "so is one that leads through someone who isn't on file" {
+test "a backward tie is pointed out even if it leads through someone who isn't on file" {
   report = report_on(sample_ties + "P402,parent,~Ana\n~Ana,parent,P203", "split,C9,P203,P402")
   expect report.households.has("C9 is new: P203 PA, P402 GP")
   expect report.disagreements() == [

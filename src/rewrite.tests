@@ -357,7 +357,7 @@ test "a corrected sex that doesn't fit a kept link is refused" {
         + "To write its links again from the ties, add recalculate,C100"
 }
 
-test "it's accepted if the household is rewritten, or the sex is put back" {
+test "a sex that doesn't fit a link is accepted if the household is rewritten, or it's put back" {
   (fix, again) = ("correct,P102,sex,X\n", "recalculate,C100\n")
   expect rewritten(sample_ties, each(fix + again, again + fix))[0]
     == "C100: P101 PA 5 0, P102 SP 0 0, P103 CH 0 1, P104 CH 0 1, P105 PR 0 0"
