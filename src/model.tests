@@ -1,5 +1,5 @@
-// A plain model of the changes, and the test that compares whole runs with it. It shares no code
-// with the program, so one slip can't change both.
+// A plain model of the changes, and the test that compares whole runs with it. The model uses none
+// of the program's logic, so one slip can't change both.
 import ./old_format { OldFormat }
 import ./records { CaseNumber, Household, Line, Person, Sex }
 import ./register

@@ -2,7 +2,7 @@
 import ./old_format { OldFormat }
 import ./records
 import ./samples {
-  bo_left, person, run_on_sample, sample_changes, sample_day, sample_file, sample_ties, summary,
+  bo_left, run_on_sample, sample_changes, sample_day, sample_file, sample_ties, summary,
 }
 
 fn rewritten(ties_text: Str, changes_text: Str) -> List<Text> {
