@@ -252,13 +252,13 @@ pub spec fn is_about_tie(line: Text, tie: Tie) -> Bool {
 
 pub spec fn refers_to(name: Str, id: Str) -> Bool { name == id or name.ends_with(" ({id})") }
 
-spec fn says_where(given: Whereabouts, id: Text, after: [Household], leavers: [Leaver]) -> Bool {
-  is_on_file = given.words == "in {given.case_number}" and any home in after {
-    home.case_number == given.case_number and home.as_group().lists(id)
+spec fn says_where(said: Whereabouts, id: Text, after: [Household], leavers: [Leaver]) -> Bool {
+  is_on_file = said.words == "in {said.case_number}" and any home in after {
+    home.case_number == said.case_number and home.as_group().lists(id)
   }
 
   is_on_file
-    or (given.words.starts_with("who ") and any leaver in leavers {
-      leaver.person.id == id and leaver.departure.case_number == given.case_number
+    or (said.words.starts_with("who ") and any leaver in leavers {
+      leaver.person.id == id and leaver.departure.case_number == said.case_number
     })
 }

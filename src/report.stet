@@ -224,7 +224,7 @@ fn match_lines(done: Rewrite, names: Names) -> List<Text> {
   claim coverage.lists_every_match(result, done)
 
   homes = records.homes_by_id(done.after.households)
-  disagreements.find_matches(done.earlier_people(), done.newcomers()).map(found => {
+  disagreements.find_matches(done.earlier_people(), done.new_people()).map(found => {
     own = wording.whereabouts(found.newcomer, homes, names.departures)
     firsts = wording.whereabouts(found.first, homes, names.departures)
     wording.match_line(found, own.case_number, firsts.words, names)

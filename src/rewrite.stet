@@ -89,7 +89,7 @@ pub fn Rewrite.earlier_people(self) -> List<Person> {
 }
 
 // Returns the newcomers, with their details after the last row.
-pub fn Rewrite.newcomers(self) -> List<Person> { @history.corrections.people(@history.newcomers) }
+pub fn Rewrite.new_people(self) -> List<Person> { @history.corrections.people(@history.newcomers) }
 
 // It has the people and the applicant that it had, and no change asked for it to be recalculated.
 spec fn is_unchanged(group: Group, before: [Household], made: [Change]) -> Bool {
