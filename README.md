@@ -1,70 +1,58 @@
 # Household Case Record Writer
 
-A resettlement office's fixed-width files describe each person by their relationship to the main
-applicant, and link children to parents by line number. This command takes over writing them from
-the office's old Python writer. When families split, reunite or change applicant, it works out the
-codes and links again from explicit family ties, verifies the new records through the old Python
-reader, and tells the caseworker what the records can't say.
+A resettlement office keeps its households in a fixed-width file. The file describes each person by
+their relationship to the main applicant, and links children to parents by line number. So when a
+family splits, reunites or changes applicant, its codes and links have to be worked out again.
+
+This command does that for the caseworker. You give it the old records, the family ties and the
+changes. It writes new records, checks them with the office's old Python reader, and reports what
+needs your attention, such as a child who is now apart from their parents.
 
 The old writer and reader are in legacy/household_file.py, which describes the columns. All the
 families here are invented.
 
-## Running it
-It needs Python 3.11 or later and a C compiler to build. Keep tmp/main.foreign beside the program.
+## Using it
+Build the program first, which needs Python 3.11 or later and a C compiler. It's saved as tmp/main, and
+needs tmp/main.foreign beside it. Run this and the examples below from the project's top folder.
 
     stet build
-    tmp/main write examples/households.dat --first-run --ties examples/ties.csv \
-      --changes examples/changes.csv --date 2027-01-07 --out tmp/new
 
-That makes a new folder, which only you can read, with households.dat, left.csv and report.txt. The
-report ([this one](examples/report.txt)) lists:
-- the children who have no adult guardian in their household
-- the children who depart or withdraw in this run, unless the new register has an adult guardian of
-  theirs with the same reason and date, from whatever case or run
-- the ties that the records don't express, and why
-- where the old records or the birth dates disagree with the ties
-- each `guardian` tie whose guardian is a child in the new records, as it may be the wrong way round
-- everyone whom this run writes from the ties as OR, if they and the applicant each have a `sibling` tie
-  with the same person. The two may share no parent, so the code stays OR
-- everyone in the new records who would be 100 or older, or wouldn't be born yet
-- each newcomer with the name and birth date of someone on file, someone in the register or an earlier
-  newcomer, whatever the capitals, spaces, hidden characters or sex. Namesakes exist, so nobody is
-  refused or merged
-- the households that changed
-- the people who left or returned
-- each detail that was corrected, if there's a `correct` row
+### 1. Start a ties file
+The ties file says who is whose parent, guardian, spouse or sibling. You make it once, and add to it as
+you learn more. To begin, have the program draft the ties that your old records state:
 
-It goes by everyone's details after the last row. Ages are counted on `--date`, or else today. Next
-time, give it the new households.dat, the new left.csv and the same ties file:
+    $ tmp/main ties examples/households.dat > tmp/ties.csv
+    $ cat tmp/ties.csv
+    # C100
+    P105,parent,P101
+    P102,spouse,P101
+    P101,parent,P103
+    P102,parent,P103
+    P101,parent,P104
+    P102,parent,P104
+    # C200
+    # CHECK: P202 is GC to P201 in the record. These ties give NR.
+    # C300
+    P301,parent,P302
+    # C400
+    P401,guardian,P402
 
-    tmp/main write tmp/new/households.dat --left tmp/new/left.csv --ties examples/ties.csv --out tmp/next
+Each row reads as a sentence, so `P105,parent,P101` says that P105 is a parent of P101. Settle each line
+that's marked CHECK. Here the record says that P202 is a grandchild, but not through whom.
+[examples/ties.csv](examples/ties.csv) is the finished file, which adds his father.
 
-`write` needs either `--left FILE` or `--first-run`, and refuses both together. **`--first-run` says that
-nobody left earlier, and is believed,** unless a tie or a change still names one of them. If it's wrong,
-the new left.csv leaves them out, so they can't return and their identifiers can be given to others.
-
-To start a ties file, print the ties that the old records state, and then settle each line that's
-marked CHECK:
-
-    tmp/main ties examples/households.dat > tmp/ties.csv
-
-It exits with 0 when it has written the records, **even if children are flagged** or its summary can't
-be printed. 1 is a mistake in an input, 2 a wrong option or a file that can't be read (or a CSV file
-that isn't UTF-8), 3 output that couldn't be saved, and 4 new records that failed verification.
-
-### The ties file
-This is CSV in UTF-8, with no header. A line that begins with # is a comment, but it's refused if its
-whole first cell is a spreadsheet's `#N/A`, `#REF!`, `#VALUE!`, `#NAME?`, `#DIV/0!`, `#NUM!` or `#NULL!`.
-
-`P1,parent,P2` says that P1 is a parent of P2, and the other ties are `guardian`, `spouse` and
-`sibling`. Someone who has left is still named by their identifier, so their ties need no editing.
 For someone who was never on file, such as a parent who died long ago, write a label such as
 `~Jean Mulenzi`. A label means one person throughout the file, so give two people of the same name
-different labels. Two that differ only in capitals, spaces or hidden characters are refused. So is
-`~unknown`, however it's typed, so write one such as `~father of P203` or `~unknown father of P203`.
+different labels. Two labels that differ only in capitals, spaces or hidden characters are refused. So
+is `~unknown`, however it's typed, so write one such as `~father of P203` or `~unknown father of P203`.
 
-### The changes file
-It has the same form, and its rows are applied in order.
+The file is CSV in UTF-8, with no header, and a line that begins with # is a comment. But a line is
+refused if its whole first cell is one of a spreadsheet's seven errors, which are `#N/A`, `#REF!`,
+`#VALUE!`, `#NAME?`, `#DIV/0!`, `#NUM!` and `#NULL!`.
+
+### 2. Write down the changes
+The changes file has the same form, and its rows are applied in order. There's an example in
+[examples/changes.csv](examples/changes.csv).
 
 | Row | What it does |
 |-|-|
@@ -75,149 +63,178 @@ It has the same form, and its rows are applied in order.
 | `add,C100,P106,Darwan,Amal,F,2026-12-01` | Someone new joins a case. The sex is F, M or X. |
 | `open,C600,P601,Ruan,Bo,M,1990-01-31` | Someone new is the applicant of a new case. |
 | `recalculate,C400` | A household that hasn't changed is written again from the ties. |
-| `leave,died,2026-12-20,P401` | These people go to the register. The reason is `died`, `departed` or `withdrew`. |
+| `leave,died,2026-12-20,P401` | These people go from the records to the register of those who have left. The reason is `died`, `departed` or `withdrew`. |
 | `return,C400,P401,P402` | They come back, even after `died`, and join that case. If there's none, it's opened, and the first is its applicant. |
 | `correct,P102,surname,Keshmiri` | One detail is put right: `surname`, `given`, `sex` or `born`. An empty `given` clears the given names. |
 
-An `add`, an `open` or a `correct` is refused if its birth date is after the run's date, or if its
-surname or given names are one of those seven spreadsheet errors. A `leave` is refused if its date is
-after the run's, or before the birth date that one of its people has at that row. Only `return` may
-name someone who has left, and it may name nobody else. An `open` or a `split` is refused if its case
-number is in any row of the given register, since that family may return.
+A household that changes is written from the ties alone. Any other keeps its old lines, and a `correct`
+alters only its one field.
 
-A `correct` changes only that field of that person's line, and the household keeps its codes and links.
-But the format has no mother who isn't F, and no father who isn't M. So a corrected sex is refused if it
-doesn't fit a link that's kept. Add `recalculate` for that case, and its links are written from the ties.
+One mistake in any input refuses the whole run, with a message that says what to mend. These are the
+refusals that you might not expect:
+- An applicant is never guessed. If one leaves and others stay, a row has to name another.
+- A new or corrected birth date can't be after the run's date, and a new or corrected name can't be one
+  of the spreadsheet's seven errors.
+- A `leave` can't be dated after the run, or before the birth date that one of its people has at that row.
+- Only a `return` may name someone who has left, and it may name nobody else.
+- An `open` or a `split` can't use a case number from the given register, since that family may return.
+- The format has no mother who isn't F, and no father who isn't M. So if a corrected sex doesn't fit a
+  link that's kept, you have to add a `recalculate` for that case.
 
-### The register
-left.csv remembers those who have left, and every run saves it, even if it's empty. It's CSV in UTF-8
-with no header. A row has the person, the case that they left, why and when, and new rows go last:
+### 3. Write the new records
+
+    $ tmp/main write examples/households.dat --first-run --ties examples/ties.csv \
+        --changes examples/changes.csv --date 2027-01-07 --out tmp/new
+    Children flagged: 1
+    Ties that the records don't express: 6
+    Disagreements to check: 0
+    Households changed: 4
+    People who left or returned: 0
+
+This makes the folder tmp/new, which only you can read, and refuses if it exists already. It holds the
+new records in households.dat, the report in report.txt and the register in left.csv. Ages are counted
+on `--date`, or on today's date if you leave that out. `--first-run` says that nobody left earlier.
+
+The command exits with 0 when it has written the records, **even if children are flagged** or its
+summary can't be printed. It exits with 1 for a mistake in an input, and with 2 for a wrong option, a
+file that can't be read or a CSV file that isn't UTF-8. It exits with 3 if the output couldn't be saved,
+and with 4 if the new records failed verification.
+
+### 4. Read the report
+The report goes by everyone's details after the last row. [The example's](examples/report.txt) begins:
+
+    $ head -n 4 tmp/new/report.txt
+    Household records of 2027-01-07, verified through the old reader
+
+    Children flagged: 1
+      C500: Samir Darwan (P103), born 2012-11-30, is separated from every recorded guardian: Yusuf Darwan (P101), Leila Keshmi (P102)
+
+**Children flagged** lists everyone under 18 who has no adult guardian in their household. A child's
+guardians are those whom a `guardian` tie names, or if there are none, the parents. So to count a parent
+beside another guardian, give the parent a `guardian` tie too. It also lists each child who departs or
+withdraws in this run, unless the register has an adult guardian of theirs with the same reason and date.
+
+**Ties that the records don't express** lists what someone who had only the records wouldn't know, and
+says why.
+
+**Disagreements to check** lists what may be a mistake. It may also be right, so none of it is refused.
+- An old code or link isn't the one that the ties give, or a parent is no older than their child.
+- A guardian is a child on file, so the tie may be the wrong way round.
+- This run writes someone as OR, though they and the applicant each have a `sibling` tie with the same
+  person. The two may share no parent, so the code stays OR.
+- Someone on file would be 100 or older, or wouldn't be born yet.
+- A newcomer has the name and birth date of someone on file, someone in the register or an earlier
+  newcomer, whatever the capitals, spaces, hidden characters or sex. The two are never merged.
+
+The report ends with the households that changed, the people who left or returned, and any details that
+were corrected.
+
+### 5. Carry the register to the next run
+Next time, give it the new records, the new register and the same ties file, with any new changes:
+
+    $ tmp/main write tmp/new/households.dat --left tmp/new/left.csv --ties examples/ties.csv \
+        --date 2027-01-07 --out tmp/next
+    Children flagged: 1
+    Ties that the records don't express: 6
+    Disagreements to check: 0
+    Households changed: 0
+    People who left or returned: 0
+
+`write` needs either `--left` or `--first-run`, and refuses both together. **`--first-run` is believed,**
+unless a tie or a change still names someone who left. If it's wrong, the new register leaves those people
+out, so they can't return and their identifiers can be given to others.
+
+Every run saves the register, even if it's empty. It's CSV in UTF-8 with no header, and new rows go last.
+A row has the person, the case that they left, why and when:
 
     P401,Quiñal,Ramón,M,1975-08-23,C400,died,2026-12-20
 
-It's refused if it has a malformed row, repeats an identifier or has someone who's in the old records.
+A register is refused if it has a malformed row, repeats an identifier or has someone who's in the old
+records.
 
-For codes, and for comparing parents' birth dates, someone in the register counts as a label does.
-They're still a recorded guardian, so a child whose only `guardian` has died is flagged even beside a
-parent, until a tie names another. Their ties are listed as unexpressed. But one to a label, or to
-someone else in the register, is listed only when a `leave` of this run names one of the two.
+Someone who has left keeps their identifier, so their ties need no editing. They count as a label does for
+codes, and for comparing parents' birth dates. They're still a recorded guardian, so a child whose only
+`guardian` has died is flagged even beside a parent, until a tie names another. Their ties are listed as
+unexpressed. But one to a label, or to someone else in the register, is listed only when a `leave` of this
+run names one of the two.
 
 ### The codes
-The first that fits is used: PA main applicant, SP spouse, CH child, PR parent, SB sibling,
-GC grandchild, GP grandparent, SC stepchild, NN niece or nephew, AU aunt or uncle, CI child-in-law,
-PI parent-in-law, SI sibling-in-law, WD ward, OR other relative, NR no recorded relationship.
+Each person gets the first of these that fits: PA main applicant, SP spouse, CH child, PR parent,
+SB sibling, GC grandchild, GP grandparent, SC stepchild, NN niece or nephew, AU aunt or uncle,
+CI child-in-law, PI parent-in-law, SI sibling-in-law, WD ward, OR other relative, NR no recorded
+relationship.
 
-### Slips that aren't noticed
-- other error words, such as `#SPILL!` or `#NV`, which are taken for a name or make a row a comment, and
-  so can hide a guardian
-- other placeholder labels, such as `~father` or `~?`, which are one person like any label, and so can
-  make strangers siblings
-- other wrong birth dates, such as 1962 for 2026, unless they make a parent no older than their child,
-  or a guardian a child. One that makes a child an adult lifts their flag, even if it's a correction
-- a second mother, a child who is a spouse or an applicant, and a pair who are both parent and spouse.
-  Such ties are treated like any others
-- a circle of parents that's made only of labels and people who have left
-- a `leave` dated too early, unless it's before the person's birth
-- a correction that gives someone the name and birth date of another, unless one is this run's newcomer
-- someone who's entered again without their accents, or with the surname and given names swapped
-- a register from another run, or one that has lost rows, unless it clashes with another input
-- a `return` to a number that another household already has, which joins that household
-- a wrong `--date`, which is believed, so one that's years ahead lifts the flags
+## Accepted limits
+The program doesn't notice these slips:
+- Another error word, such as `#SPILL!` or `#NV`, is taken for a name or makes a row a comment, and so can
+  hide a guardian.
+- Another placeholder label, such as `~father` or `~?`, is one person like any label, and so can make
+  strangers siblings.
+- Another wrong birth date, such as 1962 for 2026, passes unless it makes a parent no older than their
+  child, or a guardian a child. One that makes a child an adult lifts their flag, even if it's a correction.
+- A second mother, a child who is a spouse or an applicant, and a pair who are both parent and spouse are
+  treated like any others.
+- A circle of parents passes if it's made only of labels and people who have left.
+- A `leave` that's dated too early passes, unless it's before the person's birth.
+- A correction may give someone the name and birth date of another, and that's listed only if one of them
+  is this run's newcomer.
+- Someone who's entered again without their accents, or with the surname and given names swapped, isn't
+  matched.
+- A register from another run, or one that has lost rows, passes unless it clashes with another input.
+- A `return` to a number that another household already has joins that household.
+- A wrong `--date` is believed, so one that's years ahead lifts the flags.
 
-### Other limits
+It also has these limits:
+- A lone leaver or a possible sibling is listed only by the run that causes it. A child whose guardian
+  departs with them, and returns alone in a later run, isn't flagged.
 - A tie between two labels is listed as unexpressed on every run, even once their whole family has left.
 - Of two spouses, the one on the earlier line is SP. So a change of applicant, or a split, that's undone
   in a later run can swap SP and OR, with no disagreement.
 - A label with a tab or a right-to-left mark is refused with the advice to put ~ before it, though it
   has one. Retype it without that character.
-
-## How sure it is
-**Proved.** The proofs begin once the inputs have been read, and end at the households, the register and
-the report that are passed on to be saved. Reading is only tested: for example, that a `correct` row is
-taken to mean the person, the field and the value that you typed.
-- **Everyone is there once.** Each person who was on file, in the register or added is on exactly one
-  line of the records or the register, never both, with their identifier. Each of their details is the
-  one that the last `correct` row gave it, or else is as it was. Nobody else is there, and no identifier
-  is repeated.
-- **Only a `leave` takes anyone off the file.** Each row of the register is one that it was given, or
-  is for someone whom a `leave` names, and has the case that they last left, why and when. Nothing is
-  saved if a `leave` is dated after the run, or before the birth date that its person then has.
-- **Changes do what they say.** Each moves the people that it names and nobody else, and each
-  household ends with the applicant that it had or was last given. A change that makes no sense is
-  refused, as when it moves someone who isn't on file. So is a household that goes on without its
-  applicant, or has over 99 people.
-- **The register isn't dropped, and its case numbers aren't given away.** A run goes by the file that
-  `--left` names, and does without one only with `--first-run`. Nothing is saved if an `open` or a
-  `split` has a case number from that register. So if such a case is closed, it's in the new records only
-  if a `return` names it.
-- **An unchanged household keeps its old lines,** but for corrected details. It counts as unchanged just
-  when it has the people and the applicant that it had, and no row recalculates it. Every other is
-  written from the ties.
-- **Codes and links come from ties alone,** in those other households. Each code is the first in the
-  list above that the ties bear out, except that a second spouse is OR. So someone is NR just when no
-  chain of parents, spouses and siblings joins them to the applicant, and they aren't the applicant's
-  ward. A link points at the household's first line that has a parent of that sex, and is empty only if
-  there's none. Other names or birth dates would give the same codes and links.
-- **No child is missed.** The report flags everyone in the new records who is under 18, by their recorded
-  birth date, and has no adult guardian in their household. The guardians are those whom a `guardian` tie
-  names, or if there are none, the parents. So a child on file whose guardians have all left is flagged.
-  Then, in the register's order, it flags each child whose row comes from a `departed` or `withdrew` of
-  this run, unless an adult guardian's row has the same reason and date. It flags nobody else.
-- **No tie is lost in silence.** Each tie in the file is either stated by the records' codes and
-  links, or listed in the report, and never both. The only ones in neither are those of earlier leavers,
-  as "The register" says. Two people whom the records give a parent in common count as stated siblings.
-  A household that's written from the ties states none that they don't bear out.
-- **An old code or link that disagrees is reported.** The report names everyone whose code or links in
-  the old records aren't the ones that the ties give, going by the corrected sexes.
-- **Every child guardian is reported.** Each `guardian` tie whose guardian is a child in the new records
-  has one such line, in the ties' order, and no other tie has one.
-- **A possible sibling isn't written as OR in silence.** In the households that are written from the
-  ties, the report names each OR who has a `sibling` tie with someone that the applicant has one with,
-  and those lines are about nobody else.
-- **Every unlikely birth date is reported.** The report says to check the birth date of everyone in the
-  new records who would be 100 or older or not born yet, and of nobody else. Nothing is saved if a
-  newcomer's birth date, or a corrected one, is after the run's date.
-- **Every newcomer who matches someone is reported.** Each has one line, in the rows' order, which names
-  their first match by the corrected details, and no other newcomer has one. Telling whether two names
-  are the same is only tested.
-- **Everyone who leaves or returns is reported.** Each person in each such row has one line, in order,
-  with the case that they then left or joined.
-- **Every correction is reported.** Each `correct` row has one line, in order, with its field, the value
-  just before that row and the new one. How those two values are spelled is only tested.
-
-Corrections aside, what's proved of these lines is whom each is about, by identifier, and its case number
-or kind of tie. The rest of a line is only tested, such as the guardians that a flag lists, and the codes
-or parents that a disagreement quotes.
-
-src/kinship.stet defines the codes. The main claims are on `Rewrite`, `Report.covers`,
-`Report.matches_newcomers` and main's `run`.
-
-**Checked on every run,** before anything is saved: the old reader accepts the new file and reads
-just what was meant, the register's reader does the same beside those records, nobody is lost, repeated
-or altered except by the corrections that the report lists, and each unchanged household with no
-altered detail has its old bytes. The two writers aren't proved, so it's this check that carries the
-proofs over to the files.
-
-**Only tested:**
-- that a whole run on fair input succeeds, and the order of the cases, of the register and of a changed
-  household's lines after the first, against a plain model
-- that the next run accepts the same ties, and with no changes saves both files byte for byte
-- that the new writer's bytes are the old writer's, on generated households, and that a correction
-  changes only the bytes of its field
-- reading the options and files and passing each to the right place, cutting CSV into rows, turning a
-  row into a change or a person in the register, refusing a wrong register, and finding today's date
-- that every refused change stops the run, and that a tie is refused if it names someone unknown, ties
-  someone to themselves, respells a label or has `~unknown`
-- that a spreadsheet's error is refused, as is a corrected sex that doesn't fit a kept link, and that a
-  birth or a `leave` with a fair date isn't, nor a case number that's free
-- the report's names, reasons and dates, that no child is flagged twice, that each disagreement with an
-  old record is real and has its own line, comparing birth dates with ties, the order of the unlikely
-  birth dates, that each possible sibling has just one line, in order, and the list of changed households
-- printing the draft of a ties file
-- that all three files reach the disk, and that a kill, a power cut or a second run never leaves records
-  in the `--out` folder without their report and their register
-- all of the Python code
+- A run whose old reader is killed exits with 101 and saves nothing.
 
 A million people take about 35 seconds, most of it in the old reader, and the largest process takes
-2.2 GB. Having them all leave, or all return, is no slower, and takes up to 2.5 GB. Correcting a
-detail of each takes as long, and 2.7 GB.
+2.2 GB. Having them all leave or return takes up to 2.5 GB, and correcting them all takes 2.7 GB.
+
+## What is proved, and what is only tested
+**These are proved,** from the point where the inputs have been read to the point where the households,
+the register and the report are passed on to be saved:
+- Everyone who was on file, in the register or added ends up exactly once in the records or the register,
+  with their identifier, and nobody else does. Only a `correct` alters their details, and only a `leave`
+  takes them off the file.
+- Each change moves the people that it names and nobody else, and each household ends with the applicant
+  that it had or was last given.
+- Nothing is saved if a typed birth date or a `leave` is after the run's date, if a `leave` is before its
+  person's birth, or if an `open` or a `split` uses a case number from the register.
+- A run goes by the register that `--left` names, and does without one only with `--first-run`.
+- An unchanged household keeps its old lines, but for corrected details. Every other has the codes and
+  links that the ties give, whatever its people's names and birth dates are.
+- The report flags the children that step 4 describes, and nobody else.
+- Each tie is either stated by the records or listed in the report, except for the ties of earlier leavers
+  that step 5 describes.
+- The report names everyone whose old code or link disagrees with the ties. It lists every child guardian,
+  possible sibling, unlikely birth date and matching newcomer, and those lines are about nobody else.
+- The report has a line for each person who leaves or returns, and for each correction.
+
+Of a line in the report, what's proved is whom it's about, and its case number, kind of tie or corrected
+field. The rest of its wording is only tested.
+
+**These are checked on every run,** before anything is saved, since the code that writes the records and
+the register isn't proved. Both files are read back as they were meant, nobody is lost, repeated or altered
+except by a correction, and each unchanged household with no altered detail has its old bytes.
+
+**Everything else is only tested.** That includes:
+- reading the options and the files, and refusing the mistakes in them
+- that a run on fair input succeeds, and that the next run accepts what it saved
+- the order of the cases, of a changed household's lines and of the register
+- that the new writer gives the old writer's bytes
+- telling whether two names are the same, comparing parents' birth dates, refusing a corrected sex that
+  doesn't fit a link, and listing the changed households
+- drafting a ties file
+- that a kill, a power cut or a second run never leaves records without their report and their register
+- all of the Python code
+
+For a programmer, the main claims are on `Rewrite`, `History`, `Report.covers` and main's `run`.
+src/kinship.stet defines the codes, and src/coverage.stet defines what a report must say. To check a
+change, run `stet prove --thorough` and `stet test --thorough --scripts`.
