@@ -54,7 +54,8 @@
   descendants who are.
 - **Matches.** A newcomer gets one line, for their first match in the old records, or else in the given
   register, or else in the rows. The surname and the given names each have to match. Someone who returns
-  or is corrected isn't a newcomer, so a match is listed only by the run that adds the person.
+  or is corrected isn't a newcomer, and two people on file aren't compared, so a match is listed only
+  by the run that adds the person.
 - **Order of the report.** Flagged leavers come after the children on file, in the register's order. The
   disagreements end with the child guardians, in the ties' order, then the possible siblings and the
   unlikely birth dates, each in the new records' order, and then the matches, in the rows'. Case numbers

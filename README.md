@@ -112,7 +112,8 @@ The report goes by everyone's details after the last row. [The example's](exampl
 **Children flagged** lists everyone under 18 who has no adult guardian in their household. A child's
 guardians are those whom a `guardian` tie names, or if there are none, the parents. So to count a parent
 beside another guardian, give the parent a `guardian` tie too. It also lists each child who departs or
-withdraws in this run, unless the register has an adult guardian of theirs with the same reason and date.
+withdraws in this run, unless the new register has an adult guardian of theirs with the same reason and
+date.
 
 **Ties that the records don't express** lists what someone who had only the records wouldn't know, and
 says why.
@@ -205,8 +206,9 @@ the register and the report are passed on to be saved:
   takes them off the file.
 - Each change moves the people that it names and nobody else, and each household ends with the applicant
   that it had or was last given.
-- Nothing is saved if a typed birth date or a `leave` is after the run's date, if a `leave` is before its
-  person's birth, or if an `open` or a `split` uses a case number from the register.
+- Nothing is saved if a typed birth date or a `leave` is after the run's date, if a `leave` is before the
+  birth date that its person then has, or if an `open` or a `split` uses a case number from the given
+  register.
 - A run goes by the register that `--left` names, and does without one only with `--first-run`.
 - An unchanged household keeps its old lines, but for corrected details. Every other has the codes and
   links that the ties give, whatever its people's names and birth dates are.
